@@ -29,6 +29,37 @@ pub table Decay | label: Str     | factor: Percent {
   severe        | "Severe decay" | 30
 }
 
+// Weights are in newtons for each square meter of floor.
+pub table Roof | label: Str          | weight: u16 {
+  light        | "Metal or slate"    | 950
+  tile         | "Clay tile"         | 1300
+  mud_tile     | "Tile on a mud bed" | 2400
+}
+
+// The upper half of the walls under a roof shakes along with it.
+pub const wall_top_weight = 600
+
+// What an upper floor adds to the load below it: its own floor, walls and contents.
+pub const upper_floor_weight = 2800
+
+// The sideways force on a floor's walls, as a percentage of the weight that they carry. The top of
+// a house whips, so the upper floor's is higher.
+pub const ground_floor_shear = 20
+pub const upper_floor_shear = 28
+
+pub table Zone | label: Str | factor: Percent {
+  z10          | "Z = 1.0"  | 100
+  z09          | "Z = 0.9"  | 90
+  z08          | "Z = 0.8"  | 80
+  z07          | "Z = 0.7"  | 70
+}
+
+// This factor is a percentage too.
+pub table Soil | label: Str         | factor: u8 {
+  firm         | "Firm or ordinary" | 100
+  soft         | "Very soft"        | 150
+}
+
 pub Construction is Json
 pub Joints is Json
 pub Decay is Json

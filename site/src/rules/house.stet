@@ -1,0 +1,115 @@
+// The shape and weight of the house, and the force that an earthquake asks each floor to resist.
+import json { Json }
+import ./coefficients { Roof, Soil, Zone }
+import ./wall { Axis, Level, Place, Position, Stage, longest_side }
+
+pub const shortest_side = 1820
+
+pub type Side = Int where shortest_side <= it <= longest_side
+
+// A floor is a rectangle. Its width runs along x, and its depth along y.
+pub data Outline { width: Side, depth: Side }
+
+pub fn Outline.along(self, axis: Axis) -> Side {
+  if axis == :x { @width } else { @depth }
+}
+
+pub fn Outline.across(self, axis: Axis) -> Side {
+  if axis == :x { @depth } else { @width }
+}
+
+// In square millimeters.
+pub fn Outline.area(self) -> Int { @width * @depth }
+
+pub data Point { x: Position, y: Position }
+
+pub fn Point.across(self, axis: Axis) -> Position {
+  if axis == :x { @y } else { @x }
+}
+
+// `corner` is how far its southwest corner is set in from the ground floor's.
+pub data UpperFloor { outline: Outline, corner: Point }
+
+// `new_roof` is part of the proposed work, and is none if the roof stays.
+pub data House {
+  ground: Outline,
+  upper: UpperFloor? = none,
+  roof: Roof = :tile,
+  new_roof: Roof? = none,
+  zone: Zone = :z10,
+  soil: Soil = :firm,
+}
+
+pub House is Json
+
+pub fn House.has(self, level: Level) -> Bool { level == :ground or @upper is not none }
+
+pub fn House.levels(self) -> List<Level> {
+  claim every level: Level { result.has(level) == @has(level) }
+
+  if @upper is none { [:ground] } else { [:ground, :upper] }
+}
+
+pub fn House.outline(self, level: Level) -> Outline? {
+  if level == :ground { @ground } else { @upper?.outline }
+}
+
+pub fn House.has_overhang(self) -> Bool {
+  upper = @upper else return false
+  upper.corner.x + upper.outline.width > @ground.width
+    or upper.corner.y + upper.outline.depth > @ground.depth
+}
+
+// Whether the whole wall is on a floor that the house has.
+pub fn House.holds(self, place: Place) -> Bool {
+  outline = @outline(place.level) else return false
+  place.end() <= outline.along(place.axis) and place.line <= outline.across(place.axis)
+}
+
+pub fn House.roof_at(self, stage: Stage) -> Roof {
+  if stage == :after { @new_roof else @roof } else { @roof }
+}
+
+// What a floor's walls carry: a weight in newtons, and its center on that floor.
+pub data Load { weight: Int, center: Point }
+
+// A weight in newtons, spread evenly over an outline.
+fn weigh(outline: Outline, per_square_meter: Int) -> Int {
+  (outline.area() * per_square_meter).ceil_div(1_000_000)
+}
+
+fn Outline.middle(self) -> Point { Point { x: @width / 2, y: @depth / 2 } }
+
+// The roofs together cover the ground floor exactly once, however high each part is. So the ground
+// floor carries a roof of its own size, and an upper floor draws the center toward its own.
+pub fn House.load(self, level: Level, stage: Stage) -> Load {
+  require @has(level)
+  claim result.weight > 0
+
+  overhead = @roof_at(stage).weight + coefficients.wall_top_weight
+  roofs = Load { weight: weigh(@ground, overhead), center: @ground.middle() }
+  upper = @upper else return roofs
+  middle = upper.outline.middle()
+  if level == :upper {
+    return Load { weight: weigh(upper.outline, overhead), center: middle }
+  }
+
+  storey = weigh(upper.outline, coefficients.upper_floor_weight)
+  weight = roofs.weight + storey
+  x = (roofs.weight * roofs.center.x + storey * (upper.corner.x + middle.x)) / weight
+  y = (roofs.weight * roofs.center.y + storey * (upper.corner.y + middle.y)) / weight
+  Load { weight, center: Point { x, y } }
+}
+
+pub fn shear(level: Level) -> Int {
+  if level == :ground { coefficients.ground_floor_shear } else { coefficients.upper_floor_shear }
+}
+
+// The force that a floor has to resist in each direction, in newtons, rounded up.
+pub fn House.demand(self, level: Level, stage: Stage) -> Int {
+  require @has(level)
+  claim result > 0
+
+  weight = @load(level, stage).weight
+  (weight * shear(level) * @zone.factor * @soil.factor).ceil_div(100 * 100 * 100)
+}

@@ -1,0 +1,46 @@
+const cottage = House { ground: Outline { width: 10_000, depth: 6000 } }
+
+// The upper floor covers the east half.
+const two_floors = House {
+  ..cottage,
+  upper: UpperFloor {
+    outline: Outline { width: 5000, depth: 6000 },
+    corner: Point { x: 5000, y: 0 },
+  },
+}
+
+test "a single floor carries its roof, at its middle" {
+  // 60 m² × (1.30 + 0.60) kN/m² = 114 kN, and a fifth of that is 22.8 kN.
+  expect cottage.load(:ground, :before)
+    == Load { weight: 114_000, center: Point { x: 5000, y: 3000 } }
+  expect cottage.demand(:ground, :before) == 22_800
+}
+
+test "an upper floor adds to the load below it, and draws the center its way" {
+  // 114 kN at x = 5 m, and 30 m² × 2.8 kN/m² = 84 kN at x = 7.5 m.
+  expect two_floors.load(:ground, :before)
+    == Load { weight: 198_000, center: Point { x: 6060, y: 3000 } }
+  expect two_floors.demand(:ground, :before) == 39_600
+  expect two_floors.load(:upper, :before)
+    == Load { weight: 57_000, center: Point { x: 2500, y: 3000 } }
+  expect two_floors.demand(:upper, :before) == 15_960
+}
+
+test "the zone and the soil scale the demand" {
+  expect House { ..cottage, zone: :z08, soil: :soft }.demand(:ground, :before) == 27_360
+}
+
+test "a new roof counts only after the work" {
+  reroofed = House { ..cottage, new_roof: :light }
+  expect reroofed.demand(:ground, :before) == 22_800
+  expect reroofed.demand(:ground, :after) == 18_600
+}
+
+test "a wall has to be within its own floor" {
+  place = Place { level: :upper, axis: :x, line: 6000, start: 4000, length: 1000 }
+  expect two_floors.holds(place)
+  expect not two_floors.holds(Place { ..place, length: 1001 })
+  expect not two_floors.holds(Place { ..place, line: 6001 })
+  expect not two_floors.holds(Place { ..place, axis: :y })
+  expect not cottage.holds(place)
+}
