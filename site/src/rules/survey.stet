@@ -1,0 +1,132 @@
+// A house and its walls. Other files can change a survey only through the functions here, each of
+// which has to keep the claims below, and a saved survey that breaks one isn't read.
+import json { Json }
+import ./house { House }
+import ./wall { Origin, Place, Wall, WallNumber, most_walls }
+
+// Parallel walls that are closer together than a post is wide would be in the same wall.
+pub const post_width = 105
+
+pub fn overlap(a: Place, b: Place) -> Bool {
+  is_in_line = a.level == b.level and a.axis == b.axis and (a.line - b.line).abs() < post_width
+  is_in_line and a.start < b.end() and b.start < a.end()
+}
+
+pub type Survey { pub readonly house: House, pub readonly walls: List<Wall> }
+  claim not @house.has_overhang()
+  claim every wall in @walls { @house.holds(wall.place) }
+  // No wall is listed twice, and no stretch of wall is in two entries. So a new wall can't be drawn
+  // over an old one and counted along with it.
+  // allow(slow-guard): There are only 400 numbers, so a longer list soon fails.
+  claim every i, a in @walls {
+    every j, b in @walls {
+      i == j or (a.number != b.number and not overlap(a.place, b.place))
+    }
+  }
+
+pub Survey is Json
+
+pub type Refusal =
+  | outside_floor
+  | overlaps(WallNumber)
+  | too_many_walls
+  | no_such_wall
+  | overhang
+  | strands(WallNumber)
+
+pub fn Survey.new(house: House) -> Survey {
+  if house.has_overhang() { fail Refusal.overhang }
+  Survey { house, walls: [] }
+}
+
+pub fn Survey.wall(self, number: WallNumber) -> Wall? {
+  @walls.first_where(wall => wall.number == number)
+}
+
+// Fails if a wall can't go here. The wall that's `moving` isn't in its own way.
+fn Survey.check_room(self, place: Place, moving: WallNumber?) {
+  spec is_free = every wall in @walls { wall.number == moving or not overlap(wall.place, place) }
+  claim succeeds == (@house.holds(place) and is_free)
+
+  if not @house.holds(place) { fail Refusal.outside_floor }
+  for wall in @walls {
+    if wall.number != moving and overlap(wall.place, place) { fail Refusal.overlaps(wall.number) }
+  }
+}
+
+fn Survey.unused_number(self) -> WallNumber {
+  claim if succeeds {
+    every wall in @walls { wall.number != result }
+  }
+
+  for number in 1..=most_walls {
+    if @walls.all(wall => wall.number != number) { return number }
+  }
+
+  fail Refusal.too_many_walls
+}
+
+fn Survey.index_of(self, number: WallNumber) -> Size {
+  @walls.find_where(wall => wall.number == number) else fail Refusal.no_such_wall
+}
+
+pub fn Survey.add_wall(edit self, place: Place, origin: Origin) -> WallNumber {
+  claim @house == old @house
+  claim if fails { @walls == old @walls }
+  claim if succeeds {
+    @walls == old @walls + [Wall { number: result, place, origin }]
+  }
+
+  @check_room(place, none)
+  number = @unused_number()
+  @walls.push(Wall { number, place, origin })
+  number
+}
+
+// Puts this wall in place of the one that has its number.
+pub fn Survey.change_wall(edit self, changed: Wall) {
+  claim @house == old @house and @walls.size == old @walls.size
+  claim every i, wall in old @walls {
+    @walls[i] == if succeeds and wall.number == changed.number { changed } else { wall }
+  }
+
+  index = @index_of(changed.number)
+  @check_room(changed.place, changed.number)
+  @walls[index] = changed
+}
+
+// Takes a wall off the survey, as if it had never been entered. Demolishing one is a kind of Work.
+pub fn Survey.delete_wall(edit self, number: WallNumber) {
+  claim @house == old @house
+  claim @walls == (old @walls).filter(wall => wall.number != number)
+
+  @walls.retain(wall => wall.number != number)
+}
+
+// A floor can't shrink away from under a wall.
+pub fn Survey.change_house(edit self, house: House) {
+  spec fits = not house.has_overhang() and every wall in old @walls { house.holds(wall.place) }
+  claim succeeds == fits
+  claim @house == if succeeds { house } else { old @house }
+  claim @walls == old @walls
+
+  if house.has_overhang() { fail Refusal.overhang }
+  for wall in @walls {
+    if not house.holds(wall.place) { fail Refusal.strands(wall.number) }
+  }
+
+  @house = house
+}
+
+// Its walls go with it.
+pub fn Survey.delete_upper_floor(edit self) {
+  claim @house == House { ..old @house, upper: none }
+  claim @walls == (old @walls).filter(wall => wall.place.level == :ground)
+
+  @walls.retain(wall => wall.place.level == :ground)
+  @house.upper = none
+}
+
+pub fn Survey.has_work(self) -> Bool {
+  @house.roof_at(:after) != @house.roof or @walls.any(wall => wall.has_work())
+}

@@ -1,0 +1,85 @@
+import ./house { Outline, Point, UpperFloor }
+import ./wall { Design, Finding }
+
+const outline = Outline { width: 7280, depth: 5460 }
+
+const two_floors = House {
+  ground: outline,
+  upper: UpperFloor { outline, corner: Point { x: 0, y: 0 } },
+}
+
+const south = Place { level: :ground, axis: :x, line: 0, start: 1820, length: 1820 }
+const unseen = Origin.existing(Finding {}, :keep)
+const new_wall = Origin.added(Design { construction: :plywood, joints: :hold_downs })
+
+fn with_one_wall() -> Survey {
+  var survey = Survey(two_floors)
+  _ = survey.add_wall(south, unseen)
+  survey
+}
+
+test "a new wall can't be drawn over an old one" {
+  var survey = with_one_wall()
+  place = each(
+    south,
+    Place { ..south, start: 3639 },
+    Place { ..south, start: 1 },
+    Place { ..south, line: 104 },
+  )
+  expect survey.add_wall(place, new_wall) fails :overlaps(1)
+}
+
+test "walls may meet end to end, cross, or stand one above another" {
+  var survey = with_one_wall()
+  expect survey.add_wall(Place { ..south, start: 3640 }, new_wall) == 2
+  expect survey.add_wall(Place { ..south, start: 0 }, new_wall) == 3
+  expect survey.add_wall(Place { ..south, axis: :y, line: 2730, start: 0 }, new_wall) == 4
+  expect survey.add_wall(Place { ..south, level: :upper }, new_wall) == 5
+  expect survey.add_wall(Place { ..south, line: 105 }, new_wall) == 6
+}
+
+test "a wall can slide over its own old place, but not onto another wall or off the floor" {
+  var survey = with_one_wall()
+  _ = survey.add_wall(Place { ..south, start: 4550 }, unseen)
+  slid = Wall { number: 1, place: Place { ..south, start: 2730 }, origin: unseen }
+  survey.change_wall(slid)
+  expect survey.wall(1) == slid
+  expect survey.change_wall(Wall { ..slid, place: Place { ..south, start: 2731 } }) fails :overlaps(
+    2
+  )
+  expect survey.change_wall(Wall {
+    ..slid,
+    place: Place { ..south, line: 5461 },
+  }) fails :outside_floor
+
+  expect survey.change_wall(Wall { ..slid, number: 3 }) fails :no_such_wall
+}
+
+test "a floor can't shrink from under a wall, or from under the upper floor" {
+  var survey = with_one_wall()
+  narrow = Outline { ..outline, width: 3000 }
+  expect survey.change_house(House { ground: narrow }) fails :strands(1)
+  expect survey.change_house(House { ..two_floors, ground: narrow }) fails :overhang
+}
+
+test "a survey fills up at 400 walls, and a deleted wall's number is used again" {
+  var survey = Survey(two_floors)
+  for i in 0..400 {
+    place = Place { ..south, line: i / 20 * 200, start: i % 20 * 200, length: 200 }
+    _ = survey.add_wall(place, unseen)
+  }
+
+  upstairs = Place { ..south, level: :upper }
+  expect survey.add_wall(upstairs, unseen) fails :too_many_walls
+  survey.delete_wall(77)
+  expect survey.add_wall(upstairs, unseen) == 77
+}
+
+test "a saved survey with two walls in one place isn't read" {
+  var survey = with_one_wall()
+  _ = survey.add_wall(Place { ..south, start: 3640 }, new_wall)
+  saved = json.encode(survey)
+  expect json.try_decode<Survey>(saved) == survey
+  expect json.try_decode<Survey>(saved.replace("3640", "3600")) is none
+  expect json.try_decode<Survey>(saved.replace(`"number":2`, `"number":1`)) is none
+}
