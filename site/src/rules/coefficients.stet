@@ -60,6 +60,9 @@ pub table Soil | label: Str         | factor: u8 {
   soft         | "Very soft"        | 150
 }
 
+// The largest eccentricity ratio that counts as balanced, in thousandths.
+pub const balance_limit = 150
+
 pub Construction is Json
 pub Joints is Json
 pub Decay is Json

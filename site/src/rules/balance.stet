@@ -1,0 +1,97 @@
+// How far a floor's center of stiffness is from its center of weight, and whether that's too far.
+//
+// The measure is the eccentricity ratio: the offset between the two centers, divided by the elastic
+// radius, which is √(the floor's stiffness against twisting / its stiffness in this direction).
+// It's worked out in whole numbers, so no rounding can let a floor slip under the limit.
+import ./bracing { Bracing }
+import ./coefficients { Percent, balance_limit }
+import ./wall { Position }
+
+// The ratio is in thousandths, and is rounded up.
+pub const largest_ratio = 9999
+
+pub type Ratio = Int where 0 <= it <= largest_ratio
+
+// A floor is `unbraced` in a direction if no wall counts there. It's `unrestrained` if next to
+// nothing resists a twist, as when its walls are on just two lines that cross.
+pub type Balance = measured(Ratio) | unbraced | unrestrained
+
+pub fn Balance.is_within_limit(self) -> Bool { self is :measured(ratio) and ratio <= balance_limit }
+
+// The rule itself, with the fractions and the root cleared from ratio ≤ limit. `own` is the bracing
+// in the direction that's judged, and `cross` is that at right angles to it.
+pub spec fn is_balanced(own: Bracing, cross: Bracing, weight_at: Position) -> Bool {
+  lean = own.moment - own.stiffness * weight_at
+  own_spread = own.stiffness * own.second_moment - own.moment * own.moment
+  cross_spread = cross.stiffness * cross.second_moment - cross.moment * cross.moment
+  twist = own_spread * max(cross.stiffness, 1) + cross_spread * own.stiffness
+  is_held = own.stiffness > 0 and twist > 0
+  is_held
+    and 1000 * 1000 * lean * lean * max(cross.stiffness, 1) <= balance_limit * balance_limit * twist
+}
+
+// What these walls add to the floor's stiffness against twisting, times their own stiffness.
+fn spread(walls: Bracing) -> i128 {
+  i128(walls.stiffness) * walls.second_moment - i128(walls.moment) * walls.moment
+}
+
+// The floor's stiffness against twisting, times `own.stiffness` and `divisor(cross)`.
+fn twist(own: Bracing, cross: Bracing) -> i128 {
+  spread(own) * divisor(cross) + spread(cross) * own.stiffness
+}
+
+// Where there are no walls there's no spread either, so any divisor will do.
+fn divisor(walls: Bracing) -> Int { max(walls.stiffness, 1) }
+
+fn root_rounded_up(square: Int) -> Int {
+  require square >= 0
+  claim result >= 0 and result * result >= square
+  claim result == 0 or (result - 1) * (result - 1) < square
+
+  root = square.isqrt()
+  if root * root == square { root } else { root + 1 }
+}
+
+// The balance whose ratio is the square root of this fraction.
+fn from_square(numerator: i128, denominator: i128) -> Balance {
+  require numerator >= 0 and denominator > 0
+  claim result.is_within_limit() == (numerator <= balance_limit * balance_limit * denominator)
+
+  square = (numerator + denominator - 1) / denominator
+  if square > largest_ratio * largest_ratio { return :unrestrained }
+  :measured(root_rounded_up(Int(square)))
+}
+
+// `weight_at` is the position of the center of weight, measured as the lines of `own` are.
+pub fn measure(own: Bracing, cross: Bracing, weight_at: Position) -> Balance {
+  claim result.is_within_limit() == is_balanced(own, cross, weight_at)
+
+  if own.stiffness <= 0 { return :unbraced }
+  resistance = twist(own, cross)
+  if resistance <= 0 { return :unrestrained }
+
+  lean = i128(own.moment) - i128(own.stiffness) * weight_at
+  from_square(1000 * 1000 * lean * lean * divisor(cross), resistance)
+}
+
+// The center of stiffness and the elastic radius, to the nearest millimeter. They're for people to
+// read, and no verdict depends on them.
+pub data Center { at: Int, radius: Int }
+
+pub fn center(own: Bracing, cross: Bracing) -> Center? {
+  if own.stiffness == 0 { return none }
+  square = twist(own, cross) / (i128(own.stiffness) * own.stiffness * divisor(cross))
+  Center {
+    at: (2 * own.moment + own.stiffness) / (2 * own.stiffness),
+    radius: ((4 * Int(square)).isqrt() + 1) / 2,
+  }
+}
+
+// The share of its strength that a floor is credited with. Past the limit, the weak side gives way
+// first, so the share falls by a point for each 0.006, down to a half.
+pub fn Balance.credit(self) -> Percent {
+  claim (result == 100) == @is_within_limit()
+
+  :measured(ratio) = self else return 50
+  (100 - (ratio - balance_limit).ceil_div(6)).clamp(50, 100)
+}

@@ -1,0 +1,56 @@
+// The totals for the walls that brace one floor in one direction.
+import ./wall { Axis, Level, Stage, Wall, most_walls }
+
+// `moment` adds up each wall's stiffness times the position of its line, and `second_moment` its
+// stiffness times the square of that. They're all that the balance needs to know about the walls.
+pub data Bracing { strength: Int = 0, stiffness: Int = 0, moment: Int = 0, second_moment: Int = 0 }
+
+pub fn total(walls: [Wall], level: Level, axis: Axis, stage: Stage) -> Bracing {
+  // Each wall on this floor and along this direction is counted once, and no other wall at all.
+  spec own = walls.filter(wall => wall.place.level == level and wall.place.axis == axis)
+  claim result.strength == own.sum(wall => wall.strength(stage))
+  claim result.stiffness == own.sum(wall => wall.stiffness(stage))
+  claim result.moment == own.sum(wall => wall.stiffness(stage) * wall.place.line)
+  claim result.second_moment
+    == own.sum(wall => wall.stiffness(stage) * wall.place.line * wall.place.line)
+
+  var bracing = Bracing {}
+  for wall in walls {
+    if wall.place.level != level or wall.place.axis != axis { continue }
+    stiffness = Int(wall.stiffness(stage))
+    bracing.strength += wall.strength(stage)
+    bracing.stiffness += stiffness
+    bracing.moment += stiffness * wall.place.line
+    bracing.second_moment += stiffness * wall.place.line * wall.place.line
+  }
+
+  bracing
+}
+
+// However strong a wall is, it can't make up for a lack on another floor or in the other direction.
+pub proof fn other_walls_change_nothing(
+  walls: [Wall],
+  other: Wall,
+  level: Level,
+  axis: Axis,
+  stage: Stage,
+) {
+  require walls.size < most_walls
+  require other.place.level != level or other.place.axis != axis
+
+  claim total(walls + [other], level, axis, stage) == total(walls, level, axis, stage)
+}
+
+// An uninspected wall might as well not be there.
+pub proof fn unseen_walls_change_nothing(
+  walls: [Wall],
+  unseen: Wall,
+  level: Level,
+  axis: Axis,
+  stage: Stage,
+) {
+  require walls.size < most_walls
+  require unseen.is_uninspected(stage)
+
+  claim total(walls + [unseen], level, axis, stage) == total(walls, level, axis, stage)
+}
