@@ -13,6 +13,7 @@ pub fn total(walls: [Wall], level: Level, axis: Axis, stage: Stage) -> Bracing {
   claim result.moment == own.sum(wall => wall.stiffness(stage) * wall.place.line)
   claim result.second_moment
     == own.sum(wall => wall.stiffness(stage) * wall.place.line * wall.place.line)
+  claim if own.all(wall => wall.is_uninspected(stage)) { result == Bracing {} }
 
   var bracing = Bracing {}
   for wall in walls {

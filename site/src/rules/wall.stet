@@ -16,6 +16,10 @@ pub type Level = ground | upper
 // The x axis runs from west to east, and the y axis from south to north.
 pub type Axis = x | y
 
+pub fn Axis.other(self) -> Axis {
+  if self == :x { :y } else { :x }
+}
+
 // The house as it was found, or as the proposed work would leave it.
 pub type Stage = before | after
 

@@ -1,0 +1,136 @@
+// Compares strength with demand on each floor and in each direction, and reaches a verdict.
+import ./balance { Balance, Center }
+import ./bracing { Bracing }
+import ./house { Load }
+import ./survey { Survey }
+import ./wall { Axis, Level, Stage }
+
+// A score is the credited strength over the demand, in hundredths. It's rounded down, so 0.999
+// never shows as a pass.
+pub const passing_score = 100
+
+// All the figures for one floor in one direction.
+pub data Check {
+  level: Level,
+  axis: Axis,
+  bracing: Bracing,
+  load: Load,
+  demand: Int,
+  center: Center?,
+  balance: Balance,
+  score: Int,
+}
+
+pub fn Check.is_balanced(self) -> Bool { @balance.is_within_limit() }
+pub fn Check.is_strong_enough(self) -> Bool { @score >= passing_score }
+
+// The distance between the two centers, across this direction. It's positive if the center of
+// stiffness is to the north or the east.
+pub fn Check.offset(self) -> Int? { (try @center).at - @load.center.across(@axis) }
+
+spec fn is_balanced(survey: Survey, level: Level, axis: Axis, stage: Stage) -> Bool {
+  own = bracing.total(survey.walls, level, axis, stage)
+  cross = bracing.total(survey.walls, level, if axis == :x { :y } else { :x }, stage)
+  center = survey.house.load(level, stage).center
+  balance.is_balanced(own, cross, if axis == :x { center.y } else { center.x })
+}
+
+spec fn meets_demand(survey: Survey, level: Level, axis: Axis, stage: Stage) -> Bool {
+  bracing.total(survey.walls, level, axis, stage).strength >= survey.house.demand(level, stage)
+}
+
+pub fn check(survey: Survey, level: Level, axis: Axis, stage: Stage) -> Check {
+  require survey.house.has(level)
+  claim result.level == level and result.axis == axis
+  claim result.bracing == bracing.total(survey.walls, level, axis, stage)
+  claim result.is_balanced() == is_balanced(survey, level, axis, stage)
+  claim if result.is_strong_enough() { meets_demand(survey, level, axis, stage) }
+  claim if result.is_balanced() {
+    result.is_strong_enough() == meets_demand(survey, level, axis, stage)
+  }
+
+  own = bracing.total(survey.walls, level, axis, stage)
+  cross = bracing.total(survey.walls, level, axis.other(), stage)
+  load = survey.house.load(level, stage)
+  demand = survey.house.demand(level, stage)
+  measured = balance.measure(own, cross, load.center.across(axis))
+  Check {
+    level,
+    axis,
+    bracing: own,
+    load,
+    demand,
+    center: balance.center(own, cross),
+    balance: measured,
+    score: own.strength * measured.credit() / demand,
+  }
+}
+
+// The ground floor comes first, and x before y.
+pub fn checks(survey: Survey, stage: Stage) -> List<Check> {
+  claim every it in result {
+    survey.house.has(it.level) and it == check(survey, it.level, it.axis, stage)
+  }
+
+  claim every level: Level {
+    every axis: Axis {
+      not survey.house.has(level) or result.has(check(survey, level, axis, stage))
+    }
+  }
+
+  var found: List<Check> = [check(survey, :ground, :x, stage), check(survey, :ground, :y, stage)]
+  if survey.house.has(:upper) {
+    found.push(check(survey, :upper, :x, stage))
+    found.push(check(survey, :upper, :y, stage))
+  }
+
+  found
+}
+
+pub type Verdict = no_walls | stronger_but_lopsided | lopsided | weak | sound
+
+// The strength that's added and the balance that's lost needn't be on the same floor, or in the
+// same direction, and a house that was already lopsided is no excuse.
+pub fn verdict(survey: Survey, stage: Stage) -> Verdict {
+  spec is_lopsided = any level: Level {
+    survey.house.has(level) and any axis: Axis { not is_balanced(survey, level, axis, stage) }
+  }
+
+  spec is_stronger = any level: Level {
+    survey.house.has(level) and any axis: Axis {
+      bracing.total(survey.walls, level, axis, stage).strength
+        > bracing.total(survey.walls, level, axis, :before).strength
+    }
+  }
+
+  spec is_strong_enough = every level: Level {
+    not survey.house.has(level) or every axis: Axis { meets_demand(survey, level, axis, stage) }
+  }
+
+  claim (result == :stronger_but_lopsided) == (is_stronger and is_lopsided)
+  claim (result == :sound) == (is_strong_enough and not is_lopsided)
+  claim if result == :weak { not is_lopsided }
+
+  found = checks(survey, stage)
+  if not found.all(it => it.is_balanced()) {
+    if found.any(it => has_gained(survey, it)) { return :stronger_but_lopsided }
+    return if survey.walls.is_empty() { :no_walls } else { :lopsided }
+  }
+
+  if found.all(it => it.is_strong_enough()) { :sound } else { :weak }
+}
+
+fn has_gained(survey: Survey, found: Check) -> Bool {
+  found.bracing.strength > bracing.total(survey.walls, found.level, found.axis, :before).strength
+}
+
+// The harm that matters most is a house that passes with nothing known to hold up one of its
+// floors.
+pub proof fn no_pass_on_trust(survey: Survey, level: Level, axis: Axis, stage: Stage) {
+  require survey.house.has(level)
+  require every wall in survey.walls {
+    wall.place.level != level or wall.place.axis != axis or wall.is_uninspected(stage)
+  }
+
+  claim verdict(survey, stage) != :sound
+}
