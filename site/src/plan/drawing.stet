@@ -1,0 +1,187 @@
+// Draws one floor, with its walls and its two centers. The editor and the report both use these
+// parts, each inside an <svg> of its own.
+import ../rules/assessment
+import ../rules/coefficients { balance_limit }
+import ../rules/house { House }
+import ../rules/survey { Survey }
+import ../rules/wall { Level, Stage, Wall }
+import ../words
+import ./frame { Frame }
+
+// What lies under the walls: the floor, its grid and rulers, and the other floor's outline.
+pub view Floor(house: House, level: Level) {
+  live own = Frame(house, level)
+  live ground = Frame(house, :ground)
+
+  <Rectangle frame={@own} class="floor"/>
+  <g class="grid">
+    for east in frame.grid_lines(@own.outline.width) {
+      <line x1={@own.x(east)} x2={@own.x(east)} y1={@own.y(0)} y2={@own.y(@own.outline.depth)}/>
+    }
+    for north in frame.grid_lines(@own.outline.depth) {
+      <line x1={@own.x(0)} x2={@own.x(@own.outline.width)} y1={@own.y(north)} y2={@own.y(north)}/>
+    }
+  </g>
+  if house.has(:upper) {
+    <Rectangle
+      frame={if level == :upper { @ground } else { Frame(house, :upper) }}
+      class="other-floor"
+    />
+  }
+  <g class="ruler">
+    for east in @own.ruler_marks(@own.outline.width) {
+      <line
+        x1={@own.x(east)}
+        x2={@own.x(east)}
+        y1={@ground.bottom + 28.0}
+        y2={@ground.bottom + 35.0}
+      />
+      <text x={@own.x(east)} y={@ground.bottom + 48.0} text-anchor="middle">"{east}"</text>
+    }
+    for north in @own.ruler_marks(@own.outline.depth) {
+      <line
+        x1={@ground.left - 22.0}
+        x2={@ground.left - 29.0}
+        y1={@own.y(north)}
+        y2={@own.y(north)}
+      />
+      <text x={@ground.left - 33.0} y={@own.y(north)} text-anchor="end">"{north}"</text>
+    }
+  </g>
+  <g class="compass" transform="translate(732 44)">
+    <path d="M0 -14 L8 12 L0 6 L-8 12 Z"/>
+    <text y="-25" text-anchor="middle">"N"</text>
+  </g>
+}
+
+pub view Rectangle(frame: Frame, ...rect) {
+  (across, up) = (frame.span(frame.outline.width), frame.span(frame.outline.depth))
+
+  <rect x={frame.x(0)} y={frame.y(frame.outline.depth)} width={across} height={up} .../>
+}
+
+// The walls that a plan of this floor shows. One that's to be demolished stays, as an outline.
+pub fn walls_on(survey: Survey, level: Level, stage: Stage) -> List<Wall> {
+  survey.walls.filter(
+    wall => wall.place.level == level and (stage == :after or wall.origin is not :added(_))
+  )
+}
+
+pub table Look | label: Str {
+  kept         | "Existing"
+  unseen       | "Not inspected"
+  repaired     | "Repaired"
+  rebuilt      | "Replaced or new"
+  removed      | "Demolished"
+}
+
+pub fn look_of(wall: Wall, stage: Stage) -> Look {
+  if wall.is_uninspected(stage) { return :unseen }
+  if stage == :before { return :kept }
+  match wall.origin {
+    :existing(_, :keep) => :kept
+    :existing(_, :repair) => :repaired
+    :existing(_, :remove) => :removed
+    :existing(_, :replace(_)) | :added(_) => :rebuilt
+  }
+}
+
+// A wall is drawn thicker the more strength it has in each meter.
+pub view WallMark(frame: Frame, wall: Wall, stage: Stage, ...g) {
+  at = frame.segment(wall.place)
+  (x, y) = at.middle()
+  thickness = 4 + Int(wall.strength(stage)) / wall.place.length
+  is_past_middle = wall.place.line * 2 > frame.outline.across(wall.place.axis)
+
+  <g class="wall" data-wall={wall.number} data-look={look_of(wall, stage)} ...>
+    <line class="halo" x1={at.x1} y1={at.y1} x2={at.x2} y2={at.y2}/>
+    <line class="body" x1={at.x1} y1={at.y1} x2={at.x2} y2={at.y2} stroke-width={thickness}/>
+    // The name goes on the inner side of a north–south wall, clear of the ruler.
+    match (wall.place.axis, is_past_middle) {
+      (:x, true) => <text x={x} y={y - 17.0} text-anchor="middle">
+        {words.wall_name(wall.number)}
+      </text>
+      (:x, false) => <text x={x} y={y + 18.0} text-anchor="middle">
+        {words.wall_name(wall.number)}
+      </text>
+      (:y, true) => <text x={x - 11.0} y={y} text-anchor="end">{words.wall_name(wall.number)}</text>
+      (:y, false) => <text x={x + 11.0} y={y}>{words.wall_name(wall.number)}</text>
+    }
+  </g>
+}
+
+// The floor is balanced while its center of stiffness is inside the box round its center of weight.
+// The east–west walls decide how far north that center is, and the north–south walls how far east.
+pub view Centers(frame: Frame, survey: Survey, level: Level, stage: Stage) {
+  live along_x = assessment.check(survey, level, :x, stage)
+  live along_y = assessment.check(survey, level, :y, stage)
+
+  weight = @along_x.load.center
+  (x, y) = (frame.x(weight.x), frame.y(weight.y))
+
+  <g class="centers" class.over={not @along_x.is_balanced() or not @along_y.is_balanced()}>
+    if @along_x.center is some(north) and @along_y.center is some(east) {
+      (reach_x, reach_y) = (east.radius * balance_limit / 1000, north.radius * balance_limit / 1000)
+      <rect
+        class="zone"
+        x={frame.x(weight.x - reach_x)}
+        y={frame.y(weight.y + reach_y)}
+        width={frame.span(2 * reach_x)}
+        height={frame.span(2 * reach_y)}
+      />
+      <line class="offset" x1={x} y1={y} x2={frame.x(east.at)} y2={frame.y(north.at)}/>
+      <StiffnessMark transform="translate({frame.x(east.at)} {frame.y(north.at)})"/>
+    }
+    <WeightMark transform="translate({x} {y})"/>
+  </g>
+}
+
+view WeightMark(...g) {
+  <g class="weight" ...>
+    <circle r="8"/>
+    <path d="M0 0 V-8 A8 8 0 0 1 8 0 Z M0 0 V8 A8 8 0 0 1 -8 0 Z"/>
+  </g>
+}
+
+view StiffnessMark(...g) {<g class="stiffness" ...><path d="M0 -11 L11 0 L0 11 L-11 0 Z"/></g>}
+
+pub view Legend(stage: Stage) {
+  <ul class="legend" aria-label="Legend">
+    <li><svg viewBox="-12 -12 24 24" aria-hidden="true"><WeightMark/></svg>"Center of weight"</li>
+    <li>
+      <svg viewBox="-12 -12 24 24" aria-hidden="true"><StiffnessMark/></svg>"Center of stiffness"
+    </li>
+    <li>
+      <svg viewBox="-12 -12 24 24" aria-hidden="true">
+        <rect class="zone" x="-10" y="-10" width="20" height="20"/>
+      </svg>
+      "Balanced zone"
+    </li>
+    for look in Look.all if stage == :after or look is :kept | :unseen {
+      <li>
+        <svg viewBox="-12 -12 24 24" aria-hidden="true" class="wall" data-look={look}>
+          <line class="body" x1="-12" x2="12" stroke-width="7"/>
+        </svg>
+        {look.label}
+      </li>
+    }
+  </ul>
+}
+
+// A plan to look at and not to edit.
+pub view Plan(survey: Survey, level: Level, stage: Stage) {
+  live own = Frame(survey.house, level)
+
+  <svg
+    class="plan"
+    viewBox="0 0 {frame.width} {frame.height}"
+    role="img"
+    aria-label="{words.floor(level)} {stage.name} the work"
+  >
+    <Floor house={survey.house} level={level}/>
+    for wall in walls_on(survey, level, stage) {
+      <WallMark frame={@own} wall={wall} stage={stage}/>
+    }
+    <Centers frame={@own} survey={survey} level={level} stage={stage}/>
+  </svg>
+}

@@ -1,0 +1,39 @@
+// How the page writes the survey's terms and figures.
+import ./rules/balance { Balance }
+import ./rules/wall { Axis, Level, WallNumber }
+
+pub table floor(level: Level) -> Str {
+  :ground => "Ground floor"
+  :upper  => "Upper floor"
+}
+
+pub table direction(axis: Axis) -> Str {
+  :x => "east–west"
+  :y => "north–south"
+}
+
+pub fn wall_name(number: WallNumber) -> Text { "W{number}" }
+
+pub fn millimeters(length: Int) -> Text { "{length.with_commas()} mm" }
+
+// Writes a count of hundredths, such as a score.
+pub fn hundredths(count: Int) -> Text { "{count / 100}.{(count % 100).zero_pad(2)}" }
+
+pub fn thousandths(count: Int) -> Text { "{count / 1000}.{(count % 1000).zero_pad(3)}" }
+
+// Strength is rounded down and demand up, so that the figures never look safer than they are.
+pub fn strength(newtons: Int) -> Text { hundredths(newtons / 10) }
+pub fn demand(newtons: Int) -> Text { hundredths(newtons.ceil_div(10)) }
+
+pub fn ratio(balance: Balance) -> Text {
+  match balance {
+    :measured(ratio) => thousandths(ratio)
+    :unbraced => "no walls"
+    :unrestrained => "over 9.999"
+  }
+}
+
+test "a strength that falls short of the demand is never written as equal to it" {
+  expect (strength(22_801), demand(22_809)) == ("22.80", "22.81")
+  expect (hundredths(7), thousandths(1050)) == ("0.07", "1.050")
+}
