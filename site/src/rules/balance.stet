@@ -2,7 +2,7 @@
 //
 // The measure is the eccentricity ratio: the offset between the two centers, divided by the elastic
 // radius, which is √(the floor's stiffness against twisting / its stiffness in this direction).
-// It's worked out in whole numbers, so no rounding can let a floor slip under the limit.
+// It's worked out exactly from the totals, so a ratio can't be rounded down to the limit.
 import ./bracing { Bracing }
 import ./coefficients { Percent, balance_limit }
 import ./wall { Position }

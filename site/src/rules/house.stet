@@ -70,7 +70,7 @@ pub fn House.roof_at(self, stage: Stage) -> Roof {
   if stage == :after { @new_roof else @roof } else { @roof }
 }
 
-// What a floor's walls carry: a weight in newtons, and its center on that floor.
+// What a floor's walls carry: a weight in newtons, and its center, to the nearest millimeter.
 pub data Load { weight: Int, center: Point }
 
 // A weight in newtons, spread evenly over an outline.
@@ -96,9 +96,10 @@ pub fn House.load(self, level: Level, stage: Stage) -> Load {
 
   storey = weigh(upper.outline, coefficients.upper_floor_weight)
   weight = roofs.weight + storey
-  x = (roofs.weight * roofs.center.x + storey * (upper.corner.x + middle.x)) / weight
-  y = (roofs.weight * roofs.center.y + storey * (upper.corner.y + middle.y)) / weight
-  Load { weight, center: Point { x, y } }
+  moment_x = roofs.weight * roofs.center.x + storey * (upper.corner.x + middle.x)
+  moment_y = roofs.weight * roofs.center.y + storey * (upper.corner.y + middle.y)
+  center = Point { x: (moment_x + weight / 2) / weight, y: (moment_y + weight / 2) / weight }
+  Load { weight, center }
 }
 
 pub fn shear(level: Level) -> Int {

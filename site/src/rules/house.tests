@@ -17,9 +17,9 @@ test "a single floor carries its roof, at its middle" {
 }
 
 test "an upper floor adds to the load below it, and draws the center its way" {
-  // 114 kN at x = 5 m, and 30 m² × 2.8 kN/m² = 84 kN at x = 7.5 m.
+  // 114 kN at x = 5 m, and 30 m² × 2.8 kN/m² = 84 kN at x = 7.5 m, center at 6.0606 m.
   expect two_floors.load(:ground, :before)
-    == Load { weight: 198_000, center: Point { x: 6060, y: 3000 } }
+    == Load { weight: 198_000, center: Point { x: 6061, y: 3000 } }
   expect two_floors.demand(:ground, :before) == 39_600
   expect two_floors.load(:upper, :before)
     == Load { weight: 57_000, center: Point { x: 2500, y: 3000 } }
