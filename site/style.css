@@ -23,5 +23,25 @@
 body { font-variant-numeric: tabular-nums; }
 
 @media screen {
-  body { background: var(--desk); }
+  html, body { background: var(--desk); }
 }
+
+.masthead {
+  display: flex;
+  flex-wrap: wrap;
+  align-items: center;
+  gap: 0.25rem 1.25rem;
+  padding: 0 1rem;
+  border-bottom: 1px solid var(--border);
+  background: var(--card);
+}
+.masthead h1 { display: flex; align-items: center; gap: 0.5rem; margin: 0; font-size: 1.15rem; }
+.masthead h1 svg { color: var(--work); }
+
+/* The steps are numbered, since they're meant to be taken in order. */
+.masthead [role="tablist"] { counter-reset: step; margin-inline-end: auto; border: 0; box-shadow: none; }
+.masthead [role="tab"] { height: 3.25rem; }
+.masthead [role="tab"]::before { counter-increment: step; content: counter(step) / ""; color: var(--muted-foreground); }
+
+main { max-width: 96rem; margin-inline: auto; padding: 0.85rem 1rem 3rem; }
+main > [role="tabpanel"] { margin: 0; padding: 0; }

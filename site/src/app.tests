@@ -1,8 +1,59 @@
+// The example's figures here were worked out apart from this program, in floating point.
 import test_tabs { css, open_tab }
+import ./helpers { card, headline, reasons }
 
-test "the first visit shows the example's ground floor" with test_tabs {
+with test_tabs
+
+test "the first visit shows the example's ground floor, after the work" {
   tab = open_tab("/")
   expect tab.count(css(".plan .wall")) == 17
   expect tab.texts(css(".plan [data-look=rebuilt]")) == ["W7", "W8", "W9", "W24"]
+  expect tab.texts(css(".plan [data-look=repaired]")) == ["W11", "W16"]
   expect tab.texts(css(".plan [data-look=unseen]")) == ["W6"]
+}
+
+test "the example's proposal doubles the strength, and is flagged" {
+  tab = open_tab("/")
+  expect headline(tab) == "Stronger, but lopsided"
+  expect reasons(tab) == [
+    "Ground floor, east–west: the stiffness is centered 1,347 mm north of the weight. That's a ratio of 0.262, and the limit is 0.150.",
+  ]
+  expect card(tab, "ground-x")
+    == ["0.47 → 0.88", "0.125 → 0.262", "Holds 48.81 kN, needs 44.85 kN, 81% credited"]
+  expect card(tab, "ground-y") == ["0.77 → 1.01", "0.123 → 0.125", "Holds 45.57 kN, needs 44.85 kN"]
+  expect card(tab, "upper-x") == ["0.90 → 1.11", "0.021", "Holds 19.21 kN, needs 17.26 kN"]
+  expect card(tab, "upper-y") == ["0.88 → 1.08", "0.000", "Holds 18.63 kN, needs 17.26 kN"]
+  expect tab.count(css(".gauge.failing")) == 2
+  expect tab.attribute(css("[data-check=ground-x] .gauge:nth-of-type(2) .fill"), "style")
+    == "width: 58%;"
+  expect tab.has_text(css(".caveat"), "W6 isn't inspected")
+}
+
+test "the house as found has none of the work in it, and the proposal's flag stays in sight" {
+  tab = open_tab("/")
+  tab.click("As found")
+  expect headline(tab) == "Balanced, but too weak"
+  expect reasons(tab)[0]
+    == "Ground floor, east–west: the walls hold 23.84 kN of the 49.96 kN that's needed."
+  expect card(tab, "ground-x") == ["0.47", "0.125", "Holds 23.84 kN, needs 49.96 kN"]
+  expect tab.count(css(".plan .wall")) == 16
+  expect tab.count(css(".plan [data-look=kept]")) == 15
+  expect tab.is_visible("Proposal: stronger, but lopsided")
+}
+
+test "the centers and the balanced zone are drawn where the figures put them" {
+  // The scale is 604 / 10,010, and the southwest corner is at (78, 485.6).
+  tab = open_tab("/")
+  expect tab.attribute(css(".plan .weight"), "transform") == "translate(420.8 238.7)"  // 5682, 4092
+
+  // 4995, 5439
+  expect tab.attribute(css(".plan .stiffness"), "transform") == "translate(379.4 157.4)"
+  expect tab.attribute(css(".plan .zone"), "width") == "99.6"  // 2 × 0.15 × 5500
+  expect tab.attribute(css(".plan .zone"), "height") == "93"   // 2 × 0.15 × 5142
+  expect tab.count(css(".centers.over")) == 1
+
+  tab.click("Upper floor")
+  expect tab.texts(css(".plan .wall")) == ["W17", "W18", "W19", "W20", "W21", "W22", "W23"]
+  expect tab.attribute(css(".plan .weight"), "transform") == "translate(462.3 211.1)"  // 6370, 4550
+  expect tab.count(css(".centers.over")) == 0
 }

@@ -12,6 +12,8 @@ pub table direction(axis: Axis) -> Str {
   :y => "north–south"
 }
 
+pub fn check_name(level: Level, axis: Axis) -> Text { "{floor(level)}, {direction(axis)}" }
+
 pub fn wall_name(number: WallNumber) -> Text { "W{number}" }
 
 pub fn millimeters(length: Int) -> Text { "{length.with_commas()} mm" }

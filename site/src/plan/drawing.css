@@ -1,12 +1,12 @@
 .plan { display: block; width: 100%; }
 
-text { font-size: 13px; dominant-baseline: central; fill: var(--muted-foreground); }
+text { font-size: 15px; dominant-baseline: central; fill: var(--muted-foreground); }
 
 .floor { fill: var(--floor); stroke: var(--floor-edge); stroke-width: 1.5; }
 .other-floor { fill: none; stroke: var(--floor-edge); stroke-width: 1.5; stroke-dasharray: 9 4 2 4; }
 .grid line { stroke: var(--floor-grid); }
 .ruler line { stroke: var(--floor-edge); }
-.ruler text { font-size: 12px; }
+.ruler text { font-size: 14px; }
 .compass path { fill: var(--muted-foreground); }
 
 .wall { color: var(--ink); }

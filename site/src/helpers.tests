@@ -1,0 +1,11 @@
+// Steps and readings that the page tests share.
+import test_tabs { BrowserTab, css }
+
+pub fn headline(tab: BrowserTab) -> Text { tab.texts(css(".verdict h2")).join("|") }
+
+pub fn reasons(tab: BrowserTab) -> List<Text> { tab.texts(css(".verdict li")) }
+
+// The score, the balance and the forces on one card, such as "ground-x".
+pub fn card(tab: BrowserTab, name: Str) -> List<Text> {
+  tab.texts(css("[data-check={name}] :is(.figure, .forces)"))
+}

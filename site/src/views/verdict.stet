@@ -1,0 +1,98 @@
+// The verdict on the whole house, with its reasons.
+import icons { Icon }
+import ../rules/assessment { Check, Verdict }
+import ../rules/coefficients { balance_limit }
+import ../rules/survey { Survey }
+import ../rules/wall { Axis, Stage }
+import ../words
+
+table title(verdict: Verdict) -> Str {
+  :no_walls              => "No walls yet"
+  :stronger_but_lopsided => "Stronger, but lopsided"
+  :lopsided              => "Lopsided"
+  :weak                  => "Balanced, but too weak"
+  :sound                 => "Strong enough and balanced"
+}
+
+table tone(verdict: Verdict) -> Literal {
+  :no_walls                           => "plain"
+  :stronger_but_lopsided or :lopsided => "bad"
+  :weak                               => "caution"
+  :sound                              => "good"
+}
+
+table side(axis: Axis, is_positive: Bool) -> Str {
+  :x | true  => "north"
+  :x | false => "south"
+  :y | true  => "east"
+  :y | false => "west"
+}
+
+fn problem(found: Check) -> Text {
+  if found.is_balanced() {
+    return "the walls hold {words.strength(found.bracing.strength)} kN of the {words.demand(found.demand)} kN that's needed."
+  }
+
+  offset = found.offset() else return "no wall counts as bracing."
+  if found.balance == :unrestrained { return "almost nothing resists a twist." }
+  lean = "{words.millimeters(offset.abs())} {side(found.axis, offset > 0)}"
+  limit = words.thousandths(balance_limit)
+  "the stiffness is centered {lean} of the weight. That's a ratio of {words.ratio(found.balance)}, and the limit is {limit}."
+}
+
+fn caveat(names: List<Text>) -> Text {
+  subject = if names.size == 1 { "{names[0]} isn't" } else { "{names.size} walls aren't" }
+  "{subject} inspected, so no strength is assumed there. The real balance may differ."
+}
+
+pub view Summary(survey: Survey, stage: Stage) {
+  live verdict = assessment.verdict(survey, stage)
+  live failing =
+    assessment.checks(survey, stage).filter(it => not it.is_balanced() or not it.is_strong_enough())
+  live unseen = survey.walls.filter(wall => wall.is_uninspected(stage))
+
+  <section class="verdict" data-tone={tone(@verdict)}>
+    <p class="stage">
+      if stage == :before {
+        "As found"
+      } else if survey.has_work() {
+        "After the work"
+      } else {
+        "No work is proposed yet"
+      }
+    </p>
+    <h2 aria-live="polite"><Mark verdict={@verdict}/>{title(@verdict)}</h2>
+    match @verdict {
+      :no_walls => <p>"The figures appear as the bracing walls are entered."</p>
+      :sound => <p>"Every floor meets its demand in both directions, within the balance limit."</p>
+      else => <ul>
+        for found in @failing key (found.level, found.axis) {
+          <li><b>"{words.check_name(found.level, found.axis)}: "</b>{problem(found)}</li>
+        }
+      </ul>
+    }
+    if not @unseen.is_empty() {
+      <p class="caveat">{caveat(@unseen.map(wall => words.wall_name(wall.number)))}</p>
+    }
+  </section>
+}
+
+// The proposal's verdict in a few words, which stays in sight at every step.
+pub view Flag(survey: Survey) {
+  live verdict = assessment.verdict(survey, :after)
+
+  if survey.has_work() {
+    <p class="flag" data-tone={tone(@verdict)}>
+      <Mark verdict={@verdict}/>"Proposal: {title(@verdict).lower_ascii()}"
+    </p>
+  }
+}
+
+view Mark(verdict: Verdict) {
+  match verdict {
+    :no_walls => <Icon name={icons.pencil_ruler}/>
+    :stronger_but_lopsided | :lopsided => <Icon name={icons.triangle_alert}/>
+    :weak => <Icon name={icons.circle_alert}/>
+    :sound => <Icon name={icons.circle_check}/>
+  }
+}
