@@ -45,3 +45,19 @@ body { font-variant-numeric: tabular-nums; }
 
 main { max-width: 96rem; margin-inline: auto; padding: 0.85rem 1rem 3rem; }
 main > [role="tabpanel"] { margin: 0; padding: 0; }
+
+.masthead .tools { display: flex; align-items: center; }
+
+/* Each of the editor's panels is a column of short groups. */
+.editor-panel { display: grid; gap: 0.85rem; }
+.editor-panel :is(h2, h3, p, ul) { margin: 0; }
+.editor-panel h2 { font: 600 1.3rem var(--font-heading); }
+.editor-panel h3, .editor-panel legend { font: 600 0.85rem var(--font-sans); }
+.editor-panel :is(form, fieldset, section) { display: grid; gap: 0.5rem; min-width: 0; margin: 0; padding: 0; border: 0; }
+.editor-panel label { gap: 0.15rem; font-size: 0.82rem; font-weight: 400; }
+.editor-panel p { font-size: 0.85rem; }
+.editor-panel :is(input, select) { min-width: 0; }
+.pair { display: grid; grid-template-columns: 1fr 1fr; align-items: end; gap: 0.5rem; }
+.problem { color: var(--bad); }
+
+.plan { display: block; width: 100%; user-select: none; }

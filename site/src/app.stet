@@ -2,6 +2,8 @@
 import icons { Icon }
 import site
 import widgets/tabs
+import widgets/toasts
+import widgets/tooltips
 import ./state/document
 import ./state/workspace { Step }
 import ./views/verdict
@@ -23,9 +25,31 @@ view Page() {
         view label(step) { {step.label} }
       </tabs.Tabs>
       <verdict.Flag survey={document.survey}/>
+      <div class="tools">
+        <button
+          class="ghost icon"
+          aria-label="Undo"
+          data-tip="Undo"
+          disabled={not document.can_undo}
+          on.click={document.undo()}
+        >
+          <Icon name={icons.undo_2}/>
+        </button>
+        <button
+          class="ghost icon"
+          aria-label="Redo"
+          data-tip="Redo"
+          disabled={not document.can_redo}
+          on.click={document.redo()}
+        >
+          <Icon name={icons.redo_2}/>
+        </button>
+      </div>
     </header>
     <main>
       <tabs.Panel id="steps"><Workbench/></tabs.Panel>
     </main>
+    <toasts.ToastList/>
+    <tooltips.Tooltips/>
   </div>
 }

@@ -9,3 +9,7 @@ pub fn reasons(tab: BrowserTab) -> List<Text> { tab.texts(css(".verdict li")) }
 pub fn card(tab: BrowserTab, name: Str) -> List<Text> {
   tab.texts(css("[data-check={name}] :is(.figure, .forces)"))
 }
+
+pub fn select_wall(tab: BrowserTab, number: Int) { tab.press_in("Wall W{number}", "enter") }
+
+pub fn worth(tab: BrowserTab) -> List<Text> { tab.texts(css(".worth p")) }

@@ -1,6 +1,6 @@
 // How the page writes the survey's terms and figures.
 import ./rules/balance { Balance }
-import ./rules/wall { Axis, Level, WallNumber }
+import ./rules/wall { Axis, Design, Finding, Level, Origin, WallNumber }
 
 pub table floor(level: Level) -> Str {
   :ground => "Ground floor"
@@ -15,6 +15,30 @@ pub table direction(axis: Axis) -> Str {
 pub fn check_name(level: Level, axis: Axis) -> Text { "{floor(level)}, {direction(axis)}" }
 
 pub fn wall_name(number: WallNumber) -> Text { "W{number}" }
+
+pub const not_seen = "Not inspected"
+
+pub fn finding(found: Finding) -> Text {
+  if found == Finding {} { return not_seen }
+  construction = found.construction?.label else "Construction not inspected"
+  joints = found.joints?.label else "joints not inspected"
+  decay = found.decay?.label else "decay not inspected"
+  "{construction}, {joints.lower_ascii()}, {decay.lower_ascii()}"
+}
+
+fn design(plan: Design) -> Text {
+  "{plan.construction.label}, {plan.joints.label}".lower_ascii()
+}
+
+pub fn work(origin: Origin) -> Text {
+  match origin {
+    :existing(_, :keep) => "Keep"
+    :existing(_, :repair) => "Repair, and fit hold-down bolts"
+    :existing(_, :replace(plan)) => "Replace with {design(plan)}"
+    :existing(_, :remove) => "Demolish"
+    :added(plan) => "Build in {design(plan)}"
+  }
+}
 
 pub fn millimeters(length: Int) -> Text { "{length.with_commas()} mm" }
 

@@ -1,5 +1,3 @@
-.plan { display: block; width: 100%; }
-
 text { font-size: 15px; dominant-baseline: central; fill: var(--muted-foreground); }
 
 .floor { fill: var(--floor); stroke: var(--floor-edge); stroke-width: 1.5; }
@@ -19,6 +17,9 @@ text { font-size: 15px; dominant-baseline: central; fill: var(--muted-foreground
 .wall[data-look="removed"] .body { stroke-dasharray: 2 4; stroke-width: 4; }
 .wall text { fill: currentColor; font-weight: 600; }
 .wall .halo { stroke: transparent; stroke-width: 24; stroke-linecap: round; }
+.wall[role="button"] { cursor: pointer; outline: none; }
+.wall[role="button"]:hover .halo { stroke: color-mix(in srgb, currentColor 12%, transparent); }
+.wall[role="button"]:is([aria-pressed="true"], :focus-visible) .halo { stroke: color-mix(in srgb, currentColor 28%, transparent); }
 
 .centers { pointer-events: none; }
 .zone { fill: var(--good); fill-opacity: 0.14; stroke: var(--good); stroke-dasharray: 4 3; }

@@ -3,6 +3,7 @@
 import json { Json }
 import storage
 import time
+import extra/undo
 import ../example
 import ../rules/survey { Survey }
 
@@ -28,7 +29,31 @@ fn example_document() -> Document {
   Document { details: heading, survey: example.survey() }
 }
 
-live store = storage.slot("survey", example_document(), area: :unsent)
+var history = undo.History<Document>.new(max_steps: 200)
+
+// Undoing past another tab's change would erase it, so that change ends the history.
+live store =
+  storage.slot("survey", example_document(), area: :unsent, on.outside_change: @history.clear())
 
 pub live details = @store.value.details
 pub live survey = @store.value.survey
+pub live can_undo = @history.can_undo()
+pub live can_redo = @history.can_redo()
+
+// Makes one step that can be undone, unless it fails or changes nothing.
+pub fn change<R: Owned, E>(make_change: pure fn(edit Document) -> R fails E) -> R fails E {
+  before = copy @store.value
+  result = @store.change(make_change)
+  if @store.value != before { @history.record(before) }
+  result
+}
+
+pub fn undo() {
+  var document = copy @store.value
+  if @history.undo(edit document) { @store.set(document) }
+}
+
+pub fn redo() {
+  var document = copy @store.value
+  if @history.redo(edit document) { @store.set(document) }
+}

@@ -6,6 +6,7 @@
 .sheet { padding: 0.85rem 1rem; border: 1px solid var(--border); border-radius: var(--radius); background: var(--card); }
 
 .board { grid-area: board; display: grid; gap: 0.5rem; align-content: start; }
+.panel { grid-area: panel; outline: none; }
 .results { grid-area: results; display: grid; gap: 0.5rem; align-content: start; }
 
 .toolbar { display: flex; flex-wrap: wrap; align-items: center; gap: 0.4rem; }

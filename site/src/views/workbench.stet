@@ -1,23 +1,31 @@
 // The screen on which a survey is filled in: the plan, with the results beside it.
 import ../plan/drawing
+import ../plan/editor { Editor }
 import ../state/document
 import ../state/workspace
 import ../words
 import ./gauges
+import ./guide { Guide }
 import ./verdict
+import ./wall_panel { WallPanel }
 
 pub view Workbench() {
-  live stage = workspace.step.stage
-
   <div class="workbench">
     <section class="sheet board" aria-label="Plan">
       <div class="toolbar"><FloorChoice/></div>
-      <drawing.Plan survey={document.survey} level={workspace.level} stage={@stage}/>
-      <drawing.Legend stage={@stage}/>
+      <Editor/>
+      <drawing.Legend stage={workspace.stage}/>
+    </section>
+    <section class="sheet panel" id="panel" tabindex="-1" aria-label="Editor">
+      if workspace.selected is some(wall) {
+        <WallPanel key={(wall.number, workspace.stage)} wall={wall}/>
+      } else {
+        <Guide/>
+      }
     </section>
     <aside class="results" aria-label="Results">
-      <verdict.Summary survey={document.survey} stage={@stage}/>
-      <gauges.Cards survey={document.survey} stage={@stage}/>
+      <verdict.Summary survey={document.survey} stage={workspace.stage}/>
+      <gauges.Cards survey={document.survey} stage={workspace.stage}/>
     </aside>
   </div>
 }

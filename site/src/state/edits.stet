@@ -1,0 +1,55 @@
+// The changes that the page's controls make to the survey.
+import widgets/toasts
+import ../rules/coefficients { Roof }
+import ../rules/house { House }
+import ../rules/survey { Refusal }
+import ../rules/wall { Design, Origin, Wall, WallNumber, most_walls }
+import ../words
+import ./document
+import ./workspace
+
+pub const usual_design = Design { construction: :plywood, joints: :hold_downs }
+
+pub fn change_wall(wall: Wall) { document.change(it => it.survey.change_wall(wall)) }
+
+// This can't be refused, unless another tab has just changed the survey.
+pub fn describe_wall(wall: Wall, origin: Origin) {
+  change_wall(Wall { ..wall, origin }) catch refusal { report(refusal) }
+}
+
+pub fn delete_wall(wall: Wall) {
+  document.change(it => it.survey.delete_wall(wall.number))
+  workspace.deselect()
+  toasts.show("{words.wall_name(wall.number)} is deleted. Undo brings it back.")
+}
+
+pub fn change_house(house: House) { document.change(it => it.survey.change_house(house)) }
+
+pub fn propose_roof(new_roof: Roof?) {
+  change_house(House { ..document.survey.house, new_roof }) catch refusal { report(refusal) }
+}
+
+pub fn report(refusal: Refusal) { toasts.show(explain(refusal), kind: :error) }
+
+pub fn explain(refusal: Refusal) -> Text {
+  match refusal {
+    :outside_floor => "That would put the wall outside the floor."
+    :overlaps(number) => explain_overlap(number)
+    :too_many_walls => "A survey holds up to {most_walls} walls."
+    :no_such_wall => "That wall has been deleted."
+    :overhang => "The upper floor has to be within the ground floor."
+    :strands(number) =>
+      "That would leave {words.wall_name(number)} outside its floor. Move or delete it first."
+  }
+}
+
+fn explain_overlap(number: WallNumber) -> Text {
+  name = words.wall_name(number)
+  is_proposed = document.survey.wall(number)?.origin is some(:added(_))
+  match (workspace.stage, is_proposed) {
+    (:before, true) => "That would overlap {name}, a new wall in the proposal."
+    (:after, false) =>
+      "That would overlap {name}. To put a new wall there, select {name} and replace it."
+    else => "That would overlap {name}."
+  }
+}
