@@ -12,6 +12,12 @@ pub table direction(axis: Axis) -> Str {
   :y => "north–south"
 }
 
+// The side of a floor that positions along this axis are measured from.
+pub table edge(axis: Axis) -> Str {
+  :x => "west"
+  :y => "south"
+}
+
 pub fn check_name(level: Level, axis: Axis) -> Text { "{floor(level)}, {direction(axis)}" }
 
 pub fn wall_name(number: WallNumber) -> Text { "W{number}" }

@@ -3,12 +3,24 @@ import widgets/toasts
 import ../rules/coefficients { Roof }
 import ../rules/house { House }
 import ../rules/survey { Refusal }
-import ../rules/wall { Design, Origin, Wall, WallNumber, most_walls }
+import ../rules/wall { Design, Finding, Origin, Place, Wall, WallNumber, most_walls }
 import ../words
 import ./document
 import ./workspace
 
 pub const usual_design = Design { construction: :plywood, joints: :hold_downs }
+
+// In the survey, a wall starts out uninspected. In the proposal, it's a new one.
+pub fn add_wall(place: Place) {
+  origin: Origin = if workspace.stage == :before {
+    :existing(Finding {}, :keep)
+  } else {
+    :added(usual_design)
+  }
+
+  number = document.change(it => it.survey.add_wall(place, origin))
+  workspace.select(Wall { number, place, origin })
+}
 
 pub fn change_wall(wall: Wall) { document.change(it => it.survey.change_wall(wall)) }
 

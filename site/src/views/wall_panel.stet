@@ -6,6 +6,7 @@ import ../state/document
 import ../state/edits
 import ../state/workspace
 import ../words
+import ./place_form { PlaceForm }
 
 pub view WallPanel(wall: Wall) {
   name = words.wall_name(wall.number)
@@ -40,6 +41,7 @@ pub view WallPanel(wall: Wall) {
     }
     <Worth wall={wall} stage={workspace.stage}/>
     if workspace.can_move(wall) {
+      <PlaceForm wall={wall}/>
       <button class="small" on.click={edits.delete_wall(wall)}>
         <Icon name={icons.trash_2}/>"Delete {name}"
       </button>

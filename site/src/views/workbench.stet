@@ -6,13 +6,14 @@ import ../state/workspace
 import ../words
 import ./gauges
 import ./guide { Guide }
+import ./place_form { AddWallButton }
 import ./verdict
 import ./wall_panel { WallPanel }
 
 pub view Workbench() {
   <div class="workbench">
     <section class="sheet board" aria-label="Plan">
-      <div class="toolbar"><FloorChoice/></div>
+      <div class="toolbar"><FloorChoice/><AddWallButton/></div>
       <Editor/>
       <drawing.Legend stage={workspace.stage}/>
     </section>

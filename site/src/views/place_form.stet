@@ -1,0 +1,98 @@
+// Where a wall is, in figures, for a wall that's off the grid or a person without a pointer.
+import icons { Icon }
+import widgets/dialog
+import ../rules/wall { Axis, Level, Place, Wall, longest_side, shortest_wall }
+import ../state/edits
+import ../state/workspace
+import ../words
+import ./fields { LengthField, attempt, read_length }
+
+// A place as it's being typed.
+data Entry { axis: Axis, line: Int?, start: Int?, length: Int? }
+
+fn Entry.of(place: Place) -> Entry {
+  Entry { axis: place.axis, line: place.line, start: place.start, length: place.length }
+}
+
+fn Entry.place(self, level: Level) -> Place {
+  Place {
+    level,
+    axis: @axis,
+    line: read_length(@line, "position", 0, longest_side),
+    start: read_length(@start, "start", 0, longest_side),
+    length: read_length(@length, "length", shortest_wall, longest_side),
+  }
+}
+
+view EntryFields(edit entry: Entry) {
+  <div class="pair">
+    <label>
+      "Direction"
+      <select value={edit @entry.axis}>
+        <option value="x">"East–west"</option>
+        <option value="y">"North–south"</option>
+      </select>
+    </label>
+    <LengthField label="Length" length={edit @entry.length}/>
+    <LengthField label="From the {words.edge(@entry.axis.other())} side" length={edit @entry.line}/>
+    <LengthField label="Starts from {words.edge(@entry.axis)}" length={edit @entry.start}/>
+  </div>
+}
+
+// An entry that's refused stays in its fields, since changing another of them may put it right.
+pub view PlaceForm(wall: Wall) {
+  var entry = Entry.of(wall.place)
+  var problem: Text? = none
+
+  task follow_the_wall {
+    restart on wall.place
+
+    (@entry, @problem) = (Entry.of(wall.place), none)
+  }
+
+  fn apply() {
+    @problem =
+      attempt(() => edits.change_wall(Wall { ..wall, place: @entry.place(wall.place.level) }))
+  }
+
+  <form aria-label="Position" on.change={apply()} on.submit={apply()}>
+    <EntryFields entry={edit @entry}/>
+    if @problem is some(message) {
+      <p class="problem" role="alert">"{message} The wall hasn't moved."</p>
+    }
+  </form>
+}
+
+pub view AddWallButton() {
+  var is_open = false
+
+  <button class="small" on.click={@is_open = true}><Icon name={icons.plus}/>"Add a wall"</button>
+  if @is_open { <AddWallDialog on.close={@is_open = false}/> }
+}
+
+view AddWallDialog(on.close) {
+  var entry = Entry { axis: :x, line: 0, start: 0, length: 910 }
+  var problem: Text? = none
+
+  fn add() {
+    @problem = attempt(() => edits.add_wall(@entry.place(workspace.level)))
+    if @problem is none { on.close() }
+  }
+
+  <dialog.Dialog aria-label="New wall" on.close={on.close()}>
+    <form on.submit={add()}>
+      <h2>
+        if workspace.stage == :before { "Add an existing wall" } else { "Propose a new wall" }
+      </h2>
+      <p class="muted">
+        "Measure from the southwest corner of the {words.floor(workspace.level).lower_ascii()}."
+      </p>
+      <EntryFields entry={edit @entry}/>
+      if @problem is some(message) { <p class="problem" role="alert">{message}</p> }
+      <footer>
+        <button type="button" on.click={on.close()}>"Cancel"</button>
+        <button class="primary">"Add"</button>
+      </footer>
+    </form>
+  </dialog.Dialog>
+}
