@@ -1,18 +1,43 @@
 // A survey of a timber house's bracing, before and after an earthquake retrofit.
 import icons { Icon }
 import site
+import widgets/shortcuts
 import widgets/tabs
 import widgets/toasts
 import widgets/tooltips
 import ./state/document
+import ./state/dragging
+import ./state/edits
 import ./state/workspace { Step }
 import ./views/verdict
 import ./views/workbench { Workbench }
 
 const config = site.Config { base: "./" }
 
+type Command = undo | redo | delete | escape
+
+live commands = [
+  shortcuts.Command { id: Command.undo, label: "Undo", keys: "mod+z" },
+  shortcuts.Command { id: Command.redo, label: "Redo", keys: "mod+shift+z" },
+  shortcuts.Command { id: Command.delete, label: "Delete the selected wall", keys: "delete" },
+  shortcuts.Command { id: Command.escape, label: "Cancel a drag, or deselect", keys: "escape" },
+]
+
+fn run(command: Command) {
+  match command {
+    :undo => document.undo()
+    :redo => document.redo()
+    :delete => if workspace.selected is some(wall) and workspace.can_move(wall) {
+      edits.delete_wall(wall)
+    }
+    :escape => if dragging.is_dragging { dragging.cancel() } else { workspace.deselect() }
+  }
+}
+
 view Page() {
-  <div class="app">
+  var listener = shortcuts.Listener()
+
+  <div class="app" on.keydown={if @listener.press(event, @commands) is some(id) { run(id) }}>
     <header class="masthead">
       <h1><Icon name={icons.house}/>"Timber House Bracing Survey"</h1>
       <tabs.Tabs

@@ -1,6 +1,6 @@
 // How the page writes the survey's terms and figures.
 import ./rules/balance { Balance }
-import ./rules/wall { Axis, Design, Finding, Level, Origin, WallNumber }
+import ./rules/wall { Axis, Design, Finding, Level, Origin, Place, WallNumber }
 
 pub table floor(level: Level) -> Str {
   :ground => "Ground floor"
@@ -21,6 +21,10 @@ pub table edge(axis: Axis) -> Str {
 pub fn check_name(level: Level, axis: Axis) -> Text { "{floor(level)}, {direction(axis)}" }
 
 pub fn wall_name(number: WallNumber) -> Text { "W{number}" }
+
+pub fn place(at: Place) -> Text {
+  "{millimeters(at.length)} long, {millimeters(at.line)} from the {edge(at.axis.other())} side"
+}
 
 pub const not_seen = "Not inspected"
 

@@ -98,14 +98,14 @@ pub view WallMark(frame: Frame, wall: Wall, stage: Stage, ...g) {
     <line class="body" x1={at.x1} y1={at.y1} x2={at.x2} y2={at.y2} stroke-width={thickness}/>
     // The name goes on the inner side of a north–south wall, clear of the ruler.
     match (wall.place.axis, is_past_middle) {
-      (:x, true) => <text x={x} y={y - 17.0} text-anchor="middle">
+      (:x, true) => <text x={x} y={y - 19.0} text-anchor="middle">
         {words.wall_name(wall.number)}
       </text>
-      (:x, false) => <text x={x} y={y + 18.0} text-anchor="middle">
+      (:x, false) => <text x={x} y={y + 20.0} text-anchor="middle">
         {words.wall_name(wall.number)}
       </text>
-      (:y, true) => <text x={x - 11.0} y={y} text-anchor="end">{words.wall_name(wall.number)}</text>
-      (:y, false) => <text x={x + 11.0} y={y}>{words.wall_name(wall.number)}</text>
+      (:y, true) => <text x={x - 13.0} y={y} text-anchor="end">{words.wall_name(wall.number)}</text>
+      (:y, false) => <text x={x + 13.0} y={y}>{words.wall_name(wall.number)}</text>
     }
   </g>
 }

@@ -1,6 +1,6 @@
 // Fits a floor into the drawing. Both floors get the ground floor's scale, so they line up.
 import ../rules/house { House, Outline }
-import ../rules/wall { Level, Place }
+import ../rules/wall { Axis, Level, Place, longest_side }
 
 // The drawing's own size. The margins leave room for the rulers and the walls' names.
 pub const width = 760.0
@@ -41,6 +41,22 @@ fn tidy(position: F64) -> F64 { (position * 10.0).round() / 10.0 }
 pub fn Frame.x(self, east: Int) -> F64 { tidy(@left + F64(east) * @scale) }
 pub fn Frame.y(self, north: Int) -> F64 { tidy(@bottom - F64(north) * @scale) }
 pub fn Frame.span(self, length: Int) -> F64 { tidy(F64(length) * @scale) }
+
+// A point on the plan, in millimeters from the floor's corner. It may be off the floor.
+pub data Spot { east: Int, north: Int }
+
+pub fn Spot.along(self, axis: Axis) -> Int {
+  if axis == :x { @east } else { @north }
+}
+
+// The millimeters that a distance in the drawing stands for.
+pub fn Frame.length(self, span: F64) -> Int {
+  (span / @scale).round().to_int_clamped(-2 * longest_side, 2 * longest_side)
+}
+
+pub fn Frame.spot(self, x: F64, y: F64) -> Spot {
+  Spot { east: @length(x - @left), north: @length(@bottom - y) }
+}
 
 pub data Segment { x1: F64, y1: F64, x2: F64, y2: F64 }
 

@@ -3,7 +3,7 @@ import widgets/toasts
 import ../rules/coefficients { Roof }
 import ../rules/house { House }
 import ../rules/survey { Refusal }
-import ../rules/wall { Design, Finding, Origin, Place, Wall, WallNumber, most_walls }
+import ../rules/wall { Design, Finding, Origin, Place, Stage, Wall, WallNumber, most_walls }
 import ../words
 import ./document
 import ./workspace
@@ -11,13 +11,12 @@ import ./workspace
 pub const usual_design = Design { construction: :plywood, joints: :hold_downs }
 
 // In the survey, a wall starts out uninspected. In the proposal, it's a new one.
-pub fn add_wall(place: Place) {
-  origin: Origin = if workspace.stage == :before {
-    :existing(Finding {}, :keep)
-  } else {
-    :added(usual_design)
-  }
+pub fn new_origin(stage: Stage) -> Origin {
+  if stage == :before { :existing(Finding {}, :keep) } else { :added(usual_design) }
+}
 
+pub fn add_wall(place: Place) {
+  origin = new_origin(workspace.stage)
   number = document.change(it => it.survey.add_wall(place, origin))
   workspace.select(Wall { number, place, origin })
 }

@@ -11,6 +11,10 @@
 
 .toolbar { display: flex; flex-wrap: wrap; align-items: center; gap: 0.4rem; }
 
+@media not (any-pointer: coarse) {
+  .touch-only { display: none; }
+}
+
 @media (max-width: 1120px) {
   .workbench { grid-template: "panel board" "results results" "schedule schedule" / 17.5rem minmax(0, 1fr); }
 }

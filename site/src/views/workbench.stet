@@ -2,6 +2,7 @@
 import ../plan/drawing
 import ../plan/editor { Editor }
 import ../state/document
+import ../state/dragging
 import ../state/workspace
 import ../words
 import ./gauges
@@ -11,10 +12,18 @@ import ./verdict
 import ./wall_panel { WallPanel }
 
 pub view Workbench() {
+  var takes_touch = false
+
   <div class="workbench">
     <section class="sheet board" aria-label="Plan">
-      <div class="toolbar"><FloorChoice/><AddWallButton/></div>
-      <Editor/>
+      <div class="toolbar">
+        <FloorChoice/>
+        <AddWallButton/>
+        <label class="touch-only">
+          <input type="checkbox" role="switch" checked={edit @takes_touch}/>"Draw by touch"
+        </label>
+      </div>
+      <Editor takes_touch={@takes_touch}/>
       <drawing.Legend stage={workspace.stage}/>
     </section>
     <section class="sheet panel" id="panel" tabindex="-1" aria-label="Editor">
@@ -25,8 +34,8 @@ pub view Workbench() {
       }
     </section>
     <aside class="results" aria-label="Results">
-      <verdict.Summary survey={document.survey} stage={workspace.stage}/>
-      <gauges.Cards survey={document.survey} stage={workspace.stage}/>
+      <verdict.Summary survey={dragging.shown_survey} stage={workspace.stage}/>
+      <gauges.Cards survey={dragging.shown_survey} stage={workspace.stage}/>
     </aside>
   </div>
 }

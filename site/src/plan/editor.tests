@@ -1,0 +1,112 @@
+import test_tabs { BrowserTab, css, open_blank_tab, open_tab }
+import ../helpers { card, headline, select_wall, wall_ends, worth }
+
+with test_tabs
+
+const plan = css(".plan")
+
+// Where a point on the example's ground floor is in the drawing, given in millimeters.
+fn drawn_at(east: Int, north: Int) -> (F64, F64) {
+  scale = 604.0 / 10_010.0
+  (78.0 + F64(east) * scale, 485.6 - F64(north) * scale)
+}
+
+fn point(tab: BrowserTab, east: Int, north: Int) {
+  (x, y) = drawn_at(east, north)
+  tab.point_at(plan, x, y)
+}
+
+fn begin_drag(tab: BrowserTab, from: (Int, Int), to: (Int, Int)) {
+  point(tab, from.0, from.1)
+  tab.pointer_down()
+  point(tab, to.0, to.1)
+}
+
+fn drag(tab: BrowserTab, from: (Int, Int), to: (Int, Int)) {
+  begin_drag(tab, from, to)
+  tab.pointer_up()
+}
+
+fn wall_count(tab: BrowserTab) -> Int { tab.count(css(".plan .wall")) }
+
+test "the figures follow a wall as it's drawn, and it's saved when it's let go" {
+  tab = open_tab("/")
+  begin_drag(tab, (1850, 40), (3600, -90))
+  expect tab.is_visible("1,820 mm long, 0 mm from the south side")
+  expect card(tab, "ground-x")[2].starts_with("Holds 58.28 kN")  // 48.818 + 5.2 × 1.82
+  expect tab.is_disabled("Undo")
+  tab.pointer_up()
+  expect wall_ends(tab, 25) == "187.8,485.6 297.6,485.6"
+  expect worth(tab)[0] == "0.00 → 9.46 kN"
+  expect headline(tab) == "Strong enough and balanced"
+  tab.press("ctrl+z")
+  expect wall_count(tab) == 17 and tab.is_disabled("Undo")
+}
+
+test "a click selects the nearest wall or none, even with a shaky hand" {
+  tab = open_tab("/")
+  drag(tab, (650, 60), (720, 60))
+  expect worth(tab)[0] == "4.65 kN"
+  drag(tab, (4500, 2700), (4500, 2700))
+  expect worth(tab) == [] and wall_count(tab) == 17
+}
+
+test "a wall can't be drawn over another" {
+  tab = open_tab("/")
+  begin_drag(tab, (2730, 0), (910, 0))
+  expect tab.is_visible("A wall can't go here")
+  expect card(tab, "ground-x")[2].starts_with("Holds 48.81 kN")
+  tab.pointer_up()
+  expect tab.has_text(css(".toast"), "That would overlap W1.") and wall_count(tab) == 17
+}
+
+test "a drag that's interrupted draws nothing" {
+  tab = open_tab("/")
+  select_wall(tab, 2)
+  tab.click("Demolish")
+  begin_drag(tab, (1820, 0), (3640, 0))
+  expect wall_count(tab) == 18
+  tab.press(each("escape", "ctrl+z"))
+  tab.pointer_up()
+  expect wall_count(tab) == 17
+}
+
+test "a new wall is moved by its grip, and an old one can't be moved by a proposal" {
+  tab = open_tab("/")
+  select_wall(tab, 24)
+  drag(tab, (6825, 7280), (6825, 0))
+  expect wall_ends(tab, 24) == "462.4,485.6 517.3,485.6"
+  expect tab.value("From the south side") == "0"
+
+  select_wall(tab, 5)
+  drag(tab, (910, 3640), (910, 2730))
+  expect wall_ends(tab, 5) == "78,266 187.8,266"
+  tab.press("delete")
+  select_wall(tab, 5)
+  tab.press("delete")
+  expect wall_count(tab) == 17
+}
+
+test "a finger draws only when it's asked to, and a second finger doesn't disturb it" {
+  tab = open_blank_tab()
+  tab.add_touch_screen()
+  tab.visit("/")
+  (from, to, other) = (drawn_at(1820, 0), drawn_at(3640, 0), drawn_at(5000, 3000))
+  tab.finger_down(plan, from.0, from.1)
+  tab.finger_move(plan, to.0, to.1)
+  tab.finger_up()
+  expect wall_count(tab) == 17
+
+  tab.click("Draw by touch")
+  tab.finger_down(plan, from.0, from.1)
+  tab.finger_move(plan, to.0, to.1)
+  tab.cancel_touch()
+  expect wall_count(tab) == 17
+
+  tab.finger_down(plan, from.0, from.1)
+  tab.finger_down(plan, other.0, other.1, finger: 2)
+  tab.finger_move(plan, to.0, to.1)
+  tab.finger_up(finger: 2)
+  tab.finger_up()
+  expect wall_ends(tab, 25) == "187.8,485.6 297.6,485.6"
+}

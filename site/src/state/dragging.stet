@@ -1,0 +1,119 @@
+// The drag that's under way on the plan. Nothing is saved until it ends.
+import ../plan/drawing
+import ../plan/frame { Frame, Spot }
+import ../plan/gesture
+import ../rules/survey { Survey }
+import ../rules/wall { Level, Origin, Place, Wall }
+import ./document
+import ./edits
+import ./workspace
+
+// A press is a click until the pointer has gone this far, in the drawing's units.
+const click_slack = 8.0
+
+// `held` is the wall that's being moved, or none if one is being drawn.
+data Drag { pointer: Int, from: Spot, to: Spot, held: Wall?, has_moved: Bool = false }
+
+var drag: Drag? = none
+
+pub live floor = Frame(document.survey.house, workspace.level)
+pub live is_dragging = @drag is not none
+
+// Where the wall would be if the drag ended now.
+pub live place = if @drag is some(drag) { destination(drag, @floor, workspace.level) } else { none }
+
+// The survey with the wall in that place, or none if it can't go there.
+pub live preview = if @place is some(place) {
+  with_wall(document.survey, place, @drag?.held, edits.new_origin(workspace.stage))
+} else {
+  none
+}
+
+// What the plan and the figures show, so that they follow the pointer.
+pub live shown_survey = @preview else document.survey
+
+fn destination(of: Drag, within: Frame, level: Level) -> Place? {
+  if not of.has_moved { return none }
+  held = of.held else return gesture.draw(within.outline, level, of.from, of.to)
+  gesture.slide(within.outline, held.place, of.from, of.to)
+}
+
+fn with_wall(take survey: Survey, at: Place, held: Wall?, origin: Origin) -> Survey? {
+  if held is some(wall) {
+    survey.change_wall(Wall { ..wall, place: at }) catch _ { return none }
+  } else {
+    _ = survey.add_wall(at, origin) catch _ { return none }
+  }
+
+  survey
+}
+
+// A finger is blunter than a mouse, so it reaches further.
+fn reach(event: PointerEvent) -> Int {
+  @floor.length(if event.touch { 26.0 } else { 12.0 })
+}
+
+pub fn spot_of(event: PointerEvent) -> Spot {
+  scale = frame.width / max(event.width, 1.0)
+  @floor.spot(event.x * scale, event.y * scale)
+}
+
+pub fn begin(event: PointerEvent) {
+  if event.button != 0 or @drag is not none { return }
+  spot = spot_of(event)
+  var held = workspace.selected
+  if held is some(wall)
+      and not (workspace.can_move(wall) and gesture.is_at_middle(wall.place, spot, reach(event))) {
+    held = none
+  }
+
+  @drag = Drag { pointer: event.id, from: spot, to: spot, held }
+}
+
+pub fn follow(event: PointerEvent) {
+  current = @drag else return
+  if current.pointer != event.id { return }
+  to = spot_of(event)
+  distance = max((to.east - current.from.east).abs(), (to.north - current.from.north).abs())
+  @drag = Drag {
+    ..current,
+    to,
+    has_moved: current.has_moved or distance > @floor.length(click_slack),
+  }
+}
+
+pub fn finish(event: PointerEvent) {
+  if @drag?.pointer != event.id { return }
+  follow(event)
+  ended = @drag.take() else return
+  if not ended.has_moved { return select_at(ended.from, reach(event)) }
+
+  at = destination(ended, @floor, workspace.level) else return
+  put_down(ended.held, at) catch refusal { edits.report(refusal) }
+}
+
+fn put_down(held: Wall?, at: Place) {
+  if held is some(wall) {
+    edits.change_wall(Wall { ..wall, place: at })
+  } else {
+    edits.add_wall(at)
+  }
+}
+
+fn select_at(spot: Spot, within: Int) {
+  walls = drawing.walls_on(document.survey, workspace.level, workspace.stage)
+  if gesture.nearest_wall(walls, spot, within) is some(wall) {
+    workspace.select(wall)
+  } else {
+    workspace.deselect()
+  }
+}
+
+pub fn cancel() { @drag = none }
+
+// A key or another tab can change the plan under a drag, which then no longer means what it did.
+task drop_stale_drag {
+  restart on document.survey, workspace.level, workspace.step
+
+  cancel()
+}
