@@ -1,6 +1,7 @@
 // A survey of a timber house's bracing, before and after an earthquake retrofit.
 import icons { Icon }
 import site
+import widgets/dialog
 import widgets/shortcuts
 import widgets/tabs
 import widgets/toasts
@@ -74,6 +75,7 @@ view Page() {
     <main>
       <tabs.Panel id="steps"><Workbench/></tabs.Panel>
     </main>
+    <dialog.ConfirmDialog/>
     <toasts.ToastList/>
     <tooltips.Tooltips/>
   </div>

@@ -25,3 +25,5 @@ pub fn wall_ends(tab: BrowserTab, number: Int) -> Text {
   at = ["x1", "y1", "x2", "y2"].map(name => tab.attribute(body, name) else "missing")
   "{at[0]},{at[1]} {at[2]},{at[3]}"
 }
+
+pub fn problems(tab: BrowserTab) -> List<Text> { tab.texts(css(".problem")) }

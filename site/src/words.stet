@@ -1,5 +1,6 @@
 // How the page writes the survey's terms and figures.
 import ./rules/balance { Balance }
+import ./rules/coefficients { Roof }
 import ./rules/wall { Axis, Design, Finding, Level, Origin, Place, WallNumber }
 
 pub table floor(level: Level) -> Str {
@@ -51,6 +52,12 @@ pub fn work(origin: Origin) -> Text {
 }
 
 pub fn millimeters(length: Int) -> Text { "{length.with_commas()} mm" }
+
+pub fn area(square_millimeters: Int) -> Text {
+  "{hundredths((square_millimeters + 5000) / 10_000)} m²"
+}
+
+pub fn roof(kind: Roof) -> Text { "{kind.label}, {demand(kind.weight)} kN/m²" }
 
 // Writes a count of hundredths, such as a score.
 pub fn hundredths(count: Int) -> Text { "{count / 100}.{(count % 100).zero_pad(2)}" }

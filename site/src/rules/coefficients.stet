@@ -55,9 +55,9 @@ pub table Zone | label: Str | factor: Percent {
 }
 
 // This factor is a percentage too.
-pub table Soil | label: Str         | factor: u8 {
-  firm         | "Firm or ordinary" | 100
-  soft         | "Very soft"        | 150
+pub table Soil | label: Str  | factor: u8 {
+  firm         | "Ordinary"  | 100
+  soft         | "Very soft" | 150
 }
 
 // The largest eccentricity ratio that counts as balanced, in thousandths.

@@ -1,6 +1,5 @@
 // The changes that the page's controls make to the survey.
 import widgets/toasts
-import ../rules/coefficients { Roof }
 import ../rules/house { House }
 import ../rules/survey { Refusal }
 import ../rules/wall { Design, Finding, Origin, Place, Stage, Wall, WallNumber, most_walls }
@@ -36,8 +35,9 @@ pub fn delete_wall(wall: Wall) {
 
 pub fn change_house(house: House) { document.change(it => it.survey.change_house(house)) }
 
-pub fn propose_roof(new_roof: Roof?) {
-  change_house(House { ..document.survey.house, new_roof }) catch refusal { report(refusal) }
+// This is for a change that leaves every wall on its floor.
+pub fn describe_house(house: House) {
+  change_house(house) catch refusal { report(refusal) }
 }
 
 pub fn report(refusal: Refusal) { toasts.show(explain(refusal), kind: :error) }

@@ -4,6 +4,7 @@ import ../rules/wall { Level, Stage, Wall, WallNumber }
 import ./document
 
 pub table Step | label: Str | stage: Stage {
+  house        | "House"    | :before
   walls        | "As found" | :before
   proposal     | "Proposal" | :after
 }
@@ -20,7 +21,11 @@ pub live level = if document.survey.house.has(@chosen_level) { @chosen_level } e
 pub live selected =
   drawing.walls_on(document.survey, @level, @stage).first_where(wall => wall.number == @chosen_wall)
 
-pub fn go_to(next: Step) { @step = next }
+// A wall stays selected between the survey and the proposal, which are the steps that can show it.
+pub fn go_to(next: Step) {
+  @step = next
+  if next is not :walls | :proposal { deselect() }
+}
 
 pub fn show_floor(next: Level) { (@chosen_level, @chosen_wall) = (next, none) }
 

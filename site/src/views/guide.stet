@@ -1,5 +1,6 @@
 // What the editor's panel shows while no wall is selected.
 import ../rules/coefficients { Roof }
+import ../rules/house { House }
 import ../rules/wall { Wall }
 import ../state/document
 import ../state/edits
@@ -42,10 +43,13 @@ view ProposalGuide() {
   </p>
   <label>
     "Roof after the work"
-    <select value={@house.new_roof} on.change={edits.propose_roof(value)}>
+    <select
+      value={@house.new_roof}
+      on.change={edits.describe_house(House { ..@house, new_roof: value })}
+    >
       <option value="">"Keep the {@house.roof.label.lower_ascii()}"</option>
       for roof in Roof.all if roof != @house.roof or roof == @house.new_roof {
-        <option value={roof.name}>{roof.label}</option>
+        <option value={roof.name}>{words.roof(roof)}</option>
       }
     </select>
   </label>

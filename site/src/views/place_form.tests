@@ -1,9 +1,7 @@
-import test_tabs { BrowserTab, css, open_tab, role }
-import ../helpers { card, enter, select_wall, wall_ends, worth }
+import test_tabs { open_tab, role }
+import ../helpers { card, enter, problems, select_wall, wall_ends, worth }
 
 with test_tabs
-
-fn problems(tab: BrowserTab) -> List<Text> { tab.texts(css(".problem")) }
 
 test "a wall that's added to the survey starts out uninspected, on the floor that's showing" {
   tab = open_tab("/")

@@ -21,5 +21,6 @@
 
 @media (max-width: 760px) {
   .workbench { grid-template: "board" "panel" "results" "schedule" / minmax(0, 1fr); }
+  .workbench[data-step="house"] { grid-template-areas: "panel" "board" "results" "schedule"; }
   .board { padding-inline: 0.5rem; }
 }

@@ -7,27 +7,26 @@ import ../state/workspace
 import ../words
 import ./gauges
 import ./guide { Guide }
+import ./house_panel { HousePanel }
 import ./place_form { AddWallButton }
 import ./verdict
 import ./wall_panel { WallPanel }
 
 pub view Workbench() {
-  var takes_touch = false
-
-  <div class="workbench">
+  <div class="workbench" data-step={workspace.step}>
     <section class="sheet board" aria-label="Plan">
-      <div class="toolbar">
-        <FloorChoice/>
-        <AddWallButton/>
-        <label class="touch-only">
-          <input type="checkbox" role="switch" checked={edit @takes_touch}/>"Draw by touch"
-        </label>
-      </div>
-      <Editor takes_touch={@takes_touch}/>
+      if workspace.step == :house {
+        <div class="toolbar"><FloorChoice/></div>
+        <drawing.Plan survey={document.survey} level={workspace.level} stage={:before}/>
+      } else {
+        <Board/>
+      }
       <drawing.Legend stage={workspace.stage}/>
     </section>
     <section class="sheet panel" id="panel" tabindex="-1" aria-label="Editor">
-      if workspace.selected is some(wall) {
+      if workspace.step == :house {
+        <HousePanel house={document.survey.house}/>
+      } else if workspace.selected is some(wall) {
         <WallPanel key={(wall.number, workspace.stage)} wall={wall}/>
       } else {
         <Guide/>
@@ -38,6 +37,19 @@ pub view Workbench() {
       <gauges.Cards survey={dragging.shown_survey} stage={workspace.stage}/>
     </aside>
   </div>
+}
+
+view Board() {
+  var takes_touch = false
+
+  <div class="toolbar">
+    <FloorChoice/>
+    <AddWallButton/>
+    <label class="touch-only">
+      <input type="checkbox" role="switch" checked={edit @takes_touch}/>"Draw by touch"
+    </label>
+  </div>
+  <Editor takes_touch={@takes_touch}/>
 }
 
 view FloorChoice() {
