@@ -61,3 +61,11 @@ main > [role="tabpanel"] { margin: 0; padding: 0; }
 .problem { color: var(--bad); }
 
 .plan { display: block; width: 100%; user-select: none; }
+
+/* The tables sit on white sheets, and are denser than usual. */
+main table { --background: var(--card); font-size: 0.82rem; }
+main table .wraps { white-space: normal; }
+
+@media (min-width: 761px), print {
+  main table :is(td, th) { height: auto; padding-block: 0.3rem; }
+}

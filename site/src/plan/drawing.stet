@@ -60,13 +60,6 @@ pub view Rectangle(frame: Frame, ...rect) {
   <rect x={frame.x(0)} y={frame.y(frame.outline.depth)} width={across} height={up} .../>
 }
 
-// The walls that a plan of this floor shows. One that's to be demolished stays, as an outline.
-pub fn walls_on(survey: Survey, level: Level, stage: Stage) -> List<Wall> {
-  survey.walls.filter(
-    wall => wall.place.level == level and (stage == :after or wall.origin is not :added(_))
-  )
-}
-
 pub table Look | label: Str {
   kept         | "Existing"
   unseen       | "Not inspected"
@@ -179,7 +172,7 @@ pub view Plan(survey: Survey, level: Level, stage: Stage) {
     aria-label="{words.floor(level)} {stage.name} the work"
   >
     <Floor house={survey.house} level={level}/>
-    for wall in walls_on(survey, level, stage) {
+    for wall in survey.walls_on(level, stage) {
       <WallMark frame={@own} wall={wall} stage={stage}/>
     }
     <Centers frame={@own} survey={survey} level={level} stage={stage}/>

@@ -9,7 +9,7 @@ import ./frame
 // Unless `takes_touch` is set, a finger scrolls the page and only a tap reaches the plan.
 pub view Editor(takes_touch: Bool) {
   live survey = dragging.shown_survey
-  live walls = drawing.walls_on(@survey, workspace.level, workspace.stage)
+  live walls = @survey.walls_on(workspace.level, workspace.stage)
   live selected = @walls.first_where(wall => wall.number == workspace.selected?.number)
 
   <svg

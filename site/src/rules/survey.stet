@@ -2,7 +2,7 @@
 // which has to keep the claims below, and a saved survey that breaks one isn't read.
 import json { Json }
 import ./house { House }
-import ./wall { Origin, Place, Wall, WallNumber, most_walls }
+import ./wall { Level, Origin, Place, Stage, Wall, WallNumber, most_walls }
 
 // Parallel walls that are closer together than a post is wide would be in the same wall.
 pub const post_width = 105
@@ -41,6 +41,10 @@ pub fn Survey.new(house: House) -> Survey {
 
 pub fn Survey.wall(self, number: WallNumber) -> Wall? {
   @walls.first_where(wall => wall.number == number)
+}
+
+pub fn Survey.walls_on(self, level: Level, stage: Stage) -> List<Wall> {
+  @walls.filter(wall => wall.place.level == level and wall.is_listed(stage))
 }
 
 // Fails if a wall can't go here. The wall that's `moving` isn't in its own way.

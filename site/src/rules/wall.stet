@@ -81,6 +81,9 @@ pub fn Wall.is_uninspected(self, stage: Stage) -> Bool {
   is_original and (finding.construction is none or finding.joints is none or finding.decay is none)
 }
 
+// A wall that's to be demolished is still listed after the work, but a new one isn't before it.
+pub fn Wall.is_listed(self, stage: Stage) -> Bool { stage == :after or @origin is not :added(_) }
+
 pub fn Wall.has_work(self) -> Bool { @origin is not :existing(_, :keep) }
 
 // Scales a figure for one meter of perfect wall to this length and condition, rounding down.

@@ -1,5 +1,4 @@
 // The drag that's under way on the plan. Nothing is saved until it ends.
-import ../plan/drawing
 import ../plan/frame { Frame, Spot }
 import ../plan/gesture
 import ../rules/survey { Survey }
@@ -101,7 +100,7 @@ fn put_down(held: Wall?, at: Place) {
 }
 
 fn select_at(spot: Spot, within: Int) {
-  walls = drawing.walls_on(document.survey, workspace.level, workspace.stage)
+  walls = document.survey.walls_on(workspace.level, workspace.stage)
   if gesture.nearest_wall(walls, spot, within) is some(wall) {
     workspace.select(wall)
   } else {

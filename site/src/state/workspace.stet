@@ -1,5 +1,4 @@
 // Where the person is in the survey: the step, the floor and the wall that's selected.
-import ../plan/drawing
 import ../rules/wall { Level, Stage, Wall, WallNumber }
 import ./document
 
@@ -19,7 +18,7 @@ pub live stage = @step.stage
 pub live level = if document.survey.house.has(@chosen_level) { @chosen_level } else { Level.ground }
 
 pub live selected =
-  drawing.walls_on(document.survey, @level, @stage).first_where(wall => wall.number == @chosen_wall)
+  document.survey.walls_on(@level, @stage).first_where(wall => wall.number == @chosen_wall)
 
 // A wall stays selected between the survey and the proposal, which are the steps that can show it.
 pub fn go_to(next: Step) {

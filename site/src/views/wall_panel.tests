@@ -39,7 +39,7 @@ test "a wall that's replaced, however often, is counted once" {
   expect worth(tab)[0] == "4.65 → 9.46 kN"
   expect card(tab, "ground-x")[2].starts_with("Holds 53.62 kN")  // 48.818 − 4.659 + 9.464
 
-  tab.type("New construction", "Plywood, both faces")
+  tab.type("New construction", "Double plywood")
   tab.double_click("Replace")
   expect card(tab, "ground-x")[2] == "Holds 62.35 kN, needs 44.85 kN"  // 48.818 − 4.659 + 18.2
   expect headline(tab) == "Strong enough and balanced"

@@ -7,6 +7,7 @@
 
 .board { grid-area: board; display: grid; gap: 0.5rem; align-content: start; }
 .panel { grid-area: panel; outline: none; }
+.schedule { grid-area: schedule; display: grid; grid-template-columns: minmax(0, 1fr); gap: 0.6rem; }
 .results { grid-area: results; display: grid; gap: 0.5rem; align-content: start; }
 
 .toolbar { display: flex; flex-wrap: wrap; align-items: center; gap: 0.4rem; }

@@ -9,6 +9,7 @@ import ./gauges
 import ./guide { Guide }
 import ./house_panel { HousePanel }
 import ./place_form { AddWallButton }
+import ./schedule { Schedule }
 import ./verdict
 import ./wall_panel { WallPanel }
 
@@ -36,6 +37,11 @@ pub view Workbench() {
       <verdict.Summary survey={dragging.shown_survey} stage={workspace.stage}/>
       <gauges.Cards survey={dragging.shown_survey} stage={workspace.stage}/>
     </aside>
+    if workspace.step != :house {
+      <section class="sheet schedule">
+        <Schedule key={workspace.stage} survey={document.survey} stage={workspace.stage}/>
+      </section>
+    }
   </div>
 }
 
