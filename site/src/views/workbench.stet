@@ -10,6 +10,7 @@ import ./guide { Guide }
 import ./house_panel { HousePanel }
 import ./place_form { AddWallButton }
 import ./schedule { Schedule }
+import ./suggestion { Suggestion }
 import ./verdict
 import ./wall_panel { WallPanel }
 
@@ -23,6 +24,7 @@ pub view Workbench() {
         <Board/>
       }
       <drawing.Legend stage={workspace.stage}/>
+      if workspace.step == :proposal { <Suggestion survey={document.survey}/> }
     </section>
     <section class="sheet panel" id="panel" tabindex="-1" aria-label="Editor">
       if workspace.step == :house {

@@ -1,0 +1,56 @@
+import ../example
+import ./house { House, Outline }
+import ./wall { Axis, Finding, Place }
+
+fn follow_advice(edit survey: Survey) -> List<Int> {
+  var numbers = List<Int>()
+  while next_step(survey) is some(advice) {
+    before = assessment.checks(survey, :after)
+    survey.change_wall(advice.wall)
+    numbers.push(advice.wall.number)
+
+    after = assessment.checks(survey, :after)
+    expect after.has(advice.outcome)
+    for i, found in before { expect after[i].is_balanced() or not found.is_balanced() }
+  }
+
+  numbers
+}
+
+test "the example is put right by its decayed south wall" {
+  var survey = example.survey()
+  expect follow_advice(edit survey) == [3]
+  expect assessment.verdict(survey, :after) == :sound
+}
+
+test "there's no advice if there's no wall that's long enough to brace" {
+  var survey = Survey(House { ground: Outline { width: 9100, depth: 9100 } })
+  expect next_step(survey) is none
+  place = Place { level: :ground, axis: :x, line: 0, start: 0, length: 500 }
+  _ = survey.add_wall(place, :existing(Finding {}, :keep))
+  expect next_step(survey) is none
+}
+
+type Module = Int where 0 <= it <= 4
+data Sketch { axis: Axis, line: Module, start: Module, origin: Origin }
+
+test "advice comes to an end, unbalances nothing, and leaves the findings alone" (
+  sketches: List<Sketch>,
+) {
+  var survey = Survey(House { ground: Outline { width: 9100, depth: 9100 } })
+  for it in sketches {
+    place = Place {
+      level: :ground,
+      axis: it.axis,
+      line: it.line * 2275,
+      start: it.start * 1820,
+      length: 1820,
+    }
+
+    _ = survey.add_wall(place, it.origin) catch :overlaps(_) { continue }
+  }
+
+  as_found = assessment.checks(survey, :before)
+  _ = follow_advice(edit survey)
+  expect assessment.checks(survey, :before) == as_found
+}

@@ -1,0 +1,40 @@
+// Offers the next step toward a proposal that passes.
+import icons { Icon }
+import ../rules/advice
+import ../rules/assessment
+import ../rules/survey { Survey }
+import ../rules/wall { Wall }
+import ../state/edits
+import ../state/workspace
+import ../words
+
+pub view Suggestion(survey: Survey) {
+  live next = advice.next_step(survey)
+
+  if @next is some(step) {
+    name = words.wall_name(step.wall.number)
+    <div class="suggestion">
+      <Icon name={icons.lightbulb}/>
+      <p>
+        <b>"{name}: {words.work(step.wall.origin)}. "</b>
+        "{words.check_name(step.outcome.level, step.outcome.axis)} would score {words.hundredths(step.outcome.score)}, with a balance of {words.ratio(step.outcome.balance)}."
+      </p>
+      // The second click of a double click would take the next suggestion unread.
+      <button class="primary small" on.click={if event.click_count < 2 { accept(step.wall) }}>
+        "Try it"
+      </button>
+    </div>
+  } else if assessment.verdict(survey, :after) is not :sound | :no_walls {
+    <div class="suggestion">
+      <Icon name={icons.lightbulb}/>
+      <p>
+        "Strengthening one more wall won't help by itself. Try new walls where there are fewest, or a lighter roof."
+      </p>
+    </div>
+  }
+}
+
+fn accept(wall: Wall) {
+  edits.describe_wall(wall, wall.origin)
+  workspace.select(wall)
+}
