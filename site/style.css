@@ -63,7 +63,8 @@ main > [role="tabpanel"] { margin: 0; padding: 0; }
 .plan { display: block; width: 100%; user-select: none; }
 
 /* The tables sit on white sheets, and are denser than usual. */
-main table { --background: var(--card); font-size: 0.82rem; }
+main { --background: var(--card); }
+main table { font-size: 0.82rem; }
 main table .wraps { white-space: normal; }
 
 @media (min-width: 761px), print {

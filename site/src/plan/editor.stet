@@ -5,6 +5,7 @@ import ../state/workspace
 import ../words
 import ./drawing
 import ./frame
+import ./shake
 
 // Unless `takes_touch` is set, a finger scrolls the page and only a tap reaches the plan.
 pub view Editor(takes_touch: Bool) {
@@ -24,7 +25,9 @@ pub view Editor(takes_touch: Bool) {
     on.pointercancel={dragging.cancel()}
   >
     <drawing.Floor house={@survey.house} level={workspace.level}/>
-    for wall in @walls { <WallButton wall={wall}/> }
+    <shake.Shaken survey={@survey}>
+      for wall in @walls { <WallButton wall={wall}/> }
+    </shake.Shaken>
     <drawing.Centers
       frame={dragging.floor}
       survey={@survey}

@@ -1,6 +1,7 @@
 // The screen on which a survey is filled in: the plan, with the results beside it.
 import ../plan/drawing
 import ../plan/editor { Editor }
+import ../plan/shake { ShakeButtons }
 import ../state/document
 import ../state/dragging
 import ../state/workspace
@@ -56,6 +57,7 @@ view Board() {
     <label class="touch-only">
       <input type="checkbox" role="switch" checked={edit @takes_touch}/>"Draw by touch"
     </label>
+    <ShakeButtons/>
   </div>
   <Editor takes_touch={@takes_touch}/>
 }
