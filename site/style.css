@@ -70,3 +70,10 @@ main table .wraps { white-space: normal; }
 @media (min-width: 761px), print {
   main table :is(td, th) { height: auto; padding-block: 0.3rem; }
 }
+
+@page { margin: 14mm; }
+
+@media print {
+  .masthead { display: none; }
+  main { padding: 0; }
+}

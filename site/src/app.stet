@@ -6,6 +6,7 @@ import widgets/shortcuts
 import widgets/tabs
 import widgets/toasts
 import widgets/tooltips
+import ./report/screen { ReportScreen }
 import ./state/document
 import ./state/dragging
 import ./state/edits
@@ -73,7 +74,9 @@ view Page() {
       </div>
     </header>
     <main>
-      <tabs.Panel id="steps"><Workbench/></tabs.Panel>
+      <tabs.Panel id="steps">
+        if workspace.step == :report { <ReportScreen/> } else { <Workbench/> }
+      </tabs.Panel>
     </main>
     <dialog.ConfirmDialog/>
     <toasts.ToastList/>

@@ -31,9 +31,12 @@ fn example_document() -> Document {
 
 var history = undo.History<Document>.new(max_steps: 200)
 
+// Whether the latest step was typing in the report's heading, which more typing then joins.
+var is_typing = false
+
 // Undoing past another tab's change would erase it, so that change ends the history.
 live store =
-  storage.slot("survey", example_document(), area: :unsent, on.outside_change: @history.clear())
+  storage.slot("survey", example_document(), area: :unsent, on.outside_change: forget_history())
 
 pub live details = @store.value.details
 pub live survey = @store.value.survey
@@ -45,12 +48,25 @@ pub fn change<R: Owned, E>(make_change: pure fn(edit Document) -> R fails E) -> 
   before = copy @store.value
   result = @store.change(make_change)
   if @store.value != before { @history.record(before) }
+  @is_typing = false
   result
+}
+
+pub fn describe(typed: Details) {
+  if not @is_typing { @history.record(@store.value) }
+  @is_typing = true
+  @store.change(it => it.details = typed)
+}
+
+fn forget_history() {
+  @history.clear()
+  @is_typing = false
 }
 
 pub fn undo() {
   var document = copy @store.value
   if @history.undo(edit document) { @store.set(document) }
+  @is_typing = false
 }
 
 pub fn redo() {

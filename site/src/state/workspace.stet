@@ -6,6 +6,7 @@ pub table Step | label: Str | stage: Stage {
   house        | "House"    | :before
   walls        | "As found" | :before
   proposal     | "Proposal" | :after
+  report       | "Report"   | :after
 }
 
 pub var step = Step.proposal

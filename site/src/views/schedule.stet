@@ -41,17 +41,17 @@ pub fn rows(survey: Survey, stage: Stage) -> List<Row> {
   survey.walls.filter(wall => wall.is_listed(stage)).sorted_by(wall => wall.number).map(row_of)
 }
 
-pub fn columns(stage: Stage, sortable: Bool) -> List<data_table.Column> {
+pub fn columns(stage: Stage) -> List<data_table.Column> {
   all = [
-    data_table.column("number", "Wall", sortable: sortable, also_shows: ["name"]),
-    data_table.column("floor", "Floor", sortable: sortable),
-    data_table.column("direction", "Direction", sortable: sortable),
+    data_table.column("number", "Wall", also_shows: ["name"]),
+    data_table.column("floor", "Floor"),
+    data_table.column("direction", "Direction"),
     data_table.column("position", "Position, mm", sortable: false),
-    data_table.column("length", "Length, mm", sortable: sortable, numeric: true),
-    data_table.column("found", "Found", sortable: sortable, cell_class: "wraps"),
-    data_table.column("work", "Work", sortable: sortable, cell_class: "wraps"),
-    data_table.column("before", "Before, kN", sortable: sortable, numeric: true, searchable: false),
-    data_table.column("after", "After, kN", sortable: sortable, numeric: true, searchable: false),
+    data_table.column("found", "Found", cell_class: "wraps"),
+    data_table.column("work", "Work", cell_class: "wraps"),
+    data_table.column("length", "Length, mm", numeric: true),
+    data_table.column("before", "Before, kN", numeric: true, searchable: false),
+    data_table.column("after", "After, kN", numeric: true, searchable: false),
   ]
   all.filter(column => stage == :after or column.field is not "work" | "after")
 }
@@ -73,7 +73,7 @@ pub fn cell_text(row: Row, field: Str) -> Text {
 }
 
 pub view Schedule(survey: Survey, stage: Stage) {
-  live table = data_table.table(rows(survey, stage), row => row.name, columns(stage, true))
+  live table = data_table.table(rows(survey, stage), row => row.name, columns(stage))
 
   fn open(number: Int) {
     workspace.select(survey.walls.first_where(wall => wall.number == number) else return)

@@ -16,9 +16,9 @@ test "a replaced wall has one row, with its strength before and after" {
     "Ground floor",
     "east–west",
     "y 7280, x 8190–10010",
-    "1,820",
     "Single brace, tenons and nails, severe decay",
     "Replace with plywood, hold-down bolts",
+    "1,820",
     "1.04",
     "9.46",
   ]

@@ -1,0 +1,100 @@
+// The example's figures here were worked out apart from this program, in floating point.
+import test_tabs { BrowserTab, css, open_tab }
+import ../helpers { headline, select_wall }
+
+with test_tabs
+
+fn open_report() -> BrowserTab {
+  tab = open_tab("/")
+  tab.click("Report")
+  tab
+}
+
+fn rows(tab: BrowserTab, title: Str) -> List<Text> {
+  table = "table[aria-label='{title}']"
+  columns = tab.count(css("{table} thead th"))
+  var found = List<Text>()
+  for cells in tab.texts(css("{table} tbody td")).chunks(columns) { found.push(cells.join(" | ")) }
+  found
+}
+
+test "the report has the verdicts and the figures for before and after" {
+  tab = open_report()
+  expect headline(tab) == "Balanced, but too weak|Stronger, but lopsided"
+  expect rows(tab, "Strength and balance") == [
+    "Ground floor, east–west | Before | Weak | 23.84 | 100% | 49.96 | 0.47 | 0.125",
+    "Ground floor, east–west | After | Weak, lopsided | 48.81 | 81% | 44.85 | 0.88 | 0.262",
+    "Ground floor, north–south | Before | Weak | 38.58 | 100% | 49.96 | 0.77 | 0.123",
+    "Ground floor, north–south | After | Passes | 45.57 | 100% | 44.85 | 1.01 | 0.125",
+    "Upper floor, east–west | Before | Weak | 19.21 | 100% | 21.15 | 0.90 | 0.021",
+    "Upper floor, east–west | After | Passes | 19.21 | 100% | 17.26 | 1.11 | 0.021",
+    "Upper floor, north–south | Before | Weak | 18.63 | 100% | 21.15 | 0.88 | 0.000",
+    "Upper floor, north–south | After | Passes | 18.63 | 100% | 17.26 | 1.08 | 0.000",
+  ]
+  expect tab.texts(css("table[aria-label='Strength and balance'] tr:nth-child(2) .problem"))
+    == ["Weak, lopsided", "0.88", "0.262"]
+}
+
+test "the report shows its working" {
+  tab = open_report()
+  expect rows(tab, "How the balance was found")[..4] == [
+    "Ground floor, east–west | Before | 3,572 | 4,046 | 3,245 | 801 | 6,460 | 0.125",
+    "Ground floor, east–west | After | 7,828 | 4,092 | 5,439 | 1,347 | 5,142 | 0.262",
+    "Ground floor, north–south | Before | 5,794 | 5,613 | 4,994 | 619 | 5,072 | 0.123",
+    "Ground floor, north–south | After | 6,842 | 5,682 | 4,995 | 687 | 5,500 | 0.125",
+  ]
+  expect rows(tab, "How the demand was found") == [
+    "Ground floor | Before | Clay tile | 249.76 | 0.20 | 1.00 | 1.00 | 49.96",
+    "Ground floor | After | Metal or slate | 224.25 | 0.20 | 1.00 | 1.00 | 44.85",
+    "Upper floor | Before | Clay tile | 75.53 | 0.28 | 1.00 | 1.00 | 21.15",
+    "Upper floor | After | Metal or slate | 61.62 | 0.28 | 1.00 | 1.00 | 17.26",
+  ]
+  expect rows(tab, "Sample coefficients")[5] == "Plywood | 5.20 | 860 | 600"
+}
+
+test "the report lists the work, what wasn't seen, and each wall once" {
+  tab = open_report()
+  expect tab.texts(css(".work li")) == [
+    "Roof: Replace clay tile with metal or slate",
+    "W7, W8, W9: Replace with plywood, hold-down bolts",
+    "W11, W16: Repair, and fit hold-down bolts",
+    "W24: Build in plywood, hold-down bolts",
+  ]
+  expect tab.is_visible("Not fully inspected, and given no strength as found: W6.")
+  expect rows(tab, "Wall schedule").size == 24
+  expect rows(tab, "Wall schedule")[23]
+    .ends_with("No wall | Build in plywood, hold-down bolts | 910 | 0.00 | 4.73")
+  plans = ["Ground floor before", "Ground floor after", "Upper floor before", "Upper floor after"]
+  expect plans.map(name => tab.count(css("[aria-label='{name} the work'] .wall"))) == [16, 17, 7, 7]
+}
+
+test "the heading follows the form, and typing is undone in one step" {
+  tab = open_tab("/")
+  select_wall(tab, 1)
+  tab.click("Demolish")
+  tab.click("Report")
+  tab.type("Name of the house", "Sato residence")
+  tab.type("Surveyed by", "K. Mori")
+  tab.type("Surveyed on", "2027-01-09")
+  expect tab.texts(css(".paper header :is(h2, dd)")) == [
+    "Sato residence",
+    "Kamakura, Kanagawa",
+    "K. Mori",
+    "Jan 9, 2027",
+    "10,010 × 7,280 mm, 72.87 m²",
+    "7,280 × 5,460 mm, 39.75 m²",
+    "2,730 from west, 1,820 from south",
+  ]
+
+  tab.click("Undo")
+  expect tab.texts(css(".paper header h2")) == ["Example house"]
+  expect tab.is_visible("W1: Demolish")
+}
+
+test "only the report is printed" {
+  tab = open_report()
+  expect tab.is_visible("Print or save as PDF") and tab.is_visible("Undo")
+  tab.set_printing(true)
+  expect not tab.is_visible("Print or save as PDF") and not tab.is_visible("Undo")
+  expect tab.is_visible("Engineer's review")
+}
