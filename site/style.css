@@ -47,6 +47,7 @@ main { max-width: 96rem; margin-inline: auto; padding: 0.85rem 1rem 3rem; }
 main > [role="tabpanel"] { margin: 0; padding: 0; }
 
 .masthead .tools { display: flex; align-items: center; }
+.masthead .tools > :last-child { margin-inline-start: 0.4rem; }
 
 /* Each of the editor's panels is a column of short groups. */
 .editor-panel { display: grid; gap: 0.85rem; }

@@ -7,39 +7,24 @@ import widgets/tabs
 import widgets/toasts
 import widgets/tooltips
 import ./report/screen { ReportScreen }
+import ./state/commands
 import ./state/document
-import ./state/dragging
-import ./state/edits
 import ./state/workspace { Step }
+import ./views/help { Help }
+import ./views/toolbar { Toolbar }
 import ./views/verdict
 import ./views/workbench { Workbench }
 
 const config = site.Config { base: "./" }
 
-type Command = undo | redo | delete | escape
-
-live commands = [
-  shortcuts.Command { id: Command.undo, label: "Undo", keys: "mod+z" },
-  shortcuts.Command { id: Command.redo, label: "Redo", keys: "mod+shift+z" },
-  shortcuts.Command { id: Command.delete, label: "Delete the selected wall", keys: "delete" },
-  shortcuts.Command { id: Command.escape, label: "Cancel a drag, or deselect", keys: "escape" },
-]
-
-fn run(command: Command) {
-  match command {
-    :undo => document.undo()
-    :redo => document.redo()
-    :delete => if workspace.selected is some(wall) and workspace.can_move(wall) {
-      edits.delete_wall(wall)
-    }
-    :escape => if dragging.is_dragging { dragging.cancel() } else { workspace.deselect() }
-  }
-}
-
 view Page() {
   var listener = shortcuts.Listener()
+  var shows_help = false
 
-  <div class="app" on.keydown={if @listener.press(event, @commands) is some(id) { run(id) }}>
+  <div
+    class="app"
+    on.keydown={if @listener.press(event, commands.all) is some(id) { commands.run(id) }}
+  >
     <header class="masthead">
       <h1><Icon name={icons.house}/>"Timber House Bracing Survey"</h1>
       <tabs.Tabs
@@ -52,32 +37,19 @@ view Page() {
         view label(step) { {step.label} }
       </tabs.Tabs>
       <verdict.Flag survey={document.survey}/>
-      <div class="tools">
-        <button
-          class="ghost icon"
-          aria-label="Undo"
-          data-tip="Undo"
-          disabled={not document.can_undo}
-          on.click={document.undo()}
-        >
-          <Icon name={icons.undo_2}/>
-        </button>
-        <button
-          class="ghost icon"
-          aria-label="Redo"
-          data-tip="Redo"
-          disabled={not document.can_redo}
-          on.click={document.redo()}
-        >
-          <Icon name={icons.redo_2}/>
-        </button>
-      </div>
+      <Toolbar on.help={@shows_help = true}/>
     </header>
     <main>
+      if document.is_unreadable {
+        <p class="alert danger" role="alert">
+          "The survey that was saved in this browser couldn't be read, so this is the example."
+        </p>
+      }
       <tabs.Panel id="steps">
         if workspace.step == :report { <ReportScreen/> } else { <Workbench/> }
       </tabs.Panel>
     </main>
+    if @shows_help { <Help on.close={@shows_help = false}/> }
     <dialog.ConfirmDialog/>
     <toasts.ToastList/>
     <tooltips.Tooltips/>

@@ -47,8 +47,9 @@ fn best_in(survey: Survey, construction: Construction) -> Advice? {
     failing.any(found => found.level == wall.place.level and found.axis == wall.place.axis)
   })
 
-  options =
-    walls.flat_map(wall => upgrades(wall, construction)).filter_map(it => try_out(survey, it, now))
+  options = walls
+    .flat_map(wall => upgrades(wall, construction))
+    .filter_map(it => try_out(copy survey, it, now))
   best = try options.min_by(option => option.shortfall)
   if best.shortfall < now.sum(shortfall) { best } else { none }
 }

@@ -5,6 +5,7 @@ import storage
 import time
 import extra/undo
 import ../example
+import ../rules/house { House, Outline }
 import ../rules/survey { Survey }
 
 // What heads the report.
@@ -19,7 +20,14 @@ pub data Details {
 pub data Document { details: Details, survey: Survey }
 pub Document is Json
 
-fn example_document() -> Document {
+// It starts as a single floor of ten modules by eight.
+pub fn blank(today: time.Date?) -> Document {
+  house = House { ground: Outline { width: 9100, depth: 7280 } }
+  empty = Survey(house) catch _ { panic("a single floor can't overhang") }
+  Document { details: Details { date: today }, survey: empty }
+}
+
+pub fn example_document() -> Document {
   heading = Details {
     name: "Example house",
     address: "Kamakura, Kanagawa",
@@ -40,6 +48,9 @@ live store =
 
 pub live details = @store.value.details
 pub live survey = @store.value.survey
+pub live is_unreadable = @store.is_unreadable
+pub live is_example = @details.name == example_document().details.name
+pub live is_untouched = @store.value == example_document() or @store.value == blank(@details.date)
 pub live can_undo = @history.can_undo()
 pub live can_redo = @history.can_redo()
 

@@ -10,6 +10,9 @@ import ../words
 pub view Guide() {
   <div class="editor-panel">
     if workspace.stage == :before { <SurveyGuide/> } else { <ProposalGuide/> }
+    if document.is_example {
+      <p class="muted">"This is an example house. Choose New survey to start your own."</p>
+    }
   </div>
 }
 

@@ -1,0 +1,93 @@
+import test_tabs { BrowserTab, css, open_blank_tab, open_tab, role }
+import ../helpers { card, enter, headline, select_wall }
+
+with test_tabs
+
+fn choose_file(tab: BrowserTab, text: Str) {
+  tab.add_file("house.json", "application/json", text.bytes)
+  tab.type(css("input[type=file]"), "house.json")
+}
+
+fn add_brace(tab: BrowserTab, direction: Str, side: Str, line: Int) {
+  tab.click("Add a wall")
+  dialog = "dialog[aria-label='New wall']"
+  tab.type(css("{dialog} select"), direction)
+  tab.type(css("{dialog} [aria-label=Length]"), "2000")
+  tab.type(css("{dialog} [aria-label='From the {side} side']"), "{line}")
+  tab.click("Add")
+  tab.type("Construction", "Single brace")
+  tab.type("Joints", "Hold-down bolts")
+  tab.type("Decay", "Sound")
+}
+
+test "a survey from a blank page to a flagged proposal" {
+  tab = open_tab("/")
+  expect tab.count(css(".flag")) == 1
+  tab.click("New survey")
+  expect headline(tab) == "No walls yet" and tab.count(css(".flag")) == 0
+  enter(tab, "Width, east–west", "8000")
+  enter(tab, "Depth, north–south", "8000")
+  tab.click("As found")
+  expect tab.is_visible("There are no walls yet.")
+  for line in [0, 8000] { add_brace(tab, "East–west", "south", line) }
+  expect headline(tab) == "Lopsided"
+  expect tab.is_visible("Ground floor, north–south: no wall counts as bracing.")
+  for line in [0, 8000] { add_brace(tab, "North–south", "west", line) }
+  expect card(tab, "ground-y") == ["0.52", "0.000", "Holds 12.80 kN, needs 24.32 kN"]
+
+  // The stiffness is 1720 on the west and 960 on the east, so its center is at 2,866.
+  tab.click("Proposal")
+  expect tab.is_visible("No work is proposed yet")
+  select_wall(tab, 3)
+  tab.click("Replace")
+  expect headline(tab) == "Stronger, but lopsided"
+  expect tab.has_text(css(".verdict"), "1,134 mm west of the weight. That's a ratio of 0.222")
+}
+
+test "a new survey asks before it replaces one that's been worked on" {
+  tab = open_tab("/")
+  select_wall(tab, 1)
+  tab.click("Demolish")
+  tab.click("New survey")
+  tab.click("Cancel")
+  expect tab.count(css(".plan .wall")) == 17
+  tab.click("New survey")
+  tab.click("Replace it")
+  expect tab.count(css(".plan .wall")) == 0
+  tab.click("Help")
+  tab.click("Open the example")
+  expect tab.count(css(".plan .wall")) == 17 and not tab.is_visible(role(:dialog))
+}
+
+test "a saved file opens in another browser" {
+  tab = open_tab("/")
+  tab.click("Try it")
+  tab.click("Save to a file")
+  saved = tab.downloads()[0]
+  expect saved.name == "Example house survey.json"
+
+  other = open_tab("/", browser: "engineer")
+  expect headline(other) == "Stronger, but lopsided"
+  choose_file(other, saved.text())
+  expect card(other, "ground-x")
+    == ["0.47 → 1.24", "0.125 → 0.122", "Holds 55.83 kN, needs 44.85 kN"]
+}
+
+test "a file that's damaged, or that breaks a rule, is refused" {
+  tab = open_tab("/")
+  tab.click("Save to a file")
+  saved = tab.downloads()[0].text()
+  choose_file(
+    tab,
+    each("", "\{}", saved.first_bytes(500), saved.replace(`"start":6370`, `"start":3640`)),
+  )
+  expect tab.has_text(css(".toast"), "That file isn't a survey") and tab.is_disabled("Undo")
+}
+
+test "a saved survey that can't be read isn't passed over in silence" {
+  tab = open_blank_tab()
+  tab.visit("/")
+  tab.store(:unsent, "survey", "\{")
+  tab.reload()
+  expect tab.has_text(css("main > .alert"), "couldn't be read")
+}
