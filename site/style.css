@@ -8,6 +8,7 @@
   --font-size: 14px;
   --font-heading: "Iowan Old Style", "Hiragino Mincho ProN", "Yu Mincho", Georgia, serif;
 
+  --background: var(--card);
   --desk: light-dark(#f5f1e8, #141311);
   --ink: light-dark(#2a2723, #e8e3d8);
   --floor: light-dark(#fbf5e4, #26231d);
@@ -38,16 +39,30 @@ body { font-variant-numeric: tabular-nums; }
 .masthead h1 { display: flex; align-items: center; gap: 0.5rem; margin: 0; font-size: 1.15rem; }
 .masthead h1 svg { color: var(--work); }
 
+.masthead .tools { display: flex; align-items: center; }
+.masthead .tools > :last-child { margin-inline-start: 0.4rem; }
+
 /* The steps are numbered, since they're meant to be taken in order. */
 .masthead [role="tablist"] { counter-reset: step; margin-inline-end: auto; border: 0; box-shadow: none; }
 .masthead [role="tab"] { height: 3.25rem; }
 .masthead [role="tab"]::before { counter-increment: step; content: counter(step) / ""; color: var(--muted-foreground); }
 
+@media (max-width: 1220px) {
+  .masthead { padding-top: 0.5rem; }
+  .masthead h1 { flex: 1 0 50%; }
+  .masthead [role="tablist"] { order: 1; flex: 1 0 50%; }
+  .masthead [role="tab"] { height: 2.5rem; }
+  .masthead .flag { order: 2; }
+}
+
+@media (max-width: 640px) {
+  .masthead .tools { flex: 1 0 100%; margin-inline-start: -0.4rem; }
+  .masthead .tools > :last-child { margin-inline-start: auto; }
+  .masthead .flag { flex: 1 0 100%; justify-content: center; margin-block: 0.2rem 0.5rem; }
+}
+
 main { max-width: 96rem; margin-inline: auto; padding: 0.85rem 1rem 3rem; }
 main > [role="tabpanel"] { margin: 0; padding: 0; }
-
-.masthead .tools { display: flex; align-items: center; }
-.masthead .tools > :last-child { margin-inline-start: 0.4rem; }
 
 /* Each of the editor's panels is a column of short groups. */
 .editor-panel { display: grid; gap: 0.85rem; }
@@ -64,7 +79,6 @@ main > [role="tabpanel"] { margin: 0; padding: 0; }
 .plan { display: block; width: 100%; user-select: none; }
 
 /* The tables sit on white sheets, and are denser than usual. */
-main { --background: var(--card); }
 main table { font-size: 0.82rem; }
 main table .wraps { white-space: normal; }
 

@@ -1,5 +1,5 @@
 // The example's figures here were worked out apart from this program, in floating point.
-import test_tabs { css, open_tab }
+import test_tabs { css, open_tab, role }
 import ./helpers { card, headline, reasons }
 
 with test_tabs
@@ -33,8 +33,7 @@ test "the house as found has none of the work in it, and the proposal's flag sta
   tab = open_tab("/")
   tab.click("As found")
   expect headline(tab) == "Balanced, but too weak"
-  expect reasons(tab)[0]
-    == "Ground floor, east–west: the walls hold 23.84 kN of the 49.96 kN that's needed."
+  expect reasons(tab)[0] == "Ground floor, east–west: 23.84 kN of the 49.96 kN that's needed."
   expect card(tab, "ground-x") == ["0.47", "0.125", "Holds 23.84 kN, needs 49.96 kN"]
   expect tab.count(css(".plan .wall")) == 16
   expect tab.count(css(".plan [data-look=kept]")) == 15
@@ -56,4 +55,13 @@ test "the centers and the balanced zone are drawn where the figures put them" {
   expect tab.texts(css(".plan .wall")) == ["W17", "W18", "W19", "W20", "W21", "W22", "W23"]
   expect tab.attribute(css(".plan .weight"), "transform") == "translate(462.3 211.1)"  // 6370, 4550
   expect tab.count(css(".centers.over")) == 0
+}
+
+test "every step fits a phone" {
+  tab = open_tab("/")
+  tab.resize(360, 740)
+  for step in ["House", "As found", "Proposal", "Report"] {
+    tab.click(role(:tab, step))
+    expect not tab.overflows_horizontally(css("html"))
+  }
 }

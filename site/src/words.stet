@@ -71,7 +71,7 @@ pub fn demand(newtons: Int) -> Text { hundredths(newtons.ceil_div(10)) }
 pub fn ratio(balance: Balance) -> Text {
   match balance {
     :measured(ratio) => thousandths(ratio)
-    :unbraced => "no walls"
+    :unbraced => "unbraced"
     :unrestrained => "over 9.999"
   }
 }

@@ -138,7 +138,7 @@ view WeightMark(...g) {
 
 view StiffnessMark(...g) {<g class="stiffness" ...><path d="M0 -11 L11 0 L0 11 L-11 0 Z"/></g>}
 
-pub view Legend(stage: Stage) {
+pub view Legend(stage: Stage, has_two_floors: Bool) {
   <ul class="legend" aria-label="Legend">
     <li><svg viewBox="-12 -12 24 24" aria-hidden="true"><WeightMark/></svg>"Center of weight"</li>
     <li>
@@ -150,6 +150,14 @@ pub view Legend(stage: Stage) {
       </svg>
       "Balanced zone"
     </li>
+    if has_two_floors {
+      <li>
+        <svg viewBox="-12 -12 24 24" aria-hidden="true">
+          <line class="other-floor" x1="-12" x2="12"/>
+        </svg>
+        "Other floor"
+      </li>
+    }
     for look in Look.all if stage == :after or look is :kept | :unseen {
       <li>
         <svg viewBox="-12 -12 24 24" aria-hidden="true" class="wall" data-look={look}>

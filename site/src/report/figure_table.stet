@@ -9,12 +9,13 @@ pub Line is fields.Fields
 
 fn columns_of(figures: Figures) -> List<data_table.Column> {
   List.filled_by(figures.headings.size, i => {
+    is_wordy = figures.rows.any(row => row[i].text.char_count() > 28)
     data_table.column(
       "{i}",
       figures.headings[i],
       sortable: false,
       numeric: i >= figures.word_columns,
-      cell_class: "wraps",
+      cell_class: if is_wordy { "wraps" } else { none },
       has_data: false,
     )
   })

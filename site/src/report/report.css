@@ -37,5 +37,7 @@ figure :global(.plan text) { font-size: 18px; }
   .paper { display: block; print-color-adjust: exact; }
   .paper > * + *, .paper > section { margin-top: 1.1rem; }
   .paper > :not(.long) { break-inside: avoid; }
-  .paper :global(table) { font-size: 0.7rem; }
+  .paper :global(table :is(th, td)) { padding-inline: 0.3rem; font-size: 0.68rem; }
+  .paper :global(td:not(.wraps)) { white-space: nowrap; }
+  .paper :global(th), .paper :global(th *) { white-space: normal; }
 }

@@ -1,7 +1,7 @@
 // The before-and-after survey that goes to the engineer.
 import locale
 import ../plan/drawing
-import ../rules/coefficients { balance_limit }
+import ../rules/coefficients { balance_limit, credit_step, least_credit }
 import ../rules/house { House, Outline }
 import ../rules/survey { Survey }
 import ../rules/wall { Stage, Wall }
@@ -21,7 +21,7 @@ pub view Report(details: Details, survey: Survey) {
     <section>
       <FigureTable figures={tables.results(survey)}/>
       <p class="note">
-        "A score is the credited strength over the demand, and has to be at least 1.00. The balance is the eccentricity ratio, and has to be at most {words.thousandths(balance_limit)}. Past that, the credit falls by 1% for each 0.006, down to 50%."
+        "A score is the credited strength over the demand, and has to be at least 1.00. The balance is the eccentricity ratio, and has to be at most {words.thousandths(balance_limit)}. Past that, the credit falls by 1% for each {words.thousandths(credit_step)}, down to {least_credit}%."
       </p>
     </section>
     <Scope survey={survey} notes={details.notes}/>
@@ -136,7 +136,7 @@ view Plans(survey: Survey) {
         }
       }
     </div>
-    <drawing.Legend stage={:after}/>
+    <drawing.Legend stage={:after} has_two_floors={survey.house.has(:upper)}/>
   </section>
 }
 

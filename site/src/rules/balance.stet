@@ -4,7 +4,7 @@
 // radius, which is √(the floor's stiffness against twisting / its stiffness in this direction).
 // It's worked out exactly from the totals, so a ratio can't be rounded down to the limit.
 import ./bracing { Bracing }
-import ./coefficients { Percent, balance_limit }
+import ./coefficients { Percent, balance_limit, credit_step, least_credit }
 import ./wall { Position }
 
 // The ratio is in thousandths, and is rounded up.
@@ -87,11 +87,10 @@ pub fn center(own: Bracing, cross: Bracing) -> Center? {
   }
 }
 
-// The share of its strength that a floor is credited with. Past the limit, the weak side gives way
-// first, so the share falls by a point for each 0.006, down to a half.
+// The share of its strength that a floor is credited with.
 pub fn Balance.credit(self) -> Percent {
   claim (result == 100) == @is_within_limit()
 
-  :measured(ratio) = self else return 50
-  (100 - (ratio - balance_limit).ceil_div(6)).clamp(50, 100)
+  :measured(ratio) = self else return least_credit
+  (100 - (ratio - balance_limit).ceil_div(credit_step)).clamp(least_credit, 100)
 }

@@ -63,6 +63,11 @@ pub table Soil | label: Str  | factor: u8 {
 // The largest eccentricity ratio that counts as balanced, in thousandths.
 pub const balance_limit = 150
 
+// Past the limit, a floor's weak side gives way first. So the share of its strength that's credited
+// falls by a point for each `credit_step` thousandths, down to `least_credit` percent.
+pub const credit_step = 6
+pub const least_credit = 50
+
 pub Construction is Json
 pub Joints is Json
 pub Decay is Json

@@ -61,5 +61,5 @@ test "deleting the upper floor asks first, and takes its walls" {
 
   tab.click("Add an upper floor")
   expect tab.value("Upper width") == "10010"
-  expect card(tab, "upper-x") == ["0.00", "no walls", "Holds 0.00 kN, needs 38.77 kN"]
+  expect card(tab, "upper-x") == ["0.00", "unbraced", "Holds 0.00 kN, needs 38.77 kN"]
 }

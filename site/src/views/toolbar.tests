@@ -27,7 +27,7 @@ test "a survey from a blank page to a flagged proposal" {
   expect headline(tab) == "No walls yet" and tab.count(css(".flag")) == 0
   enter(tab, "Width, east–west", "8000")
   enter(tab, "Depth, north–south", "8000")
-  tab.click("As found")
+  tab.click("Next: As found")
   expect tab.is_visible("There are no walls yet.")
   for line in [0, 8000] { add_brace(tab, "East–west", "south", line) }
   expect headline(tab) == "Lopsided"

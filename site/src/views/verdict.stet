@@ -30,7 +30,7 @@ table side(axis: Axis, is_positive: Bool) -> Str {
 
 fn problem(found: Check) -> Text {
   if found.is_balanced() {
-    return "the walls hold {words.strength(found.bracing.strength)} kN of the {words.demand(found.demand)} kN that's needed."
+    return "{words.strength(found.bracing.strength)} kN of the {words.demand(found.demand)} kN that's needed."
   }
 
   offset = found.offset() else return "no wall counts as bracing."

@@ -6,7 +6,7 @@
 .sheet { padding: 0.85rem 1rem; border: 1px solid var(--border); border-radius: var(--radius); background: var(--card); }
 
 .board { grid-area: board; display: grid; gap: 0.5rem; align-content: start; }
-.panel { grid-area: panel; outline: none; }
+.panel { grid-area: panel; display: grid; gap: 0.85rem; align-content: space-between; outline: none; }
 .schedule { grid-area: schedule; display: grid; grid-template-columns: minmax(0, 1fr); gap: 0.6rem; }
 .results { grid-area: results; display: grid; gap: 0.5rem; align-content: start; }
 

@@ -1,10 +1,11 @@
 // The screen on which a survey is filled in: the plan, with the results beside it.
+import icons { Icon }
 import ../plan/drawing
 import ../plan/editor { Editor }
 import ../plan/shake { ShakeButtons }
 import ../state/document
 import ../state/dragging
-import ../state/workspace
+import ../state/workspace { Step }
 import ../words
 import ./gauges
 import ./guide { Guide }
@@ -24,7 +25,7 @@ pub view Workbench() {
       } else {
         <Board/>
       }
-      <drawing.Legend stage={workspace.stage}/>
+      <drawing.Legend stage={workspace.stage} has_two_floors={document.survey.house.has(:upper)}/>
       if workspace.step == :proposal { <Suggestion survey={document.survey}/> }
     </section>
     <section class="sheet panel" id="panel" tabindex="-1" aria-label="Editor">
@@ -34,6 +35,11 @@ pub view Workbench() {
         <WallPanel key={(wall.number, workspace.stage)} wall={wall}/>
       } else {
         <Guide/>
+      }
+      if workspace.selected is none and Step.all.get(Int(workspace.step) + 1) is some(next) {
+        <button class="next" on.click={go_on(next)}>
+          "Next: {next.label}"<Icon name={icons.arrow_right}/>
+        </button>
       }
     </section>
     <aside class="results" aria-label="Results">
@@ -46,6 +52,12 @@ pub view Workbench() {
       </section>
     }
   </div>
+}
+
+// The button is at the foot of its panel, and the next step has to be read from the top.
+fn go_on(next: Step) {
+  workspace.go_to(next)
+  Window.scroll_into_view("steps")
 }
 
 view Board() {
