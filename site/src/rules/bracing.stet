@@ -1,5 +1,5 @@
 // The totals for the walls that brace one floor in one direction.
-import ./wall { Axis, Level, Stage, Wall, most_walls }
+import ./wall { Axis, Design, Finding, Level, Stage, Wall, most_walls }
 
 // `moment` adds up each wall's stiffness times the position of its line, and `second_moment` its
 // stiffness times the square of that. They're all that the balance needs to know about the walls.
@@ -54,4 +54,24 @@ pub proof fn unseen_walls_change_nothing(
   require unseen.is_uninspected(stage)
 
   claim total(walls + [unseen], level, axis, stage) == total(walls, level, axis, stage)
+}
+
+// Replacing a wall takes the old one's strength out of the total, and puts the new one's in once.
+pub proof fn a_replacement_is_counted_once(
+  walls: [Wall],
+  index: Size,
+  finding: Finding,
+  design: Design,
+) {
+  require index < walls.size and walls[index].origin == :existing(finding, :keep)
+
+  spec kept = walls[index]
+  spec replaced = Wall { ..kept, origin: :existing(finding, :replace(design)) }
+  spec new = Wall { ..kept, origin: :added(design) }
+  spec without_work = total(walls, kept.place.level, kept.place.axis, :after)
+  spec with_work =
+    total(walls.with_item_at(index, replaced), kept.place.level, kept.place.axis, :after)
+  claim with_work.strength == without_work.strength - kept.strength(:before) + new.strength(:after)
+  claim with_work.stiffness
+    == without_work.stiffness - kept.stiffness(:before) + new.stiffness(:after)
 }

@@ -26,6 +26,17 @@ pub type Survey { pub readonly house: House, pub readonly walls: List<Wall> }
 
 pub Survey is Json
 
+// This says the harm without `overlap`: no millimeter of a floor is braced twice in one direction.
+pub proof fn no_stretch_is_counted_twice(survey: Survey, i: Size, j: Size, at: Int) {
+  require i < j < survey.walls.size
+
+  spec a = survey.walls[i].place
+  spec b = survey.walls[j].place
+  claim if a.level == b.level and a.axis == b.axis and a.line == b.line {
+    not (a.start <= at < a.start + a.length and b.start <= at < b.start + b.length)
+  }
+}
+
 pub type Refusal =
   | outside_floor
   | overlaps(WallNumber)

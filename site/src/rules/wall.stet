@@ -117,6 +117,23 @@ pub proof fn a_replacement_is_only_the_new_wall(wall: Wall, finding: Finding, de
   claim replaced.stiffness(:after) == new.stiffness(:after)
 }
 
+// The rules above would all hold if every wall were worth nothing, so this says what one is worth.
+pub proof fn a_known_wall_is_counted(wall: Wall, build: Build, work: Work) {
+  require wall.place.length >= build.construction.shortest
+
+  spec seen = Finding { construction: build.construction, joints: build.joints, decay: build.decay }
+  spec found = Wall { ..wall, origin: :existing(seen, work) }
+  spec new = Wall {
+    ..wall,
+    origin: :added(Design { construction: build.construction, joints: build.joints }),
+  }
+
+  spec full = build.construction.strength * wall.place.length * build.joints.factor
+  claim found.strength(:before) == full * build.decay.factor / 10_000_000
+  claim if work == :keep { found.strength(:after) == found.strength(:before) }
+  claim new.strength(:after) == full * 100 / 10_000_000
+}
+
 // No proposal can change the survey of the house as it was found.
 pub proof fn work_leaves_the_findings_alone(
   wall: Wall,
