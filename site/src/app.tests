@@ -1,6 +1,10 @@
 // The example's figures here were worked out apart from this program, in floating point.
-import test_tabs { css, open_tab, role }
+import json
+import test_tabs { BrowserTab, css, open_tab, role }
 import ./helpers { card, headline, reasons }
+import ./rules/house { House, Outline }
+import ./rules/survey { Survey }
+import ./rules/wall { Axis, Design, Origin, Place }
 
 with test_tabs
 
@@ -64,4 +68,51 @@ test "every step fits a phone" {
     tab.click(role(:tab, step))
     expect not tab.overflows_horizontally(css("html"))
   }
+}
+
+fn open_with(opened: Survey) -> BrowserTab {
+  tab = open_tab("/")
+  tab.store(:unsent, "survey", json.encode(document.Document {
+    details: document.Details {},
+    survey: opened,
+  }))
+
+  tab.reload()
+  tab
+}
+
+const plywood = Origin.added(Design { construction: :plywood, joints: :hold_downs })
+
+test "the balanced zone stays on the floor, however weak one direction is" {
+  var opened = Survey(House { ground: Outline { width: 30_000, depth: 4560 } })
+  _ = opened.add_wall(Place { level: :ground, axis: :x, line: 0, start: 0, length: 600 }, plywood)
+  for line in [0, 30_000] {
+    _ = opened.add_wall(Place { level: :ground, axis: :y, line, start: 0, length: 4560 }, plywood)
+  }
+
+  tab = open_with(opened)
+  expect tab.attribute(css(".plan .zone"), "height") == tab.attribute(css(".plan .floor"), "height")
+}
+
+test "the largest survey is shown, and every wall of it is in the report" {
+  set_time_limit(120s)
+  var opened = Survey(House { ground: Outline { width: 30_000, depth: 30_000 } })
+  for i in 0..400 {
+    axis: Axis = if i % 2 == 0 { :x } else { :y }
+    place = Place { level: :ground, axis, line: i / 2 * 105, start: 0, length: 30_000 }
+    _ = opened.add_wall(place, plywood)
+  }
+
+  tab = open_with(opened)
+  expect headline(tab) == "Stronger, but lopsided"
+  expect card(tab, "ground-x")[2].starts_with("Holds 31200.00 kN")
+  tab.click("Report")
+  expect tab.count(css("table[aria-label='Wall schedule'] tbody tr")) == 400
+}
+
+test "nothing breaks under clicks and typing at random" {
+  set_time_limit(120s)
+  tab = open_tab("/")
+  tab.click(role(:tab, each("House", "As found", "Proposal", "Report")))
+  tab.run_random_steps(30)
 }

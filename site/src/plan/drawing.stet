@@ -103,6 +103,12 @@ pub view WallMark(frame: Frame, wall: Wall, stage: Stage, ...g) {
   </g>
 }
 
+// Where one direction has far fewer walls than the other, the zone would run off the floor.
+fn zone_edges(weight_at: Int, radius: Int, side: Int) -> (Int, Int) {
+  reach = radius * balance_limit / 1000
+  (max(weight_at - reach, 0), min(weight_at + reach, side))
+}
+
 // The floor is balanced while its center of stiffness is inside the box round its center of weight.
 // The east–west walls decide how far north that center is, and the north–south walls how far east.
 pub view Centers(frame: Frame, survey: Survey, level: Level, stage: Stage) {
@@ -114,13 +120,14 @@ pub view Centers(frame: Frame, survey: Survey, level: Level, stage: Stage) {
 
   <g class="centers" class.over={not @along_x.is_balanced() or not @along_y.is_balanced()}>
     if @along_x.center is some(north) and @along_y.center is some(east) {
-      (reach_x, reach_y) = (east.radius * balance_limit / 1000, north.radius * balance_limit / 1000)
+      (west_edge, east_edge) = zone_edges(weight.x, east.radius, frame.outline.width)
+      (south_edge, north_edge) = zone_edges(weight.y, north.radius, frame.outline.depth)
       <rect
         class="zone"
-        x={frame.x(weight.x - reach_x)}
-        y={frame.y(weight.y + reach_y)}
-        width={frame.span(2 * reach_x)}
-        height={frame.span(2 * reach_y)}
+        x={frame.x(west_edge)}
+        y={frame.y(north_edge)}
+        width={frame.span(east_edge - west_edge)}
+        height={frame.span(north_edge - south_edge)}
       />
       <line class="offset" x1={x} y1={y} x2={frame.x(east.at)} y2={frame.y(north.at)}/>
       <StiffnessMark transform="translate({frame.x(east.at)} {frame.y(north.at)})"/>
