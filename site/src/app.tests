@@ -28,9 +28,17 @@ test "the example's proposal doubles the strength, and is flagged" {
   expect card(tab, "upper-x") == ["0.90 → 1.11", "0.021", "Holds 19.21 kN, needs 17.26 kN"]
   expect card(tab, "upper-y") == ["0.88 → 1.08", "0.000", "Holds 18.63 kN, needs 17.26 kN"]
   expect tab.count(css(".gauge.failing")) == 2
-  expect tab.attribute(css("[data-check=ground-x] .gauge:nth-of-type(2) .fill"), "style")
-    == "width: 58%;"
   expect tab.has_text(css(".caveat"), "W6 isn't inspected")
+}
+
+test "the bars show each figure against its threshold" {
+  // The score's bar ends at 1.50, and the balance's at 0.450.
+  tab = open_tab("/")
+  parts = ["(1) .fill", "(1) .mark", "(2) .fill", "(2) .mark"]
+  styles = parts.map(
+    part => tab.attribute(css("[data-check=ground-y] .gauge:nth-of-type{part}"), "style") else ""
+  )
+  expect styles == ["width: 67%;", "left: 66%;", "width: 27%;", "left: 33%;"]
 }
 
 test "the house as found has none of the work in it, and the proposal's flag stays in sight" {
@@ -82,6 +90,27 @@ fn open_with(opened: Survey) -> BrowserTab {
 }
 
 const plywood = Origin.added(Design { construction: :plywood, joints: :hold_downs })
+
+test "the verdict names the side that's too stiff, and the plan marks it" {
+  (axis, line, side) =
+    each((Axis.x, 0, "south"), (Axis.x, 6000, "north"), (Axis.y, 0, "west"), (Axis.y, 6000, "east"))
+
+  // One side's wall is three times as long as the others, which moves the center a quarter across.
+  var opened = Survey(House { ground: Outline { width: 6000, depth: 6000 } })
+  for along in Axis.all {
+    for at in [0, 6000] {
+      length = if along == axis and at == line { 6000 } else { 2000 }
+      _ = opened.add_wall(
+        Place { level: :ground, axis: along, line: at, start: 0, length },
+        plywood,
+      )
+    }
+  }
+
+  tab = open_with(opened)
+  expect reasons(tab).size == 1 and reasons(tab)[0].contains("1,500 mm {side} of the weight")
+  expect tab.count(css(".centers.over")) == 1
+}
 
 test "the balanced zone stays on the floor, however weak one direction is" {
   var opened = Survey(House { ground: Outline { width: 30_000, depth: 4560 } })

@@ -23,6 +23,7 @@ pub view Editor(takes_touch: Bool) {
     on.pointermove={dragging.follow(event)}
     on.pointerup={dragging.finish(event)}
     on.pointercancel={dragging.cancel()}
+    on.contextmenu={dragging.cancel()}
   >
     <drawing.Floor house={@survey.house} level={workspace.level}/>
     <shake.Shaken survey={@survey}>

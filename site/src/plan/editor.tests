@@ -71,6 +71,18 @@ test "a drag that's interrupted draws nothing" {
   expect wall_count(tab) == 17
 }
 
+test "a context menu ends a drag, and the right button selects nothing" {
+  tab = open_tab("/")
+  begin_drag(tab, (1820, 0), (3640, 0))
+  tab.fire_event(plan, "contextmenu")
+  tab.pointer_up()
+  expect wall_count(tab) == 17
+
+  point(tab, 900, 0)
+  tab.right_click(plan)
+  expect worth(tab) == []
+}
+
 test "a new wall is moved by its grip, and an old one can't be moved by a proposal" {
   tab = open_tab("/")
   select_wall(tab, 24)

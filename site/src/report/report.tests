@@ -68,6 +68,15 @@ test "the report lists the work, what wasn't seen, and each wall once" {
   expect plans.map(name => tab.count(css("[aria-label='{name} the work'] .wall"))) == [16, 17, 7, 7]
 }
 
+test "a wall that's replaced unseen is still listed as uninspected" {
+  tab = open_tab("/")
+  select_wall(tab, 6)
+  tab.click("Replace")
+  tab.click("Report")
+  expect tab.is_visible("Not fully inspected, and given no strength as found: W6.")
+  expect tab.count(css(".caveat")) == 1
+}
+
 test "the heading follows the form, and typing is undone in one step" {
   tab = open_tab("/")
   select_wall(tab, 1)

@@ -32,6 +32,15 @@ test "a wall can be recorded as the same as the one before it" {
   expect worth(tab) == ["2.62 kN", "2.40 kN/m × 1.820 m × 60% for joints × 100% for decay"]
 }
 
+test "correcting a finding keeps the work that's proposed for the wall" {
+  tab = open_tab("/")
+  tab.click("As found")
+  select_wall(tab, 11)
+  tab.type("Construction", "Cross brace")
+  tab.click("Proposal")
+  expect worth(tab)[0] == "10.48 → 17.47 kN"  // 6.4 × 2.73, with nails and then with hold-downs
+}
+
 test "a wall that's replaced, however often, is counted once" {
   tab = open_tab("/")
   select_wall(tab, 1)
