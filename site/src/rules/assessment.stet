@@ -96,32 +96,35 @@ pub fn verdict(survey: Survey, stage: Stage) -> Verdict {
     survey.house.has(level) and any axis: Axis { not is_balanced(survey, level, axis, stage) }
   }
 
-  spec is_stronger = any level: Level {
-    survey.house.has(level) and any axis: Axis {
-      bracing.total(survey.walls, level, axis, stage).strength
-        > bracing.total(survey.walls, level, axis, :before).strength
-    }
-  }
-
   spec is_strong_enough = every level: Level {
     not survey.house.has(level) or every axis: Axis { meets_demand(survey, level, axis, stage) }
   }
 
-  claim (result == :stronger_but_lopsided) == (is_stronger and is_lopsided)
+  claim (result == :stronger_but_lopsided) == (adds_strength(survey, stage) and is_lopsided)
   claim (result == :sound) == (is_strong_enough and not is_lopsided)
   claim if result == :weak { not is_lopsided }
 
   found = checks(survey, stage)
   if not found.all(it => it.is_balanced()) {
-    if found.any(it => has_gained(survey, it)) { return :stronger_but_lopsided }
+    if adds_strength(survey, stage) { return :stronger_but_lopsided }
     return if survey.walls.is_empty() { :no_walls } else { :lopsided }
   }
 
   if found.all(it => it.is_strong_enough()) { :sound } else { :weak }
 }
 
-fn has_gained(survey: Survey, found: Check) -> Bool {
-  found.bracing.strength > bracing.total(survey.walls, found.level, found.axis, :before).strength
+fn adds_strength(survey: Survey, stage: Stage) -> Bool {
+  claim result == any level: Level {
+    any axis: Axis {
+      bracing.total(survey.walls, level, axis, stage).strength
+        > bracing.total(survey.walls, level, axis, :before).strength
+    }
+  }
+
+  Level.all.any(level => Axis.all.any(axis => {
+    before = bracing.total(survey.walls, level, axis, :before)
+    bracing.total(survey.walls, level, axis, stage).strength > before.strength
+  }))
 }
 
 // The harm that matters most is a house that passes with nothing known to hold up one of its
