@@ -1,7 +1,6 @@
 // The example's figures here were worked out apart from this program, in floating point.
-import json
-import test_tabs { BrowserTab, css, open_tab, role }
-import ./helpers { card, headline, reasons }
+import test_tabs { css, open_tab, role }
+import ./helpers { card, headline, open_with, reasons }
 import ./rules/house { House, Outline }
 import ./rules/survey { Survey }
 import ./rules/wall { Axis, Design, Origin, Place }
@@ -76,17 +75,6 @@ test "every step fits a phone" {
     tab.click(role(:tab, step))
     expect not tab.overflows_horizontally(css("html"))
   }
-}
-
-fn open_with(opened: Survey) -> BrowserTab {
-  tab = open_tab("/")
-  tab.store(:unsent, "survey", json.encode(document.Document {
-    details: document.Details {},
-    survey: opened,
-  }))
-
-  tab.reload()
-  tab
 }
 
 const plywood = Origin.added(Design { construction: :plywood, joints: :hold_downs })

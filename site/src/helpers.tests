@@ -1,5 +1,43 @@
 // Steps and readings that the page tests share.
-import test_tabs { BrowserTab, css }
+import json
+import test_tabs { BrowserTab, css, open_tab }
+import ./rules/house { House, Outline }
+import ./rules/survey { Survey }
+import ./rules/wall { Axis, Design, Finding, Origin, Place }
+import ./state/document { Details, Document }
+
+pub fn open_with(survey: Survey) -> BrowserTab {
+  tab = open_tab("/")
+  tab.store(:unsent, "survey", json.encode(Document { details: Details {}, survey }))
+  tab.reload()
+  tab
+}
+
+pub const sound_plywood = Finding { construction: :plywood, joints: :hold_downs, decay: :sound }
+
+// A house that passes as found. W1 to W4 are its south, north, west and east walls, and each holds
+// 14.196 kN. The demand is 25.175 kN.
+pub fn sound_house() -> Survey {
+  ground = Outline { width: 9100, depth: 7280 }
+  var survey = Survey(House { ground, roof: :tile })
+  for axis in Axis.all {
+    for line in [0, Int(ground.across(axis))] {
+      place = Place { level: :ground, axis, line, start: 0, length: 2730 }
+      _ = survey.add_wall(place, :existing(sound_plywood, :keep))
+    }
+  }
+
+  survey
+}
+
+// The case that the brief is about. The only work is a new wall on the north side, which leaves the
+// house more than strong enough, and over the balance limit.
+pub fn overbraced_house() -> Survey {
+  var survey = sound_house()
+  place = Place { level: :ground, axis: :x, line: 7280, start: 2730, length: 1820 }
+  _ = survey.add_wall(place, Origin.added(Design { construction: :plywood, joints: :hold_downs }))
+  survey
+}
 
 pub fn headline(tab: BrowserTab) -> Text { tab.texts(css(".verdict h2")).join("|") }
 

@@ -39,6 +39,12 @@ spec fn meets_demand(survey: Survey, level: Level, axis: Axis, stage: Stage) -> 
   bracing.total(survey.walls, level, axis, stage).strength >= survey.house.demand(level, stage)
 }
 
+spec fn is_lopsided(survey: Survey, stage: Stage) -> Bool {
+  any level: Level {
+    survey.house.has(level) and any axis: Axis { not is_balanced(survey, level, axis, stage) }
+  }
+}
+
 pub fn check(survey: Survey, level: Level, axis: Axis, stage: Stage) -> Check {
   require survey.house.has(level)
   claim result.level == level and result.axis == axis
@@ -92,17 +98,15 @@ pub type Verdict = no_walls | stronger_but_lopsided | lopsided | weak | sound
 // The strength that's added and the balance that's lost needn't be on the same floor, or in the
 // same direction, and a house that was already lopsided is no excuse.
 pub fn verdict(survey: Survey, stage: Stage) -> Verdict {
-  spec is_lopsided = any level: Level {
-    survey.house.has(level) and any axis: Axis { not is_balanced(survey, level, axis, stage) }
-  }
-
+  spec leans = is_lopsided(survey, stage)
   spec is_strong_enough = every level: Level {
     not survey.house.has(level) or every axis: Axis { meets_demand(survey, level, axis, stage) }
   }
 
-  claim (result == :stronger_but_lopsided) == (adds_strength(survey, stage) and is_lopsided)
-  claim (result == :sound) == (is_strong_enough and not is_lopsided)
-  claim if result == :weak { not is_lopsided }
+  claim (result == :stronger_but_lopsided) == (adds_strength(survey, stage) and leans)
+  claim (result == :sound) == (is_strong_enough and not leans)
+  claim (result == :weak) == (not is_strong_enough and not leans)
+  claim (result == :no_walls) == survey.walls.is_empty()
 
   found = checks(survey, stage)
   if not found.all(it => it.is_balanced()) {
@@ -125,6 +129,16 @@ fn adds_strength(survey: Survey, stage: Stage) -> Bool {
     before = bracing.total(survey.walls, level, axis, :before)
     bracing.total(survey.walls, level, axis, stage).strength > before.strength
   }))
+}
+
+// The verdict that stays in sight at every step, or none if no work is proposed.
+pub fn flag(survey: Survey) -> Verdict? {
+  claim result == if survey.has_work() { some(verdict(survey, :after)) } else { none }
+  claim if adds_strength(survey, :after) and is_lopsided(survey, :after) {
+    result == :stronger_but_lopsided
+  }
+
+  if survey.has_work() { verdict(survey, :after) } else { none }
 }
 
 // The harm that matters most is a house that passes with nothing known to hold up one of its

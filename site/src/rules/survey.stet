@@ -143,5 +143,9 @@ pub fn Survey.delete_upper_floor(edit self) {
 }
 
 pub fn Survey.has_work(self) -> Bool {
+  spec keeps_the_roof = @house.new_roof is none or @house.new_roof == @house.roof
+  spec keeps_the_walls = every wall in @walls { wall.origin is :existing(_, :keep) }
+  claim result == not (keeps_the_roof and keeps_the_walls)
+
   @house.roof_at(:after) != @house.roof or @walls.any(wall => wall.has_work())
 }

@@ -79,11 +79,11 @@ pub view Summary(survey: Survey, stage: Stage) {
 
 // The proposal's verdict in a few words, which stays in sight at every step.
 pub view Flag(survey: Survey) {
-  live verdict = assessment.verdict(survey, :after)
+  live flag = assessment.flag(survey)
 
-  if survey.has_work() {
-    <p class="flag" data-tone={tone(@verdict)}>
-      <Mark verdict={@verdict}/>"Proposal: {title(@verdict).lower_ascii()}"
+  if @flag is some(verdict) {
+    <p class="flag" data-tone={tone(verdict)}>
+      <Mark verdict={verdict}/>"Proposal: {title(verdict).lower_ascii()}"
     </p>
   }
 }
