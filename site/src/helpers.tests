@@ -65,3 +65,12 @@ pub fn wall_ends(tab: BrowserTab, number: Int) -> Text {
 }
 
 pub fn problems(tab: BrowserTab) -> List<Text> { tab.texts(css(".problem")) }
+
+// The rows of one of the report's tables, with a bar between cells.
+pub fn rows(tab: BrowserTab, title: Str) -> List<Text> {
+  table = "table[aria-label='{title}']"
+  columns = tab.count(css("{table} thead th"))
+  var found = List<Text>()
+  for cells in tab.texts(css("{table} tbody td")).chunks(columns) { found.push(cells.join(" | ")) }
+  found
+}

@@ -1,6 +1,6 @@
 // The example's figures here were worked out apart from this program, in floating point.
 import test_tabs { BrowserTab, css, open_tab }
-import ../helpers { headline, select_wall }
+import ../helpers { headline, open_with, overbraced_house, rows, select_wall }
 
 with test_tabs
 
@@ -10,12 +10,8 @@ fn open_report() -> BrowserTab {
   tab
 }
 
-fn rows(tab: BrowserTab, title: Str) -> List<Text> {
-  table = "table[aria-label='{title}']"
-  columns = tab.count(css("{table} thead th"))
-  var found = List<Text>()
-  for cells in tab.texts(css("{table} tbody td")).chunks(columns) { found.push(cells.join(" | ")) }
-  found
+fn marked_as_failing(tab: BrowserTab, title: Str) -> List<Text> {
+  tab.texts(css("table[aria-label='{title}'] .problem"))
 }
 
 test "the report has the verdicts and the figures for before and after" {
@@ -33,6 +29,21 @@ test "the report has the verdicts and the figures for before and after" {
   ]
   expect tab.texts(css("table[aria-label='Strength and balance'] tr:nth-child(2) .problem"))
     == ["Weak, lopsided", "0.88", "0.262"]
+}
+
+test "a row that's strong enough but over the balance limit doesn't pass" {
+  tab = open_with(overbraced_house())
+  tab.click("Report")
+  expect headline(tab) == "Strong enough and balanced|Stronger, but lopsided"
+  expect rows(tab, "Strength and balance") == [
+    "Ground floor, east–west | Before | Passes | 28.39 | 100% | 25.18 | 1.12 | 0.000",
+    "Ground floor, east–west | After | Lopsided | 37.85 | 96% | 25.18 | 1.44 | 0.173",
+    "Ground floor, north–south | Before | Passes | 28.39 | 100% | 25.18 | 1.12 | 0.000",
+    "Ground floor, north–south | After | Passes | 28.39 | 100% | 25.18 | 1.12 | 0.000",
+  ]
+  expect marked_as_failing(tab, "Strength and balance") == ["Lopsided", "0.173"]
+  expect marked_as_failing(tab, "How the balance was found") == ["0.173"]
+  expect tab.texts(css(".work :is(p, li)")) == ["W5: Build in plywood, hold-down bolts"]
 }
 
 test "the report shows its working" {

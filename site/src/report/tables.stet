@@ -41,6 +41,15 @@ table outcome(is_strong_enough: Bool, is_balanced: Bool) -> Str {
   false | false => "Weak, lopsided"
 }
 
+fn outcome_cell(found: Check) -> Cell {
+  spec is_within_limit = found.balance is :measured(ratio) and ratio <= 150
+  claim (result.text == "Passes") == (found.score >= 100 and is_within_limit)
+  claim (result.text is "Lopsided" | "Weak, lopsided") == not is_within_limit
+  claim result.is_failing == (result.text != "Passes")
+
+  cell(outcome(found.is_strong_enough(), found.is_balanced()), is_failing: not found.passes())
+}
+
 pub fn results(survey: Survey) -> Figures {
   Figures {
     title: "Strength and balance",
@@ -55,20 +64,14 @@ pub fn results(survey: Survey) -> Figures {
       "Balance",
     ],
     word_columns: 3,
-    rows: check_rows(survey, found => {
-      (is_strong_enough, is_balanced) = (found.is_strong_enough(), found.is_balanced())
-      [
-        cell(
-          outcome(is_strong_enough, is_balanced),
-          is_failing: not (is_strong_enough and is_balanced),
-        ),
-        cell(words.strength(found.bracing.strength)),
-        cell("{found.balance.credit()}%"),
-        cell(words.demand(found.demand)),
-        cell(words.hundredths(found.score), is_failing: not is_strong_enough),
-        cell(words.ratio(found.balance), is_failing: not is_balanced),
-      ]
-    }),
+    rows: check_rows(survey, found => [
+      outcome_cell(found),
+      cell(words.strength(found.bracing.strength)),
+      cell("{found.balance.credit()}%"),
+      cell(words.demand(found.demand)),
+      cell(words.hundredths(found.score), is_failing: not found.is_strong_enough()),
+      cell(words.ratio(found.balance), is_failing: not found.is_balanced()),
+    ]),
   }
 }
 

@@ -23,6 +23,7 @@ pub data Check {
 
 pub fn Check.is_balanced(self) -> Bool { @balance.is_within_limit() }
 pub fn Check.is_strong_enough(self) -> Bool { @score >= passing_score }
+pub fn Check.passes(self) -> Bool { @is_balanced() and @is_strong_enough() }
 
 // The distance between the two centers, across this direction. It's positive if the center of
 // stiffness is to the north or the east.
@@ -91,6 +92,20 @@ pub fn checks(survey: Survey, stage: Stage) -> List<Check> {
   }
 
   found
+}
+
+// The reasons that are given for a verdict.
+pub fn failing_checks(survey: Survey, stage: Stage) -> List<Check> {
+  claim every level: Level {
+    every axis: Axis {
+      if survey.house.has(level) {
+        result.any(it => it.level == level and it.axis == axis)
+          == not (is_balanced(survey, level, axis, stage) and meets_demand(survey, level, axis, stage))
+      }
+    }
+  }
+
+  checks(survey, stage).filter(it => not it.passes())
 }
 
 pub type Verdict = no_walls | stronger_but_lopsided | lopsided | weak | sound

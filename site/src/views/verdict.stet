@@ -21,6 +21,10 @@ table tone(verdict: Verdict) -> Literal {
   :sound                              => "good"
 }
 
+// Only a pass looks like one, and a lopsided house looks like a failure.
+claim every verdict: Verdict { (tone(verdict) == "good") == (verdict == :sound) }
+claim tone(:stronger_but_lopsided) == "bad" and tone(:lopsided) == "bad"
+
 table side(axis: Axis, is_positive: Bool) -> Str {
   :x | true  => "north"
   :x | false => "south"
@@ -47,8 +51,7 @@ fn caveat(names: List<Text>) -> Text {
 
 pub view Summary(survey: Survey, stage: Stage) {
   live verdict = assessment.verdict(survey, stage)
-  live failing =
-    assessment.checks(survey, stage).filter(it => not it.is_balanced() or not it.is_strong_enough())
+  live failing = assessment.failing_checks(survey, stage)
   live unseen = survey.walls.filter(wall => wall.is_uninspected(stage))
 
   <section class="verdict" data-tone={tone(@verdict)}>

@@ -1,4 +1,4 @@
-import test_tabs { BrowserTab, css, role }
+import test_tabs { BrowserTab, css, open_tab, role }
 import ../helpers { card, headline, open_with, overbraced_house, reasons, select_wall, sound_house }
 
 with test_tabs
@@ -45,4 +45,43 @@ test "a heavier roof is work too" {
     "Ground floor, east–west: 28.39 kN of the 39.75 kN that's needed.",  // 66.248 m² × 3.0 × 0.2
     "Ground floor, north–south: 28.39 kN of the 39.75 kN that's needed.",
   ]
+}
+
+// The tone and the icon's outline, which the verdict and the flag have to share.
+fn look(tab: BrowserTab) -> (Text?, Text?) {
+  [verdict, flag] = [".verdict", ".flag"].map(
+    part => (tab.attribute(css(part), "data-tone"), tab.attribute(css("{part} svg path"), "d"))
+  ) else panic("there are two parts")
+  expect verdict == flag
+  verdict
+}
+
+test "only a pass has the tone and the mark of a pass" {
+  tab = open_with(overbraced_house())
+  stronger_but_lopsided = look(tab)
+  select_wall(tab, 2)
+  tab.click("Demolish")
+  expect headline(tab) == "Balanced, but too weak"
+  weak = look(tab)
+  select_wall(tab, 3)
+  tab.click("Demolish")
+  expect headline(tab) == "Lopsided"
+  lopsided = look(tab)
+
+  other = open_tab("/", browser: "another")
+  other.click("Try it")
+  expect headline(other) == "Strong enough and balanced"
+  (tone, mark) = look(other)
+  expect tone == "good"
+
+  failures = [stronger_but_lopsided, lopsided, weak]
+  expect failures.map(it => it.0 else "") == ["bad", "bad", "caution"]
+  expect failures.all(it => it.1 != mark)
+}
+
+test "the score's gauge and the balance's pass or fail apart" {
+  tab = open_with(overbraced_house())
+  expect tab.texts(css(".gauge.failing b")) == ["0.173"]
+  expect tab.texts(css(".gauge:has([aria-label=fails]) b")) == ["0.173"]
+  expect tab.texts(css(".gauge:has([aria-label=passes]) b")) == ["1.44", "1.12", "0.000"]
 }
