@@ -80,3 +80,14 @@ test "a strength that falls short of the demand is never written as equal to it"
   expect (strength(22_801), demand(22_809)) == ("22.80", "22.81")
   expect (hundredths(7), thousandths(1050)) == ("0.07", "1.050")
 }
+
+test "a finding says which of its parts nobody has seen" {
+  seen = Finding { construction: :mud, joints: :nails, decay: :sound }
+  expect finding(seen) == "Mud wall, tenons and nails, sound"
+  expect finding(Finding { ..seen, construction: none })
+    == "Construction not inspected, tenons and nails, sound"
+  expect finding(Finding { ..seen, joints: none }) == "Mud wall, joints not inspected, sound"
+  expect finding(Finding { ..seen, decay: none })
+    == "Mud wall, tenons and nails, decay not inspected"
+  expect finding(Finding {}) == "Not inspected"
+}

@@ -69,6 +69,8 @@ pub table Look | label: Str {
 }
 
 pub fn look_of(wall: Wall, stage: Stage) -> Look {
+  claim (result == :unseen) == wall.is_uninspected(stage)
+
   if wall.is_uninspected(stage) { return :unseen }
   if stage == :before { return :kept }
   match wall.origin {

@@ -101,7 +101,7 @@ fn work_lines(survey: Survey) -> List<Text> {
 }
 
 view Scope(survey: Survey, notes: Str) {
-  live unseen = survey.walls.filter(wall => wall.is_uninspected(:before))
+  live unseen = survey.uninspected(:before)
 
   <div class="sides">
     <section class="work">

@@ -55,7 +55,18 @@ pub fn Survey.wall(self, number: WallNumber) -> Wall? {
 }
 
 pub fn Survey.walls_on(self, level: Level, stage: Stage) -> List<Wall> {
+  claim result == @walls.filter(wall => {
+    wall.place.level == level and (stage == :after or wall.origin is :existing(_, _))
+  })
+
   @walls.filter(wall => wall.place.level == level and wall.is_listed(stage))
+}
+
+// The walls that a reader has to be warned of, on every floor.
+pub fn Survey.uninspected(self, stage: Stage) -> List<Wall> {
+  claim result == @walls.filter(wall => wall.is_standing(stage) and wall.build(stage) is none)
+
+  @walls.filter(wall => wall.is_uninspected(stage))
 }
 
 // Fails if a wall can't go here. The wall that's `moving` isn't in its own way.

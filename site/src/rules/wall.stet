@@ -74,8 +74,15 @@ pub fn Wall.build(self, stage: Stage) -> Build? {
   }
 }
 
+pub spec fn Wall.is_standing(self, stage: Stage) -> Bool {
+  if stage == :before { @origin is not :added(_) } else { @origin is not :existing(_, :remove) }
+}
+
 // Whether the wall is standing at this stage, with something about it that nobody has seen.
 pub fn Wall.is_uninspected(self, stage: Stage) -> Bool {
+  // No standing wall is left out of the figures without being called uninspected.
+  claim result == (@is_standing(stage) and @build(stage) is none)
+
   :existing(finding, work) = @origin else return false
   is_original = stage == :before or work is :keep | :repair
   is_original and (finding.construction is none or finding.joints is none or finding.decay is none)

@@ -11,6 +11,11 @@ pub const usual_design = Design { construction: :plywood, joints: :hold_downs }
 
 // In the survey, a wall starts out uninspected. In the proposal, it's a new one.
 pub fn new_origin(stage: Stage) -> Origin {
+  claim if stage == :before {
+    result == :existing(Finding { construction: none, joints: none, decay: none }, :keep)
+  }
+  claim if stage == :after { result is :added(_) }
+
   if stage == :before { :existing(Finding {}, :keep) } else { :added(usual_design) }
 }
 

@@ -17,7 +17,7 @@ pub view Guide() {
 }
 
 view SurveyGuide() {
-  live unseen = document.survey.walls.filter(wall => wall.is_uninspected(:before))
+  live unseen = document.survey.uninspected(:before)
 
   <h2>"Walls as found"</h2>
   <p>

@@ -52,7 +52,7 @@ fn caveat(names: List<Text>) -> Text {
 pub view Summary(survey: Survey, stage: Stage) {
   live verdict = assessment.verdict(survey, stage)
   live failing = assessment.failing_checks(survey, stage)
-  live unseen = survey.walls.filter(wall => wall.is_uninspected(stage))
+  live unseen = survey.uninspected(stage)
 
   <section class="verdict" data-tone={tone(@verdict)}>
     <p class="stage">

@@ -1,5 +1,8 @@
 import test_tabs { BrowserTab, css, open_tab, role }
-import ../helpers { card, headline, open_with, overbraced_house, reasons, select_wall, sound_house }
+import ../helpers {
+  card, headline, open_with, overbraced_house, reasons, select_wall, sound_house, sound_plywood,
+}
+import ../rules/wall { Finding, Place }
 
 with test_tabs
 
@@ -84,4 +87,44 @@ test "the score's gauge and the balance's pass or fail apart" {
   expect tab.texts(css(".gauge.failing b")) == ["0.173"]
   expect tab.texts(css(".gauge:has([aria-label=fails]) b")) == ["0.173"]
   expect tab.texts(css(".gauge:has([aria-label=passes]) b")) == ["1.44", "1.12", "0.000"]
+}
+
+fn caveats(tab: BrowserTab) -> List<Text> { tab.texts(css(".caveat")) }
+
+const warning = "inspected, so no strength is assumed there. The real balance may differ."
+
+test "the caveat covers the uninspected walls of both floors, whichever is showing" {
+  tab = open_tab("/")
+  tab.click("As found")
+  tab.click("Upper floor")
+  select_wall(tab, 20)
+  tab.type("Decay", "Not inspected")
+  expect caveats(tab) == ["2 walls aren't {warning}"]
+  tab.click("Ground floor")
+  expect caveats(tab) == ["2 walls aren't {warning}"]
+
+  tab.click("Proposal")
+  select_wall(tab, 6)
+  tab.click("Demolish")
+  expect caveats(tab) == ["W20 isn't {warning}"]
+
+  tab.click("As found")
+  tab.click("Close W6")
+  expect tab.texts(css(".editor-panel .walls li")) == ["W6 Ground floor", "W20 Upper floor"]
+
+  tab.click("Report")
+  expect caveats(tab) == ["2 walls aren't {warning}", "W20 isn't {warning}"]
+  expect tab.texts(css(".remarks p"))[0]
+    == "Not fully inspected, and given no strength as found: W6, W20."
+}
+
+test "a house that passes on its other walls still gets the caveat" {
+  var survey = sound_house()
+  place = Place { level: :ground, axis: :x, line: 7280, start: 2730, length: 6370 }
+  _ = survey.add_wall(place, :existing(Finding { ..sound_plywood, joints: none }, :repair))
+  tab = open_with(survey)
+  expect headline(tab) == "Strong enough and balanced"
+  expect card(tab, "ground-x") == ["1.12", "0.000", "Holds 28.39 kN, needs 25.18 kN"]
+  expect caveats(tab) == ["W5 isn't {warning}"]
+  expect tab.texts(css(".plan [data-look=unseen]")) == ["W5"]
 }
