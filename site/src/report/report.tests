@@ -1,6 +1,6 @@
 // The example's figures here were worked out apart from this program, in floating point.
 import test_tabs { BrowserTab, css, open_tab }
-import ../helpers { headline, open_with, overbraced_house, rows, select_wall }
+import ../helpers { headline, open_with, overbraced_house, rows, select_wall, sound_house }
 
 with test_tabs
 
@@ -60,7 +60,41 @@ test "the report shows its working" {
     "Upper floor | Before | Clay tile | 75.53 | 0.28 | 1.00 | 1.00 | 21.15",
     "Upper floor | After | Metal or slate | 61.62 | 0.28 | 1.00 | 1.00 | 17.26",
   ]
-  expect rows(tab, "Sample coefficients")[5] == "Plywood | 5.20 | 860 | 600"
+}
+
+// No standard says what these should be. They're written out so that none can change by accident.
+test "the report prints the sample coefficients" {
+  tab = open_report()
+  expect rows(tab, "Sample coefficients") == [
+    "Lath and plaster | 0.80 | 130 | 600",
+    "Gypsum board | 1.10 | 200 | 600",
+    "Mud wall | 2.40 | 360 | 600",
+    "Single brace | 3.20 | 480 | 900",
+    "Cross brace | 6.40 | 960 | 900",
+    "Plywood | 5.20 | 860 | 600",
+    "Double plywood | 10.00 | 1,720 | 600",
+  ]
+  expect tab.is_visible(
+    "Joints: hold-down bolts 100%, steel plates 80%, tenons and nails 60%. Decay: sound 100%, some decay 70%, severe decay 30%. Both scale a wall's strength and its stiffness."
+  )
+  expect tab.is_visible(
+    "Roofs, in kN/m² of floor: metal or slate 0.95, clay tile 1.30, tile on a mud bed 2.40. The walls under a roof add 0.60, and an upper floor adds 2.80 to the floor below."
+  )
+}
+
+test "the report has the factors of the zone and the soil that were chosen" {
+  tab = open_with(sound_house())
+  (zone, soil, figures) = each(
+    ("Z = 0.9", "Very soft", "0.90 | 1.50 | 33.99"),
+    ("Z = 0.8", "Ordinary", "0.80 | 1.00 | 20.14"),
+    ("Z = 0.7", "Very soft", "0.70 | 1.50 | 26.44"),
+  )
+  tab.click("House")
+  tab.type("Seismic zone", zone)
+  tab.type("Soil", soil)
+  tab.click("Report")
+  expect rows(tab, "How the demand was found")
+    == ["Before", "After"].map(it => "Ground floor | {it} | Clay tile | 125.88 | 0.20 | {figures}")
 }
 
 test "the report lists the work, what wasn't seen, and each wall once" {

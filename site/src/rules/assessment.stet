@@ -100,7 +100,8 @@ pub fn failing_checks(survey: Survey, stage: Stage) -> List<Check> {
     every axis: Axis {
       if survey.house.has(level) {
         result.any(it => it.level == level and it.axis == axis)
-          == not (is_balanced(survey, level, axis, stage) and meets_demand(survey, level, axis, stage))
+          == not (is_balanced(survey, level, axis, stage)
+            and meets_demand(survey, level, axis, stage))
       }
     }
   }

@@ -16,6 +16,12 @@ pub table Construction | label: Str         | strength: u16 | stiffness: u16 | s
   double_plywood       | "Double plywood"   | 10000         | 1720           | 600
 }
 
+// The balance is judged by stiffness and the score by strength, so a slip of a digit in either
+// column would let a lopsided house look balanced.
+claim every it: Construction {
+  5 * Int(it.stiffness) <= it.strength <= 7 * Int(it.stiffness)
+}
+
 // A wall is only as good as what holds its posts to the sill and the beam.
 pub table Joints | label: Str         | factor: Percent {
   hold_downs     | "Hold-down bolts"  | 100

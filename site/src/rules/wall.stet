@@ -124,10 +124,21 @@ pub proof fn a_replacement_is_only_the_new_wall(wall: Wall, finding: Finding, de
   claim replaced.stiffness(:after) == new.stiffness(:after)
 }
 
+// Whether a wall of this construction has the figures that go with these two percentages.
+spec fn Wall.is_worth(
+  self,
+  stage: Stage,
+  construction: Construction,
+  for_joints: Int,
+  for_decay: Int,
+) -> Bool {
+  length = if @place.length < construction.shortest { 0 } else { Int(@place.length) }
+  @strength(stage) == construction.strength * length * for_joints * for_decay / 10_000_000
+    and @stiffness(stage) == construction.stiffness * length * for_joints * for_decay / 10_000_000
+}
+
 // The rules above would all hold if every wall were worth nothing, so this says what one is worth.
 pub proof fn a_known_wall_is_counted(wall: Wall, build: Build, work: Work) {
-  require wall.place.length >= build.construction.shortest
-
   spec seen = Finding { construction: build.construction, joints: build.joints, decay: build.decay }
   spec found = Wall { ..wall, origin: :existing(seen, work) }
   spec new = Wall {
@@ -135,10 +146,24 @@ pub proof fn a_known_wall_is_counted(wall: Wall, build: Build, work: Work) {
     origin: :added(Design { construction: build.construction, joints: build.joints }),
   }
 
-  spec full = build.construction.strength * wall.place.length * build.joints.factor
-  claim found.strength(:before) == full * build.decay.factor / 10_000_000
-  claim if work == :keep { found.strength(:after) == found.strength(:before) }
-  claim new.strength(:after) == full * 100 / 10_000_000
+  claim found.is_worth(:before, build.construction, build.joints.factor, build.decay.factor)
+  claim if work == :keep {
+    found.is_worth(:after, build.construction, build.joints.factor, build.decay.factor)
+  }
+
+  claim if work == :repair { found.is_worth(:after, build.construction, 100, 100) }
+  claim new.is_worth(:after, build.construction, build.joints.factor, 100)
+}
+
+pub proof fn a_demolished_wall_holds_nothing(wall: Wall) {
+  require wall.origin is :existing(_, :remove)
+
+  claim wall.strength(:after) == 0 and wall.stiffness(:after) == 0
+}
+
+// A wall that had strength but no stiffness could raise the score unseen by the balance check.
+pub proof fn no_wall_escapes_the_balance(wall: Wall, stage: Stage) {
+  claim (wall.strength(stage) > 0) == (wall.stiffness(stage) > 0)
 }
 
 // No proposal can change the survey of the house as it was found.
