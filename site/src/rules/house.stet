@@ -18,6 +18,8 @@ pub fn Outline.across(self, axis: Axis) -> Side {
   if axis == :x { @depth } else { @width }
 }
 
+spec fn Outline.covers(self, x: Int, y: Int) -> Bool { 0 <= x <= @width and 0 <= y <= @depth }
+
 // In square millimeters.
 pub fn Outline.area(self) -> Int { @width * @depth }
 
@@ -55,6 +57,10 @@ pub fn House.outline(self, level: Level) -> Outline? {
 }
 
 pub fn House.has_overhang(self) -> Bool {
+  claim result
+    == (@upper is some(it)
+      and not @ground.covers(it.corner.x + it.outline.width, it.corner.y + it.outline.depth))
+
   upper = @upper else return false
   upper.corner.x + upper.outline.width > @ground.width
     or upper.corner.y + upper.outline.depth > @ground.depth
@@ -62,6 +68,14 @@ pub fn House.has_overhang(self) -> Bool {
 
 // Whether the whole wall is on a floor that the house has.
 pub fn House.holds(self, place: Place) -> Bool {
+  spec far_end = place.start + place.length
+  spec x = if place.axis == :x { far_end } else { place.line }
+  spec y = if place.axis == :y { far_end } else { place.line }
+  claim result == match place.level {
+    :ground => @ground.covers(x, y)
+    :upper => @upper is some(it) and it.outline.covers(x, y)
+  }
+
   outline = @outline(place.level) else return false
   place.end() <= outline.along(place.axis) and place.line <= outline.across(place.axis)
 }

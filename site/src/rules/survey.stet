@@ -8,6 +8,10 @@ import ./wall { Level, Origin, Place, Stage, Wall, WallNumber, most_walls }
 pub const post_width = 105
 
 pub fn overlap(a: Place, b: Place) -> Bool {
+  spec are_side_by_side = a.level == b.level and a.axis == b.axis and -105 < a.line - b.line < 105
+  spec shared_length = min(a.start + a.length, b.start + b.length) - max(a.start, b.start)
+  claim result == (are_side_by_side and shared_length > 0)
+
   is_in_line = a.level == b.level and a.axis == b.axis and (a.line - b.line).abs() < post_width
   is_in_line and a.start < b.end() and b.start < a.end()
 }
@@ -46,6 +50,9 @@ pub type Refusal =
   | strands(WallNumber)
 
 pub fn Survey.new(house: House) -> Survey {
+  claim fails == house.has_overhang()
+  claim if succeeds { result.house == house and result.walls.is_empty() }
+
   if house.has_overhang() { fail Refusal.overhang }
   Survey { house, walls: [] }
 }
@@ -69,10 +76,15 @@ pub fn Survey.uninspected(self, stage: Stage) -> List<Wall> {
   @walls.filter(wall => wall.is_uninspected(stage))
 }
 
-// Fails if a wall can't go here. The wall that's `moving` isn't in its own way.
+// The wall that's `moving` isn't in its own way.
+spec fn Survey.has_room(self, place: Place, moving: WallNumber?) -> Bool {
+  @house.holds(place)
+    and every wall in @walls { wall.number == moving or not overlap(wall.place, place) }
+}
+
+// Fails if a wall can't go here.
 fn Survey.check_room(self, place: Place, moving: WallNumber?) {
-  spec is_free = every wall in @walls { wall.number == moving or not overlap(wall.place, place) }
-  claim succeeds == (@house.holds(place) and is_free)
+  claim succeeds == @has_room(place, moving)
 
   if not @house.holds(place) { fail Refusal.outside_floor }
   for wall in @walls {
@@ -81,14 +93,21 @@ fn Survey.check_room(self, place: Place, moving: WallNumber?) {
 }
 
 fn Survey.unused_number(self) -> WallNumber {
+  claim succeeds == (@walls.size < most_walls)
   claim if succeeds {
     every wall in @walls { wall.number != result }
   }
 
+  proof pigeonhole_in_range(@walls, wall => wall.number, 1, most_walls + 1)
   for number in 1..=most_walls {
+    invariant every taken in 1..number {
+      any wall in @walls { wall.number == taken }
+    }
+
     if @walls.all(wall => wall.number != number) { return number }
   }
 
+  proof pigeonhole(range_list(1, most_walls + 1), it => it, @walls.map(wall => Int(wall.number)))
   fail Refusal.too_many_walls
 }
 
@@ -97,6 +116,7 @@ fn Survey.index_of(self, number: WallNumber) -> Size {
 }
 
 pub fn Survey.add_wall(edit self, place: Place, origin: Origin) -> WallNumber {
+  claim succeeds == ((old self).has_room(place, none) and old @walls.size < most_walls)
   claim @house == old @house
   claim if fails { @walls == old @walls }
   claim if succeeds {
@@ -111,6 +131,8 @@ pub fn Survey.add_wall(edit self, place: Place, origin: Origin) -> WallNumber {
 
 // Puts this wall in place of the one that has its number.
 pub fn Survey.change_wall(edit self, changed: Wall) {
+  spec is_there = any wall in old @walls { wall.number == changed.number }
+  claim succeeds == (is_there and (old self).has_room(changed.place, changed.number))
   claim @house == old @house and @walls.size == old @walls.size
   claim every i, wall in old @walls {
     @walls[i] == if succeeds and wall.number == changed.number { changed } else { wall }

@@ -62,6 +62,11 @@ test "a floor can't shrink from under a wall, or from under the upper floor" {
   expect survey.change_house(House { ..two_floors, ground: narrow }) fails :overhang
 }
 
+test "the upper floor can't overhang by a millimeter, on either side" {
+  corner = each(Point { x: 1, y: 0 }, Point { x: 0, y: 1 })
+  expect Survey(House { ..two_floors, upper: UpperFloor { outline, corner } }) fails :overhang
+}
+
 test "a survey fills up at 400 walls, and a deleted wall's number is used again" {
   var survey = Survey(two_floors)
   for i in 0..400 {
@@ -82,4 +87,11 @@ test "a saved survey with two walls in one place isn't read" {
   expect json.try_decode<Survey>(saved) == survey
   expect json.try_decode<Survey>(saved.replace("3640", "3600")) is none
   expect json.try_decode<Survey>(saved.replace(`"number":2`, `"number":1`)) is none
+}
+
+test "a saved survey with a wall off its floor, or an overhang, isn't read" {
+  saved = json.encode(with_one_wall())
+  expect json.try_decode<Survey>(saved.replace(`"line":0`, `"line":5460`)) is not none
+  expect json.try_decode<Survey>(saved.replace(`"line":0`, `"line":5461`)) is none
+  expect json.try_decode<Survey>(saved.replace(`"y":0`, `"y":1`)) is none
 }

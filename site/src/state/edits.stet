@@ -14,6 +14,7 @@ pub fn new_origin(stage: Stage) -> Origin {
   claim if stage == :before {
     result == :existing(Finding { construction: none, joints: none, decay: none }, :keep)
   }
+
   claim if stage == :after { result is :added(_) }
 
   if stage == :before { :existing(Finding {}, :keep) } else { :added(usual_design) }
