@@ -81,6 +81,8 @@ pub fn House.holds(self, place: Place) -> Bool {
 }
 
 pub fn House.roof_at(self, stage: Stage) -> Roof {
+  claim if stage == :after and @new_roof is some(roof) { result == roof } else { result == @roof }
+
   if stage == :after { @new_roof else @roof } else { @roof }
 }
 
@@ -94,11 +96,38 @@ fn weigh(outline: Outline, per_square_meter: Int) -> Int {
 
 fn Outline.middle(self) -> Point { Point { x: @width / 2, y: @depth / 2 } }
 
+// The weight, in newtons, of the roof and the wall tops over an outline.
+spec fn House.overhead(self, outline: Outline, stage: Stage) -> Int {
+  per_square_meter = @roof_at(stage).weight + coefficients.wall_top_weight
+  (outline.width * outline.depth * per_square_meter).ceil_div(1_000_000)
+}
+
+// Whether the load is two weights together, and has its center within a millimeter of theirs. The
+// first covers `outline`, and the second covers `part` of it.
+spec fn Load.is_made_of(self, first: Int, outline: Outline, second: Int, part: UpperFloor) -> Bool {
+  // These are twice the moments, since the middle of an odd side isn't a whole number.
+  about_west = first * outline.width + second * (2 * part.corner.x + part.outline.width)
+  about_south = first * outline.depth + second * (2 * part.corner.y + part.outline.depth)
+  @weight == first + second
+    and (2 * @weight * @center.x - about_west).abs() <= 2 * @weight
+    and (2 * @weight * @center.y - about_south).abs() <= 2 * @weight
+}
+
 // The roofs together cover the ground floor exactly once, however high each part is. So the ground
 // floor carries a roof of its own size, and an upper floor draws the center toward its own.
 pub fn House.load(self, level: Level, stage: Stage) -> Load {
-  require @has(level)
-  claim result.weight > 0
+  require @has(level) and not @has_overhang()
+  claim never panics
+  claim 0 < result.weight <= 6_000_000
+  claim if level == :ground and @upper is some(above) {
+    storey = (above.outline.area() * coefficients.upper_floor_weight).ceil_div(1_000_000)
+    result.is_made_of(@overhead(@ground, stage), @ground, storey, above)
+  } else {
+    @outline(level) is some(own)
+      and result.weight == @overhead(own, stage)
+      and result.center.x == own.width / 2
+      and result.center.y == own.depth / 2
+  }
 
   overhead = @roof_at(stage).weight + coefficients.wall_top_weight
   roofs = Load { weight: weigh(@ground, overhead), center: @ground.middle() }
@@ -113,7 +142,28 @@ pub fn House.load(self, level: Level, stage: Stage) -> Load {
   moment_x = roofs.weight * roofs.center.x + storey * (upper.corner.x + middle.x)
   moment_y = roofs.weight * roofs.center.y + storey * (upper.corner.y + middle.y)
   center = Point { x: (moment_x + weight / 2) / weight, y: (moment_y + weight / 2) / weight }
+  proof rounding_stays_close(
+    roofs.weight, @ground.width, storey, upper.corner.x, upper.outline.width,
+  )
+  proof rounding_stays_close(
+    roofs.weight, @ground.depth, storey, upper.corner.y, upper.outline.depth,
+  )
   Load { weight, center }
+}
+
+// The middles lose up to half a millimeter, and so does the division.
+proof fn rounding_stays_close(first: Int, side: Int, second: Int, corner: Int, part: Int) {
+  require first > 0 and second > 0 and side >= 0 and corner >= 0 and part >= 0
+
+  spec weight = first + second
+  spec moment = first * (side / 2) + second * (corner + part / 2)
+  spec center = (moment + weight / 2) / weight
+  spec exact = first * side + second * (2 * corner + part)
+  claim (2 * weight * center - exact).abs() <= 2 * weight
+
+  prove 0 <= first * side - 2 * first * (side / 2) <= first
+  prove 0 <= second * part - 2 * second * (part / 2) <= second
+  prove (2 * weight * center - 2 * moment).abs() <= weight
 }
 
 pub fn shear(level: Level) -> Int {
@@ -122,8 +172,17 @@ pub fn shear(level: Level) -> Int {
 
 // The force that a floor has to resist in each direction, in newtons, rounded up.
 pub fn House.demand(self, level: Level, stage: Stage) -> Int {
-  require @has(level)
+  require @has(level) and not @has_overhang()
+  spec share = if level == :ground {
+    coefficients.ground_floor_shear
+  } else {
+    coefficients.upper_floor_shear
+  }
+
+  spec millionths = @load(level, stage).weight * share * @zone.factor * @soil.factor
+  claim never panics
   claim result > 0
+  claim (result - 1) * 1_000_000 < millionths <= result * 1_000_000
 
   weight = @load(level, stage).weight
   (weight * shear(level) * @zone.factor * @soil.factor).ceil_div(100 * 100 * 100)
