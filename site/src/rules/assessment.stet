@@ -29,6 +29,14 @@ pub fn Check.passes(self) -> Bool { @is_balanced() and @is_strong_enough() }
 // stiffness is to the north or the east.
 pub fn Check.offset(self) -> Int? { (try @center).at - @load.center.across(@axis) }
 
+// Only the walls on this floor come into it.
+spec fn balance_of(survey: Survey, level: Level, axis: Axis, stage: Stage) -> Balance {
+  own = bracing.total(survey.walls, level, axis, stage)
+  cross = bracing.total(survey.walls, level, if axis == :x { :y } else { :x }, stage)
+  center = survey.house.load(level, stage).center
+  balance.measure(own, cross, if axis == :x { center.y } else { center.x })
+}
+
 spec fn is_balanced(survey: Survey, level: Level, axis: Axis, stage: Stage) -> Bool {
   own = bracing.total(survey.walls, level, axis, stage)
   cross = bracing.total(survey.walls, level, if axis == :x { :y } else { :x }, stage)
@@ -50,6 +58,10 @@ pub fn check(survey: Survey, level: Level, axis: Axis, stage: Stage) -> Check {
   require survey.house.has(level)
   claim result.level == level and result.axis == axis
   claim result.bracing == bracing.total(survey.walls, level, axis, stage)
+  claim result.load == survey.house.load(level, stage)
+  claim result.demand == survey.house.demand(level, stage)
+  claim result.balance == balance_of(survey, level, axis, stage)
+  claim result.score == result.bracing.strength * result.balance.credit() / result.demand
   claim result.is_balanced() == is_balanced(survey, level, axis, stage)
   claim if result.is_strong_enough() { meets_demand(survey, level, axis, stage) }
   claim if result.is_balanced() {

@@ -18,16 +18,30 @@ pub type Balance = measured(Ratio) | unbraced | unrestrained
 
 pub fn Balance.is_within_limit(self) -> Bool { self is :measured(ratio) and ratio <= balance_limit }
 
-// The rule itself, with the fractions and the root cleared from ratio ≤ limit. `own` is the bracing
+// The square of the ratio, in millionths, is `offset_term` over `twist_term`. `own` is the bracing
 // in the direction that's judged, and `cross` is that at right angles to it.
-pub spec fn is_balanced(own: Bracing, cross: Bracing, weight_at: Position) -> Bool {
+spec fn offset_term(own: Bracing, cross: Bracing, weight_at: Position) -> Int {
   lean = own.moment - own.stiffness * weight_at
-  own_spread = own.stiffness * own.second_moment - own.moment * own.moment
-  cross_spread = cross.stiffness * cross.second_moment - cross.moment * cross.moment
-  twist = own_spread * max(cross.stiffness, 1) + cross_spread * own.stiffness
-  is_held = own.stiffness > 0 and twist > 0
-  is_held
-    and 1000 * 1000 * lean * lean * max(cross.stiffness, 1) <= balance_limit * balance_limit * twist
+  1000 * 1000 * lean * lean * max(cross.stiffness, 1)
+}
+
+spec fn twist_term(own: Bracing, cross: Bracing) -> Int {
+  own.spread() * max(cross.stiffness, 1) + cross.spread() * own.stiffness
+}
+
+// The rule itself, with the fractions and the root cleared from ratio ≤ 0.150.
+pub spec fn is_balanced(own: Bracing, cross: Bracing, weight_at: Position) -> Bool {
+  is_held = own.stiffness > 0 and twist_term(own, cross) > 0
+  is_held and offset_term(own, cross, weight_at) <= 150 * 150 * twist_term(own, cross)
+}
+
+// Whether this is the square root of the fraction, rounded up, or says that the root is too large.
+spec fn Balance.is_root_of(self, numerator: Int, denominator: Int) -> Bool {
+  :measured(ratio) = self
+    else return self == :unrestrained and numerator > largest_ratio * largest_ratio * denominator
+
+  numerator <= ratio * ratio * denominator
+    and (ratio == 0 or (ratio - 1) * (ratio - 1) * denominator < numerator)
 }
 
 // What these walls add to the floor's stiffness against twisting, times their own stiffness.
@@ -56,6 +70,7 @@ fn root_rounded_up(square: Int) -> Int {
 fn from_square(numerator: i128, denominator: i128) -> Balance {
   require numerator >= 0 and denominator > 0
   claim result.is_within_limit() == (numerator <= balance_limit * balance_limit * denominator)
+  claim result.is_root_of(numerator, denominator)
 
   square = (numerator + denominator - 1) / denominator
   if square > largest_ratio * largest_ratio { return :unrestrained }
@@ -65,6 +80,13 @@ fn from_square(numerator: i128, denominator: i128) -> Balance {
 // `weight_at` is the position of the center of weight, measured as the lines of `own` are.
 pub fn measure(own: Bracing, cross: Bracing, weight_at: Position) -> Balance {
   claim result.is_within_limit() == is_balanced(own, cross, weight_at)
+  claim if own.stiffness <= 0 {
+    result == :unbraced
+  } else if twist_term(own, cross) <= 0 {
+    result == :unrestrained
+  } else {
+    result.is_root_of(offset_term(own, cross, weight_at), twist_term(own, cross))
+  }
 
   if own.stiffness <= 0 { return :unbraced }
   resistance = twist(own, cross)
@@ -90,6 +112,7 @@ pub fn center(own: Bracing, cross: Bracing) -> Center? {
 // The share of its strength that a floor is credited with.
 pub fn Balance.credit(self) -> Percent {
   claim (result == 100) == @is_within_limit()
+  claim result >= 50
 
   :measured(ratio) = self else return least_credit
   (100 - (ratio - balance_limit).ceil_div(credit_step)).clamp(least_credit, 100)

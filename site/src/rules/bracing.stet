@@ -28,6 +28,37 @@ pub fn total(walls: [Wall], level: Level, axis: Axis, stage: Stage) -> Bracing {
   bracing
 }
 
+// The walls' stiffness against twisting, times their own stiffness, as the balance finds it.
+pub spec fn Bracing.spread(self) -> Int { @stiffness * @second_moment - @moment * @moment }
+
+// In a textbook, the stiffness against twisting is the sum of each wall's stiffness times the
+// square of its distance from the center of stiffness. The totals give just that, once the
+// fractions are cleared.
+pub proof fn the_spread_is_the_textbooks(walls: [Wall], level: Level, axis: Axis, stage: Stage) {
+  spec own = walls.filter(wall => wall.place.level == level and wall.place.axis == axis)
+  spec sums = total(walls, level, axis, stage)
+  claim sums.stiffness * sums.spread()
+    == own.sum(wall => twisting(wall, stage, sums.moment, sums.stiffness))
+
+  squares_expand(own, stage, sums.moment, sums.stiffness)
+}
+
+// A wall's stiffness against twisting about the line at `over / under`, times the square of
+// `under`.
+spec fn twisting(wall: Wall, stage: Stage, over: Int, under: Int) -> Int {
+  distance = under * wall.place.line - over
+  wall.stiffness(stage) * distance * distance
+}
+
+proof fn squares_expand(walls: [Wall], stage: Stage, over: Int, under: Int) {
+  claim walls.sum(wall => twisting(wall, stage, over, under))
+    == under * under * walls.sum(wall => wall.stiffness(stage) * wall.place.line * wall.place.line)
+      - 2 * under * over * walls.sum(wall => wall.stiffness(stage) * wall.place.line)
+      + over * over * walls.sum(wall => wall.stiffness(stage))
+
+  if walls.size > 0 { squares_expand(walls[..walls.size - 1], stage, over, under) }
+}
+
 // However strong a wall is, it can't make up for a lack on another floor or in the other direction.
 pub proof fn other_walls_change_nothing(
   walls: [Wall],
