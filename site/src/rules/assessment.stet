@@ -56,6 +56,7 @@ spec fn is_lopsided(survey: Survey, stage: Stage) -> Bool {
 
 pub fn check(survey: Survey, level: Level, axis: Axis, stage: Stage) -> Check {
   require survey.house.has(level)
+  claim never panics
   claim result.level == level and result.axis == axis
   claim result.bracing == bracing.total(survey.walls, level, axis, stage)
   claim result.load == survey.house.load(level, stage)
@@ -68,8 +69,11 @@ pub fn check(survey: Survey, level: Level, axis: Axis, stage: Stage) -> Check {
     result.is_strong_enough() == meets_demand(survey, level, axis, stage)
   }
 
+  proof survey.is_within_most_walls()
   own = bracing.total(survey.walls, level, axis, stage)
   cross = bracing.total(survey.walls, level, axis.other(), stage)
+  proof bracing.the_spread_is_the_textbooks(survey.walls, level, axis, stage)
+  proof bracing.the_spread_is_the_textbooks(survey.walls, level, axis.other(), stage)
   load = survey.house.load(level, stage)
   demand = survey.house.demand(level, stage)
   measured = balance.measure(own, cross, load.center.across(axis))
@@ -108,6 +112,7 @@ pub fn checks(survey: Survey, stage: Stage) -> List<Check> {
 
 // The reasons that are given for a verdict.
 pub fn failing_checks(survey: Survey, stage: Stage) -> List<Check> {
+  claim never panics
   claim every level: Level {
     every axis: Axis {
       if survey.house.has(level) {
@@ -131,6 +136,8 @@ pub fn verdict(survey: Survey, stage: Stage) -> Verdict {
     not survey.house.has(level) or every axis: Axis { meets_demand(survey, level, axis, stage) }
   }
 
+  claim never panics
+  claim terminates
   claim (result == :stronger_but_lopsided) == (adds_strength(survey, stage) and leans)
   claim (result == :sound) == (is_strong_enough and not leans)
   claim (result == :weak) == (not is_strong_enough and not leans)
@@ -153,6 +160,7 @@ fn adds_strength(survey: Survey, stage: Stage) -> Bool {
     }
   }
 
+  proof survey.is_within_most_walls()
   Level.all.any(level => Axis.all.any(axis => {
     before = bracing.total(survey.walls, level, axis, :before)
     bracing.total(survey.walls, level, axis, stage).strength > before.strength
@@ -161,12 +169,26 @@ fn adds_strength(survey: Survey, stage: Stage) -> Bool {
 
 // The verdict that stays in sight at every step, or none if no work is proposed.
 pub fn flag(survey: Survey) -> Verdict? {
+  claim never panics
+  claim terminates
   claim result == if survey.has_work() { some(verdict(survey, :after)) } else { none }
   claim if adds_strength(survey, :after) and is_lopsided(survey, :after) {
     result == :stronger_but_lopsided
   }
 
-  if survey.has_work() { verdict(survey, :after) } else { none }
+  if survey.has_work() { return verdict(survey, :after) }
+
+  proof survey.is_within_most_walls()
+  prove every level: Level {
+    every axis: Axis {
+      bracing.total(survey.walls, level, axis, :after).strength
+        == bracing.total(survey.walls, level, axis, :before).strength
+    }
+  } by {
+    bracing.kept_walls_add_no_strength(survey.walls, level, axis)
+  }
+
+  none
 }
 
 // The harm that matters most is a house that passes with nothing known to hold up one of its
@@ -178,4 +200,9 @@ pub proof fn no_pass_on_trust(survey: Survey, level: Level, axis: Axis, stage: S
   }
 
   claim verdict(survey, stage) != :sound
+
+  survey.is_within_most_walls()
+  prove bracing.total(survey.walls, level, axis, stage) == Bracing {}
+  prove not is_balanced(survey, level, axis, stage)
+  prove is_lopsided(survey, stage)
 }

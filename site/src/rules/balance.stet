@@ -5,7 +5,7 @@
 // It's worked out exactly from the totals, so a ratio can't be rounded down to the limit.
 import ./bracing { Bracing }
 import ./coefficients { Percent, balance_limit, credit_step, least_credit }
-import ./wall { Position }
+import ./wall { Position, most_walls }
 
 // The ratio is in thousandths, and is rounded up.
 pub const largest_ratio = 9999
@@ -46,11 +46,19 @@ spec fn Balance.is_root_of(self, numerator: Int, denominator: Int) -> Bool {
 
 // What these walls add to the floor's stiffness against twisting, times their own stiffness.
 fn spread(walls: Bracing) -> i128 {
+  proved require walls.could_be_of(most_walls)
+  claim result == walls.spread() and result.abs() <= 1 << 80
+  claim never panics
+
   i128(walls.stiffness) * walls.second_moment - i128(walls.moment) * walls.moment
 }
 
 // The floor's stiffness against twisting, times `own.stiffness` and `divisor(cross)`.
 fn twist(own: Bracing, cross: Bracing) -> i128 {
+  proved require own.could_be_of(most_walls) and cross.could_be_of(most_walls)
+  claim result == twist_term(own, cross) and result <= 1 << 120
+  claim never panics
+
   spread(own) * divisor(cross) + spread(cross) * own.stiffness
 }
 
@@ -68,7 +76,8 @@ fn root_rounded_up(square: Int) -> Int {
 
 // The balance whose ratio is the square root of this fraction.
 fn from_square(numerator: i128, denominator: i128) -> Balance {
-  require numerator >= 0 and denominator > 0
+  proved require 0 <= numerator <= 1 << 126 and 0 < denominator <= 1 << 120
+  claim never panics
   claim result.is_within_limit() == (numerator <= balance_limit * balance_limit * denominator)
   claim result.is_root_of(numerator, denominator)
 
@@ -79,6 +88,8 @@ fn from_square(numerator: i128, denominator: i128) -> Balance {
 
 // `weight_at` is the position of the center of weight, measured as the lines of `own` are.
 pub fn measure(own: Bracing, cross: Bracing, weight_at: Position) -> Balance {
+  proved require own.could_be_of(most_walls) and cross.could_be_of(most_walls)
+  claim never panics
   claim result.is_within_limit() == is_balanced(own, cross, weight_at)
   claim if own.stiffness <= 0 {
     result == :unbraced
@@ -93,7 +104,10 @@ pub fn measure(own: Bracing, cross: Bracing, weight_at: Position) -> Balance {
   if resistance <= 0 { return :unrestrained }
 
   lean = i128(own.moment) - i128(own.stiffness) * weight_at
-  from_square(1000 * 1000 * lean * lean * divisor(cross), resistance)
+  prove lean.abs() <= 1_000_000_000_000
+  prove 0 <= lean * lean <= 1_000_000_000_000 * 1_000_000_000_000
+  numerator = 1000 * 1000 * (lean * lean) * divisor(cross)
+  from_square(numerator, resistance)
 }
 
 // The center of stiffness and the elastic radius, to the nearest millimeter. They're for people to
@@ -101,8 +115,17 @@ pub fn measure(own: Bracing, cross: Bracing, weight_at: Position) -> Balance {
 pub data Center { at: Int, radius: Int }
 
 pub fn center(own: Bracing, cross: Bracing) -> Center? {
+  proved require own.could_be_of(most_walls) and cross.could_be_of(most_walls)
+  proved require own.spread() >= 0 and cross.spread() >= 0
+  claim never panics
+
   if own.stiffness == 0 { return none }
   square = twist(own, cross) / (i128(own.stiffness) * own.stiffness * divisor(cross))
+  prove own.spread() <= (1 << 55) * own.stiffness
+  prove cross.spread() <= (1 << 55) * divisor(cross)
+  prove twist_term(own, cross) <= (1 << 56) * (own.stiffness * divisor(cross))
+  prove own.stiffness * divisor(cross) <= own.stiffness * own.stiffness * divisor(cross)
+  prove 0 <= square <= 1 << 56
   Center {
     at: (2 * own.moment + own.stiffness) / (2 * own.stiffness),
     radius: ((4 * Int(square)).isqrt() + 1) / 2,

@@ -1,11 +1,25 @@
 // The totals for the walls that brace one floor in one direction.
-import ./wall { Axis, Design, Finding, Level, Stage, Wall, most_walls }
+import ./wall { Axis, Design, Finding, Level, Stage, Wall, longest_side, most_walls }
 
 // `moment` adds up each wall's stiffness times the position of its line, and `second_moment` its
 // stiffness times the square of that. They're all that the balance needs to know about the walls.
 pub data Bracing { strength: Int = 0, stiffness: Int = 0, moment: Int = 0, second_moment: Int = 0 }
 
+// No wall is stronger or stiffer than the longest one of double plywood.
+const strongest_wall = 300_000
+const stiffest_wall = 51_600
+
+// Whether this many walls could have these totals. It's what rules out an overflow.
+pub spec fn Bracing.could_be_of(self, count: Int) -> Bool {
+  0 <= @strength <= count * strongest_wall
+    and 0 <= @stiffness <= count * stiffest_wall
+    and 0 <= @moment <= @stiffness * longest_side
+    and 0 <= @second_moment <= @stiffness * longest_side * longest_side
+}
+
 pub fn total(walls: [Wall], level: Level, axis: Axis, stage: Stage) -> Bracing {
+  require walls.size <= most_walls
+
   // Each wall on this floor and along this direction is counted once, and no other wall at all.
   spec own = walls.filter(wall => wall.place.level == level and wall.place.axis == axis)
   claim result.strength == own.sum(wall => wall.strength(stage))
@@ -14,9 +28,13 @@ pub fn total(walls: [Wall], level: Level, axis: Axis, stage: Stage) -> Bracing {
   claim result.second_moment
     == own.sum(wall => wall.stiffness(stage) * wall.place.line * wall.place.line)
   claim if own.all(wall => wall.is_uninspected(stage)) { result == Bracing {} }
+  claim result.could_be_of(most_walls)
+  claim never panics
 
   var bracing = Bracing {}
-  for wall in walls {
+  for i, wall in walls {
+    invariant bracing.could_be_of(i)
+
     if wall.place.level != level or wall.place.axis != axis { continue }
     stiffness = Int(wall.stiffness(stage))
     bracing.strength += wall.strength(stage)
@@ -35,19 +53,27 @@ pub spec fn Bracing.spread(self) -> Int { @stiffness * @second_moment - @moment 
 // square of its distance from the center of stiffness. The totals give just that, once the
 // fractions are cleared.
 pub proof fn the_spread_is_the_textbooks(walls: [Wall], level: Level, axis: Axis, stage: Stage) {
+  require walls.size <= most_walls
+
   spec own = walls.filter(wall => wall.place.level == level and wall.place.axis == axis)
   spec sums = total(walls, level, axis, stage)
   claim sums.stiffness * sums.spread()
     == own.sum(wall => twisting(wall, stage, sums.moment, sums.stiffness))
+  claim sums.spread() >= 0
 
   squares_expand(own, stage, sums.moment, sums.stiffness)
+  prove every wall in own { twisting(wall, stage, sums.moment, sums.stiffness) >= 0 }
+  prove sums.stiffness * sums.spread() >= 0
+  prove if sums.stiffness == 0 { sums.moment == 0 }
 }
 
 // A wall's stiffness against twisting about the line at `over / under`, times the square of
 // `under`.
 spec fn twisting(wall: Wall, stage: Stage, over: Int, under: Int) -> Int {
+  claim result >= 0
+
   distance = under * wall.place.line - over
-  wall.stiffness(stage) * distance * distance
+  wall.stiffness(stage) * (distance * distance)
 }
 
 proof fn squares_expand(walls: [Wall], stage: Stage, over: Int, under: Int) {
@@ -73,6 +99,17 @@ pub proof fn other_walls_change_nothing(
   claim total(walls + [other], level, axis, stage) == total(walls, level, axis, stage)
 }
 
+pub proof fn kept_walls_add_no_strength(walls: [Wall], level: Level, axis: Axis) {
+  require walls.size <= most_walls
+  require every wall in walls { wall.origin is :existing(_, :keep) }
+
+  claim total(walls, level, axis, :after).strength == total(walls, level, axis, :before).strength
+
+  spec own = walls.filter(wall => wall.place.level == level and wall.place.axis == axis)
+  prove every wall in own { wall.build(:after) == wall.build(:before) }
+  sum_same(own, wall => wall.strength(:after), wall => wall.strength(:before))
+}
+
 // An uninspected wall might as well not be there.
 pub proof fn unseen_walls_change_nothing(
   walls: [Wall],
@@ -94,7 +131,7 @@ pub proof fn a_replacement_is_counted_once(
   finding: Finding,
   design: Design,
 ) {
-  require index < walls.size and walls[index].origin == :existing(finding, :keep)
+  require index < walls.size <= most_walls and walls[index].origin == :existing(finding, :keep)
 
   spec kept = walls[index]
   spec replaced = Wall { ..kept, origin: :existing(finding, :replace(design)) }

@@ -41,6 +41,13 @@ pub proof fn no_stretch_is_counted_twice(survey: Survey, i: Size, j: Size, at: I
   }
 }
 
+// Each wall has a number of its own, and there are only so many numbers.
+pub proof fn Survey.is_within_most_walls(self) {
+  claim @walls.size <= most_walls
+
+  pigeonhole_in_range(@walls, wall => wall.number, 1, most_walls + 1)
+}
+
 pub type Refusal =
   | outside_floor
   | overlaps(WallNumber)
