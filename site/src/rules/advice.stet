@@ -15,8 +15,23 @@ fn shortfall(found: Check) -> Int {
   5 * max(passing_score - found.score, 0) + max(ratio - balance_limit, 0)
 }
 
+// It's the same wall in the same place, with the same findings, and stronger after the work.
+spec fn is_upgrade(wall: Wall, changed: Wall) -> Bool {
+  keeps_the_findings = match wall.origin {
+    :existing(finding, _) => changed.origin is :existing(kept, _) and kept == finding
+    :added(_) => changed.origin is :added(_)
+  }
+
+  changed.number == wall.number
+    and changed.place == wall.place
+    and keeps_the_findings
+    and changed.strength(:after) > wall.strength(:after)
+}
+
 // The ways to strengthen a wall, with the lightest work first.
 fn upgrades(wall: Wall, construction: Construction) -> List<Wall> {
+  claim every it in result { is_upgrade(wall, it) }
+
   design = Design { construction, joints: :hold_downs }
   origins: List<Origin> = match wall.origin {
     :existing(_, :remove) => []
@@ -28,34 +43,69 @@ fn upgrades(wall: Wall, construction: Construction) -> List<Wall> {
   changed.filter(it => it.strength(:after) > wall.strength(:after))
 }
 
-// Returns none if the change would unbalance a floor or a direction that's balanced now.
-fn try_out(take survey: Survey, changed: Wall, now: [Check]) -> Advice? {
+fn with_wall(take survey: Survey, changed: Wall) -> Survey {
   survey.change_wall(changed) catch _ { panic("a wall doesn't fit where it stands") }
-  then = assessment.checks(survey, :after)
+  survey
+}
+
+// Taking the advice gives the figures that it promised, and unbalances nothing that was balanced.
+spec fn Advice.is_safe_for(self, survey: Survey, taken: Survey) -> Bool {
+  @outcome == assessment.check(taken, @wall.place.level, @wall.place.axis, :after)
+    and every i, found in assessment.checks(survey, :after) {
+      not found.is_balanced() or assessment.checks(taken, :after)[i].is_balanced()
+    }
+}
+
+// Returns none if the change would unbalance a floor or a direction that's balanced now.
+fn try_out(survey: Survey, changed: Wall, now: [Check]) -> Advice? {
+  proved require now == assessment.checks(survey, :after)
+  claim if result is some(advice) { advice.wall == changed }
+  claim if result is some(advice) {
+    if with_wall(survey, advice.wall) returns taken { advice.is_safe_for(survey, taken) }
+  }
+
+  taken = with_wall(survey, changed)
+  then = assessment.checks(taken, :after)
   for i, found in now {
     if found.is_balanced() and not then[i].is_balanced() { return none }
   }
 
-  outcome = assessment.check(survey, changed.place.level, changed.place.axis, :after)
+  outcome = assessment.check(taken, changed.place.level, changed.place.axis, :after)
   Advice { wall: changed, outcome, shortfall: then.sum(shortfall) }
 }
 
 fn best_in(survey: Survey, construction: Construction) -> Advice? {
+  claim if result is some(advice) {
+    if with_wall(survey, advice.wall) returns taken { advice.is_safe_for(survey, taken) }
+  }
+
+  claim if result is some(advice) { survey.walls.any(wall => is_upgrade(wall, advice.wall)) }
+
   now = assessment.checks(survey, :after)
   failing = now.filter(found => shortfall(found) > 0)
-  walls = survey.walls.filter(wall => {
-    failing.any(found => found.level == wall.place.level and found.axis == wall.place.axis)
-  })
+  var best: Advice? = none, least = now.sum(shortfall)
+  for wall in survey.walls {
+    if not failing.any(found => found.level == wall.place.level and found.axis == wall.place.axis) {
+      continue
+    }
 
-  options = walls
-    .flat_map(wall => upgrades(wall, construction))
-    .filter_map(it => try_out(copy survey, it, now))
-  best = try options.min_by(option => option.shortfall)
-  if best.shortfall < now.sum(shortfall) { best } else { none }
+    for changed in upgrades(wall, construction) {
+      option = try_out(survey, changed, now) else continue
+      if option.shortfall < least { (best, least) = (option, option.shortfall) }
+    }
+  }
+
+  best
 }
 
 // Double plywood is a last resort, since it means opening up both faces of a wall.
 pub fn next_step(survey: Survey) -> Advice? {
+  claim if result is some(advice) {
+    if with_wall(survey, advice.wall) returns taken { advice.is_safe_for(survey, taken) }
+  }
+
+  claim if result is some(advice) { survey.walls.any(wall => is_upgrade(wall, advice.wall)) }
+
   if best_in(survey, :plywood) is some(advice) { return advice }
   best_in(survey, :double_plywood)
 }
