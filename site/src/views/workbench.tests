@@ -1,0 +1,248 @@
+// The rules are proved, and no claim says what a view draws. So these tests open generated surveys,
+// and compare what's shown with what the rules find.
+import random { Rng }
+import test_tabs { BrowserTab, css }
+import ../helpers { open_with, rows, sound_plywood }
+import ../rules/assessment { Check, Verdict }
+import ../rules/coefficients { Construction, Decay, Joints, Roof }
+import ../rules/house { House, Outline, Point, UpperFloor }
+import ../rules/survey { Survey }
+import ../rules/wall { Axis, Design, Finding, Level, Origin, Place, Stage, Work }
+
+with test_tabs
+
+type Module = Int where 0 <= it <= 2
+data Sketch { level: Level, axis: Axis, line: Module, origin: Origin }
+
+// Random walls would nearly always be weak and lopsided. So they're added to a house that only just
+// passes, with a wall on each side of each floor, and a few of them can tip it any way.
+fn house_with(sketches: [Sketch], new_roof: Roof?) -> Survey {
+  outline = Outline { width: 7280, depth: 7280 }
+  upper = UpperFloor { outline, corner: Point { x: 0, y: 0 } }
+  var survey = Survey(House { ground: outline, upper, new_roof })
+  for level in Level.all {
+    for axis in Axis.all {
+      for line in [0, 7280] {
+        place = Place {
+          level,
+          axis,
+          line,
+          start: 0,
+          length: if level == :ground { 5005 } else { 2730 },
+        }
+
+        _ = survey.add_wall(place, :existing(sound_plywood, :keep))
+      }
+    }
+  }
+
+  for it in sketches {
+    start = if it.level == :ground and it.line != 1 { 5005 } else { 2730 }
+    place = Place {
+      level: it.level,
+      axis: it.axis,
+      line: it.line * 3640,
+      start,
+      length: 7280 - start,
+    }
+
+    _ = survey.add_wall(place, it.origin) catch :overlaps(_) { continue }
+  }
+
+  survey
+}
+
+table wording(verdict: Verdict) -> (Str, Str) {
+  :no_walls              => ("No walls yet", "plain")
+  :stronger_but_lopsided => ("Stronger, but lopsided", "bad")
+  :lopsided              => ("Lopsided", "bad")
+  :weak                  => ("Balanced, but too weak", "caution")
+  :sound                 => ("Strong enough and balanced", "good")
+}
+
+fn name_of(found: Check) -> Text {
+  "{if found.level == :ground { "Ground" } else { "Upper" }} floor, {if found.axis == :x { "east–west" } else { "north–south" }}"
+}
+
+fn decimal(units: Int, places: Int) -> Text { (F64(units) / F64(10.pow(places))).to_fixed(places) }
+
+fn score_of(found: Check) -> Text { decimal(found.score, 2) }
+
+fn ratio_of(found: Check) -> Text {
+  :measured(ratio) = found.balance else panic("every floor has a wall on each side")
+  decimal(ratio, 3)
+}
+
+fn failing_figures(found: Check) -> List<Text> {
+  var figures = List<Text>()
+  if not found.is_strong_enough() { figures.push(score_of(found)) }
+  if not found.is_balanced() { figures.push(ratio_of(found)) }
+  figures
+}
+
+// `part` selects one verdict, since the report has two.
+fn expect_verdict(tab: BrowserTab, part: Str, survey: Survey, stage: Stage) {
+  (title, tone) = wording(assessment.verdict(survey, stage))
+  expect tab.texts(css("{part} h2")) == [title]
+  expect tab.attribute(css(part), "data-tone") == tone
+  expect tab.texts(css("{part} li b"))
+    == assessment.failing_checks(survey, stage).map(found => "{name_of(found)}:")
+
+  subjects = tab.texts(css("{part} .caveat")).map(text => Text(text.cut_text(" inspected").0))
+  expect subjects == match survey.uninspected(stage) {
+    [] => List<Text>()
+    [wall] => ["W{wall.number} isn't"]
+    walls => ["{walls.size} walls aren't"]
+  }
+}
+
+fn expect_flag(tab: BrowserTab, survey: Survey) {
+  verdict = assessment.flag(survey) else {
+    expect tab.count(css(".flag")) == 0
+    return
+  }
+
+  (title, tone) = wording(verdict)
+  expect tab.texts(css(".flag")) == ["Proposal: {title.lower_ascii()}"]
+  expect tab.attribute(css(".flag"), "data-tone") == tone
+}
+
+fn expect_plan(tab: BrowserTab, part: Str, survey: Survey, level: Level, stage: Stage) {
+  expect tab.texts(css("{part} .wall")) == survey.walls_on(level, stage).map(it => "W{it.number}")
+  leans = Axis.all.any(axis => not assessment.check(survey, level, axis, stage).is_balanced())
+  expect tab.count(css("{part} .centers.over")) == if leans { 1 } else { 0 }
+}
+
+fn expect_workbench(tab: BrowserTab, survey: Survey, stage: Stage) {
+  expect_flag(tab, survey)
+  expect_verdict(tab, ".verdict", survey, stage)
+
+  checks = assessment.checks(survey, stage)
+  expect tab.texts(css(".check h3")) == checks.map(name_of)
+  expect tab.texts(css(".gauge b")) == checks.flat_map(it => [score_of(it), ratio_of(it)])
+  expect tab.texts(css(".gauge.failing b")) == checks.flat_map(failing_figures)
+
+  for (level, label) in [(Level.ground, "Ground floor"), (Level.upper, "Upper floor")] {
+    tab.click(label)
+    expect_plan(tab, ".plan", survey, level, stage)
+  }
+}
+
+fn result_row(found: Check, stage: Str) -> Text {
+  result = match (found.is_strong_enough(), found.is_balanced()) {
+    (true, true) => "Passes"
+    (true, false) => "Lopsided"
+    (false, true) => "Weak"
+    (false, false) => "Weak, lopsided"
+  }
+
+  (strength, demand) =
+    (decimal(found.bracing.strength / 10, 2), decimal((found.demand + 9) / 10, 2))
+  "{name_of(found)} | {stage} | {result} | {strength} | {found.balance.credit()}% | {demand} | {score_of(found)} | {ratio_of(found)}"
+}
+
+fn expect_report(tab: BrowserTab, survey: Survey) {
+  expect_flag(tab, survey)
+  expect_verdict(tab, ".verdict:first-child", survey, :before)
+  expect_verdict(tab, ".verdict:last-child", survey, :after)
+
+  expect rows(tab, "Strength and balance") == assessment.checks(survey, :before).flat_map(it => [
+    result_row(it, "Before"),
+    result_row(assessment.check(survey, it.level, it.axis, :after), "After"),
+  ])
+
+  // Each wall has one row, and one mention under the work if it gets any.
+  schedule = rows(tab, "Wall schedule")
+  work = tab.texts(css(".work li")).flat_map(line => line.cut(':').0.split_text(", ").list())
+  expect schedule.size == survey.walls.size
+  for i, wall in survey.walls {
+    [before, after] = Stage.all.map(stage => decimal(wall.strength(stage) / 10, 2))
+      else panic("there are two stages")
+    expect schedule[i].starts_with("W{wall.number} | ")
+      and schedule[i].ends_with(" | {before} | {after}")
+    expect work.count(name => name == "W{wall.number}")
+      == if wall.origin is :existing(_, :keep) { 0 } else { 1 }
+  }
+
+  for (level, label) in [(Level.ground, "Ground floor"), (Level.upper, "Upper floor")] {
+    for stage in Stage.all {
+      expect_plan(tab, "[aria-label='{label} {stage.name} the work']", survey, level, stage)
+    }
+  }
+}
+
+fn expect_every_step(survey: Survey) {
+  tab = open_with(survey)
+  expect_workbench(tab, survey, :after)
+  tab.click("As found")
+  expect_workbench(tab, survey, :before)
+  tab.click("Report")
+  expect_report(tab, survey)
+}
+
+fn pick<T: Copy>(edit rng: Rng, choices: [T]) -> T { choices[rng.below(choices.size)] }
+
+fn seen_or_not<T: Copy>(edit rng: Rng, choices: [T]) -> T? {
+  if rng.below(6) == 0 { none } else { pick(edit rng, choices) }
+}
+
+fn random_origin(edit rng: Rng) -> Origin {
+  design = Design {
+    construction: pick(edit rng, Construction.all),
+    joints: pick(edit rng, Joints.all),
+  }
+
+  finding = Finding {
+    construction: seen_or_not(edit rng, Construction.all),
+    joints: seen_or_not(edit rng, Joints.all),
+    decay: seen_or_not(edit rng, Decay.all),
+  }
+
+  work = pick(edit rng, [Work.keep, :repair, :replace(design), :remove])
+  if rng.below(5) == 0 { :added(design) } else { :existing(finding, work) }
+}
+
+// A test with parameters would open 200 pages, which takes minutes.
+const seeds = 30
+
+fn random_house(seed: Int) -> Survey {
+  var rng = random.new(u64(seed))
+  sketches = List.filled_by(rng.below(9), _ => Sketch {
+    level: pick(edit rng, Level.all),
+    axis: pick(edit rng, Axis.all),
+    line: rng.below(3),
+    origin: random_origin(edit rng),
+  })
+
+  house_with(sketches, if rng.chance(0.5) { pick(edit rng, Roof.all) } else { none })
+}
+
+test "the page and the report show what the rules find" {
+  expect_every_step(random_house(each(0..seeds)))
+}
+
+test "those houses have every verdict, and uninspected walls on both floors" {
+  houses = List.filled_by(seeds, random_house)
+  for verdict in [Verdict.stronger_but_lopsided, :lopsided, :weak, :sound] {
+    expect houses.any(it => assessment.flag(it) == verdict)
+  }
+
+  expect houses.any(it => assessment.flag(it) is none)
+  for level in Level.all {
+    expect houses.any(it => it.uninspected(:after).any(wall => wall.place.level == level))
+  }
+}
+
+test "one new wall on any side of either floor is flagged" {
+  sketch = Sketch {
+    level: each(Level.ground, Level.upper),
+    axis: each(Axis.x, Axis.y),
+    line: each(0, 2),
+    origin: :added(Design { construction: :double_plywood, joints: :hold_downs }),
+  }
+
+  survey = house_with([sketch], none)
+  expect assessment.verdict(survey, :before) == :sound
+  expect assessment.flag(survey) == :stronger_but_lopsided
+  expect_every_step(survey)
+}
