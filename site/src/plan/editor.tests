@@ -1,5 +1,7 @@
 import test_tabs { BrowserTab, css, open_blank_tab, open_tab }
-import ../helpers { card, headline, select_wall, wall_ends, worth }
+import ../helpers {
+  card, headline, open_with, select_wall, sound_house, sound_plywood, wall_ends, worth,
+}
 
 with test_tabs
 
@@ -71,16 +73,25 @@ test "a drag that's interrupted draws nothing" {
   expect wall_count(tab) == 17
 }
 
-test "a context menu ends a drag, and the right button selects nothing" {
+test "a context menu ends a drag" {
   tab = open_tab("/")
   begin_drag(tab, (1820, 0), (3640, 0))
   tab.fire_event(plan, "contextmenu")
   tab.pointer_up()
   expect wall_count(tab) == 17
+}
 
-  point(tab, 900, 0)
+test "the right button selects nothing" {
+  // A click lands on the middle of the plan, so this wall runs through there.
+  var survey = sound_house()
+  place = Place { level: :ground, axis: :y, line: 4550, start: 0, length: 7280 }
+  _ = survey.add_wall(place, :existing(sound_plywood, :keep))
+  tab = open_with(survey)
+  point(tab, 0, 0)  // This moves the test to Chromium, where a click has a position.
   tab.right_click(plan)
   expect worth(tab) == []
+  tab.click(plan)
+  expect worth(tab)[0] == "37.85 kN"
 }
 
 test "a new wall is moved by its grip, and an old one can't be moved by a proposal" {

@@ -33,6 +33,22 @@ test "the upper floor takes its walls with it when it's moved" {
   expect wall_ends(tab, 17) == "78,375.8 187.8,375.8"
 }
 
+test "each of the six measurements reaches the report as it was typed" {
+  tab = open_house()
+  enter(tab, "Width, east–west", "14000")
+  enter(tab, "Depth, north–south", "11000")
+  enter(tab, "Upper width", "8000")
+  enter(tab, "Upper depth", "6000")
+  enter(tab, "Set back from west", "3000")
+  enter(tab, "Set back from south", "5000")
+  tab.click("Report")
+  expect tab.texts(css(".paper header dd"))[3..] == [
+    "14,000 × 11,000 mm, 154.00 m²",
+    "8,000 × 6,000 mm, 48.00 m²",
+    "3,000 from west, 5,000 from south",
+  ]
+}
+
 test "a measurement that can't be right is explained, and changes nothing" {
   tab = open_house()
   (field, text, reason) = each(

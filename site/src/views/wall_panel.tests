@@ -60,6 +60,35 @@ test "a wall that's replaced, however often, is counted once" {
   expect card(tab, "ground-x")[2].starts_with("Holds 48.81 kN")
 }
 
+test "no choice of work changes what was found" {
+  tab = open_tab("/")
+  select_wall(tab, 3)
+  for work in ["Repair", "Replace", "Demolish", "Keep"] {
+    tab.click(work)
+    expect tab.texts(css(".found")) == ["Found: Single brace, tenons and nails, some decay"]
+    expect card(tab, "ground-x")[0].starts_with("0.47 → ")
+  }
+}
+
+test "a new wall is built as it's chosen, whether it's added or a replacement" {
+  tab = open_tab("/")
+  (number, meters, amount) = each((24, "0.910", "0.00 → 0.60"), (7, "1.820", "4.65 → 1.20"))
+  select_wall(tab, number)
+  tab.type("New joints", "Tenons and nails")
+  tab.type("New construction", "Gypsum board")
+  expect worth(tab)[..2]
+    == ["{amount} kN", "1.10 kN/m × {meters} m × 60% for joints × 100% for decay"]
+}
+
+test "a wall that's to be replaced unseen is still to inspect" {
+  tab = open_tab("/")
+  select_wall(tab, 6)
+  tab.click("Replace")
+  tab.click("Close W6")
+  tab.click("As found")
+  expect tab.texts(css(".editor-panel .walls li")) == ["W6 Ground floor"]
+}
+
 test "repairing an uninspected wall earns nothing, and replacing it does" {
   tab = open_tab("/")
   select_wall(tab, 6)
@@ -101,6 +130,16 @@ test "changes can be undone and redone, and outlast a reload" {
   tab.click("Redo")
   tab.reload()
   expect tab.texts(css(".plan [data-look=removed]")) == ["W1"]
+}
+
+test "the keyboard undoes and redoes" {
+  tab = open_tab("/")
+  select_wall(tab, 1)
+  tab.click("Demolish")
+  tab.press("ctrl+z")
+  expect worth(tab)[0] == "4.65 kN"
+  tab.press("ctrl+shift+z")
+  expect worth(tab)[0] == "4.65 → 0.00 kN"
 }
 
 test "two tabs keep each other's changes, and neither can undo the other's" {
