@@ -128,3 +128,39 @@ test "a house that passes on its other walls still gets the caveat" {
   expect caveats(tab) == ["W5 isn't {warning}"]
   expect tab.texts(css(".plan [data-look=unseen]")) == ["W5"]
 }
+
+// A page test can't read a computed color, so the last test follows the style sheets itself.
+const page_styles: [u8] = embed "../../style.css"
+const verdict_styles: [u8] = embed "verdict.css"
+const gauge_styles: [u8] = embed "gauges.css"
+const plan_styles: [u8] = embed "../plan/drawing.css"
+
+fn between(text: Str, from: Str, to: Str) -> Text {
+  (_, some(rest)) = text.cut_text(from) else panic("the styles have no {from}")
+  rest.cut_text(to).0
+}
+
+// The hues that a rule's color has in the light theme and the dark one.
+fn hues(selector: Str) -> List<Text> {
+  styles = concat([page_styles, verdict_styles, gauge_styles, plan_styles]).utf8_lossy()
+  name = between(between(styles, "\n{selector} \{", "}"), "var(", ")")
+  between(styles, "{name}: light-dark(", ")").split_text(", ").list().map(color => {
+    (red, green) = (color[1..3], color[3..5])  // Pairs of hex digits compare as their numbers do.
+    Text(if red > green { "warm" } else { "green" })
+  })
+}
+
+test "a pass is styled in green, and a failure never is" {
+  for passing in [`[data-tone="good"]`, ".gauge", ".stiffness path"] {
+    expect hues(passing) == ["green", "green"]
+  }
+
+  failures = [
+    `[data-tone="bad"]`,
+    `[data-tone="caution"]`,
+    ".gauge.failing",
+    ".problem",
+    ".over .stiffness path",
+  ]
+  for failing in failures { expect hues(failing) == ["warm", "warm"] }
+}
