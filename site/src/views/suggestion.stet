@@ -28,7 +28,7 @@ pub view Suggestion(survey: Survey) {
     <div class="suggestion">
       <Icon name={icons.lightbulb}/>
       <p>
-        "Strengthening one more wall won't help by itself. Try new walls where there are fewest, or a lighter roof."
+        "No helpful change to one wall was found. Try new walls where there are fewest, or a lighter roof."
       </p>
     </div>
   }

@@ -1,5 +1,7 @@
 import test_tabs { css, open_tab }
-import ../helpers { card, headline, worth }
+import ../helpers { card, headline, open_with, select_wall, worth }
+import ../rules/house { House, Outline }
+import ../rules/wall { Axis, Finding, Place }
 
 with test_tabs
 
@@ -23,4 +25,33 @@ test "a double click takes one suggestion and not two" {
   tab.click("Undo")
   tab.click("Undo")
   expect tab.is_disabled("Undo")
+}
+
+// Only the walls in a failing direction are tried, though a cross wall helps to resist a twist too.
+test "where there's no suggestion, the page doesn't say that no wall would help" {
+  strongest = Finding { construction: :double_plywood, joints: :hold_downs, decay: :sound }
+  plated = Finding { construction: :plywood, joints: :plates, decay: :sound }
+  var survey = Survey(House { ground: Outline { width: 9100, depth: 7280 } })
+  for (axis, line, length, finding) in [
+    (Axis.x, 0, 1820, strongest),
+    (Axis.x, 7280, 2800, strongest),
+    (Axis.y, 0, 3640, plated),
+    (Axis.y, 9100, 3640, plated),
+  ] {
+    _ = survey.add_wall(
+      Place { level: :ground, axis, line, start: 0, length },
+      :existing(finding, :keep),
+    )
+  }
+
+  tab = open_with(survey)
+  expect headline(tab) == "Lopsided"
+  expect tab.texts(css(".suggestion p")) == [
+    "No helpful change to one wall was found. Try new walls where there are fewest, or a lighter roof.",
+  ]
+
+  // Bolting down the west wall brings the east–west ratio from 0.153 to 0.149.
+  select_wall(tab, 3)
+  tab.click("Repair")
+  expect headline(tab) == "Strong enough and balanced"
 }
