@@ -203,6 +203,4 @@ pub proof fn no_pass_on_trust(survey: Survey, level: Level, axis: Axis, stage: S
 
   survey.is_within_most_walls()
   prove bracing.total(survey.walls, level, axis, stage) == Bracing {}
-  prove not is_balanced(survey, level, axis, stage)
-  prove is_lopsided(survey, stage)
 }

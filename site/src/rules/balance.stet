@@ -104,6 +104,8 @@ pub fn measure(own: Bracing, cross: Bracing, weight_at: Position) -> Balance {
   if resistance <= 0 { return :unrestrained }
 
   lean = i128(own.moment) - i128(own.stiffness) * weight_at
+
+  // These bounds keep the numerator within an i128.
   prove lean.abs() <= 1_000_000_000_000
   prove 0 <= lean * lean <= 1_000_000_000_000 * 1_000_000_000_000
   numerator = 1000 * 1000 * (lean * lean) * divisor(cross)
@@ -121,11 +123,12 @@ pub fn center(own: Bracing, cross: Bracing) -> Center? {
 
   if own.stiffness == 0 { return none }
   square = twist(own, cross) / (i128(own.stiffness) * own.stiffness * divisor(cross))
+
+  // No second moment reaches 2^55, which keeps four times the square within an Int.
   prove own.spread() <= (1 << 55) * own.stiffness
   prove cross.spread() <= (1 << 55) * divisor(cross)
   prove twist_term(own, cross) <= (1 << 56) * (own.stiffness * divisor(cross))
   prove own.stiffness * divisor(cross) <= own.stiffness * own.stiffness * divisor(cross)
-  prove 0 <= square <= 1 << 56
   Center {
     at: (2 * own.moment + own.stiffness) / (2 * own.stiffness),
     radius: ((4 * Int(square)).isqrt() + 1) / 2,

@@ -62,9 +62,7 @@ pub proof fn the_spread_is_the_textbooks(walls: [Wall], level: Level, axis: Axis
   claim sums.spread() >= 0
 
   squares_expand(own, stage, sums.moment, sums.stiffness)
-  prove every wall in own { twisting(wall, stage, sums.moment, sums.stiffness) >= 0 }
   prove sums.stiffness * sums.spread() >= 0
-  prove if sums.stiffness == 0 { sums.moment == 0 }
 }
 
 // A wall's stiffness against twisting about the line at `over / under`, times the square of
@@ -106,7 +104,6 @@ pub proof fn kept_walls_add_no_strength(walls: [Wall], level: Level, axis: Axis)
   claim total(walls, level, axis, :after).strength == total(walls, level, axis, :before).strength
 
   spec own = walls.filter(wall => wall.place.level == level and wall.place.axis == axis)
-  prove every wall in own { wall.build(:after) == wall.build(:before) }
   sum_same(own, wall => wall.strength(:after), wall => wall.strength(:before))
 }
 

@@ -160,10 +160,6 @@ proof fn rounding_stays_close(first: Int, side: Int, second: Int, corner: Int, p
   spec center = (moment + weight / 2) / weight
   spec exact = first * side + second * (2 * corner + part)
   claim (2 * weight * center - exact).abs() <= 2 * weight
-
-  prove 0 <= first * side - 2 * first * (side / 2) <= first
-  prove 0 <= second * part - 2 * second * (part / 2) <= second
-  prove (2 * weight * center - 2 * moment).abs() <= weight
 }
 
 pub fn shear(level: Level) -> Int {

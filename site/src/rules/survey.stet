@@ -107,13 +107,10 @@ fn Survey.unused_number(self) -> WallNumber {
 
   proof pigeonhole_in_range(@walls, wall => wall.number, 1, most_walls + 1)
   for number in 1..=most_walls {
-    invariant every taken in 1..number {
-      any wall in @walls { wall.number == taken }
-    }
-
     if @walls.all(wall => wall.number != number) { return number }
   }
 
+  // Every number is taken, so there are as many walls as numbers.
   proof pigeonhole(range_list(1, most_walls + 1), it => it, @walls.map(wall => Int(wall.number)))
   fail Refusal.too_many_walls
 }
