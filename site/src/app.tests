@@ -68,12 +68,13 @@ test "the centers and the balanced zone are drawn where the figures put them" {
   expect tab.count(css(".centers.over")) == 0
 }
 
-test "every step fits a phone" {
+test "every step fits a phone, and keeps the flag" {
   tab = open_tab("/")
   tab.resize(360, 740)
   for step in ["House", "As found", "Proposal", "Report"] {
     tab.click(role(:tab, step))
     expect not tab.overflows_horizontally(css("html"))
+    expect tab.is_visible("Proposal: stronger, but lopsided")
   }
 }
 

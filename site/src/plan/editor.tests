@@ -45,6 +45,30 @@ test "the figures follow a wall as it's drawn, and it's saved when it's let go" 
   expect wall_count(tab) == 17 and tab.is_disabled("Undo")
 }
 
+test "a wall that's drawn as found has no strength, even while it follows the pointer" {
+  tab = open_tab("/")
+  tab.click("As found")
+  figures = card(tab, "ground-x")
+  begin_drag(tab, (1820, 0), (3640, 0))
+  expect tab.texts(css(".plan [data-look=unseen]")) == ["W6", "W25"]
+  expect card(tab, "ground-x") == figures
+  tab.pointer_up()
+  expect tab.texts(css(".plan [data-look=unseen]")) == ["W6", "W25"]
+  expect card(tab, "ground-x") == figures
+}
+
+test "a wall that's drawn on the upper floor counts only there, and along its own direction" {
+  tab = open_tab("/")
+  tab.click("Upper floor")
+  others = ["ground-x", "ground-y", "upper-y"]
+  forces = others.map(name => card(tab, name)[2])
+  begin_drag(tab, (4550, 1820), (6370, 1820))
+  expect card(tab, "upper-x")[2].starts_with("Holds 28.68 kN")  // 19.219 + 5.2 × 1.82
+  tab.pointer_up()
+  expect card(tab, "upper-x")[2].starts_with("Holds 28.68 kN")
+  expect others.map(name => card(tab, name)[2]) == forces
+}
+
 test "a click selects the nearest wall or none, even with a shaky hand" {
   tab = open_tab("/")
   drag(tab, (650, 60), (720, 60))

@@ -1,6 +1,10 @@
 // The example's figures here were worked out apart from this program, in floating point.
 import test_tabs { BrowserTab, css, open_tab }
-import ../helpers { headline, open_with, overbraced_house, rows, select_wall, sound_house }
+import ../helpers {
+  headline, open_with, overbraced_house, reasons, rows, select_wall, sound_house, sound_plywood,
+}
+import ../rules/coefficients { Roof }
+import ../rules/wall { Design, Finding, Place }
 
 with test_tabs
 
@@ -48,11 +52,15 @@ test "a row that's strong enough but over the balance limit doesn't pass" {
 
 test "the report shows its working" {
   tab = open_report()
-  expect rows(tab, "How the balance was found")[..4] == [
+  expect rows(tab, "How the balance was found") == [
     "Ground floor, east–west | Before | 3,572 | 4,046 | 3,245 | 801 | 6,460 | 0.125",
     "Ground floor, east–west | After | 7,828 | 4,092 | 5,439 | 1,347 | 5,142 | 0.262",
     "Ground floor, north–south | Before | 5,794 | 5,613 | 4,994 | 619 | 5,072 | 0.123",
     "Ground floor, north–south | After | 6,842 | 5,682 | 4,995 | 687 | 5,500 | 0.125",
+    "Upper floor, east–west | Before | 2,880 | 2,730 | 2,813 | 83 | 4,134 | 0.021",
+    "Upper floor, east–west | After | 2,880 | 2,730 | 2,813 | 83 | 4,134 | 0.021",
+    "Upper floor, north–south | Before | 2,794 | 3,640 | 3,640 | 0 | 4,197 | 0.000",
+    "Upper floor, north–south | After | 2,794 | 3,640 | 3,640 | 0 | 4,197 | 0.000",
   ]
   expect rows(tab, "How the demand was found") == [
     "Ground floor | Before | Clay tile | 249.76 | 0.20 | 1.00 | 1.00 | 49.96",
@@ -122,6 +130,48 @@ test "a wall that's replaced unseen is still listed as uninspected" {
   expect tab.count(css(".caveat")) == 1
 }
 
+test "the report says that every wall was inspected only if that's so" {
+  var survey = Survey(sound_house().house)
+  (finding, remark) = each(
+    (sound_plywood, "Every existing wall that's listed was inspected."),
+    (Finding {}, "Not fully inspected, and given no strength as found: W1."),
+  )
+  place = Place { level: :ground, axis: :x, line: 0, start: 0, length: 910 }
+  _ = survey.add_wall(place, :existing(finding, :keep))
+  tab = open_with(survey)
+  tab.click("Report")
+  expect tab.texts(css(".remarks p")) == [remark]
+}
+
+test "the report says that there's no work only if there's none" {
+  var survey = sound_house()
+  new_roof: Roof? = each(none, some(Roof.tile), some(Roof.light))
+  survey.change_house(House { ..survey.house, new_roof })
+  tab = open_with(survey)
+  tab.click("Report")
+  expect tab.texts(css(".work :is(p, li)"))
+    == [if new_roof == :light { "Roof: Replace clay tile with metal or slate" } else { "None." }]
+}
+
+test "a floor with no bracing, or nothing to resist a twist, is never given a ratio" {
+  var survey = Survey(sound_house().house)
+  place = Place { level: :ground, axis: :x, line: 3640, start: 0, length: 9100 }
+  _ = survey.add_wall(place, :added(Design { construction: :plywood, joints: :hold_downs }))
+  tab = open_with(survey)
+  expect reasons(tab) == [
+    "Ground floor, east–west: almost nothing resists a twist.",
+    "Ground floor, north–south: no wall counts as bracing.",
+  ]
+  for name in ["ground-x", "ground-y"] {
+    expect tab.attribute(css("[data-check={name}] .gauge:nth-of-type(2) .fill"), "style")
+      == "width: 100%;"
+  }
+
+  tab.click("Report")
+  expect marked_as_failing(tab, "How the balance was found")
+    == ["unbraced", "over 9.999", "unbraced", "unbraced"]
+}
+
 test "the heading follows the form, and typing is undone in one step" {
   tab = open_tab("/")
   select_wall(tab, 1)
@@ -145,10 +195,22 @@ test "the heading follows the form, and typing is undone in one step" {
   expect tab.is_visible("W1: Demolish")
 }
 
+test "the address and the notes reach the engineer" {
+  tab = open_report()
+  tab.type("Address", "Zushi, Kanagawa")
+  tab.type("Notes", "The sill under W9 is soft.")
+  expect tab.texts(css(".paper header dd"))[0] == "Zushi, Kanagawa"
+  expect tab.texts(css(".remarks .notes")) == ["The sill under W9 is soft."]
+}
+
 test "only the report is printed" {
   tab = open_report()
   expect tab.is_visible("Print or save as PDF") and tab.is_visible("Undo")
   tab.set_printing(true)
   expect not tab.is_visible("Print or save as PDF") and not tab.is_visible("Undo")
   expect tab.is_visible("Engineer's review")
+
+  // The masthead's flag isn't printed, so the warnings have to be on the paper itself.
+  expect headline(tab) == "Balanced, but too weak|Stronger, but lopsided"
+  expect tab.count(css(".verdict .caveat")) == 2 and tab.is_visible("Weak, lopsided")
 }

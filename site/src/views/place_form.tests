@@ -55,6 +55,16 @@ test "a refused position stays in the form until another field puts it right" {
   expect (tab.value("Length"), tab.value("Starts from west")) == ("1820", "8190")
 }
 
+test "a wall that's changed in its form stays on its floor" {
+  tab = open_tab("/")
+  tab.click("As found")
+  tab.click("Upper floor")
+  select_wall(tab, 22)
+  enter(tab, "Length", "910")
+  expect card(tab, "upper-y")[2].starts_with("Holds 16.30 kN")  // 18.635 − 3.2 × 0.91 × 0.8
+  expect card(tab, "ground-y")[2].starts_with("Holds 38.58 kN")
+}
+
 test "an entry that's left behind doesn't follow the person to the next wall" {
   tab = open_tab("/")
   tab.click("As found")
