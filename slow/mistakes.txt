@@ -1,0 +1,238 @@
+# Mistakes for plant_mistakes.py. Each has a file in site/src and a name, and then the code as it
+# is and as it would be. A \n stands for a line break.
+
+# These five once got past both the tests and the proofs.
+
+report/tables.stet: a strong but lopsided row passes in the report
+- true  | false => "Lopsided"
++ true  | false => "Passes"
+
+rules/survey.stet: new walls aren't work
+- @walls.any(wall => wall.has_work())
++ @walls.any(wall => wall.has_work() and wall.origin is not :added(_))
+
+views/verdict.stet: a lopsided verdict has the tone of a pass
+- :stronger_but_lopsided or :lopsided => "bad"
++ :stronger_but_lopsided or :lopsided => "good"
+
+views/verdict.stet: the caveat leaves out the upper floor
+- survey.uninspected(stage)
++ survey.uninspected(stage).filter(wall => wall.place.level == :ground)
+
+rules/coefficients.stet: gypsum board is ten times as stiff
+- | 1100          | 200 
++ | 1100          | 2000
+
+# The first build's own mistakes weren't kept. These are what the tests that it then added aim at.
+
+views/gauges.stet: the score's bar has the wrong scale
+- min(score * 100 / top_score, 100)
++ min(score * 100 / passing_score, 100)
+
+views/gauges.stet: the balance's threshold is marked in the wrong place
+- ratio_share(:measured(balance_limit))
++ ratio_share(:measured(2 * balance_limit))
+
+views/verdict.stet: a lean to the east is called west
+- :y | true  => "east"
++ :y | true  => "west"
+
+plan/drawing.stet: the plan marks only a lean to the north or south
+- not @along_x.is_balanced() or not @along_y.is_balanced()
++ not @along_x.is_balanced()
+
+plan/editor.stet: a context menu doesn't end a drag
+- on.contextmenu={dragging.cancel()}
++
+
+report/report.stet: a wall that's replaced unseen isn't listed as uninspected
+- survey.uninspected(:before)
++ survey.uninspected(:after)
+
+views/wall_panel.stet: correcting a finding drops the work
+- :existing(value, work))
++ :existing(value, if work == :remove { work } else { :keep }))
+
+# The rules.
+
+rules/coefficients.stet: zone 0.9 has the factor of 0.7
+- "Z = 0.9"  | 90
++ "Z = 0.9"  | 70
+
+rules/coefficients.stet: a short cross brace counts
+- | 960            | 900
++ | 960            | 600
+
+rules/wall.stet: a repair makes a mud wall plywood
+- ..try finding.build(),
++ ..try Finding { ..finding, construction: if finding.construction == :mud { :plywood } else { finding.construction } }.build(),
+
+rules/wall.stet: a demolished wall keeps its stiffness
+- pub fn Wall.stiffness(self, stage: Stage) -> u32 {
++ pub fn Wall.stiffness(self, stage: Stage) -> u32 { (if @origin is :existing(_, :remove) { @rigidity(:before) } else { @rigidity(stage) }) }\nfn Wall.rigidity(self, stage: Stage) -> u32 {
+
+rules/wall.stet: a demolition isn't work
+- @origin is not :existing(_, :keep) }
++ @origin is not :existing(_, :keep | :remove) }
+
+rules/survey.stet: a new roof isn't work
+- @house.roof_at(:after) != @house.roof or @walls
++ @walls
+
+rules/house.stet: the upper floor may overhang to the north
+- upper.corner.y + upper.outline.depth > @ground.depth
++ upper.outline.depth > @ground.depth
+
+rules/house.stet: a north-south wall's line may be off a narrow floor
+- if axis == :x { @depth } else { @width }
++ if axis == :x { @depth } else { max(@width, @depth) }
+
+rules/house.stet: the upper floor's demand ignores the new roof when it's heavier
+- weight = @load(level, stage).weight
++ weight = if level == :upper { min(@load(level, stage).weight, @load(level, :before).weight) } else { @load(level, stage).weight }
+
+rules/survey.stet: north-south walls may be side by side within a post's width
+- (a.line - b.line).abs() < post_width
++ (a.line - b.line).abs() < (if a.axis == :x { post_width } else { 1 })
+
+rules/survey.stet: a wall on the upper floor can't be changed
+- @check_room(changed.place, changed.number)
++ @check_room(changed.place, if changed.place.level == :ground { changed.number } else { none })
+
+rules/assessment.stet: an unbraced house with walls has no verdict
+- if survey.walls.is_empty() { :no_walls }
++ if survey.walls.all(wall => wall.is_uninspected(stage)) { :no_walls }
+
+rules/advice.stet: a suggestion may unbalance the upper floor
+- if found.is_balanced() and not then[i].is_balanced() {
++ if found.level == :ground and found.is_balanced() and not then[i].is_balanced() {
+
+# What the page shows.
+
+views/verdict.stet: the reasons leave out a floor that's strong but lopsided
+- assessment.failing_checks(survey, stage)
++ assessment.failing_checks(survey, stage).filter(it => not 100 <= it.score <= 150)
+
+views/verdict.stet: the flag is about the ground floor alone
+- if @flag is some(verdict) {
++ if @flag is some(verdict) and survey.walls_on(:upper, :after).all(it => not it.has_work()) {
+
+views/verdict.stet: the caveat miscounts
+- "{names.size} walls aren't"
++ "{names.size - 1} walls aren't"
+
+views/verdict.stet: a lopsided verdict has the mark of a pass
+- <Icon name={icons.triangle_alert}/>
++ <Icon name={icons.circle_check}/>
+
+views/verdict.css: the tone of a failure is green
+- [data-tone="bad"] { --tone: var(--bad); }
++ [data-tone="bad"] { --tone: var(--good); }
+
+views/gauges.css: a failing gauge is green
+- .gauge.failing { --tone: var(--bad); }
++ .gauge.failing { --tone: var(--good); }
+
+views/gauges.stet: the balance's gauge passes when the score does
+- passes={found.is_balanced()}
++ passes={found.is_strong_enough()}
+
+views/gauges.stet: a failing gauge is read out as a pass
+- { "passes" } else { "fails" }
++ { "passes" } else { "passes" }
+
+report/tables.stet: a strong but lopsided row isn't marked in the report
+- is_failing: not found.passes()
++ is_failing: not found.is_strong_enough()
+
+report/tables.stet: the working doesn't mark a balance that's over the limit
+- radius),\n      cell(words.ratio(found.balance), is_failing: not found.is_balanced()),
++ radius),\n      cell(words.ratio(found.balance)),
+
+report/tables.stet: the working prints the zone for the soil
+- words.hundredths(building.soil.factor)
++ words.hundredths(building.zone.factor)
+
+report/report.stet: the report leaves out the upper floor's uninspected walls
+- survey.uninspected(:before)
++ survey.uninspected(:before).filter(wall => wall.place.level == :ground)
+
+report/report.stet: the report's plan of the upper floor leaves out the work
+- <drawing.Plan survey={survey} level={level} stage={stage}/>
++ <drawing.Plan survey={survey} level={level} stage={if level == :upper { :before } else { stage }}/>
+
+words.stet: a wall whose decay wasn't seen is called sound
+- "decay not inspected"
++ "sound"
+
+views/guide.stet: the walls still to inspect leave out one that's to be replaced
+- survey.uninspected(:before)
++ survey.uninspected(:after)
+
+plan/drawing.stet: an uninspected wall that's repaired is drawn as repaired
+- if wall.is_uninspected(stage) { return :unseen }
++ if wall.is_uninspected(stage) and wall.origin is not :existing(_, :repair) { return :unseen }
+
+views/wall_panel.stet: choosing the work for a wall forgets its decay
+- :existing(finding, value))
++ :existing(Finding { ..finding, decay: if finding.decay is none { none } else { :sound } }, value))
+
+views/wall_panel.stet: the choice of new joints is ignored
+- Design { ..design, joints: value }
++ Design { ..design, joints: if value == :plates { value } else { :hold_downs } }
+
+views/house_panel.stet: a large setback from the south is cut short
+- y: read_length(@from_south, "setback", 0, longest_side),
++ y: min(read_length(@from_south, "setback", 0, longest_side), 1820),
+
+state/commands.stet: the keyboard's redo undoes
+- :redo => document.redo()
++ :redo => document.undo()
+
+state/dragging.stet: a wall that's being drawn as found is counted as new plywood
+- edits.new_origin(workspace.stage))
++ if workspace.stage == :before { :existing(wall.Finding { construction: :plywood, joints: :plates, decay: :sound }, :keep) } else { edits.new_origin(:after) })
+
+state/dragging.stet: a wall that's drawn on the upper floor lands on the ground floor
+- destination(ended, @floor, workspace.level)
++ destination(ended, @floor, :ground)
+
+views/place_form.stet: a wall that's moved by its form drops to the ground floor
+- @entry.place(wall.place.level)
++ @entry.place(:ground)
+
+../style.css: the flag is hidden on a phone
+- .masthead .flag { flex: 1 0 100%;
++ .masthead .flag { display: none; flex: 1 0 100%;
+
+../style.css: the verdicts aren't printed
+- .masthead { display: none; }
++ .masthead, .verdict { display: none !important; }
+
+report/report.stet: the report says that every wall was inspected when none was
+- if not @unseen.is_empty() {
++ if not @unseen.is_empty() and @unseen.size < survey.walls.size {
+
+report/report.stet: the report says that there's no work when there's only a new roof
+- if not survey.has_work() { <p>
++ if not survey.walls.any(wall => wall.has_work()) { <p>
+
+words.stet: a floor that's free to twist has a balance of 0.000
+- "over 9.999"
++ "0.000"
+
+views/gauges.stet: an unbraced floor has an empty balance bar
+- top_ratio, 100) } else { 100 }
++ top_ratio, 100) } else { 0 }
+
+rules/balance.stet: the credit falls too slowly
+- .ceil_div(credit_step))
++ .ceil_div(credit_step + 1))
+
+rules/survey.stet: the last ten wall numbers are never used
+- for number in 1..=most_walls {
++ for number in 1..=most_walls - 10 {
+
+rules/house.stet: the center of weight ignores the setback from the south when it's large
+- storey * (upper.corner.y + middle.y)
++ storey * (min(upper.corner.y, 6000) + middle.y)
