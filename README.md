@@ -33,22 +33,39 @@ Lengths and centers are in whole millimeters, and a wall's strength and stiffnes
 
 ## The rules that it keeps
 
-These are proved, by the claims in [site/src/rules](site/src/rules).
+### Proved
+
+Most of the claims are in [site/src/rules](site/src/rules), and those about wording and tone are beside the views. First come the brief's four rules.
 
 - **A wall contributes only on its own floor and along its own direction.** Each total of strength and stiffness is the sum over exactly those walls. As in any eccentricity check, the same floor's walls in the other direction do help to resist a twist.
-- **Uninspected walls receive no assumed strength,** and no stiffness. A wall is uninspected until its construction, joints and decay have all been recorded. Repairing one earns nothing, and replacing it earns the new wall's strength. A house never passes if a floor has only uninspected walls in some direction.
-- **A proposal that adds strength but exceeds the balance limit is always flagged.** The verdict is "Stronger, but lopsided" exactly when some floor and direction gains strength and some floor and direction, not always the same, is over the limit. A house passes exactly when every one is balanced and meets its demand.
+- **Uninspected walls receive no assumed strength,** and no stiffness. A wall is uninspected until its construction, joints and decay have all been recorded. Repairing one earns nothing, and replacing it earns the new wall's strength. A house never passes if a floor has only uninspected walls in some direction. The list of uninspected walls, from which the warnings are written, has all of them on both floors.
+- **A proposal that adds strength but exceeds the balance limit is always flagged.** The verdict is "Stronger, but lopsided" exactly when some floor and direction gains strength and some floor and direction, not always the same, is over 0.150. The masthead's flag is then given that verdict, whatever kind of work it was. A house passes exactly when every floor and direction is balanced and meets its demand. No other verdict has the tone of a pass, and a row of the report says "Passes" exactly when its score is at least 1.00 and its balance at most 0.150.
 - **Every replaced wall is counted once.** Replacing a wall takes the old one out of the total and puts the new one in. No survey has two walls on the same stretch, so a new wall can't be drawn over an old one either.
-- **No work on a wall changes what it was worth as found,** and every wall lies within a floor that the house has.
 
-A proof covers the calculations that finish, and doesn't rule out an overflow, which would show as an error. The largest survey is tested for that.
+These are proved too.
 
-These are only tested.
+- **The figures follow the method above:** a wall's strength and stiffness, whether it's kept, repaired, replaced, demolished or new; a floor's weight and demand; its center of weight, to within a millimeter; and the score, given the share that's credited. That share is 100% exactly when the floor is balanced, and is never under 50%.
+- **The balance is the exact value of a whole-number formula, rounded up.** In that formula, the stiffness against twisting is the textbook's sum of each wall's stiffness times its distance squared.
+- **No survey makes those figures, the verdict or the flag overflow,** or stop with an error.
+- **No work on a wall changes what it was worth as found.**
+- **Every wall lies within a floor that the house has.** A new wall is accepted exactly when it does, overlaps no other, and there are fewer than 400.
+- **A suggestion strengthens one wall, and leaves its place and its findings alone.** It gives the figures that it promises, and unbalances nothing that was balanced, since each is tried out before it's offered. This proof covers only a search that finishes.
 
-- The weights, the center of weight and the demand that the proved verdict is given, a wall's stiffness, the strength of a repair, and where a floor's edges are, against figures worked out by hand.
-- That the whole-number formula for the balance is the textbook's, against a floating-point model on generated houses. So are the exact ratio and score. What's proved of those is that a ratio is within the limit exactly when the formula says so, and that a passing score means that the demand is met.
-- That a suggestion does what it says, and never unbalances what was balanced. It looks one wall ahead, so it may not find the cheapest plan, or any.
-- All that the page shows and does: the flag, the figures, the drawings, the forms, dragging, undo, files, two tabs at once and the layout on a phone. Printing is tested only as far as what's hidden, and no page breaks have been checked.
+The proofs stop at the values that a view is given, and say nothing of what it draws. They also take the coefficients as they stand, and know only that each construction's stiffness is from a seventh to a fifth of its strength.
+
+### Checked as the page runs
+
+A survey that's read from a file or from the browser is refused if two of its walls overlap or share a number, a wall is off its floor, or the upper floor overhangs.
+
+### Only tested
+
+- The coefficients. Each is written out in a test, or in a figure that was worked out by hand, so that it can't change by accident. Nothing checks that it's true of a real house.
+- That the rest of the balance's formula is the textbook's, against a floating-point model on generated houses. How the credit falls from 99% to 50%, and the center of stiffness and elastic radius that are shown, are tested on examples.
+- That a suggestion is found at all. The search looks one wall ahead, and only in a direction that fails, so it may not find the cheapest plan, or any.
+- That the page shows what the rules find. The verdicts, reasons, caveats, flag, gauges, plans and the report's results are read back on thirty random houses, and on one with a new wall on each side of each floor in turn. The colors are checked in the style sheets, and not on the screen.
+- That the forms and drags pass on what was entered, and undo, files, two tabs at once and the layout on a phone. Printing is tested only as far as what's shown and hidden, and no page breaks have been checked.
+
+To see whether the tests and proofs still notice mistakes, run `slow/plant_mistakes.py`. It plants each of those in [slow/mistakes.txt](slow/mistakes.txt) in a copy of the project, and takes about 40 minutes.
 
 ## Limits, and what the brief left open
 
