@@ -157,3 +157,23 @@ test "a finger draws only when it's asked to, and a second finger doesn't distur
   tab.finger_up()
   expect wall_ends(tab, 25) == "187.8,485.6 297.6,485.6"
 }
+
+test "a length that's typed is kept when a finger taps the next wall" {
+  tab = open_tab("/")
+  tab.click("As found")
+  select_wall(tab, 2)
+  tab.type("Length", "1000")
+  (x, y) = drawn_at(910, 0)
+  tab.finger_down(plan, x, y)
+  tab.finger_up()
+  select_wall(tab, 2)
+  expect tab.value("Length") == "1000"
+}
+
+test "a wall can be drawn straight after a length is typed" {
+  tab = open_tab("/")
+  select_wall(tab, 24)
+  tab.type("Length", "1000")
+  drag(tab, (1820, 0), (3640, 0))
+  expect wall_count(tab) == 18
+}
