@@ -177,3 +177,46 @@ test "a wall can be drawn straight after a length is typed" {
   drag(tab, (1820, 0), (3640, 0))
   expect wall_count(tab) == 18
 }
+
+type Pointer = mouse | finger
+
+fn stroke(tab: BrowserTab, pointer: Pointer, from: (Int, Int), to: (Int, Int)) {
+  if pointer == :mouse { return drag(tab, from, to) }
+
+  (first, last) = (drawn_at(from.0, from.1), drawn_at(to.0, to.1))
+  tab.finger_down(plan, first.0, first.1)
+  if to != from { tab.finger_move(plan, last.0, last.1) }
+  tab.finger_up()
+}
+
+fn open_touch_screen(browser: Str = "tab") -> BrowserTab {
+  tab = open_blank_tab(browser: browser)
+  tab.add_touch_screen()
+  tab.visit("/")
+  tab
+}
+
+test "whatever is done on the plan after typing, it's as if Enter had been pressed first" {
+  set_time_limit(120s)
+  pointer = each(Pointer.mouse, Pointer.finger)
+  (from, to) = each(
+    ((910, 0), (910, 0)),          // Selects another wall.
+    ((4500, 2700), (4500, 2700)),  // Selects nothing.
+    ((1820, 0), (3640, 0)),        // Draws a wall.
+    ((5050, 0), (5050, 910)),      // Moves the wall by its grip.
+  )
+
+  var screens = List<Text>()
+  for presses_enter in [true, false] {
+    tab = open_touch_screen(browser: "{presses_enter}")
+    tab.click("As found")
+    tab.click("Draw by touch")
+    select_wall(tab, 2)
+    tab.type("Length", "1000")
+    if presses_enter { tab.press("enter") }
+    stroke(tab, pointer, from, to)
+    screens.push(tab.screen())
+  }
+
+  expect screens[1] == screens[0]
+}
