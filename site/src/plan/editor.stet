@@ -19,7 +19,7 @@ pub view Editor(takes_touch: Bool) {
     viewBox="0 0 {frame.width} {frame.height}"
     role="group"
     aria-label="Plan of the {words.floor(workspace.level).lower_ascii()}"
-    on.pointerdown={dragging.begin(event)}
+    on.pointerdown={press(event)}
     on.pointermove={dragging.follow(event)}
     on.pointerup={dragging.finish(event)}
     on.pointercancel={dragging.cancel()}
@@ -40,6 +40,12 @@ pub view Editor(takes_touch: Bool) {
       <Ghost place={place} is_refused={dragging.preview is none}/>
     }
   </svg>
+}
+
+// A finger leaves the focus in the wall's form, which a tap then removes with its entry unread.
+fn press(event: PointerEvent) {
+  Window.report_change("position")
+  dragging.begin(event)
 }
 
 // The plan itself hears the pointer. These handlers are for the keyboard and for screen readers.

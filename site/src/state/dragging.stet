@@ -11,7 +11,7 @@ import ./workspace
 const click_slack = 8.0
 
 // `held` is the wall that's being moved, or none if one is being drawn.
-data Drag { pointer: Int, from: Spot, to: Spot, held: Wall?, has_moved: Bool = false }
+data Drag { pointer: Int, from: Spot, to: Spot, held: Wall? = none, has_moved: Bool = false }
 
 var drag: Drag? = none
 
@@ -60,13 +60,16 @@ pub fn spot_of(event: PointerEvent) -> Spot {
 pub fn begin(event: PointerEvent) {
   if event.button != 0 or @drag is not none { return }
   spot = spot_of(event)
-  var held = workspace.selected
-  if held is some(wall)
-      and not (workspace.can_move(wall) and gesture.is_at_middle(wall.place, spot, reach(event))) {
-    held = none
-  }
+  @drag = Drag { pointer: event.id, from: spot, to: spot }
+}
 
-  @drag = Drag { pointer: event.id, from: spot, to: spot, held }
+fn wall_gripped_at(spot: Spot, within: Int) -> Wall? {
+  wall = try workspace.selected
+  if workspace.can_move(wall) and gesture.is_at_middle(wall.place, spot, within) {
+    wall
+  } else {
+    none
+  }
 }
 
 pub fn follow(event: PointerEvent) {
@@ -74,10 +77,15 @@ pub fn follow(event: PointerEvent) {
   if current.pointer != event.id { return }
   to = spot_of(event)
   distance = max((to.east - current.from.east).abs(), (to.north - current.from.north).abs())
-  @drag = Drag {
-    ..current,
-    to,
-    has_moved: current.has_moved or distance > @floor.length(click_slack),
+  if current.has_moved or distance <= @floor.length(click_slack) {
+    @drag = Drag { ..current, to }
+  } else {
+    @drag = Drag {
+      ..current,
+      to,
+      held: wall_gripped_at(current.from, reach(event)),
+      has_moved: true,
+    }
   }
 }
 
@@ -111,8 +119,16 @@ fn select_at(spot: Spot, within: Int) {
 pub fn cancel() { @drag = none }
 
 // A key or another tab can change the plan under a drag, which then no longer means what it did.
-task drop_stale_drag {
-  restart on document.survey, workspace.level, workspace.step
+task cancel_on_new_floor {
+  restart on @floor, workspace.level, workspace.step
 
   cancel()
+}
+
+// A press that hasn't moved holds no wall yet. It may even have made the change, by ending an
+// entry.
+task cancel_on_new_walls {
+  restart on document.survey
+
+  if @drag?.has_moved == true { cancel() }
 }

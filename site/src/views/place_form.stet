@@ -55,7 +55,7 @@ pub view PlaceForm(wall: Wall) {
       attempt(() => edits.change_wall(Wall { ..wall, place: @entry.place(wall.place.level) }))
   }
 
-  <form aria-label="Position" on.change={apply()} on.submit={apply()}>
+  <form id="position" aria-label="Position" on.change={apply()} on.submit={apply()}>
     <EntryFields entry={edit @entry}/>
     if @problem is some(message) {
       <p class="problem" role="alert">"{message} The wall hasn't moved."</p>
