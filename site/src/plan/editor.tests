@@ -220,3 +220,10 @@ test "whatever is done on the plan after typing, it's as if Enter had been press
 
   expect screens[1] == screens[0]
 }
+
+test "a tap on a phone that slips four pixels builds nothing" {
+  tab = open_touch_screen()
+  tab.resize(360, 740)
+  stroke(tab, :finger, (2480, 0), (2650, 0))
+  expect wall_count(tab) == 17
+}
