@@ -227,3 +227,26 @@ test "a tap on a phone that slips four pixels builds nothing" {
   stroke(tab, :finger, (2480, 0), (2650, 0))
   expect wall_count(tab) == 17
 }
+
+test "a finger changes the survey only by a real stroke, with Draw by touch on" {
+  set_time_limit(120s)
+  tab = open_touch_screen()
+  tab.resize(each(360, 1280), 800)
+  draws = each(false, true)
+  if draws { tab.click("Draw by touch") }
+  pixel = 760.0 / tab.bounding_box(plan).width
+
+  // The first is just short of snapping to the next half module, and the second is a grip.
+  for (east, north) in [(2480, 0), (6825, 7280)] {
+    for pixels in [4.0, 8.0, 13.0, 24.0] {
+      select_wall(tab, 24)
+      (x, y) = drawn_at(east, north)
+      tab.finger_down(plan, x, y)
+      tab.finger_move(plan, x + pixels * pixel, y)
+      tab.finger_up()
+      has_changed = tab.is_enabled("Undo")
+      expect (pixels, has_changed) == (pixels, draws and pixels > 10.0)
+      if has_changed { tab.click("Undo") }
+    }
+  }
+}
