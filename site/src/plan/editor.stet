@@ -19,7 +19,7 @@ pub view Editor(takes_touch: Bool) {
     viewBox="0 0 {frame.width} {frame.height}"
     role="group"
     aria-label="Plan of the {words.floor(workspace.level).lower_ascii()}"
-    on.pointerdown={press(event)}
+    on.pointerdown={press(event, takes_touch)}
     on.pointermove={dragging.follow(event)}
     on.pointerup={dragging.finish(event)}
     on.pointercancel={dragging.cancel()}
@@ -43,9 +43,9 @@ pub view Editor(takes_touch: Bool) {
 }
 
 // A finger leaves the focus in the wall's form, which a tap then removes with its entry unread.
-fn press(event: PointerEvent) {
+fn press(event: PointerEvent, takes_touch: Bool) {
   Window.report_change("position")
-  dragging.begin(event)
+  dragging.begin(event, takes_touch)
 }
 
 // The plan itself hears the pointer. These handlers are for the keyboard and for screen readers.

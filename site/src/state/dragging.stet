@@ -7,11 +7,15 @@ import ./document
 import ./edits
 import ./workspace
 
-// A press is a click until the pointer has gone this far, in the drawing's units.
-const click_slack = 8.0
-
 // `held` is the wall that's being moved, or none if one is being drawn.
-data Drag { pointer: Int, from: Spot, to: Spot, held: Wall? = none, has_moved: Bool = false }
+data Drag {
+  pointer: Int,
+  may_move: Bool,
+  from: Spot,
+  to: Spot,
+  held: Wall? = none,
+  has_moved: Bool = false,
+}
 
 var drag: Drag? = none
 
@@ -52,15 +56,22 @@ fn reach(event: PointerEvent) -> Int {
   @floor.length(if event.touch { 26.0 } else { 12.0 })
 }
 
-pub fn spot_of(event: PointerEvent) -> Spot {
-  scale = frame.width / max(event.width, 1.0)
-  @floor.spot(event.x * scale, event.y * scale)
+// The size of one of the screen's pixels, in the drawing's units.
+fn pixel(event: PointerEvent) -> F64 { frame.width / max(event.width, 1.0) }
+
+// A press is a click until the pointer has gone this far. A hand is no steadier on a small plan.
+fn click_slack(event: PointerEvent) -> Int {
+  @floor.length(pixel(event) * if event.touch or event.pen { 10.0 } else { 6.0 })
 }
 
-pub fn begin(event: PointerEvent) {
+pub fn spot_of(event: PointerEvent) -> Spot {
+  @floor.spot(event.x * pixel(event), event.y * pixel(event))
+}
+
+pub fn begin(event: PointerEvent, takes_touch: Bool) {
   if event.button != 0 or @drag is not none { return }
   spot = spot_of(event)
-  @drag = Drag { pointer: event.id, from: spot, to: spot }
+  @drag = Drag { pointer: event.id, may_move: takes_touch or not event.touch, from: spot, to: spot }
 }
 
 fn wall_gripped_at(spot: Spot, within: Int) -> Wall? {
@@ -74,10 +85,10 @@ fn wall_gripped_at(spot: Spot, within: Int) -> Wall? {
 
 pub fn follow(event: PointerEvent) {
   current = @drag else return
-  if current.pointer != event.id { return }
+  if current.pointer != event.id or not current.may_move { return }
   to = spot_of(event)
   distance = max((to.east - current.from.east).abs(), (to.north - current.from.north).abs())
-  if current.has_moved or distance <= @floor.length(click_slack) {
+  if current.has_moved or distance <= click_slack(event) {
     @drag = Drag { ..current, to }
   } else {
     @drag = Drag {
