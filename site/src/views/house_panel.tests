@@ -79,3 +79,12 @@ test "deleting the upper floor asks first, and takes its walls" {
   expect tab.value("Upper width") == "10010"
   expect card(tab, "upper-x") == ["0.00", "unbraced", "Holds 0.00 kN, needs 38.77 kN"]
 }
+
+test "a width that's refused on the way to the next step isn't dropped in silence" {
+  tab = open_tab("/")
+  tab.click("New survey")
+  tab.click("Add an upper floor")
+  tab.type("Width, east–west", "8190")
+  tab.click("As found")
+  expect tab.screen().contains("The upper floor has to be within the ground floor.")
+}
