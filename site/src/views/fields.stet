@@ -1,4 +1,5 @@
 // What the forms for lengths have in common.
+import widgets/toasts
 import ../rules/survey { Refusal }
 import ../state/edits
 import ../words
@@ -26,6 +27,19 @@ pub fn attempt(apply: fn() fails Problem | Refusal) -> Text? {
   }
 
   none
+}
+
+// Says why an entry wasn't kept. The click that ends an entry may close its form too, and the
+// message then outlives the form, as a toast.
+pub view RefusedEntry(problem: Text?, outcome: Str) {
+  live message = problem.map(reason => "{reason} {outcome}")
+
+  task outlive_the_form {
+    on_exit(() => if @message is some(text) { toasts.show(text, kind: :error) })
+    await sleep(forever)
+  }
+
+  if @message is some(text) { <p class="problem" role="alert">{text}</p> }
 }
 
 pub view LengthField(label: Str, edit length: Int?) {

@@ -6,7 +6,7 @@ import ../rules/wall { longest_side }
 import ../state/document
 import ../state/edits
 import ../words
-import ./fields { LengthField, attempt, read_length }
+import ./fields { LengthField, RefusedEntry, attempt, read_length }
 
 // The floors' measurements as they're being typed.
 data Entry {
@@ -107,9 +107,7 @@ view FloorsForm(house: House) {
         <LengthField label="Set back from south" length={edit @entry.from_south}/>
       </div>
     }
-    if @problem is some(message) {
-      <p class="problem" role="alert">"{message} The floors haven't changed."</p>
-    }
+    <RefusedEntry problem={@problem} outcome="The floors haven't changed."/>
     if house.has(:upper) {
       <button type="button" class="small" on.click={await delete_upper_floor()}>
         "Delete the upper floor"

@@ -5,7 +5,7 @@ import ../rules/wall { Axis, Level, Place, Wall, longest_side, shortest_wall }
 import ../state/edits
 import ../state/workspace
 import ../words
-import ./fields { LengthField, attempt, read_length }
+import ./fields { LengthField, RefusedEntry, attempt, read_length }
 
 // A place as it's being typed.
 data Entry { axis: Axis, line: Int?, start: Int?, length: Int? }
@@ -57,9 +57,7 @@ pub view PlaceForm(wall: Wall) {
 
   <form id="position" aria-label="Position" on.change={apply()} on.submit={apply()}>
     <EntryFields entry={edit @entry}/>
-    if @problem is some(message) {
-      <p class="problem" role="alert">"{message} The wall hasn't moved."</p>
-    }
+    <RefusedEntry problem={@problem} outcome="The wall hasn't moved."/>
   </form>
 }
 
