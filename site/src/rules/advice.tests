@@ -31,6 +31,25 @@ test "there's no advice if there's no wall that's long enough to brace" {
   expect next_step(survey) is none
 }
 
+test "a long house that's braced only on its north side isn't told to strengthen that side" {
+  ground = Outline { width: 18_200, depth: 3640 }
+  var survey = Survey(House { ground, roof: :mud_tile, soil: :soft })
+  for (axis, line, length, construction) in [
+    (Axis.x, 3640, 12_740, Construction.mud),
+    (Axis.y, 0, 1820, Construction.double_plywood),
+    (Axis.y, 18_200, 1820, Construction.double_plywood),
+  ] {
+    finding = Finding { construction, joints: :hold_downs, decay: :sound }
+    _ = survey.add_wall(
+      Place { level: :ground, axis, line, start: 0, length },
+      :existing(finding, :keep),
+    )
+  }
+
+  expect assessment.check(survey, :ground, :x, :after).balance == :measured(172)
+  expect next_step(survey) is none
+}
+
 type Module = Int where 0 <= it <= 4
 data Sketch { axis: Axis, line: Module, start: Module, origin: Origin }
 
