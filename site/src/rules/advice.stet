@@ -1,10 +1,10 @@
 // Finds the one change to a wall that would do the most for a proposal that doesn't pass yet. It
 // only suggests work on walls that are there, since it can't know where the doors and windows are.
 import ./assessment { Check, passing_score }
-import ./balance
+import ./balance { Balance }
 import ./coefficients { Construction, balance_limit }
 import ./survey { Survey }
-import ./wall { Design, Origin, Wall }
+import ./wall { Axis, Design, Level, Origin, Wall }
 
 // `wall` is the wall with the work in it, and `outcome` is what its own floor and direction become.
 pub data Advice { wall: Wall, outcome: Check, shortfall: Int }
@@ -44,15 +44,33 @@ fn upgrades(wall: Wall, construction: Construction) -> List<Wall> {
 }
 
 fn with_wall(take survey: Survey, changed: Wall) -> Survey {
+  spec walls = old survey.walls
+  claim result.house == old survey.house and result.walls.size == walls.size
+  claim every i, wall in walls {
+    result.walls[i] == if wall.number == changed.number { changed } else { wall }
+  }
+
   survey.change_wall(changed) catch _ { panic("a wall doesn't fit where it stands") }
   survey
 }
 
-// Taking the advice gives the figures that it promised, and unbalances nothing that was balanced.
+// A floor that had a ratio still has one, and it's either within the limit or no higher than it
+// was.
+spec fn is_no_more_lopsided(was: Balance, becomes: Balance) -> Bool {
+  :measured(earlier) = was else return true
+  becomes is :measured(later) and (later <= 150 or later <= earlier)
+}
+
+// Taking the advice gives the figures that it promised, and makes nothing lopsided, or more so.
 spec fn Advice.is_safe_for(self, survey: Survey, taken: Survey) -> Bool {
   @outcome == assessment.check(taken, @wall.place.level, @wall.place.axis, :after)
-    and every i, found in assessment.checks(survey, :after) {
-      not found.is_balanced() or assessment.checks(taken, :after)[i].is_balanced()
+    and every level: Level {
+      not survey.house.has(level) or every axis: Axis {
+        is_no_more_lopsided(
+          assessment.check(survey, level, axis, :after).balance,
+          assessment.check(taken, level, axis, :after).balance,
+        )
+      }
     }
 }
 
