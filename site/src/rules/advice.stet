@@ -9,11 +9,14 @@ import ./wall { Axis, Design, Level, Origin, Wall }
 // `wall` is the wall with the work in it, and `outcome` is what its own floor and direction become.
 pub data Advice { wall: Wall, outcome: Check, shortfall: Int }
 
-// How far a check is from passing. A hundredth of score weighs as much as 0.005 of the ratio.
-fn shortfall(found: Check) -> Int {
-  ratio = if found.balance is :measured(measured) { Int(measured) } else { balance.largest_ratio }
-  5 * max(passing_score - found.score, 0) + max(ratio - balance_limit, 0)
+// How far a check is over the balance limit, in thousandths. Having no ratio is worst of all.
+fn excess(found: Check) -> Int {
+  :measured(ratio) = found.balance else return balance.largest_ratio
+  max(ratio - balance_limit, 0)
 }
+
+// How far a check is from passing. A hundredth of score weighs as much as 0.005 of the ratio.
+fn shortfall(found: Check) -> Int { 5 * max(passing_score - found.score, 0) + excess(found) }
 
 // It's the same wall in the same place, with the same findings, and stronger after the work.
 spec fn is_upgrade(wall: Wall, changed: Wall) -> Bool {
@@ -74,7 +77,7 @@ spec fn Advice.is_safe_for(self, survey: Survey, taken: Survey) -> Bool {
     }
 }
 
-// Returns none if the change would unbalance a floor or a direction that's balanced now.
+// Returns none if the change would put any floor and direction further over the balance limit.
 fn try_out(survey: Survey, changed: Wall, now: [Check]) -> Advice? {
   proved require now == assessment.checks(survey, :after)
   claim if result is some(advice) { advice.wall == changed }
@@ -83,13 +86,19 @@ fn try_out(survey: Survey, changed: Wall, now: [Check]) -> Advice? {
   }
 
   taken = with_wall(survey, changed)
-  then = assessment.checks(taken, :after)
+  var remaining = 0
   for i, found in now {
-    if found.is_balanced() and not then[i].is_balanced() { return none }
+    invariant every it in now[..i] {
+      is_no_more_lopsided(it.balance, assessment.check(taken, it.level, it.axis, :after).balance)
+    }
+
+    then = assessment.check(taken, found.level, found.axis, :after)
+    if excess(then) > excess(found) { return none }
+    remaining += shortfall(then)
   }
 
   outcome = assessment.check(taken, changed.place.level, changed.place.axis, :after)
-  Advice { wall: changed, outcome, shortfall: then.sum(shortfall) }
+  Advice { wall: changed, outcome, shortfall: remaining }
 }
 
 fn best_in(survey: Survey, construction: Construction) -> Advice? {
