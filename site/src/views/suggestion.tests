@@ -1,5 +1,5 @@
 import test_tabs { css, open_tab }
-import ../helpers { card, headline, open_with, select_wall, worth }
+import ../helpers { card, headline, open_with, worth }
 import ../rules/house { House, Outline }
 import ../rules/wall { Axis, Finding, Place }
 
@@ -27,8 +27,16 @@ test "a double click takes one suggestion and not two" {
   expect tab.is_disabled("Undo")
 }
 
-// Only the walls in a failing direction are tried, though a cross wall helps to resist a twist too.
-test "where there's no suggestion, the page doesn't say that no wall would help" {
+test "where there's no suggestion, the page says what else to try" {
+  var survey = Survey(House { ground: Outline { width: 9100, depth: 7280 } })
+  place = Place { level: :ground, axis: :x, line: 0, start: 0, length: 455 }
+  _ = survey.add_wall(place, :existing(Finding {}, :keep))
+  expect open_with(survey).texts(css(".suggestion p")) == [
+    "No helpful change to one wall was found. Try new walls where there are fewest, or a lighter roof.",
+  ]
+}
+
+test "a cross wall is suggested if it would make the floor pass, with the figures that it mends" {
   strongest = Finding { construction: :double_plywood, joints: :hold_downs, decay: :sound }
   plated = Finding { construction: :plywood, joints: :plates, decay: :sound }
   var survey = Survey(House { ground: Outline { width: 9100, depth: 7280 } })
@@ -46,12 +54,11 @@ test "where there's no suggestion, the page doesn't say that no wall would help"
 
   tab = open_with(survey)
   expect headline(tab) == "Lopsided"
-  expect tab.texts(css(".suggestion p")) == [
-    "No helpful change to one wall was found. Try new walls where there are fewest, or a lighter roof.",
-  ]
 
   // Bolting down the west wall brings the east–west ratio from 0.153 to 0.149.
-  select_wall(tab, 3)
-  tab.click("Repair")
+  expect tab.texts(css(".suggestion p")) == [
+    "W3: Repair, and fit hold-down bolts. Ground floor, east–west would score 1.83, with a balance of 0.149.",
+  ]
+  tab.click("Try it")
   expect headline(tab) == "Strong enough and balanced"
 }
