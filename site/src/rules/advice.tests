@@ -1,6 +1,7 @@
+import random
 import ../example
 import ./house { House, Outline }
-import ./wall { Axis, Finding, Place }
+import ./wall { Axis, Finding, Place, Work }
 
 fn follow_advice(edit survey: Survey) -> List<Int> {
   var numbers = List<Int>()
@@ -72,4 +73,52 @@ test "advice comes to an end, unbalances nothing, and leaves the findings alone"
   as_found = assessment.checks(survey, :before)
   _ = follow_advice(edit survey)
   expect assessment.checks(survey, :before) == as_found
+}
+
+// It has a wall on each side, and is often within one change of passing.
+fn four_walls(seed: Int) -> Survey {
+  var rng = random.new(u64(seed))
+  var survey = Survey(House { ground: Outline { width: 9100, depth: 9100 }, roof: :light })
+  for axis in Axis.all {
+    finding = Finding {
+      construction: if rng.chance(0.5) { :plywood } else { :double_plywood },
+      joints: if rng.chance(0.5) { :plates } else { :hold_downs },
+      decay: :sound,
+    }
+
+    for line in [0, 9100] {
+      place = Place { level: :ground, axis, line, start: 0, length: 1820 + rng.below(1820) }
+      _ = survey.add_wall(place, :existing(finding, :keep))
+    }
+  }
+
+  survey
+}
+
+fn can_pass_by(survey: Survey, wall: Wall) -> Bool {
+  :existing(finding, _) = wall.origin else panic("every wall is an old one")
+  rebuilds = [Construction.plywood, :double_plywood].map(construction => Work.replace(Design {
+    construction,
+    joints: :hold_downs,
+  }))
+
+  (rebuilds + [Work.repair]).any(work => {
+    changed = Wall { ..wall, origin: :existing(finding, work) }
+    assessment.verdict(with_wall(survey, changed), :after) == :sound
+  })
+}
+
+test "there's a suggestion whenever work on one wall would make the house pass" {
+  var mendable = 0
+  for seed in 0..500 {
+    survey = four_walls(seed)
+    if assessment.verdict(survey, :after) == :sound {
+      expect next_step(survey) is none
+    } else if survey.walls.any(wall => can_pass_by(survey, wall)) {
+      expect next_step(survey) is not none
+      mendable += 1
+    }
+  }
+
+  expect mendable >= 100
 }
