@@ -6,7 +6,7 @@ import ./coefficients { Construction, balance_limit }
 import ./survey { Survey }
 import ./wall { Axis, Design, Level, Origin, Wall }
 
-// `wall` is the wall with the work in it, and `outcome` is what its own floor and direction become.
+// `wall` is the wall with the work in it, and `outcome` is what the check that it helps becomes.
 pub data Advice { wall: Wall, outcome: Check, shortfall: Int }
 
 // How far a check is over the balance limit, in thousandths. Having no ratio is worst of all.
@@ -66,7 +66,7 @@ spec fn is_no_more_lopsided(was: Balance, becomes: Balance) -> Bool {
 
 // Taking the advice gives the figures that it promised, and makes nothing lopsided, or more so.
 spec fn Advice.is_safe_for(self, survey: Survey, taken: Survey) -> Bool {
-  @outcome == assessment.check(taken, @wall.place.level, @wall.place.axis, :after)
+  @outcome == assessment.check(taken, @wall.place.level, @outcome.axis, :after)
     and every level: Level {
       not survey.house.has(level) or every axis: Axis {
         is_no_more_lopsided(
@@ -78,7 +78,7 @@ spec fn Advice.is_safe_for(self, survey: Survey, taken: Survey) -> Bool {
 }
 
 // Returns none if the change would put any floor and direction further over the balance limit.
-fn try_out(survey: Survey, changed: Wall, now: [Check]) -> Advice? {
+fn try_out(survey: Survey, changed: Wall, helped: Axis, now: [Check]) -> Advice? {
   proved require now == assessment.checks(survey, :after)
   claim if result is some(advice) { advice.wall == changed }
   claim if result is some(advice) {
@@ -97,7 +97,7 @@ fn try_out(survey: Survey, changed: Wall, now: [Check]) -> Advice? {
     remaining += shortfall(then)
   }
 
-  outcome = assessment.check(taken, changed.place.level, changed.place.axis, :after)
+  outcome = assessment.check(taken, changed.place.level, helped, :after)
   Advice { wall: changed, outcome, shortfall: remaining }
 }
 
@@ -112,12 +112,15 @@ fn best_in(survey: Survey, construction: Construction) -> Advice? {
   failing = now.filter(found => shortfall(found) > 0)
   var best: Advice? = none, least = now.sum(shortfall)
   for wall in survey.walls {
-    if not failing.any(found => found.level == wall.place.level and found.axis == wall.place.axis) {
-      continue
-    }
+    axes = failing.filter(found => found.level == wall.place.level).map(found => found.axis)
+    if axes.is_empty() { continue }
+    helped = if axes.has(wall.place.axis) { wall.place.axis } else { wall.place.axis.other() }
 
     for changed in upgrades(wall, construction) {
-      option = try_out(survey, changed, now) else continue
+      option = try_out(survey, changed, helped, now) else continue
+
+      // A cross wall does little against a twist, so it's worth the work only if that's enough.
+      if helped != wall.place.axis and not option.outcome.passes() { continue }
       if option.shortfall < least { (best, least) = (option, option.shortfall) }
     }
   }

@@ -75,14 +75,15 @@ test "advice comes to an end, unbalances nothing, and leaves the findings alone"
   expect assessment.checks(survey, :before) == as_found
 }
 
-// It has a wall on each side, and is often within one change of passing.
+// It has a wall on each side. One pair can't be made stronger, so often only a cross wall can help.
 fn four_walls(seed: Int) -> Survey {
   var rng = random.new(u64(seed))
   var survey = Survey(House { ground: Outline { width: 9100, depth: 9100 }, roof: :light })
   for axis in Axis.all {
+    is_strongest = Int(axis) == seed % 2
     finding = Finding {
-      construction: if rng.chance(0.5) { :plywood } else { :double_plywood },
-      joints: if rng.chance(0.5) { :plates } else { :hold_downs },
+      construction: if is_strongest { :double_plywood } else { :plywood },
+      joints: if is_strongest or rng.chance(0.5) { :hold_downs } else { :plates },
       decay: :sound,
     }
 
@@ -104,11 +105,12 @@ fn can_pass_by(survey: Survey, wall: Wall) -> Bool {
 
   (rebuilds + [Work.repair]).any(work => {
     changed = Wall { ..wall, origin: :existing(finding, work) }
-    assessment.verdict(with_wall(survey, changed), :after) == :sound
+    changed.strength(:after) > wall.strength(:after)
+      and assessment.verdict(with_wall(survey, changed), :after) == :sound
   })
 }
 
-test "there's a suggestion whenever work on one wall would make the house pass" {
+test "there's a suggestion whenever strengthening one wall would make the house pass" {
   var mendable = 0
   for seed in 0..500 {
     survey = four_walls(seed)
