@@ -50,6 +50,16 @@ test "a heavier roof is work too" {
   ]
 }
 
+test "proposing the first wall doesn't make the house lopsided as found" {
+  tab = open_tab("/")
+  tab.click("New survey")
+  tab.click("Proposal")
+  tab.click("Add a wall")
+  tab.click("Add")
+  tab.click("Report")
+  expect headline(tab) == "No walls yet|Stronger, but lopsided"
+}
+
 // The tone and the icon's outline, which the verdict and the flag have to share.
 fn look(tab: BrowserTab) -> (Text?, Text?) {
   [verdict, flag] = [".verdict", ".flag"].map(
