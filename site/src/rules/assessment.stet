@@ -141,7 +141,8 @@ pub fn verdict(survey: Survey, stage: Stage) -> Verdict {
   claim (result == :stronger_but_lopsided) == (adds_strength(survey, stage) and leans)
   claim (result == :sound) == (is_strong_enough and not leans)
   claim (result == :weak) == (not is_strong_enough and not leans)
-  claim (result == :no_walls) == survey.walls.is_empty()
+  claim (result == :no_walls)
+    == survey.walls.all(wall => stage == :before and wall.origin is :added(_))
 
   found = checks(survey, stage)
   if not found.all(it => it.is_balanced()) {

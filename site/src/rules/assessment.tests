@@ -80,6 +80,10 @@ fn plain_ratio(survey: Survey, level: Level, axis: Axis, stage: Stage) -> F64? {
 type Module = Int where 0 <= it <= 6
 data Sketch { level: Level, axis: Axis, line: Module, start: Module, origin: Origin }
 
+fn Sketch.place(self) -> Place {
+  Place { level: @level, axis: @axis, line: @line * 910, start: @start * 910, length: 910 }
+}
+
 test "the ratio is the textbook's, rounded up" (
   sketches: List<Sketch>,
   new_roof: Roof?,
@@ -92,15 +96,7 @@ test "the ratio is the textbook's, rounded up" (
 
   var survey = Survey(House { ground: outline, upper, new_roof })
   for it in sketches {
-    place = Place {
-      level: it.level,
-      axis: it.axis,
-      line: it.line * 910,
-      start: it.start * 910,
-      length: 910,
-    }
-
-    _ = survey.add_wall(place, it.origin) catch :overlaps(_) { continue }
+    _ = survey.add_wall(it.place(), it.origin) catch :overlaps(_) { continue }
   }
 
   for found in checks(survey, stage) {
@@ -111,4 +107,21 @@ test "the ratio is the textbook's, rounded up" (
       expect (plain else 10.0) > 9.999
     }
   }
+}
+
+test "no proposal changes the verdict or the figures as found" (
+  sketches: List<Sketch>,
+  new_roof: Roof?,
+) {
+  house = House { ground: outline, upper: UpperFloor { outline, corner: Point { x: 0, y: 0 } } }
+  var found = Survey(house), proposed = Survey(House { ..house, new_roof })
+  for it in sketches {
+    _ = proposed.add_wall(it.place(), it.origin) catch :overlaps(_) { continue }
+    if it.origin is :existing(finding, _) {
+      _ = found.add_wall(it.place(), :existing(finding, :keep))
+    }
+  }
+
+  expect verdict(proposed, :before) == verdict(found, :before)
+  expect checks(proposed, :before) == checks(found, :before)
 }
