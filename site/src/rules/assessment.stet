@@ -144,10 +144,12 @@ pub fn verdict(survey: Survey, stage: Stage) -> Verdict {
   claim (result == :no_walls)
     == survey.walls.all(wall => stage == :before and wall.origin is :added(_))
 
+  proof survey.is_within_most_walls()
+  proof bracing.new_walls_brace_nothing_as_found(survey.walls, :ground, :x)
   found = checks(survey, stage)
   if not found.all(it => it.is_balanced()) {
     if adds_strength(survey, stage) { return :stronger_but_lopsided }
-    return if survey.walls.is_empty() { :no_walls } else { :lopsided }
+    return if survey.walls.any(wall => wall.is_listed(stage)) { :lopsided } else { :no_walls }
   }
 
   if found.all(it => it.is_strong_enough()) { :sound } else { :weak }

@@ -107,6 +107,14 @@ pub proof fn kept_walls_add_no_strength(walls: [Wall], level: Level, axis: Axis)
   sum_same(own, wall => wall.strength(:after), wall => wall.strength(:before))
 }
 
+pub proof fn new_walls_brace_nothing_as_found(walls: [Wall], level: Level, axis: Axis) {
+  require walls.size <= most_walls
+
+  claim if walls.all(wall => wall.origin is :added(_)) {
+    total(walls, level, axis, :before).stiffness == 0
+  }
+}
+
 // An uninspected wall might as well not be there.
 pub proof fn unseen_walls_change_nothing(
   walls: [Wall],
