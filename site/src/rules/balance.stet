@@ -140,6 +140,14 @@ pub fn Balance.credit(self) -> Percent {
   claim (result == 100) == @is_within_limit()
   claim result >= 50
 
+  // Each point that's lost buys another 0.006 of ratio, and no more are lost than that takes.
+  spec covered = 150 + 6 * (100 - result)
+  claim if self is :measured(it) and it <= 450 {
+    it <= covered and (result == 100 or it > covered - 6)
+  } else {
+    result == 50
+  }
+
   :measured(ratio) = self else return least_credit
   (100 - (ratio - balance_limit).ceil_div(credit_step)).clamp(least_credit, 100)
 }
