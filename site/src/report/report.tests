@@ -203,6 +203,13 @@ test "the address and the notes reach the engineer" {
   expect tab.texts(css(".remarks .notes")) == ["The sill under W9 is soft."]
 }
 
+test "every word of the report is printed" {
+  tab = open_report()
+  on_screen = tab.texts(css(".paper"))
+  tab.set_printing(true)
+  expect tab.texts(css(".paper")) == on_screen
+}
+
 test "only the report is printed" {
   tab = open_report()
   expect tab.is_visible("Print or save as PDF") and tab.is_visible("Undo")

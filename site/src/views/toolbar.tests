@@ -59,6 +59,38 @@ test "a new survey asks before it replaces one that's been worked on" {
   expect tab.count(css(".plan .wall")) == 17 and not tab.is_visible(role(:dialog))
 }
 
+test "it asks even if only the notes or the floors have been entered" {
+  tab = open_tab("/")
+  if each(false, true) { tab.click("New survey") }
+  (step, field, text) =
+    each(("Report", "Notes", "Soft sill"), ("House", "Width, east–west", "12000"))
+  tab.click(role(:tab, step))
+  enter(tab, field, text)
+  tab.click("New survey")
+  expect tab.is_visible("Replace the survey that's open?")
+}
+
+test "a saved file gives the engineer the same report, heading and all" {
+  tab = open_tab("/")
+  tab.click("Report")
+  tab.type("Surveyed by", "森 健")
+  tab.type("Surveyed on", "2027-01-09")
+  tab.click("Save to a file")
+
+  other = open_tab("/", browser: "engineer")
+  choose_file(other, tab.downloads()[0].text())
+  other.click("Report")
+  expect other.texts(css(".paper")) == tab.texts(css(".paper"))
+}
+
+test "a change that the browser can't save is reported, and stays on the screen" {
+  tab = open_tab("/")
+  tab.set_storage_full(true)
+  tab.click("Try it")
+  expect tab.screen().contains("couldn't be saved")
+  expect headline(tab) == "Strong enough and balanced"
+}
+
 test "a saved file opens in another browser" {
   tab = open_tab("/")
   tab.click("Try it")
