@@ -69,6 +69,9 @@ pub fn spot_of(event: PointerEvent) -> Spot {
 }
 
 pub fn begin(event: PointerEvent, takes_touch: Bool) {
+  // A drag needs a spot to start from. No page test can press the middle button.
+  claim if event.button != 0 { spot_of never called }
+
   if event.button != 0 or @drag is not none { return }
   spot = spot_of(event)
   @drag = Drag { pointer: event.id, may_move: takes_touch or not event.touch, from: spot, to: spot }
