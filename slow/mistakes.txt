@@ -100,12 +100,12 @@ rules/survey.stet: a wall on the upper floor can't be changed
 + @check_room(changed.place, if changed.place.level == :ground { changed.number } else { none })
 
 rules/assessment.stet: an unbraced house with walls has no verdict
-- if survey.walls.is_empty() { :no_walls }
-+ if survey.walls.all(wall => wall.is_uninspected(stage)) { :no_walls }
+- wall => wall.is_listed(stage)
++ wall => wall.is_listed(stage) and not wall.is_uninspected(stage)
 
 rules/advice.stet: a suggestion may unbalance the upper floor
-- if found.is_balanced() and not then[i].is_balanced() {
-+ if found.level == :ground and found.is_balanced() and not then[i].is_balanced() {
+- if excess(then) > excess(found) {
++ if found.level == :ground and excess(then) > excess(found) {
 
 # What the page shows.
 
@@ -236,3 +236,33 @@ rules/survey.stet: the last ten wall numbers are never used
 rules/house.stet: the center of weight ignores the setback from the south when it's large
 - storey * (upper.corner.y + middle.y)
 + storey * (min(upper.corner.y, 6000) + middle.y)
+
+# What keeps a person's work.
+
+views/toolbar.stet: a saved file leaves out the heading and the notes
+- Document { details: document.details, survey
++ Document { details: document.Details {}, survey
+
+state/document.stet: notes are replaced without asking
+- @store.value == example_document() or
++ @survey == example_document().survey or
+
+state/document.stet: a house with no walls yet is replaced without asking
+- @store.value == blank(@details.date)
++ @survey.walls.is_empty()
+
+state/document.stet: only twenty changes can be undone
+- max_steps: 200
++ max_steps: 20
+
+state/document.stet: a save that fails isn't reported
+- area: :unsent,
++ area: :unsent, shows_notice: false,
+
+state/dragging.stet: any mouse button starts a drag
+- event.button != 0 or @drag
++ @drag
+
+report/report.css: the plans and the wall schedule aren't printed
+- .paper > :not(.long) { break-inside: avoid; }
++ .long, figure { display: none; }

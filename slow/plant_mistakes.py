@@ -3,7 +3,7 @@
 
     slow/plant_mistakes.py [WORD...]    # only the mistakes whose names have one of the words
 
-Run it from the project's top. It takes about 40 seconds a mistake, so the gate doesn't run it.
+Run it from the project's top. It takes about a minute a mistake, so the gate doesn't run it.
 """
 import re
 import shutil
