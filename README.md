@@ -4,6 +4,14 @@ A web page for planning the earthquake retrofit of a wooden house. It totals the
 
 **The coefficients are samples.** The report is for an engineer to review, and isn't a certified diagnosis. Stet's pages are experimental, and this one has been tried only in Chromium.
 
+## Questions for the owner
+
+The brief doesn't settle these. The first two let a lopsided house pass, so **answer them before a release.**
+
+1. **Should an uninspected wall stop a house from passing?** It's given no stiffness, which is cautious for the score but not for the balance. Repair a 6,370 mm plywood wall on the north side of a small, balanced house, and the ratio is 0.451. Leave that wall's joints unrecorded, and the same work is "Strong enough and balanced". The verdict then has a caveat, but the masthead's flag and the report's "Passes" don't. The alternative is a verdict of "Can't tell yet" while such a wall stands, or at least while one is being repaired.
+2. **Should short walls that meet end to end count as one?** Each is judged by its own length. So 1,820 mm of new plywood that's flagged as one wall isn't flagged as four of 455 mm, which count for nothing. The alternatives are to join them, or to warn of them in the verdict.
+3. **Should a new wall be allowed where one is demolished?** It's refused, so a replacement has the old wall's length, and any extension is a second wall, which may be too short to count. The alternative is to refuse only walls that would stand at the same time.
+
 ## Using it
 
 It opens on an example whose proposal makes the classic mistake. Choose **New survey** to start your own.
@@ -44,12 +52,12 @@ Most of the claims are in [site/src/rules](site/src/rules), and those about word
 
 These are proved too.
 
-- **The figures follow the method above:** a wall's strength and stiffness, whether it's kept, repaired, replaced, demolished or new; a floor's weight and demand; its center of weight, to within a millimeter; and the score, given the share that's credited. That share is 100% exactly when the floor is balanced, and is never under 50%.
+- **The figures follow the method above:** a wall's strength and stiffness, whether it's kept, repaired, replaced, demolished or new; a floor's weight and demand; its center of weight, to within a millimeter; the score; and the share that's credited. That share is 100% exactly when the floor is balanced, and is never under 50%.
 - **The balance is the exact value of a whole-number formula, rounded up.** In that formula, the stiffness against twisting is the textbook's sum of each wall's stiffness times its distance squared.
 - **No survey makes those figures, the verdict or the flag overflow,** or stop with an error.
 - **No work on a wall changes what it was worth as found.**
 - **Every wall lies within a floor that the house has.** A new wall is accepted exactly when it does, overlaps no other, and there are fewer than 400.
-- **A suggestion strengthens one wall, and leaves its place and its findings alone.** It gives the figures that it promises, and unbalances nothing that was balanced, since each is tried out before it's offered. This proof covers only a search that finishes.
+- **A suggestion strengthens one wall, and leaves its place and its findings alone.** It gives the figures that it promises, and takes no floor over the balance limit or further over it, since each is tried out before it's offered. This proof covers only a search that finishes.
 
 The proofs stop at the values that a view is given, and say nothing of what it draws. They also take the coefficients as they stand, and know only that each construction's stiffness is from a seventh to a fifth of its strength.
 
@@ -60,18 +68,18 @@ A survey that's read from a file or from the browser is refused if two of its wa
 ### Only tested
 
 - The coefficients. Each is written out in a test, or in a figure that was worked out by hand, so that it can't change by accident. Nothing checks that it's true of a real house.
-- That the rest of the balance's formula is the textbook's, against a floating-point model on generated houses. How the credit falls from 99% to 50%, and the center of stiffness and elastic radius that are shown, are tested on examples.
-- That a suggestion is found at all. The search looks one wall ahead, and only in a direction that fails, so it may not find the cheapest plan, or any.
+- That the rest of the balance's formula is the textbook's, against a floating-point model on generated houses. The center of stiffness and the elastic radius that are shown are tested on examples.
+- That no proposal changes the verdict or the totals as found, on generated houses.
+- That a suggestion is found at all. On generated houses, there's one whenever strengthening a single wall would make the house pass. The search looks only one wall ahead, so it may not find the cheapest plan, or any.
 - That the page shows what the rules find. The verdicts, reasons, caveats, flag, gauges, plans and the report's results are read back on thirty random houses, and on one with a new wall on each side of each floor in turn. The colors are checked in the style sheets, and not on the screen.
-- That the forms and drags pass on what was entered, and undo, files, two tabs at once and the layout on a phone. Printing is tested only as far as what's shown and hidden, and no page breaks have been checked.
+- That the forms and drags pass on what was entered, and undo, files, two tabs at once and the layout on a phone. Printing is tested only as far as what's shown and hidden, and its page breaks aren't.
 
-To see whether the tests and proofs still notice mistakes, run `slow/plant_mistakes.py`. It plants each of those in [slow/mistakes.txt](slow/mistakes.txt) in a copy of the project, and takes about 40 minutes.
+To see whether the tests and proofs still notice mistakes, run `slow/plant_mistakes.py`. It plants each of those in [slow/mistakes.txt](slow/mistakes.txt) in a copy of the project, and takes about an hour.
 
 ## Limits, and what the brief left open
 
 - A house has one or two rectangular floors, of 1.82 m to 30 m a side, with the upper within the lower. It has up to 400 walls, which run east–west or north–south. L-shaped plans and foundations aren't modeled.
-- An uninspected wall may be stiff enough to change the real balance. The house can still pass on its other walls, and the verdict then says so in a caveat.
-- Parallel walls whose lines are less than 105 mm apart are taken to be in the same place. To replace part of a wall, enter it as two.
+- Parallel walls whose lines are less than 105 mm apart are taken to be in the same place. To replace part of a wall, enter it as two, each long enough to count.
 - The browser keeps one survey at a time. Undo lasts until the page is closed, or until another tab changes the survey.
 - The page is in English only.
 
