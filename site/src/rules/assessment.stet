@@ -3,7 +3,7 @@ import ./balance { Balance, Center }
 import ./bracing { Bracing }
 import ./house { Load }
 import ./survey { Survey }
-import ./wall { Axis, Level, Stage }
+import ./wall { Axis, Level, Stage, Wall }
 
 // A score is the credited strength over the demand, in hundredths. It's rounded down, so 0.999
 // never shows as a pass.
@@ -206,4 +206,14 @@ pub proof fn no_pass_on_trust(survey: Survey, level: Level, axis: Axis, stage: S
 
   survey.is_within_most_walls()
   prove bracing.total(survey.walls, level, axis, stage) == Bracing {}
+}
+
+// Nobody knows how stiff an uninspected wall is, so any one of them could make its floor twist.
+pub proof fn no_pass_with_an_unseen_wall(survey: Survey, wall: Wall, stage: Stage) {
+  require survey.walls.has(wall)
+  require wall.origin is :existing(found, work)
+    and (found.construction is none or found.joints is none or found.decay is none)
+    and (stage == :before or work is :keep | :repair)
+
+  claim verdict(survey, stage) != :sound
 }
