@@ -75,6 +75,7 @@ main > [role="tabpanel"] { margin: 0; padding: 0; }
 .editor-panel :is(input, select) { min-width: 0; }
 .pair { display: grid; grid-template-columns: 1fr 1fr; align-items: end; gap: 0.5rem; }
 .problem { color: var(--bad); }
+.doubt { color: var(--caution); }
 
 .plan { display: block; width: 100%; user-select: none; }
 

@@ -1,7 +1,7 @@
 // How the page writes the survey's terms and figures.
 import ./rules/balance { Balance }
 import ./rules/coefficients { Roof }
-import ./rules/wall { Axis, Design, Finding, Level, Origin, Place, WallNumber }
+import ./rules/wall { Axis, Design, Finding, Level, Origin, Place, Wall, WallNumber }
 
 pub table floor(level: Level) -> Str {
   :ground => "Ground floor"
@@ -22,6 +22,10 @@ pub table edge(axis: Axis) -> Str {
 pub fn check_name(level: Level, axis: Axis) -> Text { "{floor(level)}, {direction(axis)}" }
 
 pub fn wall_name(number: WallNumber) -> Text { "W{number}" }
+
+pub fn wall_names(walls: [Wall]) -> Text {
+  walls.sorted_by(wall => wall.number).map(wall => wall_name(wall.number)).join(", ")
+}
 
 pub fn place(at: Place) -> Text {
   "{millimeters(at.length)} long, {millimeters(at.line)} from the {edge(at.axis.other())} side"

@@ -40,7 +40,7 @@ test "the figures follow a wall as it's drawn, and it's saved when it's let go" 
   tab.pointer_up()
   expect wall_ends(tab, 25) == "187.8,485.6 297.6,485.6"
   expect worth(tab)[0] == "0.00 → 9.46 kN"
-  expect headline(tab) == "Strong enough and balanced"
+  expect headline(tab) == "Balance unconfirmed"
   tab.press("ctrl+z")
   expect wall_count(tab) == 17 and tab.is_disabled("Undo")
 }

@@ -35,7 +35,13 @@ pub view FigureTable(figures: Figures) {
     view cell(line, field) {
       row = figures.rows.get(line.index) else return
       shown = row[field.to_int() else panic("a column is named by its position")]
-      if shown.is_failing { <b class="problem">{shown.text}</b> } else { {shown.text} }
+      if shown.is_failing {
+        <b class="problem">{shown.text}</b>
+      } else if shown.is_unconfirmed {
+        <b class="doubt">{shown.text}</b>
+      } else {
+        {shown.text}
+      }
     }
   </data_table.Table>
 }

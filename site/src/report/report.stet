@@ -78,10 +78,6 @@ view Fact(name: Str, text: Str) {
   </div>
 }
 
-fn names(walls: [Wall]) -> Text {
-  walls.sorted_by(wall => wall.number).map(wall => words.wall_name(wall.number)).join(", ")
-}
-
 // A line for the roof, and one for each kind of work with the walls that get it.
 fn work_lines(survey: Survey) -> List<Text> {
   var lines = List<Text>(), walls_by_work = Map<Text, List<Wall>>()
@@ -96,7 +92,7 @@ fn work_lines(survey: Survey) -> List<Text> {
     }
   }
 
-  for work, walls in walls_by_work { lines.push("{names(walls)}: {work}") }
+  for work, walls in walls_by_work { lines.push("{words.wall_names(walls)}: {work}") }
   lines
 }
 
@@ -114,7 +110,7 @@ view Scope(survey: Survey, notes: Str) {
     <section class="remarks">
       <h3>"From the inspection"</h3>
       if not @unseen.is_empty() {
-        <p>"Not fully inspected, and given no strength as found: {names(@unseen)}."</p>
+        <p>"Not fully inspected, and given no strength as found: {words.wall_names(@unseen)}."</p>
       } else if not survey.walls.is_empty() {
         <p>"Every existing wall that's listed was inspected."</p>
       }

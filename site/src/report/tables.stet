@@ -1,12 +1,13 @@
 // The report's tables, as plain text.
-import ../rules/assessment { Check }
+import ../rules/assessment { Check, Judgment }
 import ../rules/coefficients { Construction, Decay, Joints, Roof }
+import ../rules/doubt
 import ../rules/house
 import ../rules/survey { Survey }
-import ../rules/wall { Level, Stage }
+import ../rules/wall { Axis, Level, Stage }
 import ../words
 
-pub data Cell { text: Text, is_failing: Bool = false }
+pub data Cell { text: Text, is_failing: Bool = false, is_unconfirmed: Bool = false }
 
 // The first `word_columns` columns hold words, and the rest hold numbers.
 pub data Figures { title: Text, headings: List<Text>, word_columns: Int, rows: List<List<Cell>> }
@@ -19,7 +20,7 @@ table stage_name(stage: Stage) -> Str {
 }
 
 // Makes two rows for each floor and direction, with the one for after under the one for before.
-fn check_rows(survey: Survey, figures: fn(Check) -> List<Cell>) -> List<List<Cell>> {
+fn check_rows(survey: Survey, figures: fn(Check, Stage) -> List<Cell>) -> List<List<Cell>> {
   var rows = List<List<Cell>>()
   for found in assessment.checks(survey, :before) {
     for stage in Stage.all {
@@ -27,27 +28,40 @@ fn check_rows(survey: Survey, figures: fn(Check) -> List<Cell>) -> List<List<Cel
         cell(words.check_name(found.level, found.axis)),
         cell(stage_name(stage)),
       ]
-      rows.push(heading + figures(assessment.check(survey, found.level, found.axis, stage)))
+      rows.push(heading + figures(assessment.check(survey, found.level, found.axis, stage), stage))
     }
   }
 
   rows
 }
 
-table outcome(is_strong_enough: Bool, is_balanced: Bool) -> Str {
-  true  | true  => "Passes"
-  true  | false => "Lopsided"
-  false | true  => "Weak"
-  false | false => "Weak, lopsided"
+table outcome(is_strong_enough: Bool, balance: Judgment) -> Str {
+  true  | :passing                 => "Passes"
+  true  | :unconfirmed             => "Unconfirmed"
+  true  | :failing                 => "Lopsided"
+  false | :passing or :unconfirmed => "Weak"
+  false | :failing                 => "Weak, lopsided"
 }
 
-fn outcome_cell(found: Check) -> Cell {
-  spec is_within_limit = found.balance is :measured(ratio) and ratio <= 150
-  claim (result.text == "Passes") == (found.score >= 100 and is_within_limit)
+fn outcome_cell(survey: Survey, level: Level, axis: Axis, stage: Stage) -> Cell {
+  require survey.house.has(level)
+  spec figures = assessment.check(survey, level, axis, stage)
+  spec is_within_limit = figures.balance is :measured(ratio) and ratio <= 150
+  spec would_pass = figures.score >= 100 and is_within_limit
+  spec has_doubt = doubt.is_along(survey, level, axis, stage)
+  claim (result.text == "Passes") == (would_pass and not has_doubt)
+  claim (result.text == "Unconfirmed") == (would_pass and has_doubt)
   claim (result.text is "Lopsided" | "Weak, lopsided") == not is_within_limit
-  claim result.is_failing == (result.text != "Passes")
+  claim result.is_failing == not would_pass
+  claim result.is_unconfirmed == (result.text == "Unconfirmed")
 
-  cell(outcome(found.is_strong_enough(), found.is_balanced()), is_failing: not found.passes())
+  found = assessment.check(survey, level, axis, stage)
+  balance = assessment.judge_balance(survey, level, axis, stage)
+  Cell {
+    text: outcome(found.is_strong_enough(), balance),
+    is_failing: not found.has_good_figures(),
+    is_unconfirmed: found.is_strong_enough() and balance == :unconfirmed,
+  }
 }
 
 pub fn results(survey: Survey) -> Figures {
@@ -64,8 +78,8 @@ pub fn results(survey: Survey) -> Figures {
       "Balance",
     ],
     word_columns: 3,
-    rows: check_rows(survey, found => [
-      outcome_cell(found),
+    rows: check_rows(survey, (found, stage) => [
+      outcome_cell(survey, found.level, found.axis, stage),
       cell(words.strength(found.bracing.strength)),
       cell("{found.balance.credit()}%"),
       cell(words.demand(found.demand)),
@@ -91,7 +105,7 @@ pub fn balance_working(survey: Survey) -> Figures {
       "Balance",
     ],
     word_columns: 2,
-    rows: check_rows(survey, found => [
+    rows: check_rows(survey, (found, _) => [
       cell(found.bracing.stiffness.with_commas()),
       length_cell(found.load.center.across(found.axis)),
       length_cell(found.center?.at),

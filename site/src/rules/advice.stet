@@ -120,7 +120,7 @@ fn best_in(survey: Survey, construction: Construction) -> Advice? {
       option = try_out(survey, changed, helped, now) else continue
 
       // A cross wall does little against a twist, so it's worth the work only if that's enough.
-      if helped != wall.place.axis and not option.outcome.passes() { continue }
+      if helped != wall.place.axis and not option.outcome.has_good_figures() { continue }
       if option.shortfall < least { (best, least) = (option, option.shortfall) }
     }
   }

@@ -18,10 +18,10 @@ fn follow_advice(edit survey: Survey) -> List<Int> {
   numbers
 }
 
-test "the example is put right by its decayed south wall" {
+test "the example is put right by its decayed south wall, apart from the wall that wasn't seen" {
   var survey = example.survey()
   expect follow_advice(edit survey) == [3]
-  expect assessment.verdict(survey, :after) == :sound
+  expect assessment.verdict(survey, :after) == :unconfirmed
 }
 
 test "there's no advice if there's no wall that's long enough to brace" {

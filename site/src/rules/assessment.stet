@@ -1,6 +1,7 @@
 // Compares strength with demand on each floor and in each direction, and reaches a verdict.
 import ./balance { Balance, Center }
 import ./bracing { Bracing }
+import ./doubt
 import ./house { Load }
 import ./survey { Survey }
 import ./wall { Axis, Level, Stage, Wall }
@@ -9,7 +10,8 @@ import ./wall { Axis, Level, Stage, Wall }
 // never shows as a pass.
 pub const passing_score = 100
 
-// All the figures for one floor in one direction.
+// All the figures for one floor in one direction. They come from the walls that count, so they
+// can't show a pass by themselves: that takes `judge_balance` or `verdict`.
 pub data Check {
   level: Level,
   axis: Axis,
@@ -23,7 +25,7 @@ pub data Check {
 
 pub fn Check.is_balanced(self) -> Bool { @balance.is_within_limit() }
 pub fn Check.is_strong_enough(self) -> Bool { @score >= passing_score }
-pub fn Check.passes(self) -> Bool { @is_balanced() and @is_strong_enough() }
+pub fn Check.has_good_figures(self) -> Bool { @is_balanced() and @is_strong_enough() }
 
 // The distance between the two centers, across this direction. It's positive if the center of
 // stiffness is to the north or the east.
@@ -123,15 +125,32 @@ pub fn failing_checks(survey: Survey, stage: Stage) -> List<Check> {
     }
   }
 
-  checks(survey, stage).filter(it => not it.passes())
+  checks(survey, stage).filter(it => not it.has_good_figures())
 }
 
-pub type Verdict = no_walls | stronger_but_lopsided | lopsided | weak | sound
+pub type Judgment = passing | unconfirmed | failing
+
+// Only a wall on this floor and along this direction puts its balance in doubt.
+pub fn judge_balance(survey: Survey, level: Level, axis: Axis, stage: Stage) -> Judgment {
+  require survey.house.has(level)
+  claim never panics
+  claim (result == :failing) == not is_balanced(survey, level, axis, stage)
+  claim (result == :unconfirmed)
+    == (is_balanced(survey, level, axis, stage) and doubt.is_along(survey, level, axis, stage))
+
+  if not check(survey, level, axis, stage).is_balanced() { return :failing }
+  is_in_doubt =
+    doubt.walls(survey, stage).any(wall => wall.place.level == level and wall.place.axis == axis)
+  if is_in_doubt { :unconfirmed } else { :passing }
+}
+
+pub type Verdict = no_walls | stronger_but_lopsided | lopsided | weak | unconfirmed | sound
 
 // The strength that's added and the balance that's lost needn't be on the same floor, or in the
 // same direction, and a house that was already lopsided is no excuse.
 pub fn verdict(survey: Survey, stage: Stage) -> Verdict {
   spec leans = is_lopsided(survey, stage)
+  spec has_doubt = doubt.is_in_house(survey, stage)
   spec is_strong_enough = every level: Level {
     not survey.house.has(level) or every axis: Axis { meets_demand(survey, level, axis, stage) }
   }
@@ -139,7 +158,8 @@ pub fn verdict(survey: Survey, stage: Stage) -> Verdict {
   claim never panics
   claim terminates
   claim (result == :stronger_but_lopsided) == (adds_strength(survey, stage) and leans)
-  claim (result == :sound) == (is_strong_enough and not leans)
+  claim (result == :sound) == (is_strong_enough and not leans and not has_doubt)
+  claim (result == :unconfirmed) == (is_strong_enough and not leans and has_doubt)
   claim (result == :weak) == (not is_strong_enough and not leans)
   claim (result == :no_walls)
     == survey.walls.all(wall => stage == :before and wall.origin is :added(_))
@@ -152,7 +172,8 @@ pub fn verdict(survey: Survey, stage: Stage) -> Verdict {
     return if survey.walls.any(wall => wall.is_listed(stage)) { :lopsided } else { :no_walls }
   }
 
-  if found.all(it => it.is_strong_enough()) { :sound } else { :weak }
+  if not found.all(it => it.is_strong_enough()) { return :weak }
+  if doubt.walls(survey, stage).is_empty() { :sound } else { :unconfirmed }
 }
 
 fn adds_strength(survey: Survey, stage: Stage) -> Bool {

@@ -1,10 +1,14 @@
 // Houses that have a wall in doubt. Each is the sound house with more walls, from W5 on.
 import test_tabs { BrowserTab, css }
-import ../helpers { headline, open_with, rows, select_wall, sound_house, sound_plywood }
+import ../helpers { headline, open_with, reasons, rows, select_wall, sound_house, sound_plywood }
+import ../rules/house { House }
 import ../rules/survey { Survey }
-import ../rules/wall { Finding, Origin, Place }
+import ../rules/wall { Design, Finding, Origin, Place }
 
 with test_tabs
+
+const unseen = Origin.existing(Finding {}, :keep)
+const new_plywood = Origin.added(Design { construction: :plywood, joints: :hold_downs })
 
 fn north(start: Int, length: Int) -> Place {
   Place { level: :ground, axis: :x, line: 7280, start, length }
@@ -39,7 +43,9 @@ test "repairing a long wall whose joints weren't recorded doesn't pass" {
   expect flag(tab) == ["Proposal: balance unconfirmed"]
   tab.click("Report")
   expect headline(tab) == "Balance unconfirmed|Balance unconfirmed"
+  expect reasons(tab) == List.filled(2, Text("W5: not fully inspected. Inspect it."))
   expect results(tab) == [unconfirmed, unconfirmed, passes, passes]
+  expect tab.texts(css("table :is(.doubt, .problem)")) == ["Unconfirmed", "Unconfirmed"]
 
   tab.click("As found")
   select_wall(tab, 5)
@@ -47,4 +53,54 @@ test "repairing a long wall whose joints weren't recorded doesn't pass" {
   tab.click("Report")
   expect headline(tab) == "Lopsided|Stronger, but lopsided"
   expect results(tab)[..2] == ["Lopsided 1.40 0.277", "Lopsided 1.28 0.405"]
+}
+
+test "replacing or demolishing an uninspected wall settles the doubt, after the work" {
+  (work, after) = each(("Replace", "Passes 1.31 0.094"), ("Demolish", passes))
+  tab = open_with(house_with([(north(3640, 910), unseen)]))
+  select_wall(tab, 5)
+  tab.click(work)
+  expect flag(tab) == ["Proposal: strong enough and balanced"]
+  tab.click("Report")
+  expect headline(tab) == "Balance unconfirmed|Strong enough and balanced"
+  expect results(tab) == [unconfirmed, after, passes, passes]
+}
+
+fn lopsided_and_unseen() -> Survey {
+  west = Place { level: :ground, axis: :y, line: 0, start: 3640, length: 910 }
+  house_with([(north(3640, 1820), new_plywood), (west, unseen)])
+}
+
+test "doubt doesn't hide a lopsided proposal" {
+  tab = open_with(lopsided_and_unseen())
+  expect flag(tab) == ["Proposal: stronger, but lopsided"]
+  tab.click("Report")
+  expect headline(tab) == "Balance unconfirmed|Stronger, but lopsided"
+  expect results(tab) == [passes, "Lopsided 1.44 0.173", unconfirmed, unconfirmed]
+}
+
+fn on_soft_soil(take survey: Survey) -> Survey {
+  survey.change_house(House { ..survey.house, soil: :soft })
+  survey
+}
+
+test "doubt doesn't hide a weak house" {
+  tab = open_with(on_soft_soil(unseen_joints()))
+  tab.click("Report")
+  expect headline(tab) == "Balanced, but too weak|Balanced, but too weak"
+  caveat = "W5 isn't inspected, so no strength is assumed there. The real balance may differ."
+  expect tab.texts(css(".caveat")) == [caveat, caveat]
+  expect results(tab) == List.filled(4, Text("Weak 0.75 0.000"))
+}
+
+test "the verdict and the suggestion name each wall in doubt, and no work is offered" {
+  tab = open_with(house_with([(north(3640, 910), unseen), (north(9000, 100), unseen)]))
+  for part in [".verdict", ".suggestion"] {
+    expect tab.texts(css("{part} :is(.doubts p, li)")) == [
+      "The walls that count are strong enough and balanced, but a wall in doubt could tip the balance.",
+      "W5, W6: not fully inspected. Inspect each one.",
+    ]
+  }
+
+  expect tab.count(css(".suggestion p")) == 1 and tab.count(css(".suggestion button")) == 0
 }

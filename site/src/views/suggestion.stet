@@ -7,11 +7,18 @@ import ../rules/wall { Wall }
 import ../state/edits
 import ../state/workspace
 import ../words
+import ./verdict { Doubts }
 
 pub view Suggestion(survey: Survey) {
   live next = advice.next_step(survey)
+  live verdict = assessment.verdict(survey, :after)
 
-  if @next is some(step) {
+  if @verdict == :unconfirmed {
+    <div class="suggestion">
+      <Icon name={icons.lightbulb}/>
+      <Doubts survey={survey} stage={:after}/>
+    </div>
+  } else if @next is some(step) {
     name = words.wall_name(step.wall.number)
     <div class="suggestion">
       <Icon name={icons.lightbulb}/>
@@ -24,7 +31,7 @@ pub view Suggestion(survey: Survey) {
         "Try it"
       </button>
     </div>
-  } else if assessment.verdict(survey, :after) is not :sound | :no_walls {
+  } else if @verdict is not :sound | :no_walls {
     <div class="suggestion">
       <Icon name={icons.lightbulb}/>
       <p>

@@ -1,5 +1,5 @@
 import test_tabs { css, open_tab }
-import ../helpers { card, headline, open_with, worth }
+import ../helpers { card, headline, open_with, select_wall, worth }
 import ../rules/house { House, Outline }
 import ../rules/wall { Axis, Finding, Place }
 
@@ -13,6 +13,9 @@ test "a suggestion does what it says" {
   tab.click("Try it")
   expect card(tab, "ground-x")[..2] == ["0.47 → 1.24", "0.125 → 0.122"]
   expect worth(tab)[0] == "2.44 → 9.46 kN"
+  expect headline(tab) == "Balance unconfirmed"  // W6 isn't inspected.
+  select_wall(tab, 6)
+  tab.click("Demolish")
   expect headline(tab) == "Strong enough and balanced"
   expect tab.count(css(".suggestion")) == 0
 }

@@ -88,7 +88,7 @@ test "a change that the browser can't save is reported, and stays on the screen"
   tab.set_storage_full(true)
   tab.click("Try it")
   expect tab.screen().contains("couldn't be saved")
-  expect headline(tab) == "Strong enough and balanced"
+  expect headline(tab) == "Balance unconfirmed"
 }
 
 test "a saved file opens in another browser" {

@@ -11,19 +11,21 @@ table title(verdict: Verdict) -> Str {
   :stronger_but_lopsided => "Stronger, but lopsided"
   :lopsided              => "Lopsided"
   :weak                  => "Balanced, but too weak"
+  :unconfirmed           => "Balance unconfirmed"
   :sound                 => "Strong enough and balanced"
 }
 
 table tone(verdict: Verdict) -> Literal {
   :no_walls                           => "plain"
   :stronger_but_lopsided or :lopsided => "bad"
-  :weak                               => "caution"
+  :weak or :unconfirmed               => "caution"
   :sound                              => "good"
 }
 
 // Only a pass looks like one, and a lopsided house looks like a failure.
 claim every verdict: Verdict { (tone(verdict) == "good") == (verdict == :sound) }
 claim tone(:stronger_but_lopsided) == "bad" and tone(:lopsided) == "bad"
+claim tone(:unconfirmed) == "caution"
 
 table side(axis: Axis, is_positive: Bool) -> Str {
   :x | true  => "north"
@@ -68,16 +70,34 @@ pub view Summary(survey: Survey, stage: Stage) {
     match @verdict {
       :no_walls => <p>"The figures appear as the bracing walls are entered."</p>
       :sound => <p>"Every floor meets its demand in both directions, within the balance limit."</p>
+      :unconfirmed => <Doubts survey={survey} stage={stage}/>
       else => <ul>
         for found in @failing key (found.level, found.axis) {
           <li><b>"{words.check_name(found.level, found.axis)}: "</b>{problem(found)}</li>
         }
       </ul>
     }
-    if not @unseen.is_empty() {
+    if @verdict != :unconfirmed and not @unseen.is_empty() {
       <p class="caveat">{caveat(@unseen.map(wall => words.wall_name(wall.number)))}</p>
     }
   </section>
+}
+
+// Why the balance is unconfirmed, and what would settle it.
+pub view Doubts(survey: Survey, stage: Stage) {
+  live unseen = survey.uninspected(stage)
+
+  <div class="doubts">
+    <p>
+      "The walls that count are strong enough and balanced, but a wall in doubt could tip the balance."
+    </p>
+    <ul>
+      <li>
+        <b>"{words.wall_names(@unseen)}: "</b>
+        "not fully inspected. Inspect {if @unseen.size == 1 { "it" } else { "each one" }}."
+      </li>
+    </ul>
+  </div>
 }
 
 // The proposal's verdict in a few words, which stays in sight at every step.
@@ -96,6 +116,7 @@ view Mark(verdict: Verdict) {
     :no_walls => <Icon name={icons.pencil_ruler}/>
     :stronger_but_lopsided | :lopsided => <Icon name={icons.triangle_alert}/>
     :weak => <Icon name={icons.circle_alert}/>
+    :unconfirmed => <Icon name={icons.circle_question_mark}/>
     :sound => <Icon name={icons.circle_check}/>
   }
 }

@@ -83,12 +83,16 @@ test "only a pass has the tone and the mark of a pass" {
 
   other = open_tab("/", browser: "another")
   other.click("Try it")
+  expect headline(other) == "Balance unconfirmed"
+  unconfirmed = look(other)
+  select_wall(other, 6)
+  other.click("Demolish")
   expect headline(other) == "Strong enough and balanced"
   (tone, mark) = look(other)
   expect tone == "good"
 
-  failures = [stronger_but_lopsided, lopsided, weak]
-  expect failures.map(it => it.0 else "") == ["bad", "bad", "caution"]
+  failures = [stronger_but_lopsided, lopsided, weak, unconfirmed]
+  expect failures.map(it => it.0 else "") == ["bad", "bad", "caution", "caution"]
   expect failures.all(it => it.1 != mark)
 }
 
@@ -128,14 +132,14 @@ test "the caveat covers the uninspected walls of both floors, whichever is showi
     == "Not fully inspected, and given no strength as found: W6, W20."
 }
 
-test "a house that passes on its other walls still gets the caveat" {
+test "a house that would pass on its other walls is unconfirmed, with the same figures" {
   var survey = sound_house()
   place = Place { level: :ground, axis: :x, line: 7280, start: 2730, length: 6370 }
   _ = survey.add_wall(place, :existing(Finding { ..sound_plywood, joints: none }, :repair))
   tab = open_with(survey)
-  expect headline(tab) == "Strong enough and balanced"
+  expect headline(tab) == "Balance unconfirmed"
   expect card(tab, "ground-x") == ["1.12", "0.000", "Holds 28.39 kN, needs 25.18 kN"]
-  expect caveats(tab) == ["W5 isn't {warning}"]
+  expect reasons(tab) == ["W5: not fully inspected. Inspect it."]
   expect tab.texts(css(".plan [data-look=unseen]")) == ["W5"]
 }
 
@@ -170,6 +174,7 @@ test "a pass is styled in green, and a failure never is" {
     `[data-tone="caution"]`,
     ".gauge.failing",
     ".problem",
+    ".doubt",
     ".over .stiffness path",
   ]
   for failing in failures { expect hues(failing) == ["warm", "warm"] }

@@ -51,7 +51,7 @@ test "a wall that's replaced, however often, is counted once" {
   tab.type("New construction", "Double plywood")
   tab.double_click("Replace")
   expect card(tab, "ground-x")[2] == "Holds 62.35 kN, needs 44.85 kN"  // 48.818 − 4.659 + 18.2
-  expect headline(tab) == "Strong enough and balanced"
+  expect headline(tab) == "Balance unconfirmed"
 
   tab.click("Demolish")
   expect card(tab, "ground-x")[2].starts_with("Holds 44.15 kN")

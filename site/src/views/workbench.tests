@@ -5,6 +5,7 @@ import test_tabs { BrowserTab, css }
 import ../helpers { open_with, rows, sound_plywood }
 import ../rules/assessment { Check, Verdict }
 import ../rules/coefficients { Construction, Decay, Joints, Roof }
+import ../rules/doubt
 import ../rules/house { House, Outline, Point, UpperFloor }
 import ../rules/survey { Survey }
 import ../rules/wall { Axis, Design, Finding, Level, Origin, Place, Stage, Work }
@@ -57,6 +58,7 @@ table wording(verdict: Verdict) -> (Str, Str) {
   :stronger_but_lopsided => ("Stronger, but lopsided", "bad")
   :lopsided              => ("Lopsided", "bad")
   :weak                  => ("Balanced, but too weak", "caution")
+  :unconfirmed           => ("Balance unconfirmed", "caution")
   :sound                 => ("Strong enough and balanced", "good")
 }
 
@@ -80,11 +82,26 @@ fn failing_figures(found: Check) -> List<Text> {
   figures
 }
 
+// The walls that a line names before its colon.
+fn names_in(line: Str) -> List<Text> { line.cut(':').0.split_text(", ").list().map(it => Text(it)) }
+
+fn has_doubt(survey: Survey, found: Check, stage: Stage) -> Bool {
+  doubt.walls(survey, stage)
+    .any(it => it.place.level == found.level and it.place.axis == found.axis)
+}
+
 // `part` selects one verdict, since the report has two.
 fn expect_verdict(tab: BrowserTab, part: Str, survey: Survey, stage: Stage) {
   (title, tone) = wording(assessment.verdict(survey, stage))
   expect tab.texts(css("{part} h2")) == [title]
   expect tab.attribute(css(part), "data-tone") == tone
+  if title == "Balance unconfirmed" {
+    expect tab.texts(css("{part} li b")).flat_map(names_in)
+      == doubt.walls(survey, stage).map(wall => "W{wall.number}")
+    expect tab.count(css("{part} .caveat")) == 0
+    return
+  }
+
   expect tab.texts(css("{part} li b"))
     == assessment.failing_checks(survey, stage).map(found => "{name_of(found)}:")
 
@@ -128,9 +145,9 @@ fn expect_workbench(tab: BrowserTab, survey: Survey, stage: Stage) {
   }
 }
 
-fn result_row(found: Check, stage: Str) -> Text {
+fn result_row(survey: Survey, found: Check, stage: Stage) -> Text {
   result = match (found.is_strong_enough(), found.is_balanced()) {
-    (true, true) => "Passes"
+    (true, true) => if has_doubt(survey, found, stage) { "Unconfirmed" } else { "Passes" }
     (true, false) => "Lopsided"
     (false, true) => "Weak"
     (false, false) => "Weak, lopsided"
@@ -138,7 +155,8 @@ fn result_row(found: Check, stage: Str) -> Text {
 
   (strength, demand) =
     (decimal(found.bracing.strength / 10, 2), decimal((found.demand + 9) / 10, 2))
-  "{name_of(found)} | {stage} | {result} | {strength} | {found.balance.credit()}% | {demand} | {score_of(found)} | {ratio_of(found)}"
+  stage_name = if stage == :before { "Before" } else { "After" }
+  "{name_of(found)} | {stage_name} | {result} | {strength} | {found.balance.credit()}% | {demand} | {score_of(found)} | {ratio_of(found)}"
 }
 
 fn expect_report(tab: BrowserTab, survey: Survey) {
@@ -147,13 +165,13 @@ fn expect_report(tab: BrowserTab, survey: Survey) {
   expect_verdict(tab, ".verdict:last-child", survey, :after)
 
   expect rows(tab, "Strength and balance") == assessment.checks(survey, :before).flat_map(it => [
-    result_row(it, "Before"),
-    result_row(assessment.check(survey, it.level, it.axis, :after), "After"),
+    result_row(survey, it, :before),
+    result_row(survey, assessment.check(survey, it.level, it.axis, :after), :after),
   ])
 
   // Each wall has one row, and one mention under the work if it gets any.
   schedule = rows(tab, "Wall schedule")
-  work = tab.texts(css(".work li")).flat_map(line => line.cut(':').0.split_text(", ").list())
+  work = tab.texts(css(".work li")).flat_map(names_in)
   expect schedule.size == survey.walls.size
   for i, wall in survey.walls {
     [before, after] = Stage.all.map(stage => decimal(wall.strength(stage) / 10, 2))
@@ -223,7 +241,7 @@ test "the page and the report show what the rules find" {
 
 test "those houses have every verdict, and uninspected walls on both floors" {
   houses = List.filled_by(seeds, random_house)
-  for verdict in [Verdict.stronger_but_lopsided, :lopsided, :weak, :sound] {
+  for verdict in [Verdict.stronger_but_lopsided, :lopsided, :weak, :unconfirmed, :sound] {
     expect houses.any(it => assessment.flag(it) == verdict)
   }
 
