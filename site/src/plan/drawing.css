@@ -27,6 +27,8 @@ text { font-size: 15px; dominant-baseline: central; fill: var(--muted-foreground
 .weight circle { fill: var(--card); stroke: var(--ink); stroke-width: 1.5; }
 .weight path { fill: var(--ink); }
 .stiffness path { fill: var(--good); stroke: var(--card); stroke-width: 1.5; }
+.unconfirmed:not(.over) .offset { stroke: var(--caution); }
+.unconfirmed:not(.over) .stiffness path { fill: var(--caution); }
 .over .offset { stroke: var(--bad); }
 .over .stiffness path { fill: var(--bad); }
 

@@ -4,7 +4,7 @@ import ../rules/assessment
 import ../rules/coefficients { balance_limit }
 import ../rules/house { House }
 import ../rules/survey { Survey }
-import ../rules/wall { Level, Stage, Wall }
+import ../rules/wall { Axis, Level, Stage, Wall }
 import ../words
 import ./frame { Frame }
 
@@ -116,11 +116,12 @@ fn zone_edges(weight_at: Int, radius: Int, side: Int) -> (Int, Int) {
 pub view Centers(frame: Frame, survey: Survey, level: Level, stage: Stage) {
   live along_x = assessment.check(survey, level, :x, stage)
   live along_y = assessment.check(survey, level, :y, stage)
+  live balances = Axis.all.map(axis => assessment.judge_balance(survey, level, axis, stage))
 
   weight = @along_x.load.center
   (x, y) = (frame.x(weight.x), frame.y(weight.y))
 
-  <g class="centers" class.over={not @along_x.is_balanced() or not @along_y.is_balanced()}>
+  <g class="centers" class.over={@balances.has(:failing)} class.unconfirmed={@balances.has(:unconfirmed)}>
     if @along_x.center is some(north) and @along_y.center is some(east) {
       (west_edge, east_edge) = zone_edges(weight.x, east.radius, frame.outline.width)
       (south_edge, north_edge) = zone_edges(weight.y, north.radius, frame.outline.depth)

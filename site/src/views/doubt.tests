@@ -104,3 +104,28 @@ test "the verdict and the suggestion name each wall in doubt, and no work is off
 
   expect tab.count(css(".suggestion p")) == 1 and tab.count(css(".suggestion button")) == 0
 }
+
+// The marks on a card's gauges, for the score and then the balance.
+fn marks(tab: BrowserTab, name: Str) -> Text {
+  labels = [1, 2].map(nth => {
+    mark = css("[data-check={name}] .gauge:nth-of-type({nth}) [role=img]")
+    tab.attribute(mark, "aria-label") else "missing"
+  })
+
+  labels.join(", ")
+}
+
+test "a balance in doubt has a question mark for its tick, whatever the verdict" {
+  (survey, east_west, north_south) = each(
+    (unseen_joints(), "passes, unconfirmed", "passes, passes"),
+    (on_soft_soil(unseen_joints()), "fails, unconfirmed", "fails, passes"),
+    (lopsided_and_unseen(), "passes, fails", "passes, unconfirmed"),
+  )
+  tab = open_with(survey)
+  expect marks(tab, "ground-x") == east_west and marks(tab, "ground-y") == north_south
+
+  // The Help button has a question mark too.
+  expect tab.attribute(css(".gauge.unconfirmed path:first-of-type"), "d")
+    == tab.attribute(css("[aria-label=Help] path:first-of-type"), "d")
+  expect tab.count(css(".centers.unconfirmed")) == 1
+}

@@ -18,6 +18,7 @@ h3 { display: flex; justify-content: space-between; align-items: center; margin:
   gap: 0.4rem;
   font-size: 0.8rem;
 }
+.gauge.unconfirmed { --tone: var(--caution); }
 .gauge.failing { --tone: var(--bad); }
 .gauge b, .gauge [role="img"] { color: var(--tone); }
 .gauge [role="img"] { display: flex; }

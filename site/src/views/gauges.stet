@@ -1,6 +1,6 @@
 // A card for each floor and direction, with its score and its balance.
 import icons { Icon }
-import ../rules/assessment { Check, passing_score }
+import ../rules/assessment { Check, Judgment, passing_score }
 import ../rules/balance { Balance }
 import ../rules/coefficients { balance_limit }
 import ../rules/survey { Survey }
@@ -21,12 +21,16 @@ pub view Cards(survey: Survey, stage: Stage) {
   <div class="cards">
     for found in assessment.checks(survey, stage) key (found.level, found.axis) {
       before = assessment.check(survey, found.level, found.axis, :before)
-      <Card found={found} before={if stage == :after { before } else { none }}/>
+      <Card
+        found={found}
+        before={if stage == :after { before } else { none }}
+        balance={assessment.judge_balance(survey, found.level, found.axis, stage)}
+      />
     }
   </div>
 }
 
-view Card(found: Check, before: Check?) {
+view Card(found: Check, before: Check?, balance: Judgment) {
   credit = found.balance.credit()
 
   <section class="check" data-check="{found.level.name}-{found.axis.name}">
@@ -40,7 +44,7 @@ view Card(found: Check, before: Check?) {
       earlier={before.map(it => words.hundredths(it.score))}
       share={score_share(found.score)}
       mark={score_share(passing_score)}
-      passes={found.is_strong_enough()}
+      judgment={if found.is_strong_enough() { :passing } else { :failing }}
     />
     <Gauge
       label="Balance"
@@ -48,7 +52,7 @@ view Card(found: Check, before: Check?) {
       earlier={before.map(it => words.ratio(it.balance))}
       share={ratio_share(found.balance)}
       mark={ratio_share(:measured(balance_limit))}
-      passes={found.is_balanced()}
+      judgment={balance}
     />
     <p class="forces">
       "Holds {words.strength(found.bracing.strength)} kN, needs {words.demand(found.demand)} kN"
@@ -58,8 +62,8 @@ view Card(found: Check, before: Check?) {
 }
 
 // `share` is how much of the bar is filled, and `mark` where its threshold is, both in percent.
-view Gauge(label: Str, figure: Str, earlier: Text?, share: Int, mark: Int, passes: Bool) {
-  <div class="gauge" class.failing={not passes}>
+view Gauge(label: Str, figure: Str, earlier: Text?, share: Int, mark: Int, judgment: Judgment) {
+  <div class="gauge" class.failing={judgment == :failing} class.unconfirmed={judgment == :unconfirmed}>
     <span>{label}</span>
     <span class="bar">
       <span class="fill" style.width="{share}%"></span>
@@ -69,8 +73,12 @@ view Gauge(label: Str, figure: Str, earlier: Text?, share: Int, mark: Int, passe
       if earlier is some(text) and text != figure { <small>"{text} → "</small> }
       <b>{figure}</b>
     </span>
-    <span role="img" aria-label={if passes { "passes" } else { "fails" }}>
-      <Icon name={if passes { icons.check } else { icons.x }}/>
-    </span>
+    match judgment {
+      :passing => <span role="img" aria-label="passes"><Icon name={icons.check}/></span>
+      :unconfirmed => <span role="img" aria-label="unconfirmed">
+        <Icon name={icons.circle_question_mark}/>
+      </span>
+      :failing => <span role="img" aria-label="fails"><Icon name={icons.x}/></span>
+    }
   </div>
 }

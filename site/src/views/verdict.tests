@@ -173,9 +173,11 @@ test "a pass is styled in green, and a failure never is" {
     `[data-tone="bad"]`,
     `[data-tone="caution"]`,
     ".gauge.failing",
+    ".gauge.unconfirmed",
     ".problem",
     ".doubt",
     ".over .stiffness path",
+    ".unconfirmed:not(.over) .stiffness path",
   ]
   for failing in failures { expect hues(failing) == ["warm", "warm"] }
 }

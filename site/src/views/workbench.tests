@@ -128,6 +128,9 @@ fn expect_plan(tab: BrowserTab, part: Str, survey: Survey, level: Level, stage: 
   expect tab.texts(css("{part} .wall")) == survey.walls_on(level, stage).map(it => "W{it.number}")
   leans = Axis.all.any(axis => not assessment.check(survey, level, axis, stage).is_balanced())
   expect tab.count(css("{part} .centers.over")) == if leans { 1 } else { 0 }
+  is_in_doubt = doubt.walls(survey, stage).any(wall => wall.place.level == level)
+  expect tab.count(css("{part} .centers:not(.over, .unconfirmed)"))
+    == if leans or is_in_doubt { 0 } else { 1 }
 }
 
 fn expect_workbench(tab: BrowserTab, survey: Survey, stage: Stage) {
@@ -138,6 +141,17 @@ fn expect_workbench(tab: BrowserTab, survey: Survey, stage: Stage) {
   expect tab.texts(css(".check h3")) == checks.map(name_of)
   expect tab.texts(css(".gauge b")) == checks.flat_map(it => [score_of(it), ratio_of(it)])
   expect tab.texts(css(".gauge.failing b")) == checks.flat_map(failing_figures)
+  for found in checks {
+    gauge = "[data-check={found.level.name}-{found.axis.name}] .gauge:nth-of-type(2)"
+    mark = match (found.is_balanced(), has_doubt(survey, found, stage)) {
+      (true, false) => "passes"
+      (true, true) => "unconfirmed"
+      (false, _) => "fails"
+    }
+
+    expect tab.attribute(css("{gauge} [role=img]"), "aria-label") == mark
+    expect tab.count(css("{gauge}.unconfirmed")) == if mark == "unconfirmed" { 1 } else { 0 }
+  }
 
   for (level, label) in [(Level.ground, "Ground floor"), (Level.upper, "Upper floor")] {
     tab.click(label)
