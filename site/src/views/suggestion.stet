@@ -25,6 +25,8 @@ pub view Suggestion(survey: Survey) {
       <p>
         <b>"{name}: {words.work(step.wall.origin)}. "</b>
         "{words.check_name(step.outcome.level, step.outcome.axis)} would score {words.hundredths(step.outcome.score)}, with a balance of {words.ratio(step.outcome.balance)}."
+        // Repairing an uninspected wall earns nothing, so the work here is always a replacement.
+        if step.wall.is_uninspected(:before) { " Inspecting {name} first might save the work." }
       </p>
       // The second click of a double click would take the next suggestion unread.
       <button class="primary small" on.click={if event.click_count < 2 { accept(step.wall) }}>

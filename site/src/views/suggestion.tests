@@ -1,7 +1,7 @@
 import test_tabs { css, open_tab }
-import ../helpers { card, headline, open_with, select_wall, worth }
+import ../helpers { card, headline, open_with, select_wall, sound_house, sound_plywood, worth }
 import ../rules/house { House, Outline }
-import ../rules/wall { Axis, Finding, Place }
+import ../rules/wall { Axis, Design, Finding, Place, Wall, Work }
 
 with test_tabs
 
@@ -64,4 +64,18 @@ test "a cross wall is suggested if it would make the floor pass, with the figure
   ]
   tab.click("Try it")
   expect headline(tab) == "Strong enough and balanced"
+}
+
+test "a suggestion to replace an uninspected wall adds that inspecting it might save the work" {
+  var survey = sound_house()
+  north = survey.wall(2) else panic("the house has four walls")
+  work = each(Work.keep, :repair, :replace(Design { construction: :lath, joints: :nails }))
+  survey.change_wall(Wall {
+    ..north,
+    origin: :existing(Finding { ..sound_plywood, decay: none }, work),
+  })
+
+  expect open_with(survey).texts(css(".suggestion p")) == [
+    "W2: Replace with plywood, hold-down bolts. Ground floor, east–west would score 1.12, with a balance of 0.000. Inspecting W2 first might save the work.",
+  ]
 }
