@@ -129,3 +129,18 @@ test "a balance in doubt has a question mark for its tick, whatever the verdict"
     == tab.attribute(css("[aria-label=Help] path:first-of-type"), "d")
   expect tab.count(css(".centers.unconfirmed")) == 1
 }
+
+fn new_pieces(starts: [Int]) -> List<(Place, Origin)> {
+  starts.map(start => (north(start, 455), new_plywood))
+}
+
+test "new plywood that's drawn as four short walls doesn't pass" {
+  tab = open_with(house_with(new_pieces([3640, 4095, 4550, 5005])))
+  expect flag(tab) == ["Proposal: balance unconfirmed"]
+  tab.click("Report")
+  expect headline(tab) == "Strong enough and balanced|Balance unconfirmed"
+  expect reasons(tab) == [
+    "W5, W6, W7, W8: under 600 mm, and end to end. Where they meet, enter the pieces as one wall.",
+  ]
+  expect results(tab) == [passes, unconfirmed, passes, passes]
+}
