@@ -121,7 +121,11 @@ pub view Centers(frame: Frame, survey: Survey, level: Level, stage: Stage) {
   weight = @along_x.load.center
   (x, y) = (frame.x(weight.x), frame.y(weight.y))
 
-  <g class="centers" class.over={@balances.has(:failing)} class.unconfirmed={@balances.has(:unconfirmed)}>
+  <g
+    class="centers"
+    class.over={@balances.has(:failing)}
+    class.unconfirmed={@balances.has(:unconfirmed)}
+  >
     if @along_x.center is some(north) and @along_y.center is some(east) {
       (west_edge, east_edge) = zone_edges(weight.x, east.radius, frame.outline.width)
       (south_edge, north_edge) = zone_edges(weight.y, north.radius, frame.outline.depth)

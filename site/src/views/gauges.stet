@@ -63,7 +63,11 @@ view Card(found: Check, before: Check?, balance: Judgment) {
 
 // `share` is how much of the bar is filled, and `mark` where its threshold is, both in percent.
 view Gauge(label: Str, figure: Str, earlier: Text?, share: Int, mark: Int, judgment: Judgment) {
-  <div class="gauge" class.failing={judgment == :failing} class.unconfirmed={judgment == :unconfirmed}>
+  <div
+    class="gauge"
+    class.failing={judgment == :failing}
+    class.unconfirmed={judgment == :unconfirmed}
+  >
     <span>{label}</span>
     <span class="bar">
       <span class="fill" style.width="{share}%"></span>
