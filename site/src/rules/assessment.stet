@@ -238,3 +238,17 @@ pub proof fn no_pass_with_an_unseen_wall(survey: Survey, wall: Wall, stage: Stag
 
   claim verdict(survey, stage) != :sound
 }
+
+// Two short walls count for nothing, but may brace the house as one long one if they're in line and
+// no post would fit between them.
+pub proof fn no_pass_with_a_wall_in_pieces(survey: Survey, first: Wall, next: Wall, stage: Stage) {
+  spec (a, b) = (first.place, next.place)
+
+  require survey.walls.has(first) and survey.walls.has(next) and first != next
+  require first.is_standing(stage) and next.is_standing(stage)
+  require a.length < 600 and b.length < 600
+  require a.level == b.level and a.axis == b.axis and -105 < a.line - b.line < 105
+  require 0 <= b.start - (a.start + a.length) < 105
+
+  claim verdict(survey, stage) != :sound
+}
