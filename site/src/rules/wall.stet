@@ -74,7 +74,9 @@ pub fn Wall.build(self, stage: Stage) -> Build? {
   }
 }
 
-pub spec fn Wall.is_standing(self, stage: Stage) -> Bool {
+pub fn Wall.is_standing(self, stage: Stage) -> Bool {
+  claim if @build(stage) is not none { result }
+
   if stage == :before { @origin is not :added(_) } else { @origin is not :existing(_, :remove) }
 }
 

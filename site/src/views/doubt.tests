@@ -144,3 +144,34 @@ test "new plywood that's drawn as four short walls doesn't pass" {
   ]
   expect results(tab) == [passes, unconfirmed, passes, passes]
 }
+
+test "short walls meet if their ends are under 105 mm apart, and a lone one raises no doubt" {
+  (walls, verdict) = each(
+    (new_pieces([3640, 4199]), "Balance unconfirmed"),
+    (new_pieces([3640, 4200]), "Strong enough and balanced"),
+    (new_pieces([2730]), "Strong enough and balanced"),
+  )
+  expect headline(open_with(house_with(walls))) == verdict
+}
+
+test "a short wall that's uninspected and meets another is named with both remedies" {
+  tab = open_with(house_with([(north(3640, 455), new_plywood), (north(4095, 455), unseen)]))
+  remedies: List<Text> = [
+    "W6: not fully inspected. Inspect it.",
+    "W5, W6: under 600 mm, and end to end. Where they meet, enter the pieces as one wall.",
+  ]
+  expect reasons(tab) == remedies and tab.texts(css(".suggestion li")) == remedies
+
+  // W5 isn't built yet.
+  tab.click("As found")
+  expect reasons(tab) == remedies[..1]
+}
+
+test "the caveat on any other verdict covers short walls that meet" {
+  (origin, start) = each((new_plywood, ""), (unseen, "W7 isn't inspected, and "))
+  tab = open_with(on_soft_soil(house_with(new_pieces([3640, 4095]) + [(north(8000, 455), origin)])))
+  expect headline(tab) == "Balanced, but too weak"
+  expect tab.texts(css(".caveat")) == [
+    "{start}W5, W6 are under 600 mm and meet end to end, so no strength is assumed there. The real balance may differ.",
+  ]
+}

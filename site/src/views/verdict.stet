@@ -2,8 +2,9 @@
 import icons { Icon }
 import ../rules/assessment { Check, Verdict }
 import ../rules/coefficients { balance_limit }
+import ../rules/doubt { short_below }
 import ../rules/survey { Survey }
-import ../rules/wall { Axis, Stage }
+import ../rules/wall { Axis, Stage, Wall }
 import ../words
 
 table title(verdict: Verdict) -> Str {
@@ -46,15 +47,30 @@ fn problem(found: Check) -> Text {
   "the stiffness is centered {lean} of the weight. That's a ratio of {words.ratio(found.balance)}, and the limit is {limit}."
 }
 
-fn caveat(names: List<Text>) -> Text {
-  subject = if names.size == 1 { "{names[0]} isn't" } else { "{names.size} walls aren't" }
-  "{subject} inspected, so no strength is assumed there. The real balance may differ."
+// Returns none if no wall is in doubt.
+fn caveat(unseen: [Wall], pieces: [Wall]) -> Text? {
+  claim (result is none) == (unseen.is_empty() and pieces.is_empty())
+
+  var causes: List<Text> = match unseen {
+    [] => []
+    [wall] => ["{words.wall_name(wall.number)} isn't inspected"]
+    else => ["{unseen.size} walls aren't inspected"]
+  }
+
+  if not pieces.is_empty() {
+    causes.push(
+      "{words.wall_names(pieces)} are under {words.millimeters(short_below)} and meet end to end"
+    )
+  }
+
+  if causes.is_empty() { return none }
+  "{causes.join(", and ")}, so no strength is assumed there. The real balance may differ."
 }
 
 pub view Summary(survey: Survey, stage: Stage) {
   live verdict = assessment.verdict(survey, stage)
   live failing = assessment.failing_checks(survey, stage)
-  live unseen = survey.uninspected(stage)
+  live warning = caveat(survey.uninspected(stage), doubt.pieces(survey, stage))
 
   <section class="verdict" data-tone={tone(@verdict)}>
     <p class="stage">
@@ -77,25 +93,32 @@ pub view Summary(survey: Survey, stage: Stage) {
         }
       </ul>
     }
-    if @verdict != :unconfirmed and not @unseen.is_empty() {
-      <p class="caveat">{caveat(@unseen.map(wall => words.wall_name(wall.number)))}</p>
-    }
+    if @verdict != :unconfirmed and @warning is some(text) { <p class="caveat">{text}</p> }
   </section>
 }
 
 // Why the balance is unconfirmed, and what would settle it.
 pub view Doubts(survey: Survey, stage: Stage) {
   live unseen = survey.uninspected(stage)
+  live pieces = doubt.pieces(survey, stage)
 
   <div class="doubts">
     <p>
       "The walls that count are strong enough and balanced, but a wall in doubt could tip the balance."
     </p>
     <ul>
-      <li>
-        <b>"{words.wall_names(@unseen)}: "</b>
-        "not fully inspected. Inspect {if @unseen.size == 1 { "it" } else { "each one" }}."
-      </li>
+      if not @unseen.is_empty() {
+        <li>
+          <b>"{words.wall_names(@unseen)}: "</b>
+          "not fully inspected. Inspect {if @unseen.size == 1 { "it" } else { "each one" }}."
+        </li>
+      }
+      if not @pieces.is_empty() {
+        <li>
+          <b>"{words.wall_names(@pieces)}: "</b>
+          "under {words.millimeters(short_below)}, and end to end. Where they meet, enter the pieces as one wall."
+        </li>
+      }
     </ul>
   </div>
 }

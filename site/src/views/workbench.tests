@@ -278,3 +278,20 @@ test "one new wall on any side of either floor is flagged" {
   expect assessment.flag(survey) == :stronger_but_lopsided
   expect_every_step(survey)
 }
+
+test "two short walls that meet leave just their own floor and direction unconfirmed" {
+  (level, axis) = (each(Level.ground, Level.upper), each(Axis.x, Axis.y))
+  var survey = house_with([], none)
+  for start in [0, 455] {
+    place = Place { level, axis, line: 3640, start, length: 455 }
+    _ = survey.add_wall(place, :added(Design { construction: :plywood, joints: :hold_downs }))
+  }
+
+  expect assessment.verdict(survey, :before) == :sound
+  expect assessment.flag(survey) == :unconfirmed
+  for found in assessment.checks(survey, :after) {
+    expect has_doubt(survey, found, :after) == (found.level == level and found.axis == axis)
+  }
+
+  expect_every_step(survey)
+}
