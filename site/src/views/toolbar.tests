@@ -1,5 +1,5 @@
 import test_tabs { BrowserTab, css, open_blank_tab, open_tab, role }
-import ../helpers { card, enter, headline, select_wall }
+import ../helpers { card, enter, headline, open_with, select_wall, sound_house }
 
 with test_tabs
 
@@ -114,6 +114,26 @@ test "a file that's damaged, or that breaks a rule, is refused" {
     each("", "\{}", saved.first_bytes(500), saved.replace(`"start":6370`, `"start":3640`)),
   )
   expect tab.has_text(css(".toast"), "That file isn't a survey") and tab.is_disabled("Undo")
+}
+
+test "a file that lacks its roof, zone or soil is refused" {
+  tab = open_with(sound_house())
+  tab.click("Save to a file")
+  saved = tab.downloads()[0].text()
+  (right, wrong) = each(
+    (`"soil"`, `"soyl"`),
+    (`"roof":"tile",`, ""),
+    (`"zone":"z10",`, ""),
+    (`,"soil":"firm"`, ""),
+  )
+
+  other = open_tab("/", browser: "engineer")
+  choose_file(other, saved.replace(right, wrong))
+  expect other.has_text(css(".toast"), "That file isn't a survey")
+  expect headline(other) == "Stronger, but lopsided" and other.is_disabled("Undo")
+
+  choose_file(other, saved)
+  expect headline(other) == "Strong enough and balanced"
 }
 
 test "a saved survey that can't be read isn't passed over in silence" {
