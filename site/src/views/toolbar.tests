@@ -1,5 +1,7 @@
+import json
 import test_tabs { BrowserTab, css, open_blank_tab, open_tab, role }
-import ../helpers { card, enter, headline, open_with, select_wall, sound_house }
+import ../helpers { card, enter, headline, open_with, rows, select_wall, sound_house }
+import ../rules/house { House }
 
 with test_tabs
 
@@ -134,6 +136,43 @@ test "a file that lacks its roof, zone or soil is refused" {
 
   choose_file(other, saved)
   expect headline(other) == "Strong enough and balanced"
+}
+
+// The names of the fields in some JSON, at every depth.
+fn field_names(text: Str) -> List<Text> {
+  parts = text.split_text(`":`).list()
+  names = parts[..parts.size - 1].map(part => Text(part.cut_last('"').1 else part))
+  Set.of(names).map(name => Text(name))
+}
+
+fn demand_as_found(tab: BrowserTab) -> List<Text> {
+  tab.click("Report")
+  rows(tab, "How the demand was found").filter(row => row.contains("Before"))
+}
+
+test "whichever name is misspelled, a file never opens with another demand as found" {
+  set_time_limit(120s)
+  var opened = document.example_document()
+  opened.survey.change_house(House {
+    ..opened.survey.house,
+    roof: :mud_tile,
+    zone: :z08,
+    soil: :soft,
+  })
+
+  saved = json.encode(opened)
+  expected = demand_as_found(open_with(opened.survey))
+
+  names = field_names(saved)
+  expect names.has("soil") and names.has("length")
+
+  tab = open_tab("/", browser: "engineer")
+  for name in names {
+    choose_file(tab, saved.replace("\"{name}\":", "\"{name}x\":"))
+    if tab.is_disabled("Undo") { continue }
+    expect demand_as_found(tab) == expected
+    tab.click("Undo")
+  }
 }
 
 test "a saved survey that can't be read isn't passed over in silence" {
