@@ -5,6 +5,7 @@ import storage
 import time
 import extra/undo
 import ../example
+import ../rules/coefficients { Roof, Soil, Zone }
 import ../rules/house { House, Outline }
 import ../rules/survey { Survey }
 
@@ -19,6 +20,19 @@ pub data Details {
 
 pub data Document { details: Details, survey: Survey }
 pub Document is Json
+
+// What a file has to say for itself, though House has defaults for it. The page always writes
+// these.
+data StatedHouse { roof: Roof, zone: Zone, soil: Soil }
+data StatedSurvey { house: StatedHouse }
+data StatedDocument { survey: StatedSurvey }
+StatedDocument is Json
+
+// Returns none if the file is damaged.
+pub fn read_file(text: Str) -> Document? {
+  _ = try json.try_decode<StatedDocument>(text)
+  json.try_decode<Document>(text)
+}
 
 // It starts as a single floor of ten modules by eight.
 pub fn blank(today: time.Date?) -> Document {

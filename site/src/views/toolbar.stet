@@ -29,7 +29,7 @@ action open_file(file: File) {
   queue if running
 
   text = await Files.read_text(file) else ""
-  if json.try_decode<Document>(text) is some(next) {
+  if document.read_file(text) is some(next) {
     await open(next, :proposal)
   } else {
     toasts.show("That file isn't a survey, or it's damaged. Nothing has changed.", kind: :error)
