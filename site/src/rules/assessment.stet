@@ -71,6 +71,15 @@ pub fn check(survey: Survey, level: Level, axis: Axis, stage: Stage) -> Check {
     result.is_strong_enough() == meets_demand(survey, level, axis, stage)
   }
 
+  // The center of stiffness is the mean of the walls' lines, weighted by their stiffness.
+  spec walls = survey.walls.filter(wall => wall.place.level == level and wall.place.axis == axis)
+  spec stiffness = walls.sum(wall => wall.stiffness(stage))
+  spec moment = walls.sum(wall => wall.stiffness(stage) * wall.place.line)
+  spec across = bracing.total(survey.walls, level, if axis == :x { :y } else { :x }, stage)
+  claim (result.center is none) == (stiffness == 0)
+  claim if result.center is some(it) { balance.is_nearest(it.at, moment, stiffness) }
+  claim if result.center is some(it) { balance.is_radius(it.radius, result.bracing, across) }
+
   proof survey.is_within_most_walls()
   own = bracing.total(survey.walls, level, axis, stage)
   cross = bracing.total(survey.walls, level, axis.other(), stage)

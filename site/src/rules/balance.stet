@@ -112,14 +112,30 @@ pub fn measure(own: Bracing, cross: Bracing, weight_at: Position) -> Balance {
   from_square(numerator, resistance)
 }
 
-// The center of stiffness and the elastic radius, to the nearest millimeter. They're for people to
-// read, and no verdict depends on them.
+// The center of stiffness and the elastic radius, in millimeters. They're for people to read, and
+// no verdict depends on them.
 pub data Center { at: Int, radius: Int }
+
+// Whether `at` is the whole number that's nearest to the fraction. A half is rounded up.
+pub spec fn is_nearest(at: Int, numerator: Int, denominator: Int) -> Bool {
+  (2 * at - 1) * denominator <= 2 * numerator < (2 * at + 1) * denominator
+}
+
+// The square of the radius is rounded down to a whole number, and then its root to the nearest.
+pub spec fn is_radius(radius: Int, own: Bracing, cross: Bracing) -> Bool {
+  square = twist_term(own, cross) / (own.stiffness * own.stiffness * max(cross.stiffness, 1))
+  radius >= 0
+    and (radius == 0 or (2 * radius - 1) * (2 * radius - 1) < 4 * square)
+    and 4 * square < (2 * radius + 1) * (2 * radius + 1)
+}
 
 pub fn center(own: Bracing, cross: Bracing) -> Center? {
   proved require own.could_be_of(most_walls) and cross.could_be_of(most_walls)
   proved require own.spread() >= 0 and cross.spread() >= 0
   claim never panics
+  claim (result is none) == (own.stiffness == 0)
+  claim if result is some(it) { is_nearest(it.at, own.moment, own.stiffness) }
+  claim if result is some(it) { is_radius(it.radius, own, cross) }
 
   if own.stiffness == 0 { return none }
   square = twist(own, cross) / (i128(own.stiffness) * own.stiffness * divisor(cross))
