@@ -4,7 +4,8 @@ import ../helpers {
   headline, open_with, overbraced_house, reasons, rows, select_wall, sound_house, sound_plywood,
 }
 import ../rules/coefficients { Roof }
-import ../rules/wall { Design, Finding, Place }
+import ../rules/house { Outline }
+import ../rules/wall { Design, Finding, Place, Wall }
 
 with test_tabs
 
@@ -68,6 +69,24 @@ test "the report shows its working" {
     "Upper floor | Before | Clay tile | 75.53 | 0.28 | 1.00 | 1.00 | 21.15",
     "Upper floor | After | Metal or slate | 61.62 | 0.28 | 1.00 | 1.00 | 17.26",
   ]
+}
+
+test "a wide house's center of stiffness is shown where it is" {
+  var survey = sound_house()
+  survey.change_house(House { ..survey.house, ground: Outline { width: 21_840, depth: 7280 } })
+  east = survey.wall(4) else panic("the house has four walls")
+  survey.change_wall(Wall { ..east, place: Place { ..east.place, line: 21_840 } })
+  tab = open_with(survey)
+  expect tab.attribute(css(".plan .stiffness"), "transform")
+    == tab.attribute(css(".plan .weight"), "transform")
+
+  // 2 × 0.15 × 11,511, at a scale of 604 / 21,840
+  expect tab.attribute(css(".plan .zone"), "width") == "95.5"
+
+  tab.click("Report")
+  expect rows(tab, "How the balance was found")[2..] == ["Before", "After"].map(
+    stage => "Ground floor, north–south | {stage} | 4,694 | 10,920 | 10,920 | 0 | 11,511 | 0.000"
+  )
 }
 
 // No standard says what these should be. They're written out so that none can change by accident.
