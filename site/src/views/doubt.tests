@@ -175,3 +175,14 @@ test "the caveat on any other verdict covers short walls that meet" {
     "{start}W5, W6 are under 600 mm and meet end to end, so no strength is assumed there. The real balance may differ.",
   ]
 }
+
+test "the largest survey can be nearly all pieces, and each is named" {
+  set_time_limit(120s)
+  pieces = List.filled_by(396, i => {
+    (Place { ..north(i % 18 * 455, 455), line: 300 + i / 18 * 300 }, new_plywood)
+  })
+
+  tab = open_with(house_with(pieces))
+  names = List.filled_by(396, i => "W{i + 5}").join(", ")
+  expect tab.texts(css(".verdict li b")) == ["{names}:"]
+}
