@@ -4,8 +4,8 @@
 # These five once got past both the tests and the proofs.
 
 report/tables.stet: a strong but lopsided row passes in the report
-- true  | false => "Lopsided"
-+ true  | false => "Passes"
+- => "Lopsided"
++ => "Passes"
 
 rules/survey.stet: new walls aren't work
 - @walls.any(wall => wall.has_work())
@@ -16,8 +16,8 @@ views/verdict.stet: a lopsided verdict has the tone of a pass
 + :stronger_but_lopsided or :lopsided => "good"
 
 views/verdict.stet: the caveat leaves out the upper floor
-- survey.uninspected(stage)
-+ survey.uninspected(stage).filter(wall => wall.place.level == :ground)
+- caveat(survey.uninspected(stage)
++ caveat(survey.uninspected(stage).filter(wall => wall.place.level == :ground)
 
 rules/coefficients.stet: gypsum board is ten times as stiff
 - | 1100          | 200 
@@ -38,8 +38,8 @@ views/verdict.stet: a lean to the east is called west
 + :y | true  => "west"
 
 plan/drawing.stet: the plan marks only a lean to the north or south
-- not @along_x.is_balanced() or not @along_y.is_balanced()
-+ not @along_x.is_balanced()
+- @balances.has(:failing)
++ @balances[0] == :failing
 
 plan/editor.stet: a context menu doesn't end a drag
 - on.contextmenu={dragging.cancel()}
@@ -118,8 +118,8 @@ views/verdict.stet: the flag is about the ground floor alone
 + if @flag is some(verdict) and survey.walls_on(:upper, :after).all(it => not it.has_work()) {
 
 views/verdict.stet: the caveat miscounts
-- "{names.size} walls aren't"
-+ "{names.size - 1} walls aren't"
+- "{unseen.size} walls aren't
++ "{unseen.size - 1} walls aren't
 
 views/verdict.stet: a lopsided verdict has the mark of a pass
 - <Icon name={icons.triangle_alert}/>
@@ -134,15 +134,15 @@ views/gauges.css: a failing gauge is green
 + .gauge.failing { --tone: var(--good); }
 
 views/gauges.stet: the balance's gauge passes when the score does
-- passes={found.is_balanced()}
-+ passes={found.is_strong_enough()}
+- judgment={balance}
++ judgment={if found.is_strong_enough() { :passing } else { balance }}
 
 views/gauges.stet: a failing gauge is read out as a pass
-- { "passes" } else { "fails" }
-+ { "passes" } else { "passes" }
+- aria-label="fails"
++ aria-label="passes"
 
 report/tables.stet: a strong but lopsided row isn't marked in the report
-- is_failing: not found.passes()
+- is_failing: not found.has_good_figures()
 + is_failing: not found.is_strong_enough()
 
 report/tables.stet: the working doesn't mark a balance that's over the limit
@@ -266,3 +266,47 @@ state/dragging.stet: any mouse button starts a drag
 report/report.css: the plans and the wall schedule aren't printed
 - .paper > :not(.long) { break-inside: avoid; }
 + .long, figure { display: none; }
+
+# The center of stiffness and the elastic radius. The first once got past the tests and the proofs.
+
+rules/balance.stet: the center stops at 10 m
+- at: (2 * own.moment + own.stiffness) / (2 * own.stiffness),
++ at: min((2 * own.moment + own.stiffness) / (2 * own.stiffness), 10_000),
+
+rules/balance.stet: the elastic radius stops at 5 km
+- radius: ((4 * Int(square)).isqrt() + 1) / 2,
++ radius: min(((4 * Int(square)).isqrt() + 1) / 2, 5_000_000),
+
+rules/assessment.stet: the offset of the center stops at 10 m
+- (try @center).at - @load.center.across(@axis)
++ min((try @center).at - @load.center.across(@axis), 10_000)
+
+report/tables.stet: the report's center stops at 25 m
+- length_cell(found.center?.at)
++ length_cell(found.center.map(it => min(it.at, 25_000)))
+
+plan/drawing.stet: the plan's center stops at 10 m
+- translate({frame.x(east.at)}
++ translate({frame.x(min(east.at, 10_000))}
+
+# Walls in doubt, and files that leave something out.
+
+rules/doubt.stet: a demolished short wall is still in doubt
+- wall.place.length < short_below and wall.is_standing(stage)
++ wall.place.length < short_below and wall.is_listed(stage)
+
+views/gauges.stet: the gauges show the doubt as found
+- judge_balance(survey, found.level, found.axis, stage)
++ judge_balance(survey, found.level, found.axis, :before)
+
+views/verdict.stet: the doubts leave out the upper floor's short walls
+- live pieces = doubt.pieces(survey, stage)
++ live pieces = doubt.pieces(survey, stage).filter(wall => wall.place.level == :ground)
+
+views/suggestion.stet: the suggestion names the walls in doubt as found
+- stage={:after}
++ stage={:before}
+
+state/document.stet: a file may leave out its zone
+- zone: Zone,
++ zone: Zone = :z10,
