@@ -4,21 +4,13 @@ A web page for planning the earthquake retrofit of a wooden house. It totals the
 
 **The coefficients are samples.** The report is for an engineer to review, and isn't a certified diagnosis. Stet's pages are experimental, and this one has been tried only in Chromium.
 
-## Questions for the owner
-
-The brief doesn't settle these. The first two let a lopsided house pass, so **answer them before a release.**
-
-1. **Should an uninspected wall stop a house from passing?** It's given no stiffness, which is cautious for the score but not for the balance. Repair a 6,370 mm plywood wall on the north side of a small, balanced house, and the ratio is 0.451. Leave that wall's joints unrecorded, and the same work is "Strong enough and balanced". The verdict then has a caveat, but the masthead's flag and the report's "Passes" don't. The alternative is a verdict of "Can't tell yet" while such a wall stands, or at least while one is being repaired.
-2. **Should short walls that meet end to end count as one?** Each is judged by its own length. So 1,820 mm of new plywood that's flagged as one wall isn't flagged as four of 455 mm, which count for nothing. The alternatives are to join them, or to warn of them in the verdict.
-3. **Should a new wall be allowed where one is demolished?** It's refused, so a replacement has the old wall's length, and any extension is a second wall, which may be too short to count. The alternative is to refuse only walls that would stand at the same time.
-
 ## Using it
 
 It opens on an example whose proposal makes the classic mistake. Choose **New survey** to start your own.
 
 1. **House.** Enter the floors' dimensions, the roof, the seismic zone and the soil.
 2. **As found.** Drag along the 910 mm grid to draw each bracing wall, or type its position under **Add a wall**. Select a wall to record its construction, joints and decay. On a touch screen, turn on **Draw by touch** first.
-3. **Proposal.** Repair, replace or demolish walls, draw new ones, or change the roof. A floor is balanced while the diamond, its center of stiffness, is inside the green zone round its center of weight. **Shake** shows the twist, exaggerated, and the page suggests a wall to strengthen next.
+3. **Proposal.** Repair, replace or demolish walls, draw new ones, or change the roof. A floor is balanced while the diamond, its center of stiffness, is inside the green zone round its center of weight. The diamond is red if the floor is lopsided, and otherwise amber if it has a [wall in doubt](#walls-in-doubt). **Shake** shows the twist, exaggerated, and the page suggests a wall to strengthen next.
 4. **Report.** Print the before-and-after survey, with its plans and its working.
 
 The last 200 changes can be undone, and a survey can be saved to a file and opened elsewhere.
@@ -39,6 +31,17 @@ All the coefficients are in [coefficients.stet](site/src/rules/coefficients.stet
 
 Lengths and centers are in whole millimeters, and a wall's strength and stiffness are rounded down to whole units. From there on, strengths and scores are rounded down, and demands and balances up.
 
+### Walls in doubt
+
+The survey can't say how stiff some walls are. A wall that stands at a stage is **in doubt** at that stage if:
+
+- it's uninspected, whether kept or repaired, wherever it is and however short; or
+- it's under 600 mm, and meets another standing wall under 600 mm end to end, whatever their constructions. Two walls meet if they have the same floor and direction, their lines are less than 105 mm apart, and so are their ends.
+
+A house that would pass, but has a wall in doubt, is **"Balance unconfirmed"**. The verdict names each such wall, with what settles it: inspect it, or enter the pieces as one wall. The suggestion says the same, and offers no work. Any other verdict stays as it is, with a caveat.
+
+On that wall's own floor and direction, a row of the report says "Unconfirmed" in place of "Passes", and the Balance gauge has a question mark in place of a tick. A suggestion to replace an uninspected wall adds that inspecting it first might save the work.
+
 ## The rules that it keeps
 
 ### Proved
@@ -47,11 +50,14 @@ Most of the claims are in [site/src/rules](site/src/rules), and those about word
 
 - **A wall contributes only on its own floor and along its own direction.** Each total of strength and stiffness is the sum over exactly those walls. As in any eccentricity check, the same floor's walls in the other direction do help to resist a twist.
 - **Uninspected walls receive no assumed strength,** and no stiffness. A wall is uninspected until its construction, joints and decay have all been recorded. Repairing one earns nothing, and replacing it earns the new wall's strength. A house never passes if a floor has only uninspected walls in some direction. The list of uninspected walls, from which the warnings are written, has all of them on both floors.
-- **A proposal that adds strength but exceeds the balance limit is always flagged.** The verdict is "Stronger, but lopsided" exactly when some floor and direction gains strength and some floor and direction, not always the same, is over 0.150. The masthead's flag is then given that verdict, whatever kind of work it was. A house passes exactly when every floor and direction is balanced and meets its demand. No other verdict has the tone of a pass, and a row of the report says "Passes" exactly when its score is at least 1.00 and its balance at most 0.150.
+- **A proposal that adds strength but exceeds the balance limit is always flagged.** The verdict is "Stronger, but lopsided" exactly when some floor and direction gains strength and some floor and direction, not always the same, is over 0.150. The masthead's flag is then given that verdict, whatever kind of work it was. Doubt never hides it. A house passes exactly when every floor and direction is balanced and meets its demand, and no wall is in doubt. No other verdict has the tone of a pass.
 - **Every replaced wall is counted once.** Replacing a wall takes the old one out of the total and puts the new one in. No survey has two walls on the same stretch, so a new wall can't be drawn over an old one either.
 
 These are proved too.
 
+- **No house passes while it has a wall in doubt.** If nothing else is wrong, it's "Balance unconfirmed", in the tone of a caution. The walls that are taken to be in doubt are exactly those of the rule above, and none has any strength or stiffness.
+- **Nor does that wall's floor and direction pass.** A row of the report says "Passes" exactly when its score is at least 1.00, its balance is at most 0.150, and it has no wall in doubt of its own. If only the last is lacking, it says "Unconfirmed". The same goes for the judgment of the balance that the gauge and the plan are given.
+- **The center of stiffness is the mean of the walls' lines, weighted by their stiffness,** to the nearest millimeter. The elastic radius follows its formula: its square is rounded down to a whole number, and the root of that to the nearest millimeter.
 - **The figures follow the method above:** a wall's strength and stiffness, whether it's kept, repaired, replaced, demolished or new; a floor's weight and demand; its center of weight, to within a millimeter; the score; and the share that's credited. That share is 100% exactly when the floor is balanced, and is never under 50%.
 - **The balance is the exact value of a whole-number formula, rounded up.** In that formula, the stiffness against twisting is the textbook's sum of each wall's stiffness times its distance squared.
 - **No survey makes those figures, the verdict or the flag overflow,** or stop with an error.
@@ -63,15 +69,16 @@ The proofs stop at the values that a view is given, and say nothing of what it d
 
 ### Checked as the page runs
 
-A survey that's read from a file or from the browser is refused if two of its walls overlap or share a number, a wall is off its floor, or the upper floor overhangs.
+A survey that's read from a file or from the browser is refused if two of its walls overlap or share a number, a wall is off its floor, or the upper floor overhangs. A file is also refused if it lacks its roof, zone or soil.
 
 ### Only tested
 
 - The coefficients. Each is written out in a test, or in a figure that was worked out by hand, so that it can't change by accident. Nothing checks that it's true of a real house.
-- That the rest of the balance's formula is the textbook's, against a floating-point model on generated houses. The center of stiffness and the elastic radius that are shown are tested on examples.
+- That the rest of the balance's formula is the textbook's, against a floating-point model on generated houses. The same goes for the center of stiffness, the offset and the elastic radius as the report writes them, on the largest floor. Where the plan draws them is tested on examples.
 - That no proposal changes the verdict or the totals as found, on generated houses.
-- That a suggestion is found at all. On generated houses, there's one whenever strengthening a single wall would make the house pass. The search looks only one wall ahead, so it may not find the cheapest plan, or any.
-- That the page shows what the rules find. The verdicts, reasons, caveats, flag, gauges, plans and the report's results are read back on thirty random houses, and on one with a new wall on each side of each floor in turn. The colors are checked in the style sheets, and not on the screen.
+- That a suggestion is found at all. On generated houses, there's one whenever strengthening a single wall would make a weak or lopsided house pass. The search looks only one wall ahead, so it may not find the cheapest plan, or any.
+- That the page shows what the rules find. The verdicts, reasons, caveats, flag, gauges, plans and the report's results are read back on thirty random houses, on one with a new wall on each side of each floor in turn, and on one with two short walls that meet on each floor and direction in turn. What the page says of walls in doubt is read back on examples. The colors are checked in the style sheets, and not on the screen.
+- That whatever the page saves to a file opens again, on generated floors, roofs and sites, and on the example's walls.
 - That the forms and drags pass on what was entered, and undo, files, two tabs at once and the layout on a phone. Printing is tested only as far as what's shown and hidden, and its page breaks aren't.
 
 To see whether the tests and proofs still notice mistakes, run `slow/plant_mistakes.py`. It plants each of those in [slow/mistakes.txt](slow/mistakes.txt) in a copy of the project, and takes about an hour.
@@ -80,6 +87,10 @@ To see whether the tests and proofs still notice mistakes, run `slow/plant_mista
 
 - A house has one or two rectangular floors, of 1.82 m to 30 m a side, with the upper within the lower. It has up to 400 walls, which run east–west or north–south. L-shaped plans and foundations aren't modeled.
 - Parallel walls whose lines are less than 105 mm apart are taken to be in the same place. To replace part of a wall, enter it as two, each long enough to count.
+- Short walls aren't joined, so each is judged by its own length. One that's inspected and meets no other short wall counts for nothing, and raises no doubt. Nor does a brace of 600 to 899 mm, even if it meets another.
+- A new wall is refused where one is demolished. So a replacement has the old wall's length, and any extension is a second wall, which may be too short to count.
+- Suggestions try cross walls too, and offer one if it would bring the floor's other direction within both limits.
+- A file may leave out the upper floor and the new roof, and a name that the page doesn't know is skipped. So if "new_roof" is misspelled, the roof is kept. If "upper" is, the file is refused only if that floor has walls.
 - The browser keeps one survey at a time. Undo lasts until the page is closed, or until another tab changes the survey.
 - The page is in English only.
 
