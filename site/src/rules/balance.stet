@@ -143,8 +143,6 @@ pub fn center(own: Bracing, cross: Bracing) -> Center? {
   // No second moment reaches 2^55, which keeps four times the square within an Int.
   prove own.spread() <= (1 << 55) * own.stiffness
   prove cross.spread() <= (1 << 55) * divisor(cross)
-  prove twist_term(own, cross) <= (1 << 56) * (own.stiffness * divisor(cross))
-  prove own.stiffness * divisor(cross) <= own.stiffness * own.stiffness * divisor(cross)
   Center {
     at: (2 * own.moment + own.stiffness) / (2 * own.stiffness),
     radius: ((4 * Int(square)).isqrt() + 1) / 2,

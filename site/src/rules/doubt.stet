@@ -62,6 +62,7 @@ pub fn pieces(survey: Survey, stage: Stage) -> List<Wall> {
 
 pub fn walls(survey: Survey, stage: Stage) -> List<Wall> {
   claim result == survey.walls.filter(wall => is_in_doubt(survey, wall, stage))
+  claim result.is_empty() == not is_in_house(survey, stage)
 
   survey.walls.filter(wall => wall.is_uninspected(stage) or is_piece(survey, wall, stage))
 }
