@@ -56,7 +56,7 @@ Most of the claims are in [site/src/rules](site/src/rules), and those about word
 These are proved too.
 
 - **No house passes while it has a wall in doubt.** If nothing else is wrong, it's "Balance unconfirmed", in the tone of a caution. The walls that are taken to be in doubt are exactly those of the rule above, and none has any strength or stiffness.
-- **Nor does that wall's floor and direction pass.** A row of the report says "Passes" exactly when its score is at least 1.00, its balance is at most 0.150, and it has no wall in doubt of its own. If only the last is lacking, it says "Unconfirmed". The same goes for the judgment of the balance that the gauge and the plan are given.
+- **Nor does that wall's floor and direction pass.** A row of the report says "Passes" exactly when its score is at least 1.00, its balance is at most 0.150, and it has no wall in doubt of its own. If only the last is lacking, it says "Unconfirmed". Likewise, the gauge and the plan are told that a balance passes exactly when it's within the limit and has no such wall.
 - **The center of stiffness is the mean of the walls' lines, weighted by their stiffness,** to the nearest millimeter. The elastic radius follows its formula: its square is rounded down to a whole number, and the root of that to the nearest millimeter.
 - **The figures follow the method above:** a wall's strength and stiffness, whether it's kept, repaired, replaced, demolished or new; a floor's weight and demand; its center of weight, to within a millimeter; the score; and the share that's credited. That share is 100% exactly when the floor is balanced, and is never under 50%.
 - **The balance is the exact value of a whole-number formula, rounded up.** In that formula, the stiffness against twisting is the textbook's sum of each wall's stiffness times its distance squared.
@@ -87,7 +87,7 @@ To see whether the tests and proofs still notice mistakes, run `slow/plant_mista
 
 - A house has one or two rectangular floors, of 1.82 m to 30 m a side, with the upper within the lower. It has up to 400 walls, which run east–west or north–south. L-shaped plans and foundations aren't modeled.
 - Parallel walls whose lines are less than 105 mm apart are taken to be in the same place. To replace part of a wall, enter it as two, each long enough to count.
-- Short walls aren't joined, so each is judged by its own length. One that's inspected and meets no other short wall counts for nothing, and raises no doubt. Nor does a brace of 600 to 899 mm, even if it meets another.
+- Short walls aren't joined, so each is judged by its own length. One that's inspected and meets no other short wall counts for nothing, and raises no doubt. The same is true of an inspected brace of 600 to 899 mm, even if it meets another.
 - A new wall is refused where one is demolished. So a replacement has the old wall's length, and any extension is a second wall, which may be too short to count.
 - Suggestions try cross walls too, and offer one if it would bring the floor's other direction within both limits.
 - A file may leave out the upper floor and the new roof, and a name that the page doesn't know is skipped. So if "new_roof" is misspelled, the roof is kept. If "upper" is, the file is refused only if that floor has walls.
