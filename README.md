@@ -8,7 +8,7 @@ A web page for planning the earthquake retrofit of a wooden house. It totals the
 
 It opens on an example whose proposal makes the classic mistake. Choose **New survey** to start your own.
 
-1. **House.** Enter the floors' dimensions, the roof, the seismic zone and the soil.
+1. **House.** Enter the floors' dimensions, the roof, the seismic zone and the soil. For a floor that's shaped like an L, a T or a U, enter the rectangle round it. Then drag out each [cut-out](#cut-outs) on the plan, or type it under **Add a cut-out**.
 2. **As found.** Drag along the 910 mm grid to draw each bracing wall, or type its position under **Add a wall**. Select a wall to record its construction, joints and decay. On a touch screen, turn on **Draw by touch** first.
 3. **Proposal.** Repair, replace or demolish walls, draw new ones, or change the roof. A floor is balanced while the diamond, its center of stiffness, is inside the green zone round its center of weight. The diamond is red if the floor is lopsided, and otherwise amber if it has a [wall in doubt](#walls-in-doubt). **Shake** shows the twist, exaggerated, and the page suggests a wall to strengthen next.
 4. **Report.** Print the before-and-after survey, with its plans and its working.
@@ -30,6 +30,21 @@ All the coefficients are in [coefficients.stet](site/src/rules/coefficients.stet
 - Its **score** is the strength over the demand, and has to reach 1.00. Past the balance limit, only 99% down to 50% of the strength is credited.
 
 Lengths and centers are in whole millimeters, and a wall's strength and stiffness are rounded down to whole units. From there on, strengths and scores are rounded down, and demands and balances up.
+
+### Cut-outs
+
+A floor is a rectangle, less up to six cut-outs, which are the same before and after the work. Its area is what's left, and its weight is spread evenly over that. Cut-outs and walls are measured from the rectangle's southwest corner, even if that's been cut away. A cut-out has to:
+
+- be at least 455 mm each way, and within the rectangle;
+- reach one side of the rectangle, or two sides that meet;
+- be at least 910 mm from each side that it doesn't reach; and
+- be at least 910 mm from every other cut-out of its floor, either east–west or north–south.
+
+A wall may run along a cut-out's inner edge. No part of any wall, even a demolished one, may be inside a cut-out or on a stretch of side that's been cut away. No part of the upper floor may be over a cut-out of the ground floor, and a new upper floor starts with the ground floor's shape.
+
+When a floor is resized, a cut-out still reaches the sides that it did, and its other edges stay put. One that's left wholly outside goes.
+
+A change that would break a rule is refused, saying which. It stays in the form, even if it's a deletion, and is tried again along with the next change there. So you can go straight from any allowed shape to any other, in one step of Undo. A cut-out whose figures you've changed on the way is taken as typed, and doesn't follow a resize.
 
 ### Walls in doubt
 
@@ -69,7 +84,7 @@ The proofs stop at the values that a view is given, and say nothing of what it d
 
 ### Checked as the page runs
 
-A survey that's read from a file or from the browser is refused if two of its walls overlap or share a number, a wall is off its floor, or the upper floor overhangs. A file is also refused if it lacks its roof, zone or soil.
+A survey that's read from a file or from the browser is refused if two of its walls overlap or share a number, a cut-out breaks a rule, a wall is off its floor, or the upper floor overhangs. A file is also refused if it lacks its roof, zone or soil, or has any name that the page doesn't know.
 
 ### Only tested
 
@@ -85,12 +100,13 @@ To see whether the tests and proofs still notice mistakes, run `slow/plant_mista
 
 ## Limits, and what the brief left open
 
-- A house has one or two rectangular floors, of 1.82 m to 30 m a side, with the upper within the lower. It has up to 400 walls, which run east–west or north–south. L-shaped plans and foundations aren't modeled.
+- A house has one or two floors, with the upper within the lower. Each is a rectangle of 1.82 m to 30 m a side, less up to six cut-outs. It has up to 400 walls, which run east–west or north–south.
+- A floor is taken to be rigid, whatever its shape, so a wing isn't checked by itself. Enclosed courtyards, slanting sides and foundations aren't modeled, and the work can't change a floor's shape.
 - Parallel walls whose lines are less than 105 mm apart are taken to be in the same place. To replace part of a wall, enter it as two, each long enough to count.
 - Short walls aren't joined, so each is judged by its own length. One that's inspected and meets no other short wall counts for nothing, and raises no doubt. The same is true of an inspected brace of 600 to 899 mm, even if it meets another.
 - A new wall is refused where one is demolished. So a replacement has the old wall's length, and any extension is a second wall, which may be too short to count.
 - Suggestions try cross walls too, and offer one if it would bring the floor's other direction within both limits.
-- A file may leave out the upper floor and the new roof, and a name that the page doesn't know is skipped. So if "new_roof" is misspelled, the roof is kept. If "upper" is, the file is refused only if that floor has walls.
+- A file may leave out the cut-outs, the upper floor and the new roof. In the browser's own storage, a name that the page doesn't know is skipped, and a missing roof, zone or soil gets its default.
 - The browser keeps one survey at a time. Undo lasts until the page is closed, or until another tab changes the survey.
 - The page is in English only.
 
