@@ -1,7 +1,8 @@
 // The example's figures here were worked out apart from this program, in floating point.
 import test_tabs { css, open_tab, role }
 import ./helpers { card, headline, open_with, reasons }
-import ./rules/house { House, Outline }
+import ./rules/house { House }
+import ./rules/shape { Outline }
 import ./rules/survey { Survey }
 import ./rules/wall { Axis, Design, Origin, Place }
 

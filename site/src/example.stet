@@ -1,7 +1,8 @@
 // The house that a first visit opens with. Like many of its age, it has wide sliding doors to the
 // south, and the easy walls to get at are on the north. The proposal makes just that mistake.
 import ./rules/coefficients { Construction, Decay, Joints }
-import ./rules/house { House, Outline, Point, UpperFloor }
+import ./rules/house { House, Point, UpperFloor }
+import ./rules/shape { Outline }
 import ./rules/survey { Survey }
 import ./rules/wall { Axis, Design, Finding, Level, Origin, Place, Work }
 

@@ -1,7 +1,8 @@
 // Steps and readings that the page tests share.
 import json
 import test_tabs { BrowserTab, css, open_tab }
-import ./rules/house { House, Outline }
+import ./rules/house { House }
+import ./rules/shape { Outline }
 import ./rules/survey { Survey }
 import ./rules/wall { Axis, Design, Finding, Origin, Place }
 import ./state/document { Details, Document }

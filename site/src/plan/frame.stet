@@ -1,5 +1,6 @@
 // Fits a floor into the drawing. Both floors get the ground floor's scale, so they line up.
-import ../rules/house { House, Outline }
+import ../rules/house { House }
+import ../rules/shape { Outline }
 import ../rules/wall { Axis, Level, Place, longest_side }
 
 // The drawing's own size. The margins leave room for the rulers and the walls' names.

@@ -1,5 +1,5 @@
 // Turns the two ends of a drag into a place for a wall.
-import ../rules/house { Outline, Side }
+import ../rules/shape { Outline, Side }
 import ../rules/wall { Axis, Length, Level, Place, Position, Wall }
 import ./frame { Spot }
 

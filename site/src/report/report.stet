@@ -2,7 +2,8 @@
 import locale
 import ../plan/drawing
 import ../rules/coefficients { balance_limit, credit_step, least_credit }
-import ../rules/house { House, Outline }
+import ../rules/house { House }
+import ../rules/shape { Outline }
 import ../rules/survey { Survey }
 import ../rules/wall { Stage, Wall }
 import ../state/document { Details }

@@ -4,7 +4,7 @@ import ../helpers {
   headline, open_with, overbraced_house, reasons, rows, select_wall, sound_house, sound_plywood,
 }
 import ../rules/coefficients { Roof }
-import ../rules/house { Outline }
+import ../rules/shape { Outline }
 import ../rules/wall { Design, Finding, Place, Wall }
 
 with test_tabs

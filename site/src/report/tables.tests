@@ -1,4 +1,5 @@
-import ../rules/house { House, Outline }
+import ../rules/house { House }
+import ../rules/shape { Outline }
 import ../rules/wall { Design, Length, Place, Position, Wall }
 
 data Sketch { axis: Axis, line: Position, length: Length, design: Design }

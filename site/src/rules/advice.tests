@@ -1,6 +1,7 @@
 import random
 import ../example
-import ./house { House, Outline }
+import ./house { House }
+import ./shape { Outline }
 import ./wall { Axis, Finding, Place, Work }
 
 fn follow_advice(edit survey: Survey) -> List<Int> {

@@ -1,5 +1,6 @@
 import ./coefficients { Roof }
-import ./house { House, Outline, Point, UpperFloor }
+import ./house { House, Point, UpperFloor }
+import ./shape { Outline }
 import ./wall { Design, Finding, Origin, Place, Wall }
 
 const outline = Outline { width: 8000, depth: 8000 }

@@ -1,4 +1,5 @@
-import ./house { House, Outline, Point, UpperFloor }
+import ./house { House, Point, UpperFloor }
+import ./shape { Outline }
 import ./wall { Design, Finding, Origin }
 
 const piece = Place { level: :ground, axis: :x, line: 1000, start: 1000, length: 599 }

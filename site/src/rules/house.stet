@@ -1,27 +1,8 @@
 // The shape and weight of the house, and the force that an earthquake asks each floor to resist.
 import json { Json }
 import ./coefficients { Roof, Soil, Zone }
-import ./wall { Axis, Level, Place, Position, Stage, longest_side }
-
-pub const shortest_side = 1820
-
-pub type Side = Int where shortest_side <= it <= longest_side
-
-// A floor is a rectangle. Its width runs along x, and its depth along y.
-pub data Outline { width: Side, depth: Side }
-
-pub fn Outline.along(self, axis: Axis) -> Side {
-  if axis == :x { @width } else { @depth }
-}
-
-pub fn Outline.across(self, axis: Axis) -> Side {
-  if axis == :x { @depth } else { @width }
-}
-
-spec fn Outline.covers(self, x: Int, y: Int) -> Bool { 0 <= x <= @width and 0 <= y <= @depth }
-
-// In square millimeters.
-pub fn Outline.area(self) -> Int { @width * @depth }
+import ./shape { Outline }
+import ./wall { Axis, Level, Place, Position, Stage }
 
 pub data Point { x: Position, y: Position }
 
@@ -94,7 +75,7 @@ fn weigh(outline: Outline, per_square_meter: Int) -> Int {
   (outline.area() * per_square_meter).ceil_div(1_000_000)
 }
 
-fn Outline.middle(self) -> Point { Point { x: @width / 2, y: @depth / 2 } }
+fn middle_of(outline: Outline) -> Point { Point { x: outline.width / 2, y: outline.depth / 2 } }
 
 // The weight, in newtons, of the roof and the wall tops over an outline.
 spec fn House.overhead(self, outline: Outline, stage: Stage) -> Int {
@@ -130,9 +111,9 @@ pub fn House.load(self, level: Level, stage: Stage) -> Load {
   }
 
   overhead = @roof_at(stage).weight + coefficients.wall_top_weight
-  roofs = Load { weight: weigh(@ground, overhead), center: @ground.middle() }
+  roofs = Load { weight: weigh(@ground, overhead), center: middle_of(@ground) }
   upper = @upper else return roofs
-  middle = upper.outline.middle()
+  middle = middle_of(upper.outline)
   if level == :upper {
     return Load { weight: weigh(upper.outline, overhead), center: middle }
   }

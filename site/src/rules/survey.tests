@@ -1,4 +1,5 @@
-import ./house { Outline, Point, UpperFloor }
+import ./house { Point, UpperFloor }
+import ./shape { Outline }
 import ./wall { Design, Finding }
 
 const outline = Outline { width: 7280, depth: 5460 }

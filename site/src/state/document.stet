@@ -6,7 +6,8 @@ import time
 import extra/undo
 import ../example
 import ../rules/coefficients { Roof, Soil, Zone }
-import ../rules/house { House, Outline }
+import ../rules/house { House }
+import ../rules/shape { Outline }
 import ../rules/survey { Survey }
 
 // What heads the report.

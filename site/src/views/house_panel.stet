@@ -1,7 +1,8 @@
 // The form for the house itself: its floors, its roof and its site.
 import widgets/dialog
 import ../rules/coefficients { Roof, Soil, Zone }
-import ../rules/house { House, Outline, Point, UpperFloor, shortest_side }
+import ../rules/house { House, Point, UpperFloor }
+import ../rules/shape { Outline, shortest_side }
 import ../rules/wall { longest_side }
 import ../state/document
 import ../state/edits

@@ -1,6 +1,7 @@
 import test_tabs { css, open_tab }
 import ../helpers { card, headline, open_with, select_wall, sound_house, sound_plywood, worth }
-import ../rules/house { House, Outline }
+import ../rules/house { House }
+import ../rules/shape { Outline }
 import ../rules/wall { Axis, Design, Finding, Place, Wall, Work }
 
 with test_tabs

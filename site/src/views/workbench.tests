@@ -6,7 +6,8 @@ import ../helpers { open_with, rows, sound_plywood }
 import ../rules/assessment { Check, Verdict }
 import ../rules/coefficients { Construction, Decay, Joints, Roof }
 import ../rules/doubt
-import ../rules/house { House, Outline, Point, UpperFloor }
+import ../rules/house { House, Point, UpperFloor }
+import ../rules/shape { Outline }
 import ../rules/survey { Survey }
 import ../rules/wall { Axis, Design, Finding, Level, Origin, Place, Stage, Work }
 
