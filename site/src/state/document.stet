@@ -29,10 +29,11 @@ data StatedSurvey { house: StatedHouse }
 data StatedDocument { survey: StatedSurvey }
 StatedDocument is Json
 
-// Returns none if the file is damaged.
+// Returns none if the file is damaged. A name that isn't known may be a misspelling of one that's
+// optional, so it's never skipped.
 pub fn read_file(text: Str) -> Document? {
   _ = try json.try_decode<StatedDocument>(text)
-  json.try_decode<Document>(text)
+  json.decode_strict<Document>(text) catch _ { return none }
 }
 
 // It starts as a single floor of ten modules by eight.

@@ -145,34 +145,22 @@ fn field_names(text: Str) -> List<Text> {
   Set.of(names).map(name => Text(name))
 }
 
-fn demand_as_found(tab: BrowserTab) -> List<Text> {
-  tab.click("Report")
-  rows(tab, "How the demand was found").filter(row => row.contains("Before"))
-}
-
-test "whichever name is misspelled, a file never opens with another demand as found" {
+test "whichever name is misspelled, a file is refused" {
   set_time_limit(120s)
-  var opened = document.example_document()
-  opened.survey.change_house(House {
-    ..opened.survey.house,
-    roof: :mud_tile,
-    zone: :z08,
-    soil: :soft,
-  })
-
-  saved = json.encode(opened)
-  expected = demand_as_found(open_with(opened.survey))
-
+  saved = json.encode(document.example_document())
   names = field_names(saved)
-  expect names.has("soil") and names.has("length")
+  expect ["soil", "length", "new_roof", "upper", "decay"].all(name => names.has(name))
 
-  tab = open_tab("/", browser: "engineer")
+  tab = open_with(sound_house())
   for name in names {
     choose_file(tab, saved.replace("\"{name}\":", "\"{name}x\":"))
-    if tab.is_disabled("Undo") { continue }
-    expect demand_as_found(tab) == expected
-    tab.click("Undo")
+    expect tab.is_disabled("Undo") and not tab.is_visible(role(:dialog))
+    expect headline(tab) == "Strong enough and balanced"
   }
+
+  choose_file(tab, saved)
+  tab.click("Replace it")
+  expect headline(tab) == "Stronger, but lopsided"
 }
 
 test "a saved survey that can't be read isn't passed over in silence" {
