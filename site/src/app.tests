@@ -1,6 +1,6 @@
 // The example's figures here were worked out apart from this program, in floating point.
 import test_tabs { css, open_tab, role }
-import ./helpers { card, headline, open_with, reasons }
+import ./helpers { card, headline, open_with, reasons, sound_house }
 import ./rules/house { House }
 import ./rules/shape { Outline }
 import ./rules/survey { Survey }
@@ -67,6 +67,18 @@ test "the centers and the balanced zone are drawn where the figures put them" {
   expect tab.texts(css(".plan .wall")) == ["W17", "W18", "W19", "W20", "W21", "W22", "W23"]
   expect tab.attribute(css(".plan .weight"), "transform") == "translate(462.3 211.1)"  // 6370, 4550
   expect tab.count(css(".centers.over")) == 0
+}
+
+test "both centers show when they coincide" {
+  tab = open_with(sound_house())
+  diamond = tab.bounding_box(css(".plan .stiffness"))
+  circle = tab.bounding_box(css(".plan .weight"))
+  expect tab.attribute(css(".plan .stiffness"), "transform")
+    == tab.attribute(css(".plan .weight"), "transform")
+
+  // The circle is on top, and covers under a third of the diamond.
+  expect tab.count(css(".plan .stiffness ~ .weight")) == 1
+  expect 0.0 < 0.79 * circle.width * circle.height < diamond.width * diamond.height / 2.0 / 3.0
 }
 
 test "every step fits a phone, and keeps the flag" {

@@ -145,18 +145,19 @@ pub view Centers(frame: Frame, survey: Survey, level: Level, stage: Stage) {
 
 view WeightMark(...g) {
   <g class="weight" ...>
-    <circle r="8"/>
-    <path d="M0 0 V-8 A8 8 0 0 1 8 0 Z M0 0 V8 A8 8 0 0 1 -8 0 Z"/>
+    <circle r="7"/>
+    <path d="M0 0 V-7 A7 7 0 0 1 7 0 Z M0 0 V7 A7 7 0 0 1 -7 0 Z"/>
   </g>
 }
 
-view StiffnessMark(...g) {<g class="stiffness" ...><path d="M0 -11 L11 0 L0 11 L-11 0 Z"/></g>}
+// It's large enough to show all round the center of weight, which is drawn on top of it.
+view StiffnessMark(...g) {<g class="stiffness" ...><path d="M0 -17 L17 0 L0 17 L-17 0 Z"/></g>}
 
 pub view Legend(stage: Stage, has_two_floors: Bool) {
   <ul class="legend" aria-label="Legend">
     <li><svg viewBox="-12 -12 24 24" aria-hidden="true"><WeightMark/></svg>"Center of weight"</li>
     <li>
-      <svg viewBox="-12 -12 24 24" aria-hidden="true"><StiffnessMark/></svg>"Center of stiffness"
+      <svg viewBox="-18 -18 36 36" aria-hidden="true"><StiffnessMark/></svg>"Center of stiffness"
     </li>
     <li>
       <svg viewBox="-12 -12 24 24" aria-hidden="true">

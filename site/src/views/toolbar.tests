@@ -1,7 +1,6 @@
 import json
 import test_tabs { BrowserTab, css, open_blank_tab, open_tab, role }
 import ../helpers { card, enter, headline, open_with, rows, select_wall, sound_house }
-import ../rules/house { House }
 
 with test_tabs
 
