@@ -2,7 +2,7 @@
 import json
 import test_tabs { BrowserTab, css, open_tab }
 import ./rules/house { House }
-import ./rules/shape { Outline }
+import ./rules/shape { CutOut, Outline }
 import ./rules/survey { Survey }
 import ./rules/wall { Axis, Design, Finding, Origin, Place }
 import ./state/document { Details, Document }
@@ -30,6 +30,18 @@ pub fn sound_house() -> Survey {
 
   survey
 }
+
+// The arguments are in the ticket's order: the size, and then the position.
+pub fn cut(width: Int, depth: Int, x: Int, y: Int) -> CutOut { CutOut { x, y, width, depth } }
+
+pub fn sound_house_less(cut_outs: [CutOut]) -> Survey {
+  var survey = sound_house()
+  survey.change_house(House { ..survey.house, ground: Outline { ..survey.house.ground, cut_outs } })
+  survey
+}
+
+// Its northeast corner is cut out.
+pub fn small_l() -> Survey { sound_house_less([cut(3640, 2730, 5460, 4550)]) }
 
 // The case that the brief is about. The only work is a new wall on the north side, which leaves the
 // house more than strong enough, and over the balance limit.

@@ -2,6 +2,7 @@
 // which has to keep the claims below, and a saved survey that breaks one isn't read.
 import json { Json }
 import ./house { House }
+import ./shape { Flaw }
 import ./wall { Level, Origin, Place, Stage, Wall, WallNumber, most_walls }
 
 // Parallel walls that are closer together than a post is wide would be in the same wall.
@@ -17,6 +18,7 @@ pub fn overlap(a: Place, b: Place) -> Bool {
 }
 
 pub type Survey { pub readonly house: House, pub readonly walls: List<Wall> }
+  claim not @house.has_flaw()
   claim not @house.has_overhang()
   claim every wall in @walls { @house.holds(wall.place) }
   // No wall is listed twice, and no stretch of wall is in two entries. So a new wall can't be drawn
@@ -50,17 +52,30 @@ pub proof fn Survey.is_within_most_walls(self) {
 
 pub type Refusal =
   | outside_floor
+  | in_cut_out(moving: WallNumber?)
   | overlaps(WallNumber)
   | too_many_walls
   | no_such_wall
   | overhang
+  | over_cut_out
   | strands(WallNumber)
+  | cuts_wall(WallNumber)
+  | flawed(Level, Flaw)
+
+fn check_floors(house: House) {
+  claim fails == (house.has_flaw() or house.has_overhang())
+
+  if house.ground.flaw() is some(flaw) { fail Refusal.flawed(:ground, flaw) }
+  if house.upper?.outline.flaw() is some(flaw) { fail Refusal.flawed(:upper, flaw) }
+  if house.is_over_a_cut_out() { fail Refusal.over_cut_out }
+  if house.has_overhang() { fail Refusal.overhang }
+}
 
 pub fn Survey.new(house: House) -> Survey {
-  claim fails == house.has_overhang()
+  claim fails == (house.has_flaw() or house.has_overhang())
   claim if succeeds { result.house == house and result.walls.is_empty() }
 
-  if house.has_overhang() { fail Refusal.overhang }
+  check_floors(house)
   Survey { house, walls: [] }
 }
 
@@ -93,6 +108,7 @@ spec fn Survey.has_room(self, place: Place, moving: WallNumber?) -> Bool {
 fn Survey.check_room(self, place: Place, moving: WallNumber?) {
   claim succeeds == @has_room(place, moving)
 
+  if @house.cuts(place) { fail Refusal.in_cut_out(moving) }
   if not @house.holds(place) { fail Refusal.outside_floor }
   for wall in @walls {
     if wall.number != moving and overlap(wall.place, place) { fail Refusal.overlaps(wall.number) }
@@ -155,15 +171,18 @@ pub fn Survey.delete_wall(edit self, number: WallNumber) {
   @walls.retain(wall => wall.number != number)
 }
 
-// A floor can't shrink away from under a wall.
+// A floor can't shrink or be cut away from under a wall.
 pub fn Survey.change_house(edit self, house: House) {
-  spec fits = not house.has_overhang() and every wall in old @walls { house.holds(wall.place) }
+  spec fits = not house.has_flaw()
+    and not house.has_overhang()
+    and every wall in old @walls { house.holds(wall.place) }
   claim succeeds == fits
   claim @house == if succeeds { house } else { old @house }
   claim @walls == old @walls
 
-  if house.has_overhang() { fail Refusal.overhang }
+  check_floors(house)
   for wall in @walls {
+    if house.cuts(wall.place) { fail Refusal.cuts_wall(wall.number) }
     if not house.holds(wall.place) { fail Refusal.strands(wall.number) }
   }
 

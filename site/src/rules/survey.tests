@@ -1,6 +1,7 @@
+import ../helpers { cut, small_l, sound_house, sound_house_less }
 import ./house { Point, UpperFloor }
-import ./shape { Outline }
-import ./wall { Design, Finding }
+import ./shape { CutOut, Outline }
+import ./wall { Axis, Design, Finding }
 
 const outline = Outline { width: 7280, depth: 5460 }
 
@@ -95,4 +96,81 @@ test "a saved survey with a wall off its floor, or an overhang, isn't read" {
   expect json.try_decode<Survey>(saved.replace(`"line":0`, `"line":5460`)) is not none
   expect json.try_decode<Survey>(saved.replace(`"line":0`, `"line":5461`)) is none
   expect json.try_decode<Survey>(saved.replace(`"y":0`, `"y":1`)) is none
+}
+
+fn at(axis: Axis, line: Int, start: Int, length: Int) -> Place {
+  Place { level: :ground, axis, line, start, length }
+}
+
+test "a wall may follow a cut-out's inner edge, but not enter it or follow a side that's cut away" {
+  var survey = small_l()
+  for place in [at(:x, 7280, 2730, 2731), at(:x, 4551, 5460, 910), at(:y, 9100, 3640, 1820)] {
+    expect survey.add_wall(place, each(unseen, new_wall)) fails :in_cut_out(none)
+  }
+
+  north = survey.wall(2) else panic("the house has four walls")
+  expect survey.change_wall(Wall { ..north, place: at(:x, 7280, 3640, 2730) }) fails :in_cut_out(
+    some(2)
+  )
+  expect survey.add_wall(at(:x, 7280, 2730, 2730), new_wall) == 5
+  expect survey.add_wall(at(:y, 5460, 4550, 2730), new_wall) == 6
+}
+
+test "a wall can't bridge a cut-out, though both of its ends are on the floor" {
+  var survey = sound_house_less([cut(1820, 2730, 3640, 4550)])
+  expect survey.add_wall(at(:x, 5460, 2730, 3640), new_wall) fails :in_cut_out(none)
+  expect survey.add_wall(at(:x, 4550, 2730, 3640), new_wall) == 5
+}
+
+test "a floor can't be cut from under a wall, even one that's to be demolished" {
+  var survey = sound_house()
+  for wall in copy survey.walls {
+    survey.change_wall(Wall { ..wall, origin: :existing(Finding {}, :remove) })
+  }
+
+  ground = Outline { ..survey.house.ground, cut_outs: [cut(1820, 1820, 0, 0)] }
+  expect survey.change_house(House { ground }) fails :cuts_wall(1)
+}
+
+test "the upper floor can't be over a cut-out by a millimeter" {
+  house = small_l().house
+  floors: List<(Int, Int, Int, List<CutOut>, Bool)> = [
+    (7280, 5460, 1820, [cut(3640, 2730, 3640, 2730)], true),
+    (7280, 5460, 1820, [cut(3639, 2730, 3641, 2730)], false),
+    (7280, 5460, 1820, [cut(3640, 2729, 3640, 2731)], false),
+    (5460, 7280, 0, [], true),
+    (5461, 7280, 0, [], false),
+    (9100, 4550, 0, [], true),
+    (9100, 4551, 0, [], false),
+  ]
+  for (width, depth, setback, cut_outs, is_allowed) in floors {
+    upper = UpperFloor {
+      outline: Outline { width, depth, cut_outs },
+      corner: Point { x: setback, y: setback },
+    }
+
+    if is_allowed {
+      expect Survey(House { ..house, upper }).house.upper == upper
+    } else {
+      expect Survey(House { ..house, upper }) fails :over_cut_out
+    }
+  }
+}
+
+test "a wall upstairs keeps to the upper floor's own cut-outs" {
+  notched = Outline { ..outline, cut_outs: [cut(910, 910, 1820, 0)] }
+  var survey = Survey(House {
+    ground: outline,
+    upper: UpperFloor { outline: notched, corner: Point { x: 0, y: 0 } },
+  })
+
+  expect survey.add_wall(Place { ..south, level: :upper }, unseen) fails :in_cut_out(none)
+  expect survey.add_wall(south, unseen) == 1
+}
+
+test "a saved survey whose cut-out breaks a rule isn't read" {
+  saved = json.encode(small_l())
+  expect json.try_decode<Survey>(saved) == small_l()
+  wrong = each(`"x":5459,"y":4550`, `"x":5461,"y":4550`, `"x":1820,"y":2730`, `"x":0,"y":4550`)
+  expect json.try_decode<Survey>(saved.replace(`"x":5460,"y":4550`, wrong)) is none
 }

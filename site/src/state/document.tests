@@ -1,4 +1,6 @@
 import test_tabs { css, open_tab }
+import ../helpers { cut }
+import ../rules/shape { CutOut }
 
 test "the last 200 changes can be undone" with test_tabs {
   set_time_limit(120s)
@@ -12,8 +14,18 @@ test "the last 200 changes can be undone" with test_tabs {
   expect tab.is_disabled("Undo") and tab.is_visible("No walls yet")
 }
 
-test "whatever the page saves to a file is read back as it was" (heading: Details, house: House) {
-  saved = Document { details: heading, survey: Survey(house) catch :overhang { return } }
+test "whatever the page saves to a file is read back as it was" (
+  heading: Details,
+  house: House,
+  is_notched: Bool,
+) {
+  // Generated cut-outs nearly always break a rule, so each floor gets one that's allowed, or none.
+  var shaped = copy house
+  notches: List<CutOut> = if is_notched { [cut(455, 910, 0, 0)] } else { [] }
+  shaped.ground.cut_outs = notches
+  if edit shaped.upper is some(upper) { upper.outline.cut_outs = notches }
+
+  saved = Document { details: heading, survey: Survey(shaped) catch :overhang { return } }
   expect read_file(json.encode(saved)) == saved
 }
 

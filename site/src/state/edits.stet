@@ -1,6 +1,7 @@
 // The changes that the page's controls make to the survey.
 import widgets/toasts
 import ../rules/house { House }
+import ../rules/shape { Flaw, most_cut_outs, narrowest_strip, shortest_cut }
 import ../rules/survey { Refusal }
 import ../rules/wall { Design, Finding, Origin, Place, Stage, Wall, WallNumber, most_walls }
 import ../words
@@ -51,12 +52,30 @@ pub fn report(refusal: Refusal) { toasts.show(explain(refusal), kind: :error) }
 pub fn explain(refusal: Refusal) -> Text {
   match refusal {
     :outside_floor => "That would put the wall outside the floor."
+    :in_cut_out(moving) =>
+      "That would put {moving.map(words.wall_name) else "the wall"} where the floor is cut out."
     :overlaps(number) => explain_overlap(number)
     :too_many_walls => "A survey holds up to {most_walls} walls."
     :no_such_wall => "That wall has been deleted."
     :overhang => "The upper floor has to be within the ground floor."
+    :over_cut_out => "The upper floor can't overhang a cut-out of the ground floor."
     :strands(number) =>
       "That would leave {words.wall_name(number)} outside its floor. Move or delete it first."
+    :cuts_wall(number) => "That would leave {words.wall_name(number)} where its floor is cut out. Move or delete it first."
+    :flawed(level, flaw) => "{words.floor(level)}: {rule_against(flaw)}."
+  }
+}
+
+fn rule_against(flaw: Flaw) -> Text {
+  strip = words.millimeters(narrowest_strip)
+  match flaw {
+    :too_many => "a floor can have up to {most_cut_outs} cut-outs"
+    :too_small => "a cut-out has to be at least {words.millimeters(shortest_cut)} each way"
+    :outside => "a cut-out has to be within the floor's rectangle"
+    :reaches_no_side => "a cut-out has to reach one side, or two sides that meet"
+    :reaches_opposite_sides => "a cut-out can't reach two opposite sides"
+    :near_a_side => "a cut-out has to be at least {strip} from each side that it doesn't reach"
+    :near_another => "cut-outs have to be at least {strip} apart, either east–west or north–south"
   }
 }
 
