@@ -105,29 +105,48 @@ fn weigh(outline: Outline, per_square_meter: Int) -> Int {
   (outline.area() * per_square_meter).ceil_div(1_000_000)
 }
 
-fn middle_of(outline: Outline) -> Point { Point { x: outline.width / 2, y: outline.depth / 2 } }
+fn middle_of(outline: Outline) -> Point {
+  proved require outline.is_allowed()
+
+  Point { x: outline.middle(:x), y: outline.middle(:y) }
+}
 
 // The weight, in newtons, of the roof and the wall tops over an outline.
 spec fn House.overhead(self, outline: Outline, stage: Stage) -> Int {
   per_square_meter = @roof_at(stage).weight + coefficients.wall_top_weight
-  (outline.width * outline.depth * per_square_meter).ceil_div(1_000_000)
+  (outline.area() * per_square_meter).ceil_div(1_000_000)
 }
 
-// Whether the load is two weights together, and has its center within a millimeter of theirs. The
-// first covers `outline`, and the second covers `part` of it.
+// Whether `center` is within a millimeter of that of two weights. The first is spread evenly over
+// `below`, and the second over `above`, which starts at `corner`.
+spec fn is_center(
+  center: Int,
+  axis: Axis,
+  first: Int,
+  below: Outline,
+  second: Int,
+  above: Outline,
+  corner: Int,
+) -> Bool {
+  // This is twice their moment, times both areas.
+  exact = first * below.moment(axis) * above.area()
+    + second * (2 * corner * above.area() + above.moment(axis)) * below.area()
+  one_millimeter = 2 * (first + second) * below.area() * above.area()
+  (center * one_millimeter - exact).abs() <= one_millimeter
+}
+
+// Whether the load is two weights together. The first covers `outline`, and the second `part` of
+// it.
 spec fn Load.is_made_of(self, first: Int, outline: Outline, second: Int, part: UpperFloor) -> Bool {
-  // These are twice the moments, since the middle of an odd side isn't a whole number.
-  about_west = first * outline.width + second * (2 * part.corner.x + part.outline.width)
-  about_south = first * outline.depth + second * (2 * part.corner.y + part.outline.depth)
   @weight == first + second
-    and (2 * @weight * @center.x - about_west).abs() <= 2 * @weight
-    and (2 * @weight * @center.y - about_south).abs() <= 2 * @weight
+    and is_center(@center.x, :x, first, outline, second, part.outline, part.corner.x)
+    and is_center(@center.y, :y, first, outline, second, part.outline, part.corner.y)
 }
 
 // The roofs together cover the ground floor exactly once, however high each part is. So the ground
 // floor carries a roof of its own size, and an upper floor draws the center toward its own.
 pub fn House.load(self, level: Level, stage: Stage) -> Load {
-  require @has(level) and not @has_overhang()
+  require @has(level) and not @has_flaw() and not @has_overhang()
   claim never panics
   claim 0 < result.weight <= 6_000_000
   claim if level == :ground and @upper is some(above) {
@@ -136,8 +155,8 @@ pub fn House.load(self, level: Level, stage: Stage) -> Load {
   } else {
     @outline(level) is some(own)
       and result.weight == @overhead(own, stage)
-      and result.center.x == own.width / 2
-      and result.center.y == own.depth / 2
+      and result.center.x == own.middle(:x)
+      and result.center.y == own.middle(:y)
   }
 
   overhead = @roof_at(stage).weight + coefficients.wall_top_weight
@@ -153,24 +172,25 @@ pub fn House.load(self, level: Level, stage: Stage) -> Load {
   moment_x = roofs.weight * roofs.center.x + storey * (upper.corner.x + middle.x)
   moment_y = roofs.weight * roofs.center.y + storey * (upper.corner.y + middle.y)
   center = Point { x: (moment_x + weight / 2) / weight, y: (moment_y + weight / 2) / weight }
-  proof rounding_stays_close(
-    roofs.weight, @ground.width, storey, upper.corner.x, upper.outline.width,
-  )
-  proof rounding_stays_close(
-    roofs.weight, @ground.depth, storey, upper.corner.y, upper.outline.depth,
-  )
+  proof rounding_stays_close(:x, roofs.weight, @ground, storey, upper.outline, upper.corner.x)
+  proof rounding_stays_close(:y, roofs.weight, @ground, storey, upper.outline, upper.corner.y)
   Load { weight, center }
 }
 
 // The middles lose up to half a millimeter, and so does the division.
-proof fn rounding_stays_close(first: Int, side: Int, second: Int, corner: Int, part: Int) {
-  require first > 0 and second > 0 and side >= 0 and corner >= 0 and part >= 0
+proof fn rounding_stays_close(
+  axis: Axis,
+  first: Int,
+  below: Outline,
+  second: Int,
+  above: Outline,
+  corner: Int,
+) {
+  require first > 0 and second > 0 and corner >= 0 and below.is_allowed() and above.is_allowed()
 
   spec weight = first + second
-  spec moment = first * (side / 2) + second * (corner + part / 2)
-  spec center = (moment + weight / 2) / weight
-  spec exact = first * side + second * (2 * corner + part)
-  claim (2 * weight * center - exact).abs() <= 2 * weight
+  spec moment = first * below.middle(axis) + second * (corner + above.middle(axis))
+  claim is_center((moment + weight / 2) / weight, axis, first, below, second, above, corner)
 }
 
 pub fn shear(level: Level) -> Int {
@@ -179,7 +199,7 @@ pub fn shear(level: Level) -> Int {
 
 // The force that a floor has to resist in each direction, in newtons, rounded up.
 pub fn House.demand(self, level: Level, stage: Stage) -> Int {
-  require @has(level) and not @has_overhang()
+  require @has(level) and not @has_flaw() and not @has_overhang()
   spec share = if level == :ground {
     coefficients.ground_floor_shear
   } else {

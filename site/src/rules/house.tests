@@ -1,3 +1,5 @@
+import ../helpers { cut, small_l, sound_house_less }
+
 const cottage = House { ground: Outline { width: 10_000, depth: 6000 } }
 
 // The upper floor covers the east half.
@@ -43,4 +45,30 @@ test "a wall has to be within its own floor" {
   expect not two_floors.holds(Place { ..place, line: 6001 })
   expect not two_floors.holds(Place { ..place, axis: :y })
   expect not cottage.holds(place)
+}
+
+test "what's cut out weighs nothing, and moves the center" {
+  // 41.405 m² × 1.9 kN/m² = 78.6695 kN.
+  house = sound_house_less([cut(5460, 4550, 3640, 2730)]).house
+  expect house.ground.area() == 41_405_000
+  expect house.load(:ground, :before) == Load { weight: 78_670, center: Point { x: 3458, y: 2821 } }
+  expect house.demand(:ground, :before) == 15_734
+}
+
+test "an upper floor loads the one below by its own true shape" {
+  // 56.3108 m² × 1.9 kN/m² is at (4,068.2, 3,238.5), and 29.8116 m² × 2.8 at (4,853.3, 4,095).
+  outline = Outline { width: 7280, depth: 5460, cut_outs: [cut(3640, 2730, 3640, 2730)] }
+  house = House {
+    ..small_l().house,
+    upper: UpperFloor { outline, corner: Point { x: 1820, y: 1820 } },
+  }
+
+  expect house.load(:ground, :before)
+    == Load { weight: 106_991 + 83_473, center: Point { x: 4412, y: 3614 } }
+  expect house.load(:upper, :before) == Load { weight: 56_643, center: Point { x: 3033, y: 2275 } }
+}
+
+test "the middle of an odd side is still rounded down" {
+  expect House { ground: Outline { width: 1821, depth: 29_999 } }.load(:ground, :before).center
+    == Point { x: 910, y: 14_999 }
 }

@@ -23,6 +23,8 @@ pub fn CutOut.length(self, axis: Axis) -> Position {
 
 pub fn CutOut.end(self, axis: Axis) -> Int { @start(axis) + @length(axis) }
 
+pub fn CutOut.area(self) -> Int { @width * @depth }
+
 // The width runs along x, and the depth along y.
 pub data Outline { width: Side, depth: Side, cut_outs: List<CutOut> = [] }
 
@@ -35,9 +37,6 @@ pub fn Outline.across(self, axis: Axis) -> Side {
 }
 
 pub spec fn Outline.covers(self, x: Int, y: Int) -> Bool { 0 <= x <= @width and 0 <= y <= @depth }
-
-// In square millimeters.
-pub fn Outline.area(self) -> Int { @width * @depth }
 
 // The owner's rules for one cut-out, with their figures written out.
 spec fn Outline.allows(self, cut: CutOut) -> Bool {
@@ -123,4 +122,21 @@ pub fn Outline.cuts(self, place: Place) -> Bool {
       and place.start < cut.end(place.axis)
       and cut.start(place.axis) < place.end()
   })
+}
+
+// What's left of the rectangle, in square millimeters.
+pub fn Outline.area(self) -> Int { @width * @depth - @cut_outs.sum(cut => cut.area()) }
+
+// Twice the area's moment about the west or south side, since the middle of an odd length isn't a
+// whole number.
+pub fn Outline.moment(self, axis: Axis) -> Int {
+  @width * @depth * @along(axis)
+    - @cut_outs.sum(cut => cut.area() * (cut.start(axis) + cut.end(axis)))
+}
+
+// The center of the area, to the nearest millimeter. A half is rounded down.
+pub fn Outline.middle(self, axis: Axis) -> Position {
+  proved require @is_allowed()
+
+  (@moment(axis) + @area() - 1) / (2 * @area())
 }
