@@ -122,7 +122,8 @@ test "the balanced zone stays on the floor, however weak one direction is" {
   }
 
   tab = open_with(opened)
-  expect tab.attribute(css(".plan .zone"), "height") == tab.attribute(css(".plan .floor"), "height")
+  expect tab.attribute(css(".plan .floor"), "points") == "78,311.9 682,311.9 682,220.1 78,220.1"
+  expect tab.attribute(css(".plan .zone"), "height") == "91.8"  // 311.9 − 220.1
 }
 
 test "the largest survey is shown, and every wall of it is in the report" {

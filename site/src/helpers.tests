@@ -1,7 +1,8 @@
 // Steps and readings that the page tests share.
 import json
+import random { Rng }
 import test_tabs { BrowserTab, css, open_tab }
-import ./rules/house { House }
+import ./rules/house { House, Point, UpperFloor }
 import ./rules/shape { CutOut, Outline }
 import ./rules/survey { Survey }
 import ./rules/wall { Axis, Design, Finding, Origin, Place }
@@ -42,6 +43,35 @@ pub fn sound_house_less(cut_outs: [CutOut]) -> Survey {
 
 // Its northeast corner is cut out.
 pub fn small_l() -> Survey { sound_house_less([cut(3640, 2730, 5460, 4550)]) }
+
+// Both of its floors are Ls, and the upper one is set back to the northeast.
+pub fn two_ls() -> Survey {
+  var survey = small_l()
+  outline = Outline { width: 7280, depth: 5460, cut_outs: [cut(3640, 2730, 3640, 2730)] }
+  survey.change_house(House { ..survey.house, upper: UpperFloor { outline, corner: Point { x: 1820, y: 1820 } } })
+  survey
+}
+
+// An allowed shape of up to `steps` by `steps` half modules.
+pub fn random_outline(edit rng: Rng, steps: Int) -> Outline {
+  (across, up) = (4 + rng.below(steps - 3), 4 + rng.below(steps - 3))
+  var outline = Outline { width: across * 455, depth: up * 455 }
+  for _ in 0..rng.below(60) {
+    (x, y) = (rng.below(across), rng.below(up))
+    (width, depth) = (1 + rng.below(min(across - x, 6)), 1 + rng.below(min(up - y, 6)))
+    outline.cut_outs.push(cut(width * 455, depth * 455, x * 455, y * 455))
+    if outline.flaw() is not none { _ = outline.cut_outs.pop() }
+  }
+
+  outline
+}
+
+// A slow, plain model of a floor. It says whether a point that's on no edge is on the floor.
+pub fn is_floor(outline: Outline, x: Int, y: Int) -> Bool {
+  0 < x < outline.width
+    and 0 < y < outline.depth
+    and not outline.cut_outs.any(it => it.x < x < it.x + it.width and it.y < y < it.y + it.depth)
+}
 
 // The case that the brief is about. The only work is a new wall on the north side, which leaves the
 // house more than strong enough, and over the balance limit.

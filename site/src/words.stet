@@ -23,6 +23,9 @@ pub fn check_name(level: Level, axis: Axis) -> Text { "{floor(level)}, {directio
 
 pub fn wall_name(number: WallNumber) -> Text { "W{number}" }
 
+// Each floor numbers its own.
+pub fn cut_out_name(index: Int) -> Text { "C{index + 1}" }
+
 pub fn wall_names(walls: [Wall]) -> Text {
   walls.sorted_by(wall => wall.number).map(wall => wall_name(wall.number)).join(", ")
 }

@@ -6,6 +6,7 @@ import ../rules/house { House }
 import ../rules/survey { Survey }
 import ../rules/wall { Axis, Level, Stage, Wall }
 import ../words
+import ./contour
 import ./frame { Frame }
 
 // What lies under the walls: the floor, its grid and rulers, and the other floor's outline.
@@ -13,17 +14,26 @@ pub view Floor(house: House, level: Level) {
   live own = Frame(house, level)
   live ground = Frame(house, :ground)
 
-  <Rectangle frame={@own} class="floor"/>
+  <Shape frame={@own} class="floor"/>
   <g class="grid">
     for east in frame.grid_lines(@own.outline.width) {
-      <line x1={@own.x(east)} x2={@own.x(east)} y1={@own.y(0)} y2={@own.y(@own.outline.depth)}/>
+      for (from, to) in contour.stretches(@own.outline, :y, east) key from {
+        <line x1={@own.x(east)} x2={@own.x(east)} y1={@own.y(from)} y2={@own.y(to)}/>
+      }
     }
     for north in frame.grid_lines(@own.outline.depth) {
-      <line x1={@own.x(0)} x2={@own.x(@own.outline.width)} y1={@own.y(north)} y2={@own.y(north)}/>
+      for (from, to) in contour.stretches(@own.outline, :x, north) key from {
+        <line x1={@own.x(from)} x2={@own.x(to)} y1={@own.y(north)} y2={@own.y(north)}/>
+      }
     }
   </g>
+  for i, cut in @own.outline.cut_outs key i {
+    <text class="cut-out" x={@own.x(cut.x + cut.width / 2)} y={@own.y(cut.y + cut.depth / 2)} text-anchor="middle">
+      {words.cut_out_name(i)}
+    </text>
+  }
   if house.has(:upper) {
-    <Rectangle
+    <Shape
       frame={if level == :upper { @ground } else { Frame(house, :upper) }}
       class="other-floor"
     />
@@ -54,10 +64,10 @@ pub view Floor(house: House, level: Level) {
   </g>
 }
 
-pub view Rectangle(frame: Frame, ...rect) {
-  (across, up) = (frame.span(frame.outline.width), frame.span(frame.outline.depth))
+pub view Shape(frame: Frame, ...polygon) {
+  points = contour.corners(frame.outline).map(((east, north)) => "{frame.x(east)},{frame.y(north)}")
 
-  <rect x={frame.x(0)} y={frame.y(frame.outline.depth)} width={across} height={up} .../>
+  <polygon points={points.join(" ")} .../>
 }
 
 pub table Look | label: Str {

@@ -53,7 +53,7 @@ pub view Shaken(survey: Survey, children: view()) {
     style.--south="{if @shaking == :y { -sway } else { 0.0 }}px"
     style.--twist="{twist.round_to(2)}deg"
   >
-    if @shaking is not none { <drawing.Rectangle frame={floor} class="ceiling"/> }
+    if @shaking is not none { <drawing.Shape frame={floor} class="ceiling"/> }
     children()
   </g>
 }

@@ -1,4 +1,4 @@
-import ../helpers { cut, small_l, sound_house_less }
+import ../helpers { cut, sound_house_less, two_ls }
 
 const cottage = House { ground: Outline { width: 10_000, depth: 6000 } }
 
@@ -57,12 +57,7 @@ test "what's cut out weighs nothing, and moves the center" {
 
 test "an upper floor loads the one below by its own true shape" {
   // 56.3108 m² × 1.9 kN/m² is at (4,068.2, 3,238.5), and 29.8116 m² × 2.8 at (4,853.3, 4,095).
-  outline = Outline { width: 7280, depth: 5460, cut_outs: [cut(3640, 2730, 3640, 2730)] }
-  house = House {
-    ..small_l().house,
-    upper: UpperFloor { outline, corner: Point { x: 1820, y: 1820 } },
-  }
-
+  house = two_ls().house
   expect house.load(:ground, :before)
     == Load { weight: 106_991 + 83_473, center: Point { x: 4412, y: 3614 } }
   expect house.load(:upper, :before) == Load { weight: 56_643, center: Point { x: 3033, y: 2275 } }
