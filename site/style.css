@@ -75,6 +75,8 @@ main > [role="tabpanel"] { margin: 0; padding: 0; }
 .editor-panel :is(input, select) { min-width: 0; }
 .pair { display: grid; grid-template-columns: 1fr 1fr; align-items: end; gap: 0.5rem; }
 .problem { color: var(--bad); }
+/* With its cut-outs, this form can be taller than the window. */
+#floors .problem { position: sticky; bottom: 0; padding-block: 0.3rem; background: var(--card); }
 .doubt { color: var(--caution); }
 
 .plan { display: block; width: 100%; user-select: none; }

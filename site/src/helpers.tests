@@ -117,3 +117,16 @@ pub fn rows(tab: BrowserTab, title: Str) -> List<Text> {
   for cells in tab.texts(css("{table} tbody td")).chunks(columns) { found.push(cells.join(" | ")) }
   found
 }
+
+// `name` is a cut-out's name and its floor, as in "C1, ground floor".
+pub fn type_cut_out(tab: BrowserTab, name: Str, it: CutOut) {
+  for (field, value) in [("Width", it.width), ("Depth", it.depth), ("From west", it.x), ("From south", it.y)] {
+    enter(tab, "{field} of {name}", "{value}")
+  }
+}
+
+pub fn cut_out_figures(tab: BrowserTab, name: Str) -> List<Text> {
+  ["Width", "Depth", "From west", "From south"].map(field => tab.value("{field} of {name}"))
+}
+
+pub fn areas(tab: BrowserTab) -> List<Text> { tab.texts(css("#floors h3 small")) }

@@ -108,6 +108,25 @@ pub fn Outline.flaw(self) -> Flaw? {
   none
 }
 
+// What becomes of one of this floor's cut-outs at a new size, or none if it's left wholly outside.
+// It may then break a rule.
+pub fn Outline.resize_cut_out(self, cut: CutOut, width: Side, depth: Side) -> CutOut? {
+  claim (result is none) == (cut.x >= width or cut.y >= depth)
+  claim if result is some(it) {
+    it.x == cut.x
+      and it.y == cut.y
+      and it.x + it.width == (if cut.x + cut.width == @width { width } else { cut.x + cut.width })
+      and it.y + it.depth == (if cut.y + cut.depth == @depth { depth } else { cut.y + cut.depth })
+  }
+
+  if cut.x >= width or cut.y >= depth { return none }
+  CutOut {
+    ..cut,
+    width: if cut.end(:x) == @width { width - cut.x } else { cut.width },
+    depth: if cut.end(:y) == @depth { depth - cut.y } else { cut.depth },
+  }
+}
+
 // Whether a line that runs along `axis` has no floor on either side where it passes this cut-out.
 // It may follow the cut-out's edge, unless that's on a side of the rectangle.
 pub fn Outline.is_broken_by(self, cut: CutOut, axis: Axis, line: Int) -> Bool {

@@ -42,11 +42,12 @@ pub view RefusedEntry(problem: Text?, outcome: Str) {
   if @message is some(text) { <p class="problem" role="alert">{text}</p> }
 }
 
-pub view LengthField(label: Str, edit length: Int?) {
+// `of` tells a screen reader which of several fields with this label it is.
+pub view LengthField(label: Str, edit length: Int?, of: Str = "", ...input) {
   <label>
     {label}
     <span class="input">
-      <input inputmode="numeric" autocomplete="off" aria-label={label} value={edit @length}/>
+      <input inputmode="numeric" autocomplete="off" aria-label={if of.is_empty() { Text(label) } else { "{label} of {of}" }} value={edit @length} .../>
       <span class="muted">"mm"</span>
     </span>
   </label>

@@ -7,14 +7,17 @@ import ../rules/wall { longest_side }
 import ../state/document
 import ../state/edits
 import ../words
+import ./cut_out_fields { CutOutEntry, CutOutFields }
 import ./fields { LengthField, RefusedEntry, attempt, read_length }
 
 // The floors' measurements as they're being typed.
 data Entry {
   width: Int?,
   depth: Int?,
+  cut_outs: List<CutOutEntry>,
   upper_width: Int?,
   upper_depth: Int?,
+  upper_cut_outs: List<CutOutEntry>,
   from_west: Int?,
   from_south: Int?,
 }
@@ -23,32 +26,37 @@ fn Entry.of(ground: Outline, upper: UpperFloor?) -> Entry {
   Entry {
     width: ground.width,
     depth: ground.depth,
+    cut_outs: ground.cut_outs.map(CutOutEntry.of),
     upper_width: upper?.outline.width,
     upper_depth: upper?.outline.depth,
+    upper_cut_outs: upper?.outline.cut_outs.map(CutOutEntry.of) else [],
     from_west: upper?.corner.x,
     from_south: upper?.corner.y,
   }
 }
 
-fn read_outline(width: Int?, depth: Int?) -> Outline {
+fn read_outline(saved: Outline, width: Int?, depth: Int?, cut_outs: [CutOutEntry]) -> Outline {
+  across = read_length(width, "width", shortest_side, longest_side)
+  up = read_length(depth, "depth", shortest_side, longest_side)
   Outline {
-    width: read_length(width, "width", shortest_side, longest_side),
-    depth: read_length(depth, "depth", shortest_side, longest_side),
+    width: across,
+    depth: up,
+    cut_outs: cut_outs.filter_map(it => it.read(saved, across, up)),
   }
 }
 
-fn Entry.upper_floor(self) -> UpperFloor {
+fn Entry.upper_floor(self, saved: Outline) -> UpperFloor {
   corner = Point {
     x: read_length(@from_west, "setback", 0, longest_side),
     y: read_length(@from_south, "setback", 0, longest_side),
   }
 
-  UpperFloor { outline: read_outline(@upper_width, @upper_depth), corner }
+  UpperFloor { outline: read_outline(saved, @upper_width, @upper_depth, @upper_cut_outs), corner }
 }
 
 fn Entry.applied_to(self, house: House) -> House {
-  ground = read_outline(@width, @depth)
-  House { ..house, ground, upper: if house.has(:upper) { @upper_floor() } else { none } }
+  ground = read_outline(house.ground, @width, @depth, @cut_outs)
+  House { ..house, ground, upper: house.upper.map(it => @upper_floor(it.outline)) }
 }
 
 pub view HousePanel(house: House) {
@@ -79,6 +87,7 @@ pub view HousePanel(house: House) {
 }
 
 // An entry that's refused stays in its fields, since changing another of them may put it right.
+// That's also the way between two shapes that have no allowed one in between.
 view FloorsForm(house: House) {
   var entry = Entry.of(house.ground, house.upper)
   var problem: Text? = none
@@ -93,12 +102,13 @@ view FloorsForm(house: House) {
     @problem = attempt(() => edits.change_house(@entry.applied_to(house)))
   }
 
-  <form aria-label="Floors" on.change={apply()} on.submit={apply()}>
+  <form id="floors" aria-label="Floors" on.change={apply()} on.submit={apply()}>
     <h3>"Ground floor " <small class="muted">{words.area(house.ground.area())}</small></h3>
     <div class="pair">
       <LengthField label="Width, east–west" length={edit @entry.width}/>
       <LengthField label="Depth, north–south" length={edit @entry.depth}/>
     </div>
+    <CutOutFields level={:ground} entries={edit @entry.cut_outs} on.revise={apply()}/>
     if house.upper is some(upper) {
       <h3>"Upper floor " <small class="muted">{words.area(upper.outline.area())}</small></h3>
       <div class="pair">
@@ -107,6 +117,7 @@ view FloorsForm(house: House) {
         <LengthField label="Set back from west" length={edit @entry.from_west}/>
         <LengthField label="Set back from south" length={edit @entry.from_south}/>
       </div>
+      <CutOutFields level={:upper} entries={edit @entry.upper_cut_outs} on.revise={apply()}/>
     }
     <RefusedEntry problem={@problem} outcome="The floors haven't changed."/>
     if house.has(:upper) {
