@@ -48,7 +48,11 @@ pub fn small_l() -> Survey { sound_house_less([cut(3640, 2730, 5460, 4550)]) }
 pub fn two_ls() -> Survey {
   var survey = small_l()
   outline = Outline { width: 7280, depth: 5460, cut_outs: [cut(3640, 2730, 3640, 2730)] }
-  survey.change_house(House { ..survey.house, upper: UpperFloor { outline, corner: Point { x: 1820, y: 1820 } } })
+  survey.change_house(House {
+    ..survey.house,
+    upper: UpperFloor { outline, corner: Point { x: 1820, y: 1820 } },
+  })
+
   survey
 }
 
@@ -120,7 +124,12 @@ pub fn rows(tab: BrowserTab, title: Str) -> List<Text> {
 
 // `name` is a cut-out's name and its floor, as in "C1, ground floor".
 pub fn type_cut_out(tab: BrowserTab, name: Str, it: CutOut) {
-  for (field, value) in [("Width", it.width), ("Depth", it.depth), ("From west", it.x), ("From south", it.y)] {
+  for (field, value) in [
+    ("Width", it.width),
+    ("Depth", it.depth),
+    ("From west", it.x),
+    ("From south", it.y),
+  ] {
     enter(tab, "{field} of {name}", "{value}")
   }
 }

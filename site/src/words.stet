@@ -1,6 +1,7 @@
 // How the page writes the survey's terms and figures.
 import ./rules/balance { Balance }
 import ./rules/coefficients { Roof }
+import ./rules/shape { CutOut }
 import ./rules/wall { Axis, Design, Finding, Level, Origin, Place, Wall, WallNumber }
 
 pub table floor(level: Level) -> Str {
@@ -32,6 +33,10 @@ pub fn wall_names(walls: [Wall]) -> Text {
 
 pub fn place(at: Place) -> Text {
   "{millimeters(at.length)} long, {millimeters(at.line)} from the {edge(at.axis.other())} side"
+}
+
+pub fn cut_out(cut: CutOut) -> Text {
+  "{cut.width.with_commas()} × {millimeters(cut.depth)}, {cut.x.with_commas()} from west, {cut.y.with_commas()} from south"
 }
 
 pub const not_seen = "Not inspected"

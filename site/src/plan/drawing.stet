@@ -28,7 +28,12 @@ pub view Floor(house: House, level: Level) {
     }
   </g>
   for i, cut in @own.outline.cut_outs key i {
-    <text class="cut-out" x={@own.x(cut.x + cut.width / 2)} y={@own.y(cut.y + cut.depth / 2)} text-anchor="middle">
+    <text
+      class="cut-out"
+      x={@own.x(cut.x + cut.width / 2)}
+      y={@own.y(cut.y + cut.depth / 2)}
+      text-anchor="middle"
+    >
       {words.cut_out_name(i)}
     </text>
   }

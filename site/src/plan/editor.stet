@@ -1,4 +1,5 @@
-// The plan on which walls are drawn, selected and moved.
+// The plan on which cut-outs are drawn, and walls are drawn, selected and moved.
+import ../rules/shape { CutOut }
 import ../rules/wall { Place, Wall }
 import ../state/dragging
 import ../state/workspace
@@ -26,9 +27,15 @@ pub view Editor(takes_touch: Bool) {
     on.contextmenu={dragging.cancel()}
   >
     <drawing.Floor house={@survey.house} level={workspace.level}/>
-    <shake.Shaken survey={@survey}>
-      for wall in @walls { <WallButton wall={wall}/> }
-    </shake.Shaken>
+    if workspace.step == :house {
+      for wall in @walls {
+        <drawing.WallMark frame={dragging.floor} wall={wall} stage={workspace.stage}/>
+      }
+    } else {
+      <shake.Shaken survey={@survey}>
+        for wall in @walls { <WallButton wall={wall}/> }
+      </shake.Shaken>
+    }
     <drawing.Centers
       frame={dragging.floor}
       survey={@survey}
@@ -39,12 +46,16 @@ pub view Editor(takes_touch: Bool) {
     if dragging.place is some(place) {
       <Ghost place={place} is_refused={dragging.preview is none}/>
     }
+    if dragging.cut_out is some(cut) {
+      <GhostCutOut cut={cut} is_refused={dragging.preview is none}/>
+    }
   </svg>
 }
 
-// A finger leaves the focus in the wall's form, which a tap then removes with its entry unread.
+// A finger leaves the focus in a form, which a tap or a drag then removes or refills with its entry
+// unread.
 fn press(event: PointerEvent, takes_touch: Bool) {
-  Window.report_change("position")
+  Window.report_change(if workspace.step == :house { "floors" } else { "position" })
   dragging.begin(event, takes_touch)
 }
 
@@ -80,6 +91,22 @@ view Ghost(place: Place, is_refused: Bool) {
     <line x1={at.x1} y1={at.y1} x2={at.x2} y2={at.y2}/>
     <text x={frame.width / 2.0} y="10" text-anchor="middle">
       if is_refused { "A wall can't go here" } else { {words.place(place)} }
+    </text>
+  </g>
+}
+
+view GhostCutOut(cut: CutOut, is_refused: Bool) {
+  floor = dragging.floor
+
+  <g class="ghost-cut-out" class.refused={is_refused}>
+    <rect
+      x={floor.x(cut.x)}
+      y={floor.y(cut.end(:y))}
+      width={floor.span(cut.width)}
+      height={floor.span(cut.depth)}
+    />
+    <text x={frame.width / 2.0} y="10" text-anchor="middle">
+      if is_refused { "A cut-out can't go here" } else { {words.cut_out(cut)} }
     </text>
   </g>
 }

@@ -1,6 +1,7 @@
 import test_tabs { BrowserTab, css, open_blank_tab, open_tab }
 import ../helpers {
-  card, headline, open_with, select_wall, sound_house, sound_plywood, wall_ends, worth,
+  areas, card, cut_out_figures, enter, headline, open_with, select_wall, sound_house, sound_plywood,
+  wall_ends, worth,
 }
 
 with test_tabs
@@ -249,4 +250,93 @@ test "a finger changes the survey only by a real stroke, with Draw by touch on" 
       if has_changed { tab.click("Undo") }
     }
   }
+}
+
+// The example's ground floor, with nothing on it.
+fn open_empty_floor(tab: BrowserTab) {
+  tab.click("New survey")
+  enter(tab, "Width, east–west", "10010")
+}
+
+test "the figures follow a cut-out as it's dragged out, and one Undo takes it back" {
+  tab = open_tab("/")
+  open_empty_floor(tab)
+  begin_drag(tab, (5400, 4600), (10_300, 7500))
+  expect tab.is_visible("4,550 × 2,730 mm, 5,460 from west, 4,550 from south")
+  expect card(tab, "ground-x")[2].ends_with("needs 22.98 kN")  // 60.4513 m² × 1.9 × 0.2
+  expect areas(tab) == ["72.87 m²"]
+  tab.pointer_up()
+  expect cut_out_figures(tab, "C1, ground floor") == ["4550", "2730", "5460", "4550"]
+  expect areas(tab) == ["60.45 m²"]
+  tab.click("Undo")
+  expect areas(tab) == ["72.87 m²"] and tab.value("Width, east–west") == "10010"
+}
+
+test "a cut-out that's dragged on the upper floor is measured from that floor's corner" {
+  tab = open_tab("/")
+  tab.click("House")
+  tab.click("Upper floor")
+  drag(tab, (5460, 1700), (7280, 2730))
+  expect cut_out_figures(tab, "C1, upper floor") == ["1820", "910", "2730", "0"]
+  expect areas(tab) == ["72.87 m²", "38.09 m²"]
+}
+
+test "a cut-out that's dragged against a rule is refused, with the rule" {
+  tab = open_tab("/")
+  tab.click("House")
+  (from, to, reason) = each(
+    ((0, 0), (910, 910), "That would leave W1 where its floor is cut out."),
+    ((3640, 2730), (4550, 3640), "a cut-out has to reach one side"),
+    ((5460, 0), (6370, 2275), "The upper floor can't overhang a cut-out"),
+  )
+  begin_drag(tab, from, to)
+  expect tab.is_visible("A cut-out can't go here")
+  tab.pointer_up()
+  expect tab.has_text(css(".toast"), reason) and tab.is_disabled("Undo")
+}
+
+test "on the House step, a click, a straight drag or one that's canceled changes nothing" {
+  tab = open_tab("/")
+  tab.click("House")
+  drag(tab, (910, 0), (910, 0))
+  drag(tab, (1820, 0), (3640, 0))
+  begin_drag(tab, (1820, 0), (3640, 910))
+  tab.press("escape")
+  tab.pointer_up()
+  expect tab.is_disabled("Undo") and tab.count(css(".toast")) == 0
+  tab.click("As found")
+  expect worth(tab) == []
+}
+
+test "a cut-out can be dragged straight after another is typed" {
+  tab = open_touch_screen()
+  open_empty_floor(tab)
+  tab.click("Draw by touch")
+  drag(tab, (0, 0), (910, 910))
+  tab.type("Width of C1, ground floor", "1000")
+  stroke(tab, each(Pointer.mouse, Pointer.finger), (5460, 4550), (10_010, 7280))
+  expect cut_out_figures(tab, "C1, ground floor") == ["1000", "910", "0", "0"]
+  expect cut_out_figures(tab, "C2, ground floor") == ["4550", "2730", "5460", "4550"]
+}
+
+test "a size that's refused as a cut-out is dragged isn't dropped in silence" {
+  tab = open_tab("/")
+  open_empty_floor(tab)
+  tab.type("Depth, north–south", "728")
+  drag(tab, (5460, 4550), (10_010, 7280))
+  expect areas(tab) == ["60.45 m²"] and tab.value("Depth, north–south") == "7280"
+  expect tab.has_text(css(".toast"), "The depth has to be a whole number")
+}
+
+test "a wall can be drawn along a cut-out, and can't be drawn or moved into it" {
+  tab = open_tab("/")
+  open_empty_floor(tab)
+  drag(tab, (5460, 4550), (10_010, 7280))
+  tab.click("As found")
+  drag(tab, (4550, 7280), (6370, 7280))
+  expect tab.has_text(css(".toast"), "That would put the wall where the floor is cut out.")
+  drag(tab, (6370, 4550), (8190, 4550))
+  drag(tab, (7280, 4550), (7280, 5460))
+  expect tab.screen().contains("That would put W1 where the floor is cut out.")
+  expect wall_count(tab) == 1 and tab.value("From the south side") == "4550"
 }

@@ -1,5 +1,5 @@
-// Turns the two ends of a drag into a place for a wall.
-import ../rules/shape { Outline, Side }
+// Turns the two ends of a drag into a place for a wall, or into a cut-out.
+import ../rules/shape { CutOut, Outline }
 import ../rules/wall { Axis, Length, Level, Place, Position, Wall }
 import ./frame { Spot }
 
@@ -8,12 +8,17 @@ const snap_step = frame.module / 2
 
 fn to_steps(distance: Int) -> Int { (distance + snap_step / 2).floor_div(snap_step) * snap_step }
 
-// The far edge is a place to snap to as well, since a floor needn't end on the grid.
-pub fn snap(at: Int, side: Side) -> Position {
-  claim result <= side
+// The floor's edges are places to snap to as well, since they needn't be on the grid.
+pub fn snap(spot: Spot, outline: Outline, axis: Axis) -> Position {
+  claim result <= outline.along(axis)
 
-  on_grid = to_steps(at).clamp(0, side)
-  if (side - at).abs() < (on_grid - at).abs() { side } else { on_grid }
+  (at, side) = (spot.along(axis), Int(outline.along(axis)))
+  var nearest = to_steps(at).clamp(0, side)
+  for edge in outline.cut_outs.flat_map(cut => [Int(cut.start(axis)), cut.end(axis)]) + [side] {
+    if 0 <= edge <= side and (edge - at).abs() < (nearest - at).abs() { nearest = edge }
+  }
+
+  nearest
 }
 
 spec fn is_inside(place: Place, outline: Outline) -> Bool {
@@ -25,15 +30,23 @@ pub fn draw(outline: Outline, level: Level, from: Spot, to: Spot) -> Place? {
   claim if result is some(place) { place.level == level and is_inside(place, outline) }
 
   axis: Axis = if (to.east - from.east).abs() >= (to.north - from.north).abs() { :x } else { :y }
-  first = snap(from.along(axis), outline.along(axis))
-  last = snap(to.along(axis), outline.along(axis))
+  first = snap(from, outline, axis)
+  last = snap(to, outline, axis)
   Place {
     level,
     axis,
-    line: snap(from.along(axis.other()), outline.across(axis)),
+    line: snap(from, outline, axis.other()),
     start: min(first, last),
     length: try Length.of((last - first).abs()),
   }
+}
+
+// The drag goes from one corner to the opposite one. Returns none if it has no area.
+pub fn cut_out(outline: Outline, from: Spot, to: Spot) -> CutOut? {
+  (x1, x2) = (snap(from, outline, :x), snap(to, outline, :x))
+  (y1, y2) = (snap(from, outline, :y), snap(to, outline, :y))
+  if x1 == x2 or y1 == y2 { return none }
+  CutOut { x: min(x1, x2), y: min(y1, y2), width: (x2 - x1).abs(), depth: (y2 - y1).abs() }
 }
 
 // A wall moves by whole steps, so one that was measured off the grid keeps its offset.

@@ -22,3 +22,19 @@ test "a wall that's slid keeps its offset from the grid, and stays on the floor"
   expect slide(outline, place, spot(0, 0), spot(9000, -900))
     == Place { ..place, line: 0, start: 4000 }
 }
+
+test "a wall snaps to a cut-out's edges, which needn't be on the grid" {
+  notched = Outline { ..outline, cut_outs: [CutOut { x: 3000, y: 2000, width: 2000, depth: 1640 }] }
+  expect draw(notched, :ground, spot(2950, 2060), spot(5100, 2100))
+    == Place { level: :ground, axis: :x, line: 2000, start: 3000, length: 2000 }
+}
+
+test "a cut-out is dragged from any of its corners, and stops at the floor's sides" {
+  (from, to) = each(
+    (spot(3600, 2700), spot(9000, 3700)),
+    (spot(9000, 3700), spot(3600, 2700)),
+    (spot(3600, 3700), spot(4990, 2700)),
+  )
+  expect cut_out(outline, from, to) == CutOut { x: 3640, y: 2730, width: 1360, depth: 910 }
+  expect cut_out(outline, spot(0, 900), spot(2000, 950)) is none
+}

@@ -37,6 +37,17 @@ pub fn House.outline(self, level: Level) -> Outline? {
   if level == :ground { @ground } else { @upper?.outline }
 }
 
+// The result may break a rule. A floor that the house doesn't have is left alone.
+pub fn House.with_cut_out(take self, level: Level, cut: CutOut) -> House {
+  if level == :ground {
+    @ground.cut_outs.push(cut)
+  } else if edit @upper is some(upper) {
+    upper.outline.cut_outs.push(cut)
+  }
+
+  self
+}
+
 pub fn House.has_flaw(self) -> Bool {
   claim result
     == not (@ground.is_allowed()

@@ -1,13 +1,14 @@
 // The drag that's under way on the plan. Nothing is saved until it ends.
 import ../plan/frame { Frame, Spot }
 import ../plan/gesture
+import ../rules/shape { CutOut }
 import ../rules/survey { Survey }
 import ../rules/wall { Level, Origin, Place, Wall }
 import ./document
 import ./edits
 import ./workspace
 
-// `held` is the wall that's being moved, or none if one is being drawn.
+// `held` is the wall that's being moved, or none if a wall or a cut-out is being drawn.
 data Drag {
   pointer: Int,
   may_move: Bool,
@@ -23,11 +24,24 @@ pub live floor = Frame(document.survey.house, workspace.level)
 pub live is_dragging = @drag is not none
 
 // Where the wall would be if the drag ended now.
-pub live place = if @drag is some(drag) { destination(drag, @floor, workspace.level) } else { none }
+pub live place = if @drag is some(drag) and workspace.step != :house {
+  destination(drag, @floor, workspace.level)
+} else {
+  none
+}
 
-// The survey with the wall in that place, or none if it can't go there.
+// On the House step, a drag makes a cut-out instead.
+pub live cut_out = if @drag is some(drag) and drag.has_moved and workspace.step == :house {
+  gesture.cut_out(@floor.outline, drag.from, drag.to)
+} else {
+  none
+}
+
+// The survey with that wall or cut-out, or none if it can't go there.
 pub live preview = if @place is some(place) {
   with_wall(document.survey, place, @drag?.held, edits.new_origin(workspace.stage))
+} else if @cut_out is some(cut) {
+  with_cut_out(document.survey, workspace.level, cut)
 } else {
   none
 }
@@ -48,6 +62,11 @@ fn with_wall(take survey: Survey, at: Place, held: Wall?, origin: Origin) -> Sur
     _ = survey.add_wall(at, origin) catch _ { return none }
   }
 
+  survey
+}
+
+fn with_cut_out(take survey: Survey, level: Level, cut: CutOut) -> Survey? {
+  survey.change_house(survey.house.with_cut_out(level, cut)) catch _ { return none }
   survey
 }
 
@@ -106,11 +125,21 @@ pub fn follow(event: PointerEvent) {
 pub fn finish(event: PointerEvent) {
   if @drag?.pointer != event.id { return }
   follow(event)
+  if workspace.step == :house { return finish_cut_out() }
+
   ended = @drag.take() else return
   if not ended.has_moved { return select_at(ended.from, reach(event)) }
 
   at = destination(ended, @floor, workspace.level) else return
   put_down(ended.held, at) catch refusal { edits.report(refusal) }
+}
+
+fn finish_cut_out() {
+  if @cut_out is some(cut) {
+    edits.describe_house(document.survey.house.with_cut_out(workspace.level, cut))
+  }
+
+  cancel()
 }
 
 fn put_down(held: Wall?, at: Place) {
@@ -134,7 +163,7 @@ pub fn cancel() { @drag = none }
 
 // A key or another tab can change the plan under a drag, which then no longer means what it did.
 task cancel_on_new_floor {
-  restart on @floor, workspace.level, workspace.step
+  restart on @floor.scale, @floor.left, @floor.bottom, workspace.level, workspace.step
 
   cancel()
 }

@@ -42,7 +42,7 @@ pub fn delete_wall(wall: Wall) {
 
 pub fn change_house(house: House) { document.change(it => it.survey.change_house(house)) }
 
-// This is for a change that leaves every wall on its floor.
+// This is for a change that has no form to show a refusal in.
 pub fn describe_house(house: House) {
   change_house(house) catch refusal { report(refusal) }
 }

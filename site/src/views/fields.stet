@@ -47,7 +47,13 @@ pub view LengthField(label: Str, edit length: Int?, of: Str = "", ...input) {
   <label>
     {label}
     <span class="input">
-      <input inputmode="numeric" autocomplete="off" aria-label={if of.is_empty() { Text(label) } else { "{label} of {of}" }} value={edit @length} .../>
+      <input
+        inputmode="numeric"
+        autocomplete="off"
+        aria-label={if of.is_empty() { Text(label) } else { "{label} of {of}" }}
+        value={edit @length}
+        ...
+      />
       <span class="muted">"mm"</span>
     </span>
   </label>

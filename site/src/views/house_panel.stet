@@ -1,5 +1,6 @@
 // The form for the house itself: its floors, its roof and its site.
 import widgets/dialog
+import widgets/toasts
 import ../rules/coefficients { Roof, Soil, Zone }
 import ../rules/house { House, Point, UpperFloor }
 import ../rules/shape { Outline, shortest_side }
@@ -33,6 +34,11 @@ fn Entry.of(ground: Outline, upper: UpperFloor?) -> Entry {
     from_west: upper?.corner.x,
     from_south: upper?.corner.y,
   }
+}
+
+fn Entry.lacks_a_cut_out_of(self, house: House) -> Bool {
+  known = (@cut_outs + @upper_cut_outs).count(it => it.saved is not none)
+  known < house.ground.cut_outs.size + (house.upper?.outline.cut_outs.size else 0)
 }
 
 fn read_outline(saved: Outline, width: Int?, depth: Int?, cut_outs: [CutOutEntry]) -> Outline {
@@ -94,6 +100,11 @@ view FloorsForm(house: House) {
 
   task follow_the_house {
     restart on house.ground, house.upper
+
+    // A cut-out that's dragged out refills the form, perhaps before its refusal has been read.
+    if @problem is some(reason) and @entry.lacks_a_cut_out_of(house) {
+      toasts.show("{reason} What was typed wasn't kept.", kind: :error)
+    }
 
     (@entry, @problem) = (Entry.of(house.ground, house.upper), none)
   }

@@ -19,12 +19,7 @@ import ./wall_panel { WallPanel }
 pub view Workbench() {
   <div class="workbench" data-step={workspace.step}>
     <section class="sheet board" aria-label="Plan">
-      if workspace.step == :house {
-        <div class="toolbar"><FloorChoice/></div>
-        <drawing.Plan survey={document.survey} level={workspace.level} stage={:before}/>
-      } else {
-        <Board/>
-      }
+      <Board/>
       <drawing.Legend stage={workspace.stage} has_two_floors={document.survey.house.has(:upper)}/>
       if workspace.step == :proposal { <Suggestion survey={document.survey}/> }
     </section>
@@ -65,11 +60,15 @@ view Board() {
 
   <div class="toolbar">
     <FloorChoice/>
-    <AddWallButton/>
+    if workspace.step == :house {
+      <small class="muted">"Drag to cut out a corner, or part of a side."</small>
+    } else {
+      <AddWallButton/>
+    }
     <label class="touch-only">
       <input type="checkbox" role="switch" checked={edit @takes_touch}/>"Draw by touch"
     </label>
-    <ShakeButtons/>
+    if workspace.step != :house { <ShakeButtons/> }
   </div>
   <Editor takes_touch={@takes_touch}/>
 }
