@@ -65,9 +65,11 @@ pub fn work(origin: Origin) -> Text {
 
 pub fn millimeters(length: Int) -> Text { "{length.with_commas()} mm" }
 
-pub fn area(square_millimeters: Int) -> Text {
-  "{hundredths((square_millimeters + 5000) / 10_000)} m²"
+pub fn square_meters(square_millimeters: Int) -> Text {
+  hundredths((square_millimeters + 5000) / 10_000)
 }
+
+pub fn area(square_millimeters: Int) -> Text { "{square_meters(square_millimeters)} m²" }
 
 pub fn roof(kind: Roof) -> Text { "{kind.label}, {demand(kind.weight)} kN/m²" }
 

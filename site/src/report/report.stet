@@ -1,7 +1,9 @@
 // The before-and-after survey that goes to the engineer.
 import locale
 import ../plan/drawing
-import ../rules/coefficients { balance_limit, credit_step, least_credit }
+import ../rules/coefficients {
+  balance_limit, credit_step, least_credit, upper_floor_weight, wall_top_weight,
+}
 import ../rules/house { House }
 import ../rules/shape { Outline }
 import ../rules/survey { Survey }
@@ -33,7 +35,18 @@ pub view Report(details: Details, survey: Survey) {
         "Lengths are in millimeters, from the floor's south side for east–west walls, and from its west side for north–south walls. The balance is the offset over the elastic radius, which is √(the floor's stiffness against twisting ÷ its stiffness in that direction)."
       </p>
     </section>
-    <section><FigureTable figures={tables.demand_working(survey)}/></section>
+    <section>
+      <FigureTable figures={tables.area_working(survey)}/>
+      <p class="note">
+        "Lengths are in millimeters. Cut-outs, walls and centers are all measured from the sides of their own floor's rectangle."
+      </p>
+    </section>
+    <section>
+      <FigureTable figures={tables.demand_working(survey)}/>
+      <p class="note">
+        "A floor's weight is its area × (the roof + {words.demand(wall_top_weight)} kN/m² of wall tops). The ground floor also carries any upper floor's area × {words.demand(upper_floor_weight)} kN/m². Each is spread evenly over its own area."
+      </p>
+    </section>
     <section class="long">
       <FigureTable figures={wall_table(survey)}/>
       <p class="note">
@@ -45,7 +58,9 @@ pub view Report(details: Details, survey: Survey) {
 }
 
 fn size_of(outline: Outline) -> Text {
-  "{outline.width.with_commas()} × {words.millimeters(outline.depth)}, {words.area(outline.area())}"
+  count = outline.cut_outs.size
+  less = if count == 0 { "" } else { " less {count.with_noun("cut-out", "cut-outs")}" }
+  "{outline.width.with_commas()} × {words.millimeters(outline.depth)}{less}, {words.area(outline.area())}"
 }
 
 view Heading(details: Details, house: House) {
@@ -154,7 +169,7 @@ view Basis() {
     <FigureTable figures={tables.constructions()}/>
     for line in tables.other_coefficients() { <p class="note">{line}</p> }
     <p class="note">
-      "These coefficients are samples, and this survey is not a certified seismic diagnosis. It takes each floor as a rigid rectangle, and leaves out the foundations and any strength in walls that have openings."
+      "These coefficients are samples, and this survey is not a certified seismic diagnosis. It takes each floor to be rigid, whatever its shape, and leaves out the foundations and any strength in walls that have openings."
     </p>
   </section>
   <section class="review">

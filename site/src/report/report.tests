@@ -1,7 +1,8 @@
 // The example's figures here were worked out apart from this program, in floating point.
 import test_tabs { BrowserTab, css, open_tab }
 import ../helpers {
-  headline, open_with, overbraced_house, reasons, rows, select_wall, sound_house, sound_plywood,
+  cut, headline, open_with, overbraced_house, reasons, rows, select_wall, sound_house,
+  sound_house_less, sound_plywood, two_ls,
 }
 import ../rules/coefficients { Roof }
 import ../rules/shape { Outline }
@@ -63,12 +64,49 @@ test "the report shows its working" {
     "Upper floor, north–south | Before | 2,794 | 3,640 | 3,640 | 0 | 4,197 | 0.000",
     "Upper floor, north–south | After | 2,794 | 3,640 | 3,640 | 0 | 4,197 | 0.000",
   ]
+  expect rows(tab, "How the areas were found") == [
+    "Ground floor | Rectangle | 10,010 | 7,280 | – | – | 72,872,800 | 72.87",
+    "Upper floor | Rectangle | 7,280 | 5,460 | – | – | 39,748,800 | 39.75",
+  ]
   expect rows(tab, "How the demand was found") == [
     "Ground floor | Before | Clay tile | 249.76 | 0.20 | 1.00 | 1.00 | 49.96",
     "Ground floor | After | Metal or slate | 224.25 | 0.20 | 1.00 | 1.00 | 44.85",
     "Upper floor | Before | Clay tile | 75.53 | 0.28 | 1.00 | 1.00 | 21.15",
     "Upper floor | After | Metal or slate | 61.62 | 0.28 | 1.00 | 1.00 | 17.26",
   ]
+}
+
+test "the report lists each cut-out, and has the areas that the weights come from" {
+  tab = open_with(two_ls())
+  tab.click("Report")
+  expect tab.texts(css(".paper header dd"))[3..5]
+    == ["9,100 × 7,280 mm less 1 cut-out, 56.31 m²", "7,280 × 5,460 mm less 1 cut-out, 29.81 m²"]
+  expect rows(tab, "How the areas were found") == [
+    "Ground floor | Rectangle | 9,100 | 7,280 | – | – | 66,248,000 | 66.25",
+    "Ground floor | Cut-out C1 | 3,640 | 2,730 | 5,460 | 4,550 | −9,937,200 | −9.94",
+    "Ground floor | What's left | – | – | – | – | 56,310,800 | 56.31",
+    "Upper floor | Rectangle | 7,280 | 5,460 | – | – | 39,748,800 | 39.75",
+    "Upper floor | Cut-out C1 | 3,640 | 2,730 | 3,640 | 2,730 | −9,937,200 | −9.94",
+    "Upper floor | What's left | – | – | – | – | 29,811,600 | 29.81",
+  ]
+
+  // 56.3108 × 1.9 + 29.8116 × 2.8, and 29.8116 × 1.9.
+  expect rows(tab, "How the demand was found").filter(row => row.contains("Before")) == [
+    "Ground floor | Before | Clay tile | 190.47 | 0.20 | 1.00 | 1.00 | 38.10",
+    "Upper floor | Before | Clay tile | 56.65 | 0.28 | 1.00 | 1.00 | 15.87",
+  ]
+  expect tab.has_text(
+    css(".paper"),
+    "its area × (the roof + 0.60 kN/m² of wall tops). The ground floor also carries any upper floor's area × 2.80 kN/m².",
+  )
+  expect tab.has_text(css(".paper"), "It takes each floor to be rigid, whatever its shape")
+}
+
+test "the report has the center of weight of the true shape" {
+  tab = open_with(sound_house_less([cut(5460, 4550, 3640, 2730)]))
+  tab.click("Report")
+  expect rows(tab, "How the balance was found").map(row => Text(row.split_text(" | ").list()[3]))
+    == ["2,821", "2,821", "3,458", "3,458"]
 }
 
 test "a wide house's center of stiffness is shown where it is" {

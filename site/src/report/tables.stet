@@ -3,6 +3,7 @@ import ../rules/assessment { Check, Judgment }
 import ../rules/coefficients { Construction, Decay, Joints, Roof }
 import ../rules/doubt
 import ../rules/house
+import ../rules/shape { CutOut, Outline }
 import ../rules/survey { Survey }
 import ../rules/wall { Axis, Level, Stage }
 import ../words
@@ -113,6 +114,48 @@ pub fn balance_working(survey: Survey) -> Figures {
       length_cell(found.center?.radius),
       cell(words.ratio(found.balance), is_failing: not found.is_balanced()),
     ]),
+  }
+}
+
+fn area_row(level: Level, part: Str, lengths: [Int?], sign: Str, area: Int) -> List<Cell> {
+  [cell(words.floor(level)), cell(part)]
+    + lengths.map(length_cell)
+    + [cell("{sign}{area.with_commas()}"), cell("{sign}{words.square_meters(area)}")]
+}
+
+fn area_rows(level: Level, outline: Outline) -> List<List<Cell>> {
+  var rows: List<List<Cell>> = [
+    area_row(
+      level,
+      "Rectangle",
+      [outline.width, outline.depth, none, none],
+      "",
+      outline.width * outline.depth,
+    ),
+  ]
+  for i, cut in outline.cut_outs {
+    lengths: List<Int?> = [cut.width, cut.depth, cut.x, cut.y]
+    rows.push(area_row(level, "Cut-out {words.cut_out_name(i)}", lengths, "−", cut.area()))
+  }
+
+  if not outline.cut_outs.is_empty() {
+    rows.push(area_row(level, "What's left", [none, none, none, none], "", outline.area()))
+  }
+
+  rows
+}
+
+// The square millimeters are exact, so they add up, and give just the weights that are printed.
+pub fn area_working(survey: Survey) -> Figures {
+  var rows = area_rows(:ground, survey.house.ground)
+  if survey.house.upper is some(upper) { rows.append(area_rows(:upper, upper.outline)) }
+  Figures {
+    title: "How the areas were found",
+    headings: [
+      "Floor", "Part", "Width", "Depth", "From west", "From south", "Area, mm²", "Area, m²",
+    ],
+    word_columns: 2,
+    rows,
   }
 }
 

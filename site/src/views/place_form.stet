@@ -2,6 +2,7 @@
 import icons { Icon }
 import widgets/dialog
 import ../rules/wall { Axis, Level, Place, Wall, longest_side, shortest_wall }
+import ../state/document
 import ../state/edits
 import ../state/workspace
 import ../words
@@ -84,6 +85,9 @@ view AddWallDialog(on.close) {
       </h2>
       <p class="muted">
         "Measure from the southwest corner of the {words.floor(workspace.level).lower_ascii()}."
+        if document.survey.house.outline(workspace.level)?.cut_outs.is_empty() == false {
+          " That's the corner of its rectangle, even if it's been cut out."
+        }
       </p>
       <EntryFields entry={edit @entry}/>
       if @problem is some(message) { <p class="problem" role="alert">{message}</p> }

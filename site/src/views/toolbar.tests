@@ -1,6 +1,6 @@
 import json
 import test_tabs { BrowserTab, css, open_blank_tab, open_tab, role }
-import ../helpers { card, enter, headline, open_with, rows, select_wall, sound_house }
+import ../helpers { card, enter, headline, open_with, rows, select_wall, sound_house, two_ls }
 
 with test_tabs
 
@@ -148,7 +148,7 @@ test "whichever name is misspelled, a file is refused" {
   set_time_limit(120s)
   saved = json.encode(document.example_document())
   names = field_names(saved)
-  expect ["soil", "length", "new_roof", "upper", "decay"].all(name => names.has(name))
+  expect ["soil", "length", "new_roof", "upper", "cut_outs"].all(name => names.has(name))
 
   tab = open_with(sound_house())
   for name in names {
@@ -160,6 +160,36 @@ test "whichever name is misspelled, a file is refused" {
   choose_file(tab, saved)
   tab.click("Replace it")
   expect headline(tab) == "Stronger, but lopsided"
+}
+
+test "a house with cut-outs opens with the same report, unless its file has been spoiled" {
+  set_time_limit(120s)
+  tab = open_with(two_ls())
+  tab.click("Report")
+  tab.click("Save to a file")
+  saved = tab.downloads()[0].text()
+
+  // The first has a cut-out over W2, and each of the others has one name misspelled in one place.
+  var spoiled: List<Text> = [
+    saved.replace(
+      `"x":5460,"y":4550,"width":3640,"depth":2730}`,
+      `"x":5460,"y":4550,"width":3640,"depth":2730},{"x":0,"y":6370,"width":910,"depth":910}`,
+    ),
+  ]
+  for at in 0..saved.size {
+    if saved[at..].starts_with(`":`) { spoiled.push("{saved[..at]}x{saved[at..]}") }
+  }
+
+  other = open_tab("/", browser: "engineer")
+  for text in spoiled {
+    choose_file(other, text)
+    expect other.has_text(css(".toasts"), "it's damaged") and other.is_disabled("Undo")
+  }
+
+  choose_file(other, saved)
+  other.click("Report")
+  expect other.texts(css(".paper")) == tab.texts(css(".paper"))
+  expect rows(other, "How the areas were found").count(row => row.contains("Cut-out")) == 2
 }
 
 test "a saved survey that can't be read isn't passed over in silence" {
