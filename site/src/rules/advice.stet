@@ -97,6 +97,19 @@ fn try_out(survey: Survey, changed: Wall, helped: Axis, now: [Check]) -> Advice?
     remaining += shortfall(then)
   }
 
+  prove every level: Level {
+    every axis: Axis {
+      if survey.house.has(level) {
+        is_no_more_lopsided(
+          assessment.check(survey, level, axis, :after).balance,
+          assessment.check(taken, level, axis, :after).balance,
+        )
+      }
+    }
+  } by {
+    prove now.has(assessment.check(survey, level, axis, :after))
+  }
+
   outcome = assessment.check(taken, changed.place.level, helped, :after)
   Advice { wall: changed, outcome, shortfall: remaining }
 }

@@ -2,6 +2,7 @@
 import json { Json }
 import ./coefficients { Roof, Soil, Zone }
 import ./shape { CutOut, Outline }
+import ./squares
 import ./wall { Axis, Level, Place, Position, Stage }
 
 pub data Point { x: Position, y: Position }
@@ -113,6 +114,11 @@ pub data Load { weight: Int, center: Point }
 
 // A weight in newtons, spread evenly over an outline.
 fn weigh(outline: Outline, per_square_meter: Int) -> Int {
+  proved require outline.is_allowed() and 0 < per_square_meter <= 3000
+  claim never panics
+  claim 0 < result <= 900 * per_square_meter
+
+  proof squares.some_floor_is_left(outline, :x)
   (outline.area() * per_square_meter).ceil_div(1_000_000)
 }
 
@@ -202,6 +208,59 @@ proof fn rounding_stays_close(
   spec weight = first + second
   spec moment = first * below.middle(axis) + second * (corner + above.middle(axis))
   claim is_center((moment + weight / 2) / weight, axis, first, below, second, above, corner)
+
+  squares.some_floor_is_left(below, axis)
+  squares.some_floor_is_left(above, axis)
+  errors_add_up(
+    first * (2 * below.middle(axis) * below.area() - below.moment(axis)),
+    first,
+    below.area(),
+    second * (2 * above.middle(axis) * above.area() - above.moment(axis)),
+    second,
+    above.area(),
+    2 * (weight * ((moment + weight / 2) / weight) - moment),
+  )
+}
+
+proof fn errors_add_up(a: Int, first: Int, below: Int, b: Int, second: Int, above: Int, c: Int) {
+  require below > 0 and above > 0
+  require a.abs() <= first * below and b.abs() <= second * above and c.abs() <= first + second
+
+  claim (a * above + b * below + c * below * above).abs() <= 2 * (first + second) * below * above
+}
+
+// This is the load as it was worked out before floors had cut-outs. All that the other figures and
+// the verdict take from a floor's shape is its load.
+pub proof fn rectangles_keep_their_load(house: House, level: Level, stage: Stage) {
+  require house.has(level) and not house.has_overhang()
+  require house.ground.cut_outs.is_empty() and house.upper?.outline.cut_outs.is_empty() != false
+
+  spec load = house.load(level, stage)
+  spec overhead = house.roof_at(stage).weight + 600
+  spec own = house.outline(level) else house.ground
+  spec roofs = (own.width * own.depth * overhead).ceil_div(1_000_000)
+  claim not house.has_flaw()
+  claim if level == :ground and house.upper is some(above) {
+    storey = (above.outline.width * above.outline.depth * 2800).ceil_div(1_000_000)
+    about_west = roofs * (own.width / 2) + storey * (above.corner.x + above.outline.width / 2)
+    about_south = roofs * (own.depth / 2) + storey * (above.corner.y + above.outline.depth / 2)
+    load.weight == roofs + storey
+      and load.center.x == (about_west + load.weight / 2) / load.weight
+      and load.center.y == (about_south + load.weight / 2) / load.weight
+  } else {
+    load.weight == roofs and load.center.x == own.width / 2 and load.center.y == own.depth / 2
+  }
+
+  prove own.area() == own.width * own.depth
+  prove middle_of(own) == Point { x: own.width / 2, y: own.depth / 2 }
+  prove weigh(own, overhead) == roofs
+  if house.upper is some(above) {
+    prove above.outline.area() == above.outline.width * above.outline.depth
+    prove middle_of(above.outline)
+      == Point { x: above.outline.width / 2, y: above.outline.depth / 2 }
+    prove weigh(above.outline, 2800)
+      == (above.outline.width * above.outline.depth * 2800).ceil_div(1_000_000)
+  }
 }
 
 pub fn shear(level: Level) -> Int {

@@ -1,4 +1,5 @@
 // The shape of one floor: a rectangle, less its cut-outs.
+import ./squares
 import ./wall { Axis, Place, Position, longest_side }
 
 pub const shortest_side = 1820
@@ -53,7 +54,7 @@ spec fn Outline.allows(self, cut: CutOut) -> Bool {
     and (north == 0 or north >= 910)
 }
 
-spec fn are_apart(a: CutOut, b: CutOut) -> Bool {
+pub spec fn are_apart(a: CutOut, b: CutOut) -> Bool {
   a.x + a.width + 910 <= b.x
     or b.x + b.width + 910 <= a.x
     or a.y + a.depth + 910 <= b.y
@@ -144,11 +145,19 @@ pub fn Outline.cuts(self, place: Place) -> Bool {
 }
 
 // What's left of the rectangle, in square millimeters.
-pub fn Outline.area(self) -> Int { @width * @depth - @cut_outs.sum(cut => cut.area()) }
+pub fn Outline.area(self) -> Int {
+  require @cut_outs.size <= most_cut_outs
+  claim never panics
+
+  @width * @depth - @cut_outs.sum(cut => cut.area())
+}
 
 // Twice the area's moment about the west or south side, since the middle of an odd length isn't a
 // whole number.
 pub fn Outline.moment(self, axis: Axis) -> Int {
+  require @cut_outs.size <= most_cut_outs
+  claim never panics
+
   @width * @depth * @along(axis)
     - @cut_outs.sum(cut => cut.area() * (cut.start(axis) + cut.end(axis)))
 }
@@ -156,6 +165,11 @@ pub fn Outline.moment(self, axis: Axis) -> Int {
 // The center of the area, to the nearest millimeter. A half is rounded down.
 pub fn Outline.middle(self, axis: Axis) -> Position {
   proved require @is_allowed()
+  claim never panics
+  claim result <= @along(axis)
+  claim if @cut_outs.is_empty() { result == @along(axis) / 2 }
+  claim (2 * result - 1) * @area() < @moment(axis) <= (2 * result + 1) * @area()
 
+  proof squares.some_floor_is_left(self, axis)
   (@moment(axis) + @area() - 1) / (2 * @area())
 }
