@@ -59,7 +59,7 @@ pub fn House.has_flaw(self) -> Bool {
 
 // Whether any part of this floor is over a cut-out of the floor below. Its own cut-outs never
 // touch, so two of them can't clear one between them.
-fn UpperFloor.is_over(self, below: CutOut) -> Bool {
+pub fn UpperFloor.is_over(self, below: CutOut) -> Bool {
   (west, east) = (max(below.x - @corner.x, 0), min(below.end(:x) - @corner.x, @outline.width))
   (south, north) = (max(below.y - @corner.y, 0), min(below.end(:y) - @corner.y, @outline.depth))
   west < east and south < north and not @outline.cut_outs.any(own => {
