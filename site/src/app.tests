@@ -1,10 +1,10 @@
 // The example's figures here were worked out apart from this program, in floating point.
 import test_tabs { css, open_tab, role }
-import ./helpers { card, headline, open_with, reasons, sound_house }
-import ./rules/house { House }
+import ./helpers { areas, card, cut, headline, open_with, reasons, sound_house, two_ls }
+import ./rules/house { House, Point, UpperFloor }
 import ./rules/shape { Outline }
 import ./rules/survey { Survey }
-import ./rules/wall { Axis, Design, Origin, Place }
+import ./rules/wall { Axis, Design, Level, Origin, Place }
 
 with test_tabs
 
@@ -140,6 +140,40 @@ test "the largest survey is shown, and every wall of it is in the report" {
   expect card(tab, "ground-x")[2].starts_with("Holds 31200.00 kN")
   tab.click("Report")
   expect tab.count(css("table[aria-label='Wall schedule'] tbody tr")) == 400
+}
+
+test "the largest survey is shown with six cut-outs on each floor, and fits a phone" {
+  set_time_limit(120s)
+  outline = Outline {
+    width: 30_000,
+    depth: 30_000,
+    cut_outs: List.filled_by(6, i => cut(4000, 8000, i * 5200, 22_000)),
+  }
+
+  var opened =
+    Survey(House { ground: outline, upper: UpperFloor { outline, corner: Point { x: 0, y: 0 } } })
+  for i in 0..400 {
+    (level, axis) = (Level.all[i % 2], Axis.all[i / 2 % 2])
+    _ = opened.add_wall(Place { level, axis, line: i / 4 * 210, start: 0, length: 22_000 }, plywood)
+  }
+
+  tab = open_with(opened)
+  tab.resize(360, 740)
+
+  // 708 × 1.9 × 0.28
+  expect card(tab, "upper-x")[2].starts_with("Holds 11440.00 kN, needs 376.66 kN")
+  tab.click("House")
+  expect areas(tab) == ["708.00 m²", "708.00 m²"] and not tab.overflows_horizontally(css("html"))
+  tab.click("Report")
+  expect tab.count(css("table[aria-label='How the areas were found'] tbody tr")) == 16
+  expect not tab.overflows_horizontally(css("html"))
+}
+
+test "nothing breaks under clicks and typing at random, on a house with cut-outs" {
+  set_time_limit(120s)
+  tab = open_with(two_ls())
+  tab.click("House")
+  tab.run_random_steps(30)
 }
 
 test "nothing breaks under clicks and typing at random" {

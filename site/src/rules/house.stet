@@ -134,30 +134,47 @@ spec fn House.overhead(self, outline: Outline, stage: Stage) -> Int {
   (outline.area() * per_square_meter).ceil_div(1_000_000)
 }
 
-// Whether `center` is within a millimeter of that of two weights. The first is spread evenly over
-// `below`, and the second over `above`, which starts at `corner`.
-spec fn is_center(
-  center: Int,
-  axis: Axis,
-  first: Int,
-  below: Outline,
-  second: Int,
-  above: Outline,
-  corner: Int,
-) -> Bool {
-  // This is twice their moment, times both areas.
-  exact = first * below.moment(axis) * above.area()
-    + second * (2 * corner * above.area() + above.moment(axis)) * below.area()
-  one_millimeter = 2 * (first + second) * below.area() * above.area()
-  (center * one_millimeter - exact).abs() <= one_millimeter
+// Whether the load is two weights together, and has its center within a millimeter of theirs. The
+// first covers `outline`, and the second covers `part` of it.
+spec fn Load.is_made_of(self, first: Int, outline: Outline, second: Int, part: UpperFloor) -> Bool {
+  // These are twice the moments, since the middle of an odd side isn't a whole number.
+  about_west = first * outline.width + second * (2 * part.corner.x + part.outline.width)
+  about_south = first * outline.depth + second * (2 * part.corner.y + part.outline.depth)
+  @weight == first + second
+    and (2 * @weight * @center.x - about_west).abs() <= 2 * @weight
+    and (2 * @weight * @center.y - about_south).abs() <= 2 * @weight
 }
 
-// Whether the load is two weights together. The first covers `outline`, and the second `part` of
-// it.
-spec fn Load.is_made_of(self, first: Int, outline: Outline, second: Int, part: UpperFloor) -> Bool {
-  @weight == first + second
-    and is_center(@center.x, :x, first, outline, second, part.outline, part.corner.x)
-    and is_center(@center.y, :y, first, outline, second, part.outline, part.corner.y)
+// The center of the roofs and the upper floor together, with nothing rounded on the way. `overhead`
+// is the roofs' weight for each square meter.
+fn joint_center(ground: Outline, overhead: Int, upper: UpperFloor, axis: Axis) -> Position {
+  spec set_back = if axis == :x { upper.corner.x } else { upper.corner.y }
+  proved require ground.is_allowed() and upper.outline.is_allowed() and 0 < overhead <= 3000
+  proved require set_back + upper.outline.along(axis) <= ground.along(axis)
+  claim never panics
+  claim is_joint_center(result, ground, overhead, upper, axis)
+
+  proof squares.some_floor_is_left(ground, axis)
+  proof squares.some_floor_is_left(upper.outline, axis)
+  (above, storey) = (upper.outline, coefficients.upper_floor_weight)
+  weight = overhead * ground.area() + storey * above.area()
+  moment_above = above.moment(axis) + 2 * upper.corner.across(axis.other()) * above.area()
+  (overhead * ground.moment(axis) + storey * moment_above + weight) / (2 * weight)
+}
+
+// Whether `at` is within half a millimeter of that center. The moments are doubled.
+spec fn is_joint_center(
+  at: Int,
+  ground: Outline,
+  overhead: Int,
+  upper: UpperFloor,
+  axis: Axis,
+) -> Bool {
+  set_back = if axis == :x { upper.corner.x } else { upper.corner.y }
+  (roofs, storey) = (overhead * ground.area(), 2800 * upper.outline.area())
+  moment =
+    overhead * ground.moment(axis) + 2800 * upper.outline.moment(axis) + 2 * set_back * storey
+  (2 * at * (roofs + storey) - moment).abs() <= roofs + storey
 }
 
 // The roofs together cover the ground floor exactly once, however high each part is. So the ground
@@ -168,7 +185,14 @@ pub fn House.load(self, level: Level, stage: Stage) -> Load {
   claim 0 < result.weight <= 6_000_000
   claim if level == :ground and @upper is some(above) {
     storey = (above.outline.area() * coefficients.upper_floor_weight).ceil_div(1_000_000)
-    result.is_made_of(@overhead(@ground, stage), @ground, storey, above)
+    per_square_meter = @roof_at(stage).weight + coefficients.wall_top_weight
+    if @ground.cut_outs.is_empty() and above.outline.cut_outs.is_empty() {
+      result.is_made_of(@overhead(@ground, stage), @ground, storey, above)
+    } else {
+      result.weight == @overhead(@ground, stage) + storey
+        and is_joint_center(result.center.x, @ground, per_square_meter, above, :x)
+        and is_joint_center(result.center.y, @ground, per_square_meter, above, :y)
+    }
   } else {
     @outline(level) is some(own)
       and result.weight == @overhead(own, stage)
@@ -186,47 +210,35 @@ pub fn House.load(self, level: Level, stage: Stage) -> Load {
 
   storey = weigh(upper.outline, coefficients.upper_floor_weight)
   weight = roofs.weight + storey
+  if not @ground.cut_outs.is_empty() or not upper.outline.cut_outs.is_empty() {
+    (x, y) =
+      (joint_center(@ground, overhead, upper, :x), joint_center(@ground, overhead, upper, :y))
+    return Load { weight, center: Point { x, y } }
+  }
+
+  // Two rectangles have to keep the figures that they've always had, which come from the rounded
+  // weights and middles. That can put the center just over a millimeter from the unrounded one.
   moment_x = roofs.weight * roofs.center.x + storey * (upper.corner.x + middle.x)
   moment_y = roofs.weight * roofs.center.y + storey * (upper.corner.y + middle.y)
   center = Point { x: (moment_x + weight / 2) / weight, y: (moment_y + weight / 2) / weight }
-  proof rounding_stays_close(:x, roofs.weight, @ground, storey, upper.outline, upper.corner.x)
-  proof rounding_stays_close(:y, roofs.weight, @ground, storey, upper.outline, upper.corner.y)
+  proof rounding_stays_close(
+    roofs.weight, @ground.width, storey, upper.corner.x, upper.outline.width,
+  )
+  proof rounding_stays_close(
+    roofs.weight, @ground.depth, storey, upper.corner.y, upper.outline.depth,
+  )
   Load { weight, center }
 }
 
 // The middles lose up to half a millimeter, and so does the division.
-proof fn rounding_stays_close(
-  axis: Axis,
-  first: Int,
-  below: Outline,
-  second: Int,
-  above: Outline,
-  corner: Int,
-) {
-  require first > 0 and second > 0 and corner >= 0 and below.is_allowed() and above.is_allowed()
+proof fn rounding_stays_close(first: Int, side: Int, second: Int, corner: Int, part: Int) {
+  require first > 0 and second > 0 and side >= 0 and corner >= 0 and part >= 0
 
   spec weight = first + second
-  spec moment = first * below.middle(axis) + second * (corner + above.middle(axis))
-  claim is_center((moment + weight / 2) / weight, axis, first, below, second, above, corner)
-
-  squares.some_floor_is_left(below, axis)
-  squares.some_floor_is_left(above, axis)
-  errors_add_up(
-    first * (2 * below.middle(axis) * below.area() - below.moment(axis)),
-    first,
-    below.area(),
-    second * (2 * above.middle(axis) * above.area() - above.moment(axis)),
-    second,
-    above.area(),
-    2 * (weight * ((moment + weight / 2) / weight) - moment),
-  )
-}
-
-proof fn errors_add_up(a: Int, first: Int, below: Int, b: Int, second: Int, above: Int, c: Int) {
-  require below > 0 and above > 0
-  require a.abs() <= first * below and b.abs() <= second * above and c.abs() <= first + second
-
-  claim (a * above + b * below + c * below * above).abs() <= 2 * (first + second) * below * above
+  spec moment = first * (side / 2) + second * (corner + part / 2)
+  spec center = (moment + weight / 2) / weight
+  spec exact = first * side + second * (2 * corner + part)
+  claim (2 * weight * center - exact).abs() <= 2 * weight
 }
 
 // This is the load as it was worked out before floors had cut-outs. All that the other figures and

@@ -1,4 +1,5 @@
-import ../helpers { cut, sound_house_less, two_ls }
+import random
+import ../helpers { cut, is_floor, random_outline, sound_house_less, two_ls }
 
 const cottage = House { ground: Outline { width: 10_000, depth: 6000 } }
 
@@ -66,4 +67,61 @@ test "an upper floor loads the one below by its own true shape" {
 test "the middle of an odd side is still rounded down" {
   expect House { ground: Outline { width: 1821, depth: 29_999 } }.load(:ground, :before).center
     == Point { x: 910, y: 14_999 }
+}
+
+test "roundings don't add up on a house with a cut-out, and stay as they were on one without" {
+  upper = UpperFloor {
+    outline: Outline { width: 2275, depth: 1820 },
+    corner: Point { x: 179, y: 0 },
+  }
+
+  ground = Outline { width: 28_665, depth: 3640, cut_outs: [cut(455, 455, 14_105, 0)] }
+  expect House { ground, upper }.load(:ground, :before).center.x == 13_612  // 13,612.03
+
+  plain = House {
+    ground: Outline { width: 27_755, depth: 3640 },
+    upper: UpperFloor { ..upper, corner: Point { x: 38, y: 0 } },
+  }
+
+  expect plain.load(:ground, :before).center.x == 13_153  // 13,154.03
+}
+
+// A slow, plain model: a weight in newtons and its two moments, added up a half module at a time.
+fn by_tiles(outline: Outline, corner: Point, per_square_meter: F64) -> (F64, F64, F64) {
+  var weight = 0.0, about_west = 0.0, about_south = 0.0
+  tile = 0.455 * 0.455 * per_square_meter
+  for x in 0..outline.width by 455 {
+    for y in 0..outline.depth by 455 {
+      if not is_floor(outline, x + 1, y + 1) { continue }
+      weight += tile
+      about_west += tile * (F64(corner.x + x) + 227.5)
+      about_south += tile * (F64(corner.y + y) + 227.5)
+    }
+  }
+
+  (weight, about_west, about_south)
+}
+
+test "the ground floor's load is the model's, on generated shapes" {
+  var rng = random.new(2), shaped = 0
+  for _ in 0..2000 {
+    corner = Point { x: rng.below(3000), y: rng.below(3000) }
+    upper = UpperFloor { outline: random_outline(edit rng, 12), corner }
+    house = House { ground: random_outline(edit rng, 40), upper }
+    if house.has_overhang() { continue }
+
+    // Two rectangles keep their older rounding, which has its own proof and the test above.
+    if house.ground.cut_outs.is_empty() and upper.outline.cut_outs.is_empty() { continue }
+    if house.ground.cut_outs.size > 1 and upper.outline.cut_outs.size > 1 { shaped += 1 }
+
+    roofs = by_tiles(house.ground, Point { x: 0, y: 0 }, 1900.0)
+    storey = by_tiles(upper.outline, corner, 2800.0)
+    weight = roofs.0 + storey.0
+    load = house.load(:ground, :before)
+    expect -1e-6 < F64(load.weight) - weight < 2.0  // Each of the two is rounded up.
+    expect (F64(load.center.x) - (roofs.1 + storey.1) / weight).abs() < 0.500001
+    expect (F64(load.center.y) - (roofs.2 + storey.2) / weight).abs() < 0.500001
+  }
+
+  expect shaped >= 50
 }

@@ -81,6 +81,7 @@ test "a wall that's typed, stretched or moved into a cut-out is refused" {
   tab = open_with(small_l())
   add_wall(tab, "East–west", 7280, 2730, 2731)
   expect problems(tab) == ["That would put the wall where the floor is cut out."]
+  expect tab.has_text(css("dialog"), "the corner of its rectangle, even if it's been cut out")
   tab.click("Cancel")
 
   tab.click("As found")
