@@ -97,6 +97,7 @@ fn try_out(survey: Survey, changed: Wall, helped: Axis, now: [Check]) -> Advice?
     remaining += shortfall(then)
   }
 
+  // The loop has seen every floor and direction, since `now` has a check for each.
   prove every level: Level {
     every axis: Axis {
       if survey.house.has(level) {

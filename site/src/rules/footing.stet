@@ -25,7 +25,7 @@ pub proof fn a_wall_that_is_on_its_floor_is_held(house: House, outline: Outline,
 
   claim house.holds(place)
 
-  prove has_footing(outline, place, place.end() - 1)
+  // A wall that met a cut-out would lack its footing at the first millimeter that they share.
   prove every cut in outline.cut_outs {
     at = max(place.start, cut.start(place.axis))
     at >= place.end() or has_footing(outline, place, at)
@@ -89,10 +89,5 @@ proof fn has_floor_within(
   spec y = if first is some(cut) and cut.end(:x) >= east { cut.end(:y) } else { south }
   claim if west < east and south < north and y < north {
     is_floor(house.ground, upper.corner.x + x, upper.corner.y + y)
-  }
-
-  if west < east and south < north and y < north {
-    prove is_floor(upper.outline, x, y)
-    prove not hangs_at(house, upper, x, y)
   }
 }

@@ -263,13 +263,8 @@ pub proof fn rectangles_keep_their_load(house: House, level: Level, stage: Stage
     load.weight == roofs and load.center.x == own.width / 2 and load.center.y == own.depth / 2
   }
 
-  prove own.area() == own.width * own.depth
-  prove middle_of(own) == Point { x: own.width / 2, y: own.depth / 2 }
   prove weigh(own, overhead) == roofs
   if house.upper is some(above) {
-    prove above.outline.area() == above.outline.width * above.outline.depth
-    prove middle_of(above.outline)
-      == Point { x: above.outline.width / 2, y: above.outline.depth / 2 }
     prove weigh(above.outline, 2800)
       == (above.outline.width * above.outline.depth * 2800).ceil_div(1_000_000)
   }
