@@ -9,7 +9,7 @@ A web page for planning the earthquake retrofit of a wooden house. It totals the
 It opens on an example whose proposal makes the classic mistake. Choose **New survey** to start your own.
 
 1. **House.** Enter the floors' dimensions, the roof, the seismic zone and the soil. For a floor that's shaped like an L, a T or a U, enter the rectangle round it. Then drag out each [cut-out](#cut-outs) on the plan, or type it under **Add a cut-out**.
-2. **As found.** Drag along the 910 mm grid to draw each bracing wall, or type its position under **Add a wall**. Select a wall to record its construction, joints and decay. On a touch screen, turn on **Draw by touch** first.
+2. **As found.** Drag along the 910 mm grid to draw each bracing wall, or type its position under **Add a wall**. Select a wall to record its construction, joints and decay. On a touch screen, turn on **Draw by touch** first, here and on the other steps.
 3. **Proposal.** Repair, replace or demolish walls, draw new ones, or change the roof. A floor is balanced while the diamond, its center of stiffness, is inside the green zone round its center of weight. The diamond is red if the floor is lopsided, and otherwise amber if it has a [wall in doubt](#walls-in-doubt). **Shake** shows the twist, exaggerated, and the page suggests a wall to strengthen next.
 4. **Report.** Print the before-and-after survey, with its plans and its working.
 
@@ -44,7 +44,7 @@ A wall may run along a cut-out's inner edge. No part of any wall, even a demolis
 
 When a floor is resized, a cut-out still reaches the sides that it did, and its other edges stay put. One that's left wholly outside goes.
 
-A change that would break a rule is refused, saying which. It stays in the form, even if it's a deletion, and is tried again along with the next change there. So you can go straight from any allowed shape to any other, in one step of Undo. A cut-out whose figures you've changed on the way is taken as typed, and doesn't follow a resize.
+A change that would break a rule is refused, saying which, and naming the first wall in its way. If it was made in the form, it stays there, even if it's a deletion, and is tried again along with the next change. So you can go from any allowed shape to any other, though nothing in between is allowed. A cut-out whose figures you've changed on the way is taken as typed, and doesn't follow a resize.
 
 ### Walls in doubt
 
@@ -72,12 +72,16 @@ These are proved too.
 
 - **No house passes while it has a wall in doubt.** If nothing else is wrong, it's "Balance unconfirmed", in the tone of a caution. The walls that are taken to be in doubt are exactly those of the rule above, and none has any strength or stiffness.
 - **Nor does that wall's floor and direction pass.** A row of the report says "Passes" exactly when its score is at least 1.00, its balance is at most 0.150, and it has no wall in doubt of its own. If only the last is lacking, it says "Unconfirmed". Likewise, the gauge and the plan are told that a balance passes exactly when it's within the limit and has no such wall.
+- **Every part of a floor is weighed exactly once, and nothing that's cut out is weighed at all.** A floor's area is the count of the square millimeters that are in its rectangle and in no cut-out, and its moment is the sum of theirs. The weights and the center of weight come from those two.
+- **No wall, and no part of the upper floor, stands where there's no floor.** Every millimeter of a wall has floor on at least one side, and every square millimeter of the upper floor has ground floor under it. Nothing that meets those conditions is refused as being off its floor or overhanging.
+- **A house is accepted exactly when its cut-outs keep the rules above,** nothing overhangs, and every wall is still on its floor. Which rule a refusal names is only tested. What a resize does to one cut-out is proved, and that the form does it to each is only tested.
+- **A house without cut-outs has just the weights and centers of weight that it had before there were any.** The other figures and the verdict take nothing else from a floor's shape.
 - **The center of stiffness is the mean of the walls' lines, weighted by their stiffness,** to the nearest millimeter. The elastic radius follows its formula: its square is rounded down to a whole number, and the root of that to the nearest millimeter.
-- **The figures follow the method above:** a wall's strength and stiffness, whether it's kept, repaired, replaced, demolished or new; a floor's weight and demand; its center of weight, to within a millimeter; the score; and the share that's credited. That share is 100% exactly when the floor is balanced, and is never under 50%.
+- **The figures follow the method above:** a wall's strength and stiffness, whether it's kept, repaired, replaced, demolished or new; a floor's weight and demand; its center of weight, to the nearest millimeter but for [one case](#limits-and-what-the-brief-left-open); the score; and the share that's credited. That share is 100% exactly when the floor is balanced, and is never under 50%.
 - **The balance is the exact value of a whole-number formula, rounded up.** In that formula, the stiffness against twisting is the textbook's sum of each wall's stiffness times its distance squared.
 - **No survey makes those figures, the verdict or the flag overflow,** or stop with an error.
 - **No work on a wall changes what it was worth as found.**
-- **Every wall lies within a floor that the house has.** A new wall is accepted exactly when it does, overlaps no other, and there are fewer than 400.
+- **A new wall is accepted exactly when it's on a floor that the house has,** overlaps no other, and there are fewer than 400.
 - **A suggestion strengthens one wall, and leaves its place and its findings alone.** It gives the figures that it promises, and takes no floor over the balance limit or further over it, since each is tried out before it's offered. This proof covers only a search that finishes.
 
 The proofs stop at the values that a view is given, and say nothing of what it draws. They also take the coefficients as they stand, and know only that each construction's stiffness is from a seventh to a fifth of its strength.
@@ -93,15 +97,18 @@ A survey that's read from a file or from the browser is refused if two of its wa
 - That no proposal changes the verdict or the totals as found, on generated houses.
 - That a suggestion is found at all. On generated houses, there's one whenever strengthening a single wall would make a weak or lopsided house pass. The search looks only one wall ahead, so it may not find the cheapest plan, or any.
 - That the page shows what the rules find. The verdicts, reasons, caveats, flag, gauges, plans and the report's results are read back on thirty random houses, on one with a new wall on each side of each floor in turn, and on one with two short walls that meet on each floor and direction in turn. What the page says of walls in doubt is read back on examples. The colors are checked in the style sheets, and not on the screen.
-- That whatever the page saves to a file opens again, on generated floors, roofs and sites, and on the example's walls.
+- That a plan's outline and grid are the floor's true shape, on generated floors. Each plan, and the report's list of cut-outs and areas, is read back on a house with two L-shaped floors.
+- That whatever the page saves to a file opens again, on generated floors, roofs and sites, and on the example's walls. That a file with an unknown name is refused, with each name of two surveys misspelled in turn.
 - That the forms and drags pass on what was entered, and undo, files, two tabs at once and the layout on a phone. Printing is tested only as far as what's shown and hidden, and its page breaks aren't.
 
-To see whether the tests and proofs still notice mistakes, run `slow/plant_mistakes.py`. It plants each of those in [slow/mistakes.txt](slow/mistakes.txt) in a copy of the project, and takes about an hour.
+To see whether the tests and proofs still notice mistakes, run `slow/plant_mistakes.py`. It plants each of those in [slow/mistakes.txt](slow/mistakes.txt) in a copy of the project, and takes an hour or more.
 
 ## Limits, and what the brief left open
 
 - A house has one or two floors, with the upper within the lower. Each is a rectangle of 1.82 m to 30 m a side, less up to six cut-outs. It has up to 400 walls, which run east–west or north–south.
 - A floor is taken to be rigid, whatever its shape, so a wing isn't checked by itself. Enclosed courtyards, slanting sides and foundations aren't modeled, and the work can't change a floor's shape.
+- Under an upper floor, a house without cut-outs keeps its older rounding. Its center of weight is proved to be within a millimeter of that of the weights in whole newtons, and can be just over a millimeter from the unrounded one.
+- A cut-out is changed by typing, and can't be moved or stretched by a drag. A drag snaps to 455 mm, or to an edge of the floor.
 - Parallel walls whose lines are less than 105 mm apart are taken to be in the same place. To replace part of a wall, enter it as two, each long enough to count.
 - Short walls aren't joined, so each is judged by its own length. One that's inspected and meets no other short wall counts for nothing, and raises no doubt. The same is true of an inspected brace of 600 to 899 mm, even if it meets another.
 - A new wall is refused where one is demolished. So a replacement has the old wall's length, and any extension is a second wall, which may be too short to count.
@@ -114,4 +121,4 @@ To see whether the tests and proofs still notice mistakes, run `slow/plant_mista
 
 In site/src, rules/ has the calculations, state/ the survey that's open and the changes to it, plan/ the drawing and its gestures, views/ the forms and results, and report/ the printed survey.
 
-It uses Stet's look, data table, undo, tabs, dialogs, toasts, tooltips, shortcuts, uploads and icons. It leaves out extra/zoomable, since a drag on the plan draws a wall and the whole floor always fits, and extra/panes, since the three columns have to stack on a small screen. It has no menus, as there are few enough commands for each to be a button.
+It uses Stet's look, data table, undo, tabs, dialogs, toasts, tooltips, shortcuts, uploads and icons. It leaves out extra/zoomable, since a drag on the plan draws a wall or a cut-out, and the whole floor always fits, and extra/panes, since the three columns have to stack on a small screen. It has no menus, as there are few enough commands for each to be a button.

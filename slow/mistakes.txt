@@ -83,7 +83,7 @@ rules/house.stet: the upper floor may overhang to the north
 - upper.corner.y + upper.outline.depth > @ground.depth
 + upper.outline.depth > @ground.depth
 
-rules/house.stet: a north-south wall's line may be off a narrow floor
+rules/shape.stet: a north-south wall's line may be off a narrow floor
 - if axis == :x { @depth } else { @width }
 + if axis == :x { @depth } else { max(@width, @depth) }
 
@@ -310,3 +310,41 @@ views/suggestion.stet: the suggestion names the walls in doubt as found
 state/document.stet: a file may leave out its zone
 - zone: Zone,
 + zone: Zone = :z10,
+
+# Cut-outs. Most are at sizes or in places that no example has.
+
+rules/shape.stet: the sixth cut-out is weighed as floor, if it's large
+- @cut_outs.sum(cut => cut.area())
++ @cut_outs.sum(cut => if @cut_outs.size == 6 and cut.width > 20_000 { 0 } else { cut.area() })
+
+rules/shape.stet: a wall may follow a south side that a narrow cut-out has taken
+- (near < line or near == 0)
++ (near < line or (near == 0 and cut.width != 456))
+
+rules/house.stet: the upper floor may hang over a far cut-out
+- west < east and south < north and not
++ west < east and below.x < 27_000 and south < north and not
+
+rules/house.stet: a far cut-out is refused under an upper floor that's cut to match
+- own.x <= west and east
++ own.x < 27_000 and own.x <= west and east
+
+rules/house.stet: a cut-out upstairs alone gets the older rounding
+- not @ground.cut_outs.is_empty() or not upper.outline.cut_outs.is_empty()
++ not @ground.cut_outs.is_empty()
+
+views/cut_out_fields.stet: a cut-out doesn't follow a change of depth
+- outline.resize_cut_out(cut, width, depth)
++ outline.resize_cut_out(cut, width, max(depth, outline.depth))
+
+views/cut_out_fields.stet: a cut-out doesn't follow a deeper floor
+- outline.resize_cut_out(cut, width, depth)
++ outline.resize_cut_out(cut, width, min(depth, outline.depth))
+
+report/tables.stet: the report lists only a floor's first three cut-outs
+- for i, cut in outline.cut_outs {
++ for i, cut in outline.cut_outs[..min(outline.cut_outs.size, 3)] {
+
+state/document.stet: a misspelled cut-out is skipped in a file
+- json.decode_strict<Document>(text)
++ json.decode_strict<Document>(text, ignores_unknown_names: true)

@@ -242,6 +242,13 @@ test "a wider floor takes its cut-out to the new side, and leaves the walls" {
   expect cut_out_figures(tab, ground_c1)[0] == "3640" and tab.is_disabled("Undo")
 }
 
+test "a cut-out follows a change of depth too, and one on the sides that stay doesn't move" {
+  tab = open_house(sound_house_less([cut(3640, 2730, 5460, 4550), cut(910, 910, 3640, 0)]))
+  enter(tab, "Depth, north–south", "8190")
+  expect cut_out_figures(tab, ground_c1) == ["3640", "3640", "5460", "4550"]
+  expect cut_out_figures(tab, "C2, ground floor") == ["910", "910", "3640", "0"]
+}
+
 test "a size that's refused costs no cut-out, though that would have gone" {
   tab = open_house(small_l())
   enter(tab, "Width, east–west", "5461")
