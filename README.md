@@ -114,6 +114,7 @@ To see whether the tests and proofs still notice mistakes, run `slow/plant_mista
 - A new wall is refused where one is demolished. So a replacement has the old wall's length, and any extension is a second wall, which may be too short to count.
 - Suggestions try cross walls too, and offer one if it would bring the floor's other direction within both limits.
 - A file may leave out the cut-outs, the upper floor and the new roof. In the browser's own storage, a name that the page doesn't know is skipped, and a missing roof, zone or soil gets its default.
+- A copy of the page from before cut-outs ignores them, and weighs the whole rectangle. So reload any tab that's been open since then, and don't open a shaped house's file in an old copy.
 - The browser keeps one survey at a time. Undo lasts until the page is closed, or until another tab changes the survey.
 - The page is in English only.
 
@@ -121,4 +122,4 @@ To see whether the tests and proofs still notice mistakes, run `slow/plant_mista
 
 In site/src, rules/ has the calculations, state/ the survey that's open and the changes to it, plan/ the drawing and its gestures, views/ the forms and results, and report/ the printed survey.
 
-It uses Stet's look, data table, undo, tabs, dialogs, toasts, tooltips, shortcuts, uploads and icons. It leaves out extra/zoomable, since a drag on the plan draws a wall or a cut-out, and the whole floor always fits, and extra/panes, since the three columns have to stack on a small screen. It has no menus, as there are few enough commands for each to be a button.
+It uses Stet's look, data table, undo, tabs, dialogs, toasts, tooltips, shortcuts, uploads and icons. It leaves out extra/zoomable, since a drag on the plan draws a wall or a cut-out and the whole floor always fits, and extra/panes, since the three columns have to stack on a small screen. It has no menus, as there are few enough commands for each to be a button.

@@ -325,15 +325,11 @@ rules/house.stet: the upper floor may hang over a far cut-out
 - west < east and south < north and not
 + west < east and below.x < 27_000 and south < north and not
 
-rules/house.stet: a far cut-out is refused under an upper floor that's cut to match
-- own.x <= west and east
-+ own.x < 27_000 and own.x <= west and east
-
 rules/house.stet: a cut-out upstairs alone gets the older rounding
 - not @ground.cut_outs.is_empty() or not upper.outline.cut_outs.is_empty()
 + not @ground.cut_outs.is_empty()
 
-views/cut_out_fields.stet: a cut-out doesn't follow a change of depth
+views/cut_out_fields.stet: a cut-out doesn't follow a shallower floor
 - outline.resize_cut_out(cut, width, depth)
 + outline.resize_cut_out(cut, width, max(depth, outline.depth))
 

@@ -249,6 +249,15 @@ test "a cut-out follows a change of depth too, and one on the sides that stay do
   expect cut_out_figures(tab, "C2, ground floor") == ["910", "910", "3640", "0"]
 }
 
+test "a shallower floor shortens its cut-out, and then loses it" {
+  tab = open_house(small_l())
+  tab.click("Add an upper floor")
+  enter(tab, "Upper depth", "5460")
+  expect cut_out_figures(tab, upper_c1) == ["3640", "910", "5460", "4550"]
+  enter(tab, "Upper depth", "4550")
+  expect tab.count(css(".cut-out-fields")) == 1 and areas(tab) == ["56.31 m²", "41.41 m²"]
+}
+
 test "a size that's refused costs no cut-out, though that would have gone" {
   tab = open_house(small_l())
   enter(tab, "Width, east–west", "5461")
