@@ -13,6 +13,8 @@ It opens on an example whose proposal makes the classic mistake. Choose **New su
 3. **Proposal.** Repair, replace or demolish walls, draw new ones, or change the roof. A floor is balanced while the diamond, its center of stiffness, is inside the green zone round its center of weight. The diamond is red if the floor is lopsided, and otherwise amber if it has a [wall in doubt](#walls-in-doubt). **Shake** shows the twist, exaggerated, and the page suggests a wall to strengthen next.
 4. **Report.** Print the before-and-after survey, with its plans and its working.
 
+To work on part of a wall, select it and [split it](#splitting-a-wall), and then choose the work for each piece.
+
 The last 200 changes can be undone, and a survey can be saved to a file and opened elsewhere.
 
     stet run --watch    # serves it at http://127.0.0.1:8080
@@ -45,6 +47,17 @@ A wall may run along a cut-out's inner edge. No part of any wall, even a demolis
 When a floor is resized, a cut-out still reaches the sides that it did, and its other edges stay put. One that's left wholly outside goes.
 
 A change that would break a rule is refused, saying which, and naming the first wall in its way. If it was made in the form, it stays there, even if it's a deletion, and is tried again along with the next change. So you can go from any allowed shape to any other, though nothing in between is allowed. A cut-out whose figures you've changed on the way is taken as typed, and doesn't follow a resize.
+
+### Splitting a wall
+
+On As found or Proposal, select any wall, old or new, and choose **Split**. Type the length of the first piece, which is the west or south one, in whole millimeters. It offers half the wall's length, rounded down, and the second piece is the rest. For a stretch in the middle of a wall, split twice.
+
+- The two pieces together cover exactly the stretch that the wall did, and no other wall changes.
+- The first piece keeps the wall's number. The second takes the number that a newly added wall would, and becomes the selected wall.
+- Both keep the wall's floor, direction and line, its findings, and its work or new design. From then on each is a wall like any other, so an old wall that's split on Proposal is split on As found too.
+- One Undo takes a split back.
+- A split is refused, saying why, if either piece would be under 100 mm, which is the shortest that any wall can be, or if there are already 400 walls. A refused split changes nothing.
+- Every plan marks the join wherever one wall ends and the next begins on the same line.
 
 ### Walls in doubt
 
@@ -109,7 +122,7 @@ To see whether the tests and proofs still notice mistakes, run `slow/plant_mista
 - A floor is taken to be rigid, whatever its shape, so a wing isn't checked by itself. Enclosed courtyards, slanting sides and foundations aren't modeled, and the work can't change a floor's shape.
 - Under an upper floor, a house without cut-outs keeps its older rounding. Its center of weight is proved to be within a millimeter of that of the weights in whole newtons, and can be just over a millimeter from the unrounded one.
 - A cut-out is changed by typing, and can't be moved or stretched by a drag. A drag snaps to 455 mm, or to an edge of the floor.
-- Parallel walls whose lines are less than 105 mm apart are taken to be in the same place. To replace part of a wall, enter it as two, each long enough to count.
+- Parallel walls whose lines are less than 105 mm apart are taken to be in the same place. To replace part of a wall, split it into pieces that are each long enough to count.
 - Short walls aren't joined, so each is judged by its own length. One that's inspected and meets no other short wall counts for nothing, and raises no doubt. The same is true of an inspected brace of 600 to 899 mm, even if it meets another.
 - A new wall is refused where one is demolished. So a replacement has the old wall's length, and any extension is a second wall, which may be too short to count.
 - Suggestions try cross walls too, and offer one if it would bring the floor's other direction within both limits.
