@@ -3,7 +3,7 @@
 import json { Json }
 import ./house { House }
 import ./shape { Flaw }
-import ./wall { Level, Origin, Place, Stage, Wall, WallNumber, most_walls }
+import ./wall { Level, Origin, Place, Stage, Wall, WallNumber, most_walls, shortest_wall }
 
 // Parallel walls that are closer together than a post is wide would be in the same wall.
 pub const post_width = 105
@@ -61,6 +61,9 @@ pub type Refusal =
   | strands(WallNumber)
   | cuts_wall(WallNumber)
   | flawed(Level, Flaw)
+  | too_short_to_split
+  | short_first_piece
+  | short_second_piece(longest_first: Int)
 
 fn check_floors(house: House) {
   claim fails == (house.has_flaw() or house.has_overhang())
@@ -161,6 +164,23 @@ pub fn Survey.change_wall(edit self, changed: Wall) {
   index = @index_of(changed.number)
   @check_room(changed.place, changed.number)
   @walls[index] = changed
+}
+
+// The west or south piece keeps the wall's number. Returns the number of the other.
+pub fn Survey.split_wall(edit self, number: WallNumber, first_length: Int) -> WallNumber {
+  index = @index_of(number)
+  whole = copy @walls[index]
+  place = whole.place
+  longest_first = place.length - shortest_wall
+  if longest_first < shortest_wall { fail Refusal.too_short_to_split }
+  if first_length < shortest_wall { fail Refusal.short_first_piece }
+  if first_length > longest_first { fail Refusal.short_second_piece(longest_first) }
+  second = @unused_number()
+
+  rest = Place { ..place, start: place.start + first_length, length: place.length - first_length }
+  @walls[index].place.length = first_length
+  @walls.push(Wall { number: second, place: rest, origin: whole.origin })
+  second
 }
 
 // Takes a wall off the survey, as if it had never been entered. Demolishing one is a kind of Work.

@@ -174,3 +174,31 @@ test "a saved survey whose cut-out breaks a rule isn't read" {
   wrong = each(`"x":5459,"y":4550`, `"x":5461,"y":4550`, `"x":1820,"y":2730`, `"x":0,"y":4550`)
   expect json.try_decode<Survey>(saved.replace(`"x":5460,"y":4550`, wrong)) is none
 }
+
+test "a split leaves two walls that differ only in number, start and length" (origin: Origin) {
+  var survey = with_one_wall()
+  (level, axis) = (each(Level.ground, Level.upper), each(Axis.x, Axis.y))
+  whole = Place { level, axis, line: 455, start: 910, length: 2731 }
+  _ = survey.add_wall(whole, origin)
+  expect survey.split_wall(2, 1000) == 3
+  expect survey.walls == [
+    Wall { number: 1, place: south, origin: unseen },
+    Wall { number: 2, place: Place { ..whole, length: 1000 }, origin },
+    Wall { number: 3, place: Place { ..whole, start: 1910, length: 1731 }, origin },
+  ]
+}
+
+test "each piece has to be as long as the shortest wall" {
+  var survey = with_one_wall()
+  expect survey.split_wall(1, each(Int.min_value(), 0, 99)) fails :short_first_piece
+  expect survey.split_wall(1, each(1721, 1820, Int.max_value())) fails :short_second_piece(1720)
+  expect survey.split_wall(2, 910) fails :no_such_wall
+  expect survey == with_one_wall()
+
+  expect survey.split_wall(1, 1720) == 2
+  expect survey.split_wall(1, 200) == 3
+  expect survey.split_wall(3, 199) == 4
+  expect survey.split_wall(3, 100) fails :too_short_to_split
+  expect survey.split_wall(1, 100) == 5
+  expect survey.walls.map(wall => Int(wall.place.length)) == [100, 100, 199, 1321, 100]
+}

@@ -3,7 +3,7 @@ import widgets/toasts
 import ../rules/house { House }
 import ../rules/shape { Flaw, most_cut_outs, narrowest_strip, shortest_cut }
 import ../rules/survey { Refusal }
-import ../rules/wall { Design, Finding, Origin, Place, Stage, Wall, WallNumber, most_walls }
+import ../rules/wall { Design, Finding, Origin, Place, Stage, Wall, WallNumber, most_walls, shortest_wall }
 import ../words
 import ./document
 import ./workspace
@@ -63,6 +63,11 @@ pub fn explain(refusal: Refusal) -> Text {
       "That would leave {words.wall_name(number)} outside its floor. Move or delete it first."
     :cuts_wall(number) => "That would leave {words.wall_name(number)} where its floor is cut out. Move or delete it first."
     :flawed(level, flaw) => "{words.floor(level)}: {rule_against(flaw)}."
+    :too_short_to_split =>
+      "This wall is too short to split, since each piece has to be at least {words.millimeters(shortest_wall)}."
+    :short_first_piece => "The first piece has to be at least {words.millimeters(shortest_wall)}."
+    :short_second_piece(longest) =>
+      "That leaves no second piece of {words.millimeters(shortest_wall)} or more. The first can be up to {words.millimeters(longest)}."
   }
 }
 
