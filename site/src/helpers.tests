@@ -139,3 +139,9 @@ pub fn cut_out_figures(tab: BrowserTab, name: Str) -> List<Text> {
 }
 
 pub fn areas(tab: BrowserTab) -> List<Text> { tab.texts(css("#floors h3 small")) }
+
+pub fn split(tab: BrowserTab, number: Int, first_length: Str) {
+  select_wall(tab, number)
+  tab.click("Split")
+  enter(tab, "First piece", first_length)
+}

@@ -3,7 +3,9 @@ import widgets/toasts
 import ../rules/house { House }
 import ../rules/shape { Flaw, most_cut_outs, narrowest_strip, shortest_cut }
 import ../rules/survey { Refusal }
-import ../rules/wall { Design, Finding, Origin, Place, Stage, Wall, WallNumber, most_walls, shortest_wall }
+import ../rules/wall {
+  Design, Finding, Origin, Place, Stage, Wall, WallNumber, most_walls, shortest_wall,
+}
 import ../words
 import ./document
 import ./workspace
@@ -32,6 +34,11 @@ pub fn change_wall(wall: Wall) { document.change(it => it.survey.change_wall(wal
 // This can't be refused, unless another tab has just changed the survey.
 pub fn describe_wall(wall: Wall, origin: Origin) {
   change_wall(Wall { ..wall, origin }) catch refusal { report(refusal) }
+}
+
+pub fn split_wall(wall: Wall, first_length: Int) {
+  second = document.change(it => it.survey.split_wall(wall.number, first_length))
+  workspace.select(document.survey.wall(second) else panic("the second piece was just added"))
 }
 
 pub fn delete_wall(wall: Wall) {
@@ -63,11 +70,9 @@ pub fn explain(refusal: Refusal) -> Text {
       "That would leave {words.wall_name(number)} outside its floor. Move or delete it first."
     :cuts_wall(number) => "That would leave {words.wall_name(number)} where its floor is cut out. Move or delete it first."
     :flawed(level, flaw) => "{words.floor(level)}: {rule_against(flaw)}."
-    :too_short_to_split =>
-      "This wall is too short to split, since each piece has to be at least {words.millimeters(shortest_wall)}."
+    :too_short_to_split => "This wall is too short to split, since each piece has to be at least {words.millimeters(shortest_wall)}."
     :short_first_piece => "The first piece has to be at least {words.millimeters(shortest_wall)}."
-    :short_second_piece(longest) =>
-      "That leaves no second piece of {words.millimeters(shortest_wall)} or more. The first can be up to {words.millimeters(longest)}."
+    :short_second_piece(longest) => "That leaves no second piece of {words.millimeters(shortest_wall)} or more. The first can be up to {words.millimeters(longest)}."
   }
 }
 

@@ -8,3 +8,5 @@ hgroup p { font-size: 0.8rem; }
 .worth .amount { font-size: 1.15rem; }
 .worth small { color: var(--muted-foreground); }
 .worth .working { font-size: 0.76rem; line-height: 1.35; color: var(--muted-foreground); }
+
+.commands { display: grid; grid-auto-flow: column; grid-auto-columns: 1fr; gap: 0.5rem; }

@@ -7,6 +7,7 @@ import ../state/edits
 import ../state/workspace
 import ../words
 import ./place_form { PlaceForm }
+import ./split_form { SplitButton }
 
 pub view WallPanel(wall: Wall) {
   name = words.wall_name(wall.number)
@@ -40,12 +41,15 @@ pub view WallPanel(wall: Wall) {
       />
     }
     <Worth wall={wall} stage={workspace.stage}/>
-    if workspace.can_move(wall) {
-      <PlaceForm wall={wall}/>
-      <button class="small" on.click={edits.delete_wall(wall)}>
-        <Icon name={icons.trash_2}/>"Delete {name}"
-      </button>
-    }
+    if workspace.can_move(wall) { <PlaceForm wall={wall}/> }
+    <div class="commands">
+      <SplitButton wall={wall}/>
+      if workspace.can_move(wall) {
+        <button class="small" on.click={edits.delete_wall(wall)}>
+          <Icon name={icons.trash_2}/>"Delete {name}"
+        </button>
+      }
+    </div>
   </div>
 }
 
