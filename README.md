@@ -57,6 +57,7 @@ On As found or Proposal, select any wall, old or new, and choose **Split**. Type
 - Both keep the wall's floor, direction and line, its findings, and its work or new design. From then on each is a wall like any other, so an old wall that's split on Proposal is split on As found too.
 - One Undo takes a split back.
 - A split is refused, saying why, if either piece would be under 100 mm, which is the shortest that any wall can be, or if there are already 400 walls. A refused split changes nothing.
+- Each piece is judged by its own length. The form warns if that would leave one too short to count, as found or after the work, but still lets you split there.
 - Every plan marks the join wherever one wall ends and the next begins on the same line.
 
 ### Walls in doubt

@@ -20,6 +20,10 @@ pub view Help(on.close) {
       <b>"The balance"</b>
       " is the offset between the centers, over how widely the walls are spread. It has to be at most {words.thousandths(balance_limit)}. Past that, less of the strength is credited."
     </p>
+    <p>
+      <b>"To work on part of a wall,"</b>
+      " select it and choose Split. Type the length of the west or south piece, and then choose the work for each piece. Each counts by its own length, so keep it to at least 600 mm, or 900 mm for a brace."
+    </p>
     <p class="muted">
       "The coefficients are samples, and are listed in the report. An engineer has to review any real work. The survey is saved in this browser, and isn't sent anywhere."
     </p>

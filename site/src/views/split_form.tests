@@ -238,3 +238,23 @@ test "a split takes the wall as another tab has just left it" {
     "y 0, x 1820–2730 | {found} | Demolish | 910 | 4.73 | 0.00",
   ]
 }
+
+test "the form warns of a piece that's too short to count, and still splits there" {
+  tab = open_tab("/")
+  warning = css("dialog .doubt")
+  select_wall(tab, 1)
+  tab.click("Split")
+  expect tab.texts(warning) == []
+  tab.type("First piece", "1000")
+  expect tab.texts(warning) == [
+    "Single brace only braces from 900 mm long, so a shorter piece will count for nothing. That changes the figures.",
+  ]
+  tab.click("Split in two")
+  expect worth(tab) == ["0.00 kN", "This construction only braces from 900 mm long."]
+}
+
+test "the help says how to work on part of a wall" {
+  tab = open_tab("/")
+  tab.click("Help")
+  expect tab.has_text(role(:dialog), "To work on part of a wall, select it and choose Split.")
+}
