@@ -21,6 +21,8 @@ text { font-size: 15px; dominant-baseline: central; fill: var(--muted-foreground
 .wall[role="button"]:hover .halo { stroke: color-mix(in srgb, currentColor 12%, transparent); }
 .wall[role="button"]:is([aria-pressed="true"], :focus-visible) .halo { stroke: color-mix(in srgb, currentColor 28%, transparent); }
 
+.join { fill: var(--card); stroke: var(--ink); stroke-width: 1.5; pointer-events: none; }
+
 .centers { pointer-events: none; }
 .zone { fill: var(--good); fill-opacity: 0.14; stroke: var(--good); stroke-dasharray: 4 3; }
 .offset { stroke: var(--good); stroke-width: 2.5; }

@@ -120,6 +120,25 @@ pub view WallMark(frame: Frame, wall: Wall, stage: Stage, ...g) {
   </g>
 }
 
+// The walls that begin just where another ends, as the second piece of a split wall does.
+fn joined_on(walls: [Wall]) -> List<Wall> {
+  ends = Set.of(walls.map(wall => (wall.place.axis, wall.place.line, wall.place.end())))
+  walls.filter(wall => ends.has((wall.place.axis, wall.place.line, Int(wall.place.start))))
+}
+
+// These go on top of a floor's walls, so that a wall that crosses a join doesn't hide it.
+pub view Joins(frame: Frame, walls: List<Wall>) {
+  for wall in joined_on(walls) {
+    at = frame.segment(wall.place)
+    <JoinMark transform="translate({at.x1} {at.y1}) rotate({if wall.place.axis == :x { 0 } else { 90 }})"/>
+  }
+}
+
+// The line is long enough to show on both sides of the center of stiffness.
+view JoinMark(...g) {
+  <g class="join" ...><line y1="-22" y2="22"/><rect x="-3" y="-10" width="6" height="20"/></g>
+}
+
 // Where one direction has far fewer walls than the other, the zone would run off the floor.
 fn zone_edges(weight_at: Int, radius: Int, side: Int) -> (Int, Int) {
   reach = radius * balance_limit / 1000
@@ -196,12 +215,14 @@ pub view Legend(stage: Stage, has_two_floors: Bool) {
         {look.label}
       </li>
     }
+    <li><svg viewBox="-14 -14 28 28" aria-hidden="true"><JoinMark/></svg>"Join"</li>
   </ul>
 }
 
 // A plan to look at and not to edit.
 pub view Plan(survey: Survey, level: Level, stage: Stage) {
   live own = Frame(survey.house, level)
+  live walls = survey.walls_on(level, stage)
 
   <svg
     class="plan"
@@ -210,9 +231,8 @@ pub view Plan(survey: Survey, level: Level, stage: Stage) {
     aria-label="{words.floor(level)} {stage.name} the work"
   >
     <Floor house={survey.house} level={level}/>
-    for wall in survey.walls_on(level, stage) {
-      <WallMark frame={@own} wall={wall} stage={stage}/>
-    }
+    for wall in @walls { <WallMark frame={@own} wall={wall} stage={stage}/> }
+    <Joins frame={@own} walls={@walls}/>
     <Centers frame={@own} survey={survey} level={level} stage={stage}/>
   </svg>
 }

@@ -31,9 +31,11 @@ pub view Editor(takes_touch: Bool) {
       for wall in @walls {
         <drawing.WallMark frame={dragging.floor} wall={wall} stage={workspace.stage}/>
       }
+      <drawing.Joins frame={dragging.floor} walls={@walls}/>
     } else {
       <shake.Shaken survey={@survey}>
         for wall in @walls { <WallButton wall={wall}/> }
+        <drawing.Joins frame={dragging.floor} walls={@walls}/>
       </shake.Shaken>
     }
     <drawing.Centers
