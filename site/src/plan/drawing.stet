@@ -8,6 +8,7 @@ import ../rules/wall { Axis, Level, Stage, Wall }
 import ../words
 import ./contour
 import ./frame { Frame }
+import ./names { Label }
 
 // What lies under the walls: the floor, its grid and rulers, and the other floor's outline.
 pub view Floor(house: House, level: Level) {
@@ -28,14 +29,7 @@ pub view Floor(house: House, level: Level) {
     }
   </g>
   for i, cut in @own.outline.cut_outs key i {
-    <text
-      class="cut-out"
-      x={@own.x(cut.x + cut.width / 2)}
-      y={@own.y(cut.y + cut.depth / 2)}
-      text-anchor="middle"
-    >
-      {words.cut_out_name(i)}
-    </text>
+    <Name label={names.of_cut_out(@own, i, cut)} class="cut-out"/>
   }
   if house.has(:upper) {
     <Shape
@@ -75,6 +69,10 @@ pub view Shape(frame: Frame, ...polygon) {
   <polygon points={points.join(" ")} .../>
 }
 
+view Name(label: Label, ...text) {
+  <text x={label.x} y={label.y} text-anchor={label.anchor.name} ...>{label.text}</text>
+}
+
 pub table Look | label: Str {
   kept         | "Existing"
   unseen       | "Not inspected"
@@ -99,24 +97,12 @@ pub fn look_of(wall: Wall, stage: Stage) -> Look {
 // A wall is drawn thicker the more strength it has in each meter.
 pub view WallMark(frame: Frame, wall: Wall, stage: Stage, ...g) {
   at = frame.segment(wall.place)
-  (x, y) = at.middle()
   thickness = 4 + Int(wall.strength(stage)) / wall.place.length
-  is_past_middle = wall.place.line * 2 > frame.outline.across(wall.place.axis)
 
   <g class="wall" data-wall={wall.number} data-look={look_of(wall, stage)} ...>
     <line class="halo" x1={at.x1} y1={at.y1} x2={at.x2} y2={at.y2}/>
     <line class="body" x1={at.x1} y1={at.y1} x2={at.x2} y2={at.y2} stroke-width={thickness}/>
-    // The name goes on the inner side of a north–south wall, clear of the ruler.
-    match (wall.place.axis, is_past_middle) {
-      (:x, true) => <text x={x} y={y - 19.0} text-anchor="middle">
-        {words.wall_name(wall.number)}
-      </text>
-      (:x, false) => <text x={x} y={y + 20.0} text-anchor="middle">
-        {words.wall_name(wall.number)}
-      </text>
-      (:y, true) => <text x={x - 13.0} y={y} text-anchor="end">{words.wall_name(wall.number)}</text>
-      (:y, false) => <text x={x + 13.0} y={y}>{words.wall_name(wall.number)}</text>
-    }
+    <Name label={names.of_wall(frame, wall)}/>
   </g>
 }
 

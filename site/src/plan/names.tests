@@ -1,0 +1,71 @@
+import test_tabs { BrowserTab, css }
+import ../helpers { cut, open_with, sound_house, sound_house_less, sound_plywood, split }
+import ../rules/house { House }
+import ../rules/shape { Outline }
+import ../rules/survey { Survey }
+import ../rules/wall { Axis, Place }
+
+fn wall_at(axis: Axis, line: Int, start: Int, length: Int) -> Place {
+  Place { level: :ground, axis, line, start, length }
+}
+
+// No name overlaps another, on any plan that's showing.
+fn expect_names_apart(tab: BrowserTab, count: Int) {
+  boxes = tab.bounding_boxes(css(".plan :is(.wall text, .cut-out)"))
+  expect boxes.size == count * tab.count(css(".plan"))
+  for i, a in boxes {
+    for b in boxes[..i] { expect not a.overlaps(b) }
+  }
+}
+
+fn expect_names_apart_everywhere(tab: BrowserTab, count: Int) {
+  for step in ["House", "Proposal", "Report"] {
+    tab.click(step)
+    expect_names_apart(tab, count)
+  }
+
+  tab.set_printing(true)
+  expect_names_apart(tab, count)
+  tab.set_printing(false)
+  tab.click("As found")
+}
+
+test "a shallow recess's name is clear of the wall along it, and of its pieces" with test_tabs {
+  var survey = sound_house_less([cut(1820, 910, 3640, 6370)])
+  _ = survey.add_wall(wall_at(:x, 6370, 3640, 1820), :existing(sound_plywood, :keep))
+  tab = open_with(survey)
+  tab.resize(each(390, 1280), 800)
+  expect_names_apart_everywhere(tab, 6)
+  split(tab, 5, "910")
+  expect_names_apart_everywhere(tab, 7)
+}
+
+test "so is the shallowest recess's, on each side of a small house or the largest" with test_tabs {
+  side = each(7280, 30_000)
+  (near, far) = (side / 2 - 910, side - 455)
+  cut_outs: List<CutOut> = [
+    cut(1820, 455, near, 0),
+    cut(1820, 455, near, far),
+    cut(455, 1820, 0, near),
+    cut(455, 1820, far, near),
+  ]
+  var survey = Survey(House { ground: Outline { width: side, depth: side, cut_outs } })
+  for axis in Axis.all {
+    for line in [455, far] {
+      _ = survey.add_wall(wall_at(axis, line, near, 1820), :existing(sound_plywood, :keep))
+    }
+  }
+
+  expect_names_apart_everywhere(open_with(survey), 8)
+}
+
+test "a name stays on its usual side unless a cut-out's name is in its way" {
+  (depth, y) = each((2730, 190.0), (910, 115.0))
+  frame = Frame(sound_house_less([cut(1820, depth, 3640, 7280 - depth)]).house, :ground)
+  along = Wall { ..sound_house().walls[0], place: wall_at(:x, 7280 - depth, 3640, 1820) }
+  expect of_wall(frame, along).y == y
+
+  labels = sound_house().walls.map(wall => of_wall(frame, wall))
+  expect labels.map(it => "{it.text} {it.x},{it.y} {it.anchor.name}")
+    == ["W1 180.5,514 middle", "W2 180.5,19 middle", "W3 108,408.5 start", "W4 652,408.5 end"]
+}
