@@ -7,7 +7,7 @@ import ../rules/survey { Survey }
 import ../rules/wall { Axis, Level, Stage, Wall }
 import ../words
 import ./contour
-import ./frame { Frame }
+import ./frame { Frame, Spot }
 import ./names { Label }
 
 // What lies under the walls: the floor, its grid and rulers, and the other floor's outline.
@@ -120,9 +120,16 @@ pub view Joins(frame: Frame, walls: List<Wall>) {
   }
 }
 
-// The line is long enough to show on both sides of the center of stiffness.
-view JoinMark(...g) {
-  <g class="join" ...><line y1="-22" y2="22"/><rect x="-3" y="-10" width="6" height="20"/></g>
+view JoinMark(...rect) {<rect class="join" x="-3" y="-11" width="6" height="22" .../>}
+
+// The walls that run under a diamond that's drawn at `spot`.
+fn walls_near(frame: Frame, walls: [Wall], spot: Spot) -> List<Wall> {
+  reach = frame.length(17.0)
+  walls.filter(wall => {
+    (at, along) = (wall.place, spot.along(wall.place.axis))
+    (at.line - spot.along(at.axis.other())).abs() <= reach
+      and at.start - reach <= along <= at.end() + reach
+  })
 }
 
 // Where one direction has far fewer walls than the other, the zone would run off the floor.
@@ -158,6 +165,14 @@ pub view Centers(frame: Frame, survey: Survey, level: Level, stage: Stage) {
       />
       <line class="offset" x1={x} y1={y} x2={frame.x(east.at)} y2={frame.y(north.at)}/>
       <StiffnessMark transform="translate({frame.x(east.at)} {frame.y(north.at)})"/>
+      // The diamond would hide a join that's under it, so that one is drawn again.
+      <Joins
+        frame={frame}
+        walls={walls_near(frame, survey.walls_on(level, stage), Spot {
+          east: east.at,
+          north: north.at,
+        })}
+      />
     }
     <WeightMark transform="translate({x} {y})"/>
   </g>
@@ -201,7 +216,7 @@ pub view Legend(stage: Stage, has_two_floors: Bool) {
         {look.label}
       </li>
     }
-    <li><svg viewBox="-14 -14 28 28" aria-hidden="true"><JoinMark/></svg>"Join"</li>
+    <li><svg viewBox="-12 -12 24 24" aria-hidden="true"><JoinMark/></svg>"Join"</li>
   </ul>
 }
 

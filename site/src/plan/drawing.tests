@@ -44,13 +44,11 @@ test "a join shows only while both of its walls do, and they still meet" {
   expect join(tab) == end_of_w2
 }
 
-test "a join under the center of stiffness shows on both sides of it" {
+test "a join under the center of stiffness is drawn over it, and under the center of weight" {
   var survey = sound_house()
   place = Place { level: :ground, axis: :y, line: 4550, start: 0, length: 7280 }
   _ = survey.split_wall(survey.add_wall(place, :existing(sound_plywood, :keep)), 3640)
   tab = open_with(survey)
-  (mark, diamond) =
-    (tab.bounding_box(css(".plan .join")), tab.bounding_box(css(".plan .stiffness")))
-  expect mark.overlaps(diamond)
-  expect mark.x < diamond.x - 2.0 and mark.x + mark.width > diamond.x + diamond.width + 2.0
+  expect tab.attribute(css(".plan .stiffness ~ .join:has(~ .weight)"), "transform")
+    == "translate(380 266) rotate(90)"
 }

@@ -38,6 +38,8 @@ test "a shallow recess's name is clear of the wall along it, and of its pieces" 
   expect_names_apart_everywhere(tab, 6)
   split(tab, 5, "910")
   expect_names_apart_everywhere(tab, 7)
+  join = tab.bounding_box(css(".plan .join"))
+  expect not tab.bounding_boxes(css(".plan text")).any(name => name.overlaps(join))
 }
 
 test "so is the shallowest recess's, on each side of a small house or the largest" with test_tabs {
