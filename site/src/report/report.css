@@ -27,6 +27,13 @@ figure :global(.plan text) { font-size: 18px; }
 
 @media screen {
   .paper { padding: clamp(1rem, 3.5vw, 2.75rem); border: 1px solid var(--border); border-radius: var(--radius); background: var(--card); }
+
+  /* The schedule is set nearly as tightly as in print. Where that isn't enough, it scrolls. */
+  .long :global(table :is(th, td)) { font-size: 0.76rem; }
+  .long :global(table tr > :not(:first-child)) { padding-inline-start: 0.3rem; }
+  .long :global(table tr > :not(:last-child)) { padding-inline-end: 0.3rem; }
+  .long :global(th), .long :global(th *) { white-space: normal; }
+  .long :global(td.wraps) { min-width: 9.75rem; }
 }
 
 @media screen and (max-width: 760px) {

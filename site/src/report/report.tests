@@ -260,6 +260,20 @@ test "the address and the notes reach the engineer" {
   expect tab.texts(css(".remarks .notes")) == ["The sill under W9 is soft."]
 }
 
+test "no row of the example's schedule takes over two lines, and at 900 pixels it needn't scroll" {
+  tab = open_report()
+  width = each(390, 900, 1024, 1280)
+  tab.resize(width, 800)
+
+  // W6's row has one line. A third would more than double that height.
+  heights = tab.bounding_boxes(css(".long tbody tr")).map(row => row.height)
+  expect heights.size == 24 and heights.all(height => height < 2.0 * heights[5])
+  if width is 900 | 1280 {
+    (sheet, last) = (tab.bounding_box(css(".paper")), tab.bounding_box(css(".long th:last-child")))
+    expect last.x + last.width < sheet.x + sheet.width - 20.0
+  }
+}
+
 test "every word of the report is printed" {
   tab = open_report()
   on_screen = tab.texts(css(".paper"))
