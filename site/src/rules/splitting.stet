@@ -1,5 +1,6 @@
 // What a split does to a wall's worth. Each piece is judged by its own length.
 import ./coefficients { Construction }
+import ./survey { are_pieces_of }
 import ./wall { Stage, Wall, shortest_wall }
 
 // A construction that counts in the whole wall, as found or after the work, and wouldn't in one of
@@ -12,4 +13,17 @@ pub fn lost_construction(wall: Wall, first_length: Int) -> Construction? {
     .filter_map(stage => wall.build(stage)?.construction)
     .filter(construction => shorter < construction.shortest <= length)
     .max_by(construction => construction.shortest)
+}
+
+// No split makes a wall stronger or stiffer. One that isn't warned of costs it no more than the
+// rounding, which is a newton, and one kN/rad.
+pub proof fn the_pieces_are_worth_the_whole(whole: Wall, first: Wall, second: Wall, stage: Stage) {
+  require are_pieces_of(whole, first, second)
+
+  spec lost_strength = whole.strength(stage) - first.strength(stage) - second.strength(stage)
+  spec lost_stiffness = whole.stiffness(stage) - first.stiffness(stage) - second.stiffness(stage)
+  claim lost_strength >= 0 and lost_stiffness >= 0
+  claim if lost_construction(whole, first.place.length) is none {
+    lost_strength <= 1 and lost_stiffness <= 1
+  }
 }

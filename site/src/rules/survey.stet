@@ -166,8 +166,43 @@ pub fn Survey.change_wall(edit self, changed: Wall) {
   @walls[index] = changed
 }
 
+// Whether the two are just like the whole, and run from its start to its end with no gap or
+// overlap.
+pub spec fn are_pieces_of(whole: Wall, first: Wall, second: Wall) -> Bool {
+  (at, a, b) = (whole.place, first.place, second.place)
+  first.origin == whole.origin
+    and second.origin == whole.origin
+    and (a.level, a.axis, a.line) == (at.level, at.axis, at.line)
+    and (b.level, b.axis, b.line) == (at.level, at.axis, at.line)
+    and a.start == at.start
+    and b.start == a.start + a.length
+    and b.start + b.length == at.start + at.length
+}
+
 // The west or south piece keeps the wall's number. Returns the number of the other.
 pub fn Survey.split_wall(edit self, number: WallNumber, first_length: Int) -> WallNumber {
+  spec leaves_two_walls = any wall in old @walls {
+    wall.number == number and 100 <= first_length <= wall.place.length - 100
+  }
+
+  claim succeeds == (leaves_two_walls and old @walls.size < 400)
+  claim if fails { identical(self, old self) }
+  claim @house == old @house
+  claim if succeeds { @walls.size == old @walls.size + 1 }
+  claim if succeeds {
+    every i, wall in old @walls {
+      if wall.number == number {
+        (first, second) = (@walls[i], @walls[@walls.size - 1])
+        first.number == number
+          and first.place.length == first_length
+          and second.number == result
+          and are_pieces_of(wall, first, second)
+      } else {
+        @walls[i] == wall
+      }
+    }
+  }
+
   index = @index_of(number)
   whole = copy @walls[index]
   place = whole.place
@@ -175,12 +210,12 @@ pub fn Survey.split_wall(edit self, number: WallNumber, first_length: Int) -> Wa
   if longest_first < shortest_wall { fail Refusal.too_short_to_split }
   if first_length < shortest_wall { fail Refusal.short_first_piece }
   if first_length > longest_first { fail Refusal.short_second_piece(longest_first) }
-  second = @unused_number()
+  second_number = @unused_number()
 
   rest = Place { ..place, start: place.start + first_length, length: place.length - first_length }
   @walls[index].place.length = first_length
-  @walls.push(Wall { number: second, place: rest, origin: whole.origin })
-  second
+  @walls.push(Wall { number: second_number, place: rest, origin: whole.origin })
+  second_number
 }
 
 // Takes a wall off the survey, as if it had never been entered. Demolishing one is a kind of Work.

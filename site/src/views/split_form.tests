@@ -4,7 +4,6 @@ import ../helpers {
   card, enter, headline, open_with, overbraced_house, problems, reasons, rows, select_wall,
   sound_house, sound_plywood, split, worth,
 }
-import ../rules/survey { Survey }
 import ../rules/wall { Place }
 
 with test_tabs
