@@ -4,6 +4,8 @@ A web page for planning the earthquake retrofit of a wooden house. It totals the
 
 **The coefficients are samples.** The report is for an engineer to review, and isn't a certified diagnosis. Stet's pages are experimental, and this one has been tried only in Chromium.
 
+**An open question for the owner:** should a split be refused if it leaves a piece that's too short to count? For now it's allowed with a warning, since the same pieces can be entered by hand. But such a piece has no stiffness, so the verdict can change though the wall hasn't. A new plywood wall of 1,820 mm that makes a house "Stronger, but lopsided" can let it pass once it's split into 1,300 and 520.
+
 ## Using it
 
 It opens on an example whose proposal makes the classic mistake. Choose **New survey** to start your own.
@@ -96,6 +98,9 @@ These are proved too.
 - **No survey makes those figures, the verdict or the flag overflow,** or stop with an error.
 - **No work on a wall changes what it was worth as found.**
 - **A new wall is accepted exactly when it's on a floor that the house has,** overlaps no other, and there are fewer than 400.
+- **A split's two pieces together cover exactly the stretch that the wall did, and no other wall changes.** The first has the wall's number and the length that was asked for. Both have its floor, direction, line, findings, and work or design. Which free number the second takes is only tested.
+- **A split is made exactly when it leaves two pieces of at least 100 mm, and there are fewer than 400 walls.** A refused split leaves the survey as it was. Its reason, and that it leaves nothing to undo, are only tested.
+- **No split makes a wall stronger or stiffer,** as found or after the work. Unless the form is given a warning to show, the pieces fall short of the whole by at most 1 N and 1 kN/rad, which is the rounding. That it gives no needless warning is only tested.
 - **A suggestion strengthens one wall, and leaves its place and its findings alone.** It gives the figures that it promises, and takes no floor over the balance limit or further over it, since each is tried out before it's offered. This proof covers only a search that finishes.
 
 The proofs stop at the values that a view is given, and say nothing of what it draws. They also take the coefficients as they stand, and know only that each construction's stiffness is from a seventh to a fifth of its strength.
@@ -112,6 +117,7 @@ A survey that's read from a file or from the browser is refused if two of its wa
 - That a suggestion is found at all. On generated houses, there's one whenever strengthening a single wall would make a weak or lopsided house pass. The search looks only one wall ahead, so it may not find the cheapest plan, or any.
 - That the page shows what the rules find. The verdicts, reasons, caveats, flag, gauges, plans and the report's results are read back on thirty random houses, on one with a new wall on each side of each floor in turn, and on one with two short walls that meet on each floor and direction in turn. What the page says of walls in doubt is read back on examples. The colors are checked in the style sheets, and not on the screen.
 - That a plan's outline and grid are the floor's true shape, on generated floors. Each plan, and the report's list of cut-outs and areas, is read back on a house with two L-shaped floors.
+- That every plan marks a join, and that a recess's name is clear of the name of the wall along it, on examples. That the example's wall schedule takes at most two lines a row in the report, at four widths of window.
 - That whatever the page saves to a file opens again, on generated floors, roofs and sites, and on the example's walls. That a file with an unknown name is refused, with each name of two surveys misspelled in turn.
 - That the forms and drags pass on what was entered, and undo, files, two tabs at once and the layout on a phone. Printing is tested only as far as what's shown and hidden, and its page breaks aren't.
 
@@ -125,6 +131,8 @@ To see whether the tests and proofs still notice mistakes, run `slow/plant_mista
 - A cut-out is changed by typing, and can't be moved or stretched by a drag. A drag snaps to 455 mm, or to an edge of the floor.
 - Parallel walls whose lines are less than 105 mm apart are taken to be in the same place. To replace part of a wall, split it into pieces that are each long enough to count.
 - Short walls aren't joined, so each is judged by its own length. One that's inspected and meets no other short wall counts for nothing, and raises no doubt. The same is true of an inspected brace of 600 to 899 mm, even if it meets another.
+- No command joins two walls. Once a split can't be undone, delete one piece and lengthen the other. Each piece's stiffness is rounded down, so a split can move a balance slightly, as from 0.000 to 0.001.
+- A wall's name crosses to the wall's other side if a cut-out's name is in its way. Walls' names don't avoid each other, so those of very short pieces, or of a crowded plan, can overlap.
 - A new wall is refused where one is demolished. So a replacement has the old wall's length, and any extension is a second wall, which may be too short to count.
 - Suggestions try cross walls too, and offer one if it would bring the floor's other direction within both limits.
 - A file may leave out the cut-outs, the upper floor and the new roof. In the browser's own storage, a name that the page doesn't know is skipped, and a missing roof, zone or soil gets its default.

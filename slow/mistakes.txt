@@ -344,3 +344,27 @@ report/tables.stet: the report lists only a floor's first three cut-outs
 state/document.stet: a misspelled cut-out is skipped in a file
 - json.decode_strict<Document>(text)
 + json.decode_strict<Document>(text, ignores_unknown_names: true)
+
+rules/survey.stet: a split's second piece starts a millimeter late on a long wall
+- start: place.start + first_length, length: place.length - first_length
++ start: place.start + first_length + place.length / 20_000, length: place.length - first_length - place.length / 20_000
+
+rules/survey.stet: a split that's refused for want of a number shortens the wall
+- second_number = @unused_number()
++ @walls[index].place.length = first_length\n  second_number = @unused_number()
+
+rules/splitting.stet: a split warns only of a short first piece
+- min(first_length, length - first_length)
++ first_length
+
+views/split_form.stet: a split offers half rounded up
+- wall.place.length / 2
++ (wall.place.length + 1) / 2
+
+plan/drawing.stet: the report's plans don't show a split
+- <Joins frame={@own} walls={@walls}/>
++ <Joins frame={@own} walls={@walls.filter(wall => wall.has_work())}/>
+
+plan/names.stet: a split wall's names stay beside a recess's
+- room(frame, other) > room(frame, usual)
++ wall.place.length > 910 and room(frame, other) > room(frame, usual)

@@ -257,3 +257,15 @@ test "the help says how to work on part of a wall" {
   tab.click("Help")
   expect tab.has_text(role(:dialog), "To work on part of a wall, select it and choose Split.")
 }
+
+// This is the README's open question.
+test "a split that changes the verdict by leaving a short piece is warned of" {
+  tab = open_with(overbraced_house())
+  select_wall(tab, 5)
+  tab.click("Split")
+  tab.type("First piece", "1300")
+  expect tab.has_text(css("dialog .doubt"), "Plywood only braces from 600 mm long")
+  expect headline(tab) == "Stronger, but lopsided"
+  tab.click("Split in two")
+  expect headline(tab) == passes
+}
