@@ -71,3 +71,9 @@ test "a name stays on its usual side unless a cut-out's name is in its way" {
   expect labels.map(it => "{it.text} {it.x},{it.y} {it.anchor.name}")
     == ["W1 180.5,514 middle", "W2 180.5,19 middle", "W3 108,408.5 start", "W4 652,408.5 end"]
 }
+
+test "a name that would only just clear a cut-out's crosses its wall too" {
+  frame = Frame(sound_house_less([cut(1820, 910, 3640, 6370)]).house, :ground)
+  piece = Wall { ..sound_house().walls[0], place: wall_at(:x, 6370, each(3640, 4550), 910) }
+  expect of_wall(frame, piece).y == 115.0
+}
