@@ -77,33 +77,37 @@ On that wall's own floor and direction, a row of the report says "Unconfirmed" i
 
 ### Proved
 
-Most of the claims are in [site/src/rules](site/src/rules), and those about wording and tone are beside the views. First come the brief's four rules.
+Most of the claims are in [site/src/rules](site/src/rules), and those about wording and tone are beside the views. Three limits apply to all of them:
+
+- The proofs cover the calculations. That the page hands them what you entered, and shows their answers in the right places, is only tested.
+- The balance comes from the walls that count. A wall that's too short to count has no stiffness, and isn't always [in doubt](#walls-in-doubt). So a lopsided house can pass once a wall is split, or entered, in pieces.
+- The coefficients are taken as they stand. The proofs check only that each construction's stiffness is from a seventh to a fifth of its strength.
+
+First come the brief's four rules.
 
 - **A wall contributes only on its own floor and along its own direction.** Each total of strength and stiffness is the sum over exactly those walls. As in any eccentricity check, the same floor's walls in the other direction do help to resist a twist.
 - **Uninspected walls receive no assumed strength,** and no stiffness. A wall is uninspected until its construction, joints and decay have all been recorded. Repairing one earns nothing, and replacing it earns the new wall's strength. A house never passes if a floor has only uninspected walls in some direction. The list of uninspected walls, from which the warnings are written, has all of them on both floors.
-- **A proposal that adds strength but exceeds the balance limit is always flagged.** The verdict is "Stronger, but lopsided" exactly when some floor and direction gains strength and some floor and direction, not always the same, is over 0.150. The masthead's flag is then given that verdict, whatever kind of work it was. Doubt never hides it. A house passes exactly when every floor and direction is balanced and meets its demand, and no wall is in doubt. No other verdict has the tone of a pass.
+- **A proposal that adds strength but exceeds the balance limit is always flagged.** The verdict is "Stronger, but lopsided" exactly when some floor and direction gains strength and some floor and direction, not always the same, is over 0.150. The flag at the top of the page has that verdict too, whatever kind of work it was, and doubt never hides it. A house passes exactly when every floor and direction is balanced and meets its demand, and no wall is in doubt. No other verdict is styled as a pass.
 - **Every replaced wall is counted once.** Replacing a wall takes the old one out of the total and puts the new one in. No survey has two walls on the same stretch, so a new wall can't be drawn over an old one either.
 
 These are proved too.
 
-- **No house passes while it has a wall in doubt.** If nothing else is wrong, it's "Balance unconfirmed", in the tone of a caution. The walls that are taken to be in doubt are exactly those of the rule above, and none has any strength or stiffness.
-- **Nor does that wall's floor and direction pass.** A row of the report says "Passes" exactly when its score is at least 1.00, its balance is at most 0.150, and it has no wall in doubt of its own. If only the last is lacking, it says "Unconfirmed". Likewise, the gauge and the plan are told that a balance passes exactly when it's within the limit and has no such wall.
-- **Every part of a floor is weighed exactly once, and nothing that's cut out is weighed at all.** A floor's area is the count of the square millimeters that are in its rectangle and in no cut-out, and its moment is the sum of theirs. The weights and the center of weight come from those two.
+- **No house passes while it has a wall in doubt.** If nothing else is wrong, it's "Balance unconfirmed", styled as a caution. The walls that are taken to be in doubt are exactly those of the rule above, and none has any strength or stiffness.
+- **Nor does that wall's floor and direction pass.** A row of the report says "Passes" exactly when its score is at least 1.00, its balance is at most 0.150, and it has no wall in doubt of its own. If only the last is lacking, it says "Unconfirmed". Likewise, a balance passes exactly when it's within the limit and has no such wall.
+- **Every part of a floor is weighed exactly once, and nothing that's cut out is weighed at all.** A floor's area and its center come from just the square millimeters that are in its rectangle and in no cut-out.
 - **No wall, and no part of the upper floor, stands where there's no floor.** Every millimeter of a wall has floor on at least one side, and every square millimeter of the upper floor has ground floor under it. Nothing that meets those conditions is refused as being off its floor or overhanging.
 - **A house is accepted exactly when its cut-outs keep the rules above,** nothing overhangs, and every wall is still on its floor. Which rule a refusal names is only tested. What a resize does to one cut-out is proved, and that the form does it to each is only tested.
 - **A house without cut-outs has just the weights and centers of weight that it had before there were any.** The other figures and the verdict take nothing else from a floor's shape.
-- **The center of stiffness is the mean of the walls' lines, weighted by their stiffness,** to the nearest millimeter. The elastic radius follows its formula: its square is rounded down to a whole number, and the root of that to the nearest millimeter.
-- **The figures follow the method above:** a wall's strength and stiffness, whether it's kept, repaired, replaced, demolished or new; a floor's weight and demand; its center of weight, to the nearest millimeter but for [one case](#limits-and-what-the-brief-left-open); the score; and the share that's credited. That share is 100% exactly when the floor is balanced, and is never under 50%.
-- **The balance is the exact value of a whole-number formula, rounded up.** In that formula, the stiffness against twisting is the textbook's sum of each wall's stiffness times its distance squared.
+- **The center of stiffness is the mean of the walls' lines, weighted by their stiffness,** to the nearest millimeter. The elastic radius follows its formula, to within a millimeter.
+- **The figures follow the method above:** a wall's strength and stiffness, whether it's kept, repaired, replaced, demolished or new; a floor's weight and demand; its center of weight, to the nearest millimeter, or to [about a millimeter](#limits-and-what-the-brief-left-open) under the upper floor of a house without cut-outs; the score; and the share that's credited. That share is 100% exactly when the floor is balanced, and is never under 50%.
+- **The balance is worked out exactly from the walls' stiffness and the center of weight, and then rounded up.** Its stiffness against twisting is the textbook's: the sum of each wall's stiffness times its distance squared. That the rest of its formula is the textbook's is only tested.
 - **No survey makes those figures, the verdict or the flag overflow,** or stop with an error.
-- **No work on a wall changes what it was worth as found.**
+- **Repairing, replacing or demolishing a wall never changes what it was worth as found,** and a new wall is worth nothing as found. A split can change it, even from Proposal.
 - **A new wall is accepted exactly when it's on a floor that the house has,** overlaps no other, and there are fewer than 400.
 - **A split's two pieces together cover exactly the stretch that the wall did, and no other wall changes.** The first has the wall's number and the length that was asked for. Both have its floor, direction, line, findings, and work or design. Which free number the second takes is only tested.
 - **A split is made exactly when it leaves two pieces of at least 100 mm, and there are fewer than 400 walls.** A refused split leaves the survey as it was. Its reason, and that it leaves nothing to undo, are only tested.
-- **No split makes a wall stronger or stiffer,** as found or after the work. Unless the form is given a warning to show, the pieces fall short of the whole by at most 1 N and 1 kN/rad, which is the rounding. That it gives no needless warning is only tested.
-- **A suggestion strengthens one wall, and leaves its place and its findings alone.** It gives the figures that it promises, and takes no floor over the balance limit or further over it, since each is tried out before it's offered. This proof covers only a search that finishes.
-
-The proofs stop at the values that a view is given, and say nothing of what it draws. They also take the coefficients as they stand, and know only that each construction's stiffness is from a seventh to a fifth of its strength.
+- **No split makes a wall stronger or stiffer,** as found or after the work. Unless there's a warning, the pieces fall short of the whole by at most 1 N and 1 kN/rad, which is the rounding. That covers only what the wall is worth when it's split: an uninspected wall is worth nothing yet, so its pieces may fall well short once they're inspected. A split with no warning can still change the verdict. That no warning is needless is only tested.
+- **A suggestion strengthens one wall, and leaves its place and its findings alone.** It gives the figures that it promises, and takes no floor over the balance limit or further over it. That's checked on every call, by trying each one out before it's offered. It isn't proved that a suggestion brings the house nearer to a pass, or that the search ends without an error.
 
 ### Checked as the page runs
 
