@@ -2,10 +2,11 @@
 import json
 import random { Rng }
 import test_tabs { BrowserTab, css, open_tab }
+import ./rules/coefficients { Construction }
 import ./rules/house { House, Point, UpperFloor }
 import ./rules/shape { CutOut, Outline }
 import ./rules/survey { Survey }
-import ./rules/wall { Axis, Design, Finding, Origin, Place }
+import ./rules/wall { Axis, Design, Finding, Origin, Place, Work }
 import ./state/document { Details, Document }
 
 pub fn open_with(survey: Survey) -> BrowserTab {
@@ -30,6 +31,27 @@ pub fn sound_house() -> Survey {
   }
 
   survey
+}
+
+// The sound house with more walls, from W5 on.
+pub fn house_with(walls: [(Place, Origin)]) -> Survey {
+  var survey = sound_house()
+  for (place, origin) in walls { _ = survey.add_wall(place, origin) }
+  survey
+}
+
+pub fn north(start: Int, length: Int) -> Place {
+  Place { level: :ground, axis: :x, line: 7280, start, length }
+}
+
+pub const unseen = Origin.existing(Finding {}, :keep)
+pub const new_plywood = Origin.added(bolted(:plywood))
+
+pub fn bolted(construction: Construction) -> Design { Design { construction, joints: :hold_downs } }
+
+// An old wall that was found sound, with hold-down bolts.
+pub fn inspected(construction: Construction, work: Work = :keep) -> Origin {
+  :existing(Finding { ..sound_plywood, construction }, work)
 }
 
 // The arguments are in the ticket's order: the size, and then the position.
@@ -79,12 +101,7 @@ pub fn is_floor(outline: Outline, x: Int, y: Int) -> Bool {
 
 // The case that the brief is about. The only work is a new wall on the north side, which leaves the
 // house more than strong enough, and over the balance limit.
-pub fn overbraced_house() -> Survey {
-  var survey = sound_house()
-  place = Place { level: :ground, axis: :x, line: 7280, start: 2730, length: 1820 }
-  _ = survey.add_wall(place, Origin.added(Design { construction: :plywood, joints: :hold_downs }))
-  survey
-}
+pub fn overbraced_house() -> Survey { house_with([(north(2730, 1820), new_plywood)]) }
 
 pub fn headline(tab: BrowserTab) -> Text { tab.texts(css(".verdict h2")).join("|") }
 

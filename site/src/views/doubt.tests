@@ -1,24 +1,14 @@
 // Houses that have a wall in doubt. Each is the sound house with more walls, from W5 on.
 import test_tabs { BrowserTab, css }
-import ../helpers { headline, open_with, reasons, rows, select_wall, sound_house, sound_plywood }
+import ../helpers {
+  headline, house_with, new_plywood, north, open_with, reasons, rows, select_wall, sound_plywood,
+  unseen,
+}
 import ../rules/house { House }
 import ../rules/survey { Survey }
 import ../rules/wall { Design, Finding, Origin, Place }
 
 with test_tabs
-
-const unseen = Origin.existing(Finding {}, :keep)
-const new_plywood = Origin.added(Design { construction: :plywood, joints: :hold_downs })
-
-fn north(start: Int, length: Int) -> Place {
-  Place { level: :ground, axis: :x, line: 7280, start, length }
-}
-
-fn house_with(walls: [(Place, Origin)]) -> Survey {
-  var survey = sound_house()
-  for (place, origin) in walls { _ = survey.add_wall(place, origin) }
-  survey
-}
 
 fn flag(tab: BrowserTab) -> List<Text> { tab.texts(css(".flag")) }
 

@@ -1,10 +1,10 @@
 // The figures here are the owner's.
 import test_tabs { BrowserTab, css, open_tab, role }
 import ../helpers {
-  card, enter, headline, open_with, overbraced_house, problems, reasons, rows, select_wall,
-  sound_house, sound_plywood, split, worth,
+  bolted, card, enter, headline, house_with, inspected, new_plywood, north, unseen, open_with,
+  overbraced_house, problems, reasons, rows, select_wall, sound_house, sound_plywood, split, worth,
 }
-import ../rules/wall { Place }
+import ../rules/wall { Finding, Origin, Place }
 
 with test_tabs
 
@@ -268,4 +268,74 @@ test "a split that changes the verdict by leaving a short piece is warned of" {
   expect headline(tab) == "Stronger, but lopsided"
   tab.click("Split in two")
   expect headline(tab) == passes
+}
+
+const for_any_wall =
+  "Each piece has to be at least 600 mm, since a shorter wall counts for nothing."
+
+const for_a_brace = "Each piece has to be at least 900 mm, since the wall is a brace, as found or after the work, and a shorter brace counts for nothing."
+const for_the_unknown = "Each piece has to be at least 900 mm, since the wall's construction isn't recorded, and it may be a brace."
+
+fn expect_refusal(tab: BrowserTab, first_length: Str, reason: Str) {
+  split(tab, 5, first_length)
+  expect problems(tab).size == 1 and problems(tab)[0].contains(reason)
+  tab.click("Cancel")
+  expect tab.is_disabled("Undo") and names(tab) == "W1 W2 W3 W4 W5"
+}
+
+test "no split of a new wall clears the flag" {
+  brace = Origin.added(bolted(:cross_brace))
+  (origin, refused, reason, allowed, east_west) = each(
+    (new_plywood, ["599", "1221", "1365"], for_any_wall, ["600", "1220"], "1.44, 0.000 → 0.173"),
+    (brace, ["899", "921", "1365"], for_a_brace, ["900", "920"], "1.47, 0.000 → 0.189"),
+  )
+  tab = open_with(house_with([(north(2730, 1820), origin)]))
+  for first_length in refused { expect_refusal(tab, first_length, reason) }
+  for first_length in allowed {
+    split(tab, 5, first_length)
+    expect selected(tab) == ["W6"] and headline(tab) == "Stronger, but lopsided"
+    expect figures(tab, "ground-x") == "1.12 → {east_west}"
+    tab.click("Undo")
+  }
+}
+
+test "a wall that is, will be or may be a brace needs pieces of 900 mm" {
+  (origin, reason) = each(
+    (unseen, for_the_unknown),
+    (inspected(:mud, work: :replace(bolted(:single_brace))), for_a_brace),
+    (inspected(:single_brace, work: :replace(bolted(:plywood))), for_a_brace),
+  )
+  tab = open_with(house_with([(north(2730, 1820), origin)]))
+  tab.click("As found")
+  expect_refusal(tab, "1220", reason)
+  split(tab, 5, "910")
+  expect selected(tab) == ["W6"]
+}
+
+test "a wall that's split before its inspection is finished still leaves the house lopsided" {
+  half_seen = Origin.existing(Finding { ..sound_plywood, decay: none }, :keep)
+  tab = open_with(house_with([(north(2730, 1820), half_seen)]))
+  tab.click("As found")
+  expect_refusal(tab, "1300", for_any_wall)
+  split(tab, 5, "1220")
+  for number in [5, 6] {
+    select_wall(tab, number)
+    tab.type("Decay", "Sound")
+  }
+
+  expect headline(tab) == "Lopsided" and figures(tab, "ground-x") == "1.44, 0.173"
+}
+
+test "a wall that has no room for two pieces that count is too short to split" {
+  (length, origin, reason) = each(
+    (1700, Origin.added(bolted(:cross_brace)), for_a_brace),
+    (800, inspected(:single_brace), for_a_brace),
+    (1199, inspected(:plywood), for_any_wall),
+    (1199, unseen, for_the_unknown),
+  )
+  tab = open_with(house_with([(north(2730, length), origin)]))
+  expect_refusal(tab, "{length / 2}", "This wall is too short to split. {reason}")
+  if length == 1700 {
+    expect figures(tab, "ground-x") == "1.12 → 1.48, 0.000 → 0.179"
+  }
 }
