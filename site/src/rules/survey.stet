@@ -3,6 +3,7 @@
 import json { Json }
 import ./house { House }
 import ./shape { Flaw }
+import ./splitting
 import ./wall { Level, Origin, Place, Stage, Wall, WallNumber, most_walls, shortest_wall }
 
 // Parallel walls that are closer together than a post is wide would be in the same wall.
@@ -199,6 +200,15 @@ pub fn Survey.split_wall(edit self, number: WallNumber, first_length: Int) -> Wa
           and are_pieces_of(wall, first, second)
       } else {
         @walls[i] == wall
+      }
+    }
+  }
+
+  // A split that cost a wall some of its stiffness could hide a lopsided house.
+  claim if succeeds {
+    every i, wall in old @walls {
+      if wall.number == number {
+        splitting.are_worth(wall, @walls[i], @walls[@walls.size - 1])
       }
     }
   }
