@@ -4,8 +4,6 @@ A web page for planning the earthquake retrofit of a wooden house. It totals the
 
 **The coefficients are samples.** The report is for an engineer to review, and isn't a certified diagnosis. Stet's pages are experimental, and this one has been tried only in Chromium.
 
-**An open question for the owner:** should a split be refused if it leaves a piece that's too short to count? For now it's allowed with a warning, since the same pieces can be entered by hand. But such a piece has no stiffness, so the verdict can change though the wall hasn't. A new plywood wall of 1,820 mm that makes a house "Stronger, but lopsided" can let it pass once it's split into 1,300 and 520.
-
 ## Using it
 
 It opens on an example whose proposal makes the classic mistake. Choose **New survey** to start your own.
@@ -58,8 +56,8 @@ On As found or Proposal, select any wall, old or new, and choose **Split**. Type
 - The first piece keeps the wall's number. The second takes the number that a newly added wall would, and becomes the selected wall.
 - Both keep the wall's floor, direction and line, its findings, and its work or new design. From then on each is a wall like any other, so an old wall that's split on Proposal is split on As found too.
 - One Undo takes a split back.
-- A split is refused, saying why, if either piece would be under 100 mm, which is the shortest that any wall can be, or if there are already 400 walls. A refused split changes nothing.
-- Each piece is judged by its own length. The form warns if that would leave one too short to count, as found or after the work, but still lets you split there.
+- Each piece has to be at least 600 mm, so that it counts. That's 900 mm if the wall is a brace, as found or after the work, or if its construction as found isn't recorded. Any other split is refused, with the least length and the reason for it. A saved survey may still have shorter pieces.
+- A split is also refused if there are already 400 walls. A refused split changes nothing.
 - Every plan marks the join wherever one wall ends and the next begins on the same line.
 
 ### Walls in doubt
@@ -80,7 +78,7 @@ On that wall's own floor and direction, a row of the report says "Unconfirmed" i
 Most of the claims are in [site/src/rules](site/src/rules), and those about wording and tone are beside the views. Three limits apply to all of them:
 
 - The proofs cover the calculations. That the page hands them what you entered, and shows their answers in the right places, is only tested.
-- The balance comes from the walls that count. A wall that's too short to count has no stiffness, and isn't always [in doubt](#walls-in-doubt). So a lopsided house can pass once a wall is split, or entered, in pieces.
+- The balance comes from the walls that count. A wall that's too short to count has no stiffness, and isn't always [in doubt](#walls-in-doubt). So a lopsided house can pass if a wall is entered by hand in pieces.
 - The coefficients are taken as they stand. The proofs check only that each construction's stiffness is from a seventh to a fifth of its strength.
 
 First come the brief's four rules.
@@ -105,8 +103,8 @@ These are proved too.
 - **Repairing, replacing or demolishing a wall never changes what it was worth as found,** and a new wall is worth nothing as found. A split can change it, even from Proposal.
 - **A new wall is accepted exactly when it's on a floor that the house has,** overlaps no other, and there are fewer than 400.
 - **A split's two pieces together cover exactly the stretch that the wall did, and no other wall changes.** The first has the wall's number and the length that was asked for. Both have its floor, direction, line, findings, and work or design. Which free number the second takes is only tested.
-- **A split is made exactly when it leaves two pieces of at least 100 mm, and there are fewer than 400 walls.** A refused split leaves the survey as it was. Its reason, and that it leaves nothing to undo, are only tested.
-- **No split makes a wall stronger or stiffer,** as found or after the work. Unless there's a warning, the pieces fall short of the whole by at most 1 N and 1 kN/rad, which is the rounding. That covers only what the wall is worth when it's split: an uninspected wall is worth nothing yet, so its pieces may fall well short once they're inspected. A split with no warning can still change the verdict. That no warning is needless is only tested.
+- **A split is made exactly when it leaves two pieces of the least length [above](#splitting-a-wall), and there are fewer than 400 walls.** A refused split leaves the survey as it was. Its reason, and that it leaves nothing to undo, are only tested.
+- **No split costs a wall more than the rounding, or makes it stronger or stiffer.** The pieces fall short of the whole by at most 1 N and 1 kN/rad, as found and after the work. That's still so once its inspection is finished, whatever is found, if it's the same in both pieces.
 - **A suggestion strengthens one wall, and leaves its place and its findings alone.** It gives the figures that it promises, and takes no floor over the balance limit or further over it. That's checked on every call, by trying each one out before it's offered. It isn't proved that a suggestion brings the house nearer to a pass, or that the search ends without an error.
 
 ### Checked as the page runs
@@ -135,7 +133,8 @@ To see whether the tests and proofs still notice mistakes, run `slow/plant_mista
 - A cut-out is changed by typing, and can't be moved or stretched by a drag. A drag snaps to 455 mm, or to an edge of the floor.
 - Parallel walls whose lines are less than 105 mm apart are taken to be in the same place. To replace part of a wall, split it into pieces that are each long enough to count.
 - Short walls aren't joined, so each is judged by its own length. One that's inspected and meets no other short wall counts for nothing, and raises no doubt. The same is true of an inspected brace of 600 to 899 mm, even if it meets another.
-- No command joins two walls. Once a split can't be undone, delete one piece and lengthen the other. Each piece's stiffness is rounded down, so a split can move a balance slightly, as from 0.000 to 0.001.
+- No command joins two walls. Once a split can't be undone, delete one piece and lengthen the other.
+- Each piece's strength and stiffness are rounded down, so a split may move a last digit, even across a limit, as from 0.151 to 0.150.
 - A wall's name crosses to the wall's other side if a cut-out's name is in its way. Walls' names don't avoid each other, so those of very short pieces, or of a crowded plan, can overlap.
 - A new wall is refused where one is demolished. So a replacement has the old wall's length, and any extension is a second wall, which may be too short to count.
 - Suggestions try cross walls too, and offer one if it would bring the floor's other direction within both limits.

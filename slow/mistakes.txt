@@ -353,9 +353,9 @@ rules/survey.stet: a split that's refused for want of a number shortens the wall
 - second_number = @unused_number()
 + @walls[index].place.length = first_length\n  second_number = @unused_number()
 
-rules/splitting.stet: a split warns only of a short first piece
-- min(first_length, length - first_length)
-+ first_length
+rules/splitting.stet: a split may leave a short piece of a brace that's to be demolished
+- :existing(found, _) if is_brace(found.construction)
++ :existing(found, work) if work != :remove and is_brace(found.construction)
 
 views/split_form.stet: a split offers half rounded up
 - wall.place.length / 2

@@ -1,31 +1,37 @@
-// What a split does to a wall's worth. Each piece is judged by its own length.
+// How short a split may leave a piece. Each is judged by its own length, so both have to count.
 import ./coefficients { Construction }
 import ./survey { are_pieces_of }
-import ./wall { Build, Finding, Stage, Wall, shortest_wall }
+import ./wall { Build, Finding, Origin, Stage, Wall }
 
-// A construction that counts in the whole wall, as found or after the work, and wouldn't in one of
-// its pieces. Of two, it's the one that needs more length. A split that's refused loses none.
-pub fn lost_construction(wall: Wall, first_length: Int) -> Construction? {
-  length = wall.place.length
-  if not (shortest_wall <= first_length <= length - shortest_wall) { return none }
-  shorter = min(first_length, length - first_length)
-  Stage.all
-    .filter_map(stage => wall.build(stage)?.construction)
-    .filter(construction => shorter < construction.shortest <= length)
-    .max_by(construction => construction.shortest)
+// The least length of a piece, by the reason for it.
+pub table LeastPiece | length: u16 {
+  any_wall           | 600
+  brace              | 900
+  unrecorded         | 900
 }
 
-// No split makes a wall stronger or stiffer. One that isn't warned of costs it no more than the
-// rounding, which is a newton, and one kN/rad.
-pub proof fn the_pieces_are_worth_the_whole(whole: Wall, first: Wall, second: Wall, stage: Stage) {
-  require are_pieces_of(whole, first, second)
+fn is_brace(construction: Construction?) -> Bool {
+  construction == :single_brace or construction == :cross_brace
+}
 
-  spec lost_strength = whole.strength(stage) - first.strength(stage) - second.strength(stage)
-  spec lost_stiffness = whole.stiffness(stage) - first.stiffness(stage) - second.stiffness(stage)
-  claim lost_strength >= 0 and lost_stiffness >= 0
-  claim if lost_construction(whole, first.place.length) is none {
-    lost_strength <= 1 and lost_stiffness <= 1
+pub fn least_piece(origin: Origin) -> LeastPiece {
+  claim result.length == if needs_long_pieces(origin) { 900 } else { 600 }
+
+  match origin {
+    :added(design) | :existing(_, :replace(design)) if is_brace(design.construction) => :brace
+    :existing(found, _) if is_brace(found.construction) => :brace
+    :existing(found, _) if found.construction is none => :unrecorded
+    else => :any_wall
   }
+}
+
+// The owner's rule: the wall is a brace, as found or after the work, or may turn out to be one.
+pub spec fn needs_long_pieces(origin: Origin) -> Bool {
+  (origin is :existing(found, _)
+      and found.construction is none | some(:single_brace | :cross_brace))
+    or (origin is :existing(_, :replace(design))
+      and design.construction is :single_brace | :cross_brace)
+    or (origin is :added(new) and new.construction is :single_brace | :cross_brace)
 }
 
 // The wall once its inspection is finished, if the parts that weren't seen turn out like this.
@@ -58,5 +64,43 @@ pub spec fn are_worth(whole: Wall, first: Wall, second: Wall) -> Bool {
         stage,
       )
     }
+  }
+}
+
+proof fn pieces_that_count_add_up(whole: Wall, first: Wall, second: Wall, stage: Stage) {
+  require are_pieces_of(whole, first, second)
+  require if whole.build(stage) is some(build) {
+    min(first.place.length, second.place.length) >= build.construction.shortest
+  }
+
+  claim add_up(whole, first, second, stage)
+}
+
+pub proof fn long_pieces_are_worth_the_whole(whole: Wall, first: Wall, second: Wall) {
+  require are_pieces_of(whole, first, second)
+  require min(first.place.length, second.place.length) >= least_piece(whole.origin).length
+
+  claim are_worth(whole, first, second)
+
+  prove every stage: Stage { add_up(whole, first, second, stage) } by {
+    pieces_that_count_add_up(whole, first, second, stage)
+  }
+
+  prove every stage: Stage {
+    every rest: Build {
+      add_up(
+        once_inspected(whole, rest),
+        once_inspected(first, rest),
+        once_inspected(second, rest),
+        stage,
+      )
+    }
+  } by {
+    pieces_that_count_add_up(
+      once_inspected(whole, rest),
+      once_inspected(first, rest),
+      once_inspected(second, rest),
+      stage,
+    )
   }
 }

@@ -1,32 +1,19 @@
-import ./wall { Design, Finding, Origin, Place, Work }
+import ../helpers { bolted, inspected, new_plywood, unseen }
+import ./wall { Work }
 
-fn wall_of(length: Int, found: Construction?, work: Work) -> Wall {
-  Wall {
-    number: 1,
-    place: Place { level: :ground, axis: :x, line: 0, start: 0, length },
-    origin: :existing(Finding { construction: found, joints: :nails, decay: :sound }, work),
-  }
+test "a brace's pieces are long, whatever the work, and whatever else has been seen" {
+  brace = each(Construction.single_brace, Construction.cross_brace)
+  work = each(Work.keep, Work.repair, Work.remove, Work.replace(bolted(:plywood)))
+  expect least_piece(:existing(Finding { construction: brace }, work)) == :brace
+  expect least_piece(:added(bolted(brace))) == :brace
 }
 
-fn replace_with(construction: Construction) -> Work {
-  :replace(Design { construction, joints: :plates })
+test "a wall that's to become a brace is refused for that, since no inspection would change it" {
+  expect least_piece(:existing(Finding {}, :replace(bolted(:cross_brace)))) == :brace
 }
 
-test "a construction is lost if either piece is too short for it" {
-  brace = wall_of(1820, :single_brace, :keep)
-  expect lost_construction(brace, each(100, 899, 921, 1720)) == :single_brace
-  expect lost_construction(brace, each(900, 920, 99, 1721, Int.min_value())) is none
-}
-
-test "the old construction and the new both count, and the one that needs more is named" {
-  first_length = each(599, 899)
-  expect lost_construction(wall_of(1820, :cross_brace, replace_with(:plywood)), first_length)
-    == :cross_brace
-  expect lost_construction(wall_of(1820, :mud, replace_with(:cross_brace)), first_length)
-    == :cross_brace
-}
-
-test "a wall that counts for nothing has nothing to lose" {
-  expect lost_construction(wall_of(899, :single_brace, :keep), 450) is none
-  expect lost_construction(wall_of(1820, none, :keep), 450) is none
+test "only an unrecorded construction lengthens another wall's pieces" {
+  expect least_piece(each(unseen, Origin.existing(Finding {}, :remove))) == :unrecorded
+  half_seen = Origin.existing(Finding { construction: :mud }, :keep)
+  expect least_piece(each(half_seen, inspected(:lath), new_plywood)) == :any_wall
 }

@@ -3,8 +3,8 @@
 import json { Json }
 import ./house { House }
 import ./shape { Flaw }
-import ./splitting
-import ./wall { Level, Origin, Place, Stage, Wall, WallNumber, most_walls, shortest_wall }
+import ./splitting { LeastPiece }
+import ./wall { Level, Origin, Place, Stage, Wall, WallNumber, most_walls }
 
 // Parallel walls that are closer together than a post is wide would be in the same wall.
 pub const post_width = 105
@@ -62,9 +62,9 @@ pub type Refusal =
   | strands(WallNumber)
   | cuts_wall(WallNumber)
   | flawed(Level, Flaw)
-  | too_short_to_split
-  | short_first_piece
-  | short_second_piece(longest_first: Int)
+  | too_short_to_split(LeastPiece)
+  | short_first_piece(LeastPiece)
+  | short_second_piece(LeastPiece, longest_first: Int)
 
 fn check_floors(house: House) {
   claim fails == (house.has_flaw() or house.has_overhang())
@@ -183,7 +183,8 @@ pub spec fn are_pieces_of(whole: Wall, first: Wall, second: Wall) -> Bool {
 // The west or south piece keeps the wall's number. Returns the number of the other.
 pub fn Survey.split_wall(edit self, number: WallNumber, first_length: Int) -> WallNumber {
   spec leaves_two_walls = any wall in old @walls {
-    wall.number == number and 100 <= first_length <= wall.place.length - 100
+    shortest = if splitting.needs_long_pieces(wall.origin) { 900 } else { 600 }
+    wall.number == number and shortest <= first_length <= wall.place.length - shortest
   }
 
   claim succeeds == (leaves_two_walls and old @walls.size < 400)
@@ -216,15 +217,17 @@ pub fn Survey.split_wall(edit self, number: WallNumber, first_length: Int) -> Wa
   index = @index_of(number)
   whole = copy @walls[index]
   place = whole.place
-  longest_first = place.length - shortest_wall
-  if longest_first < shortest_wall { fail Refusal.too_short_to_split }
-  if first_length < shortest_wall { fail Refusal.short_first_piece }
-  if first_length > longest_first { fail Refusal.short_second_piece(longest_first) }
+  least = splitting.least_piece(whole.origin)
+  longest_first = place.length - least.length
+  if longest_first < least.length { fail Refusal.too_short_to_split(least) }
+  if first_length < least.length { fail Refusal.short_first_piece(least) }
+  if first_length > longest_first { fail Refusal.short_second_piece(least, longest_first) }
   second_number = @unused_number()
 
   rest = Place { ..place, start: place.start + first_length, length: place.length - first_length }
   @walls[index].place.length = first_length
   @walls.push(Wall { number: second_number, place: rest, origin: whole.origin })
+  proof splitting.long_pieces_are_worth_the_whole(whole, @walls[index], @walls[@walls.size - 1])
   second_number
 }
 

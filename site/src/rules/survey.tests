@@ -188,17 +188,27 @@ test "a split leaves two walls that differ only in number, start and length" (or
   ]
 }
 
-test "each piece has to be as long as the shortest wall" {
-  var survey = with_one_wall()
-  expect survey.split_wall(1, each(Int.min_value(), 0, 99)) fails :short_first_piece
-  expect survey.split_wall(1, each(1721, 1820, Int.max_value())) fails :short_second_piece(1720)
-  expect survey.split_wall(2, 910) fails :no_such_wall
-  expect survey == with_one_wall()
+test "each piece has to be long enough to count" {
+  (origin, least, shortest) =
+    each((new_wall, LeastPiece.any_wall, 600), (unseen, LeastPiece.unrecorded, 900))
+  var survey = Survey(two_floors)
+  _ = survey.add_wall(Place { ..south, start: 0, length: 5 * shortest - 1 }, origin)
+  whole = copy survey
+  longest = 4 * shortest - 1
+  for length in [Int.min_value(), 0, shortest - 1] {
+    expect survey.split_wall(1, length) fails :short_first_piece(least)
+  }
 
-  expect survey.split_wall(1, 1720) == 2
-  expect survey.split_wall(1, 200) == 3
-  expect survey.split_wall(3, 199) == 4
-  expect survey.split_wall(3, 100) fails :too_short_to_split
-  expect survey.split_wall(1, 100) == 5
-  expect survey.walls.map(wall => Int(wall.place.length)) == [100, 100, 199, 1321, 100]
+  for length in [longest + 1, 5 * shortest - 1, Int.max_value()] {
+    expect survey.split_wall(1, length) fails :short_second_piece(least, longest)
+  }
+
+  expect survey.split_wall(2, 910) fails :no_such_wall
+  expect survey == whole
+
+  expect survey.split_wall(1, longest) == 2
+  expect survey.split_wall(1, 2 * shortest) == 3
+  expect survey.split_wall(3, shortest) fails :too_short_to_split(least)
+  expect survey.split_wall(1, shortest) == 4
+  expect survey.walls.map(wall => wall.place.length - shortest) == [0, 0, shortest - 1, 0]
 }

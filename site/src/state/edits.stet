@@ -2,10 +2,9 @@
 import widgets/toasts
 import ../rules/house { House }
 import ../rules/shape { Flaw, most_cut_outs, narrowest_strip, shortest_cut }
+import ../rules/splitting { LeastPiece }
 import ../rules/survey { Refusal }
-import ../rules/wall {
-  Design, Finding, Origin, Place, Stage, Wall, WallNumber, most_walls, shortest_wall,
-}
+import ../rules/wall { Design, Finding, Origin, Place, Stage, Wall, WallNumber, most_walls }
 import ../words
 import ./document
 import ./workspace
@@ -70,10 +69,21 @@ pub fn explain(refusal: Refusal) -> Text {
       "That would leave {words.wall_name(number)} outside its floor. Move or delete it first."
     :cuts_wall(number) => "That would leave {words.wall_name(number)} where its floor is cut out. Move or delete it first."
     :flawed(level, flaw) => "{words.floor(level)}: {rule_against(flaw)}."
-    :too_short_to_split => "This wall is too short to split, since each piece has to be at least {words.millimeters(shortest_wall)}."
-    :short_first_piece => "The first piece has to be at least {words.millimeters(shortest_wall)}."
-    :short_second_piece(longest) => "That leaves no second piece of {words.millimeters(shortest_wall)} or more. The first can be up to {words.millimeters(longest)}."
+    :too_short_to_split(least) => "This wall is too short to split. {rule_for_pieces(least)}"
+    :short_first_piece(least) => "The first piece is too short. {rule_for_pieces(least)}"
+    :short_second_piece(least, longest) => "That leaves too short a second piece. {rule_for_pieces(least)} The first can be up to {words.millimeters(longest)}."
   }
+}
+
+fn rule_for_pieces(least: LeastPiece) -> Text {
+  why = match least {
+    :any_wall => "a shorter wall counts for nothing"
+    :brace =>
+      "the wall is a brace, as found or after the work, and a shorter brace counts for nothing"
+    :unrecorded => "the wall's construction isn't recorded, and it may be a brace"
+  }
+
+  "Each piece has to be at least {words.millimeters(least.length)}, since {why}."
 }
 
 fn rule_against(flaw: Flaw) -> Text {

@@ -1,7 +1,6 @@
 // Splits the selected wall in two, so that work can be done on only a part of it.
 import icons { Icon }
 import widgets/dialog
-import ../rules/splitting
 import ../rules/wall { Wall }
 import ../state/edits
 import ../words
@@ -34,11 +33,6 @@ view SplitDialog(wall: Wall, on.close) {
         "{name} is {words.millimeters(wall.place.length)} long. The first piece is the {words.edge(wall.place.axis)} one, and the second is the rest."
       </p>
       <LengthField label="First piece" length={edit @first_length}/>
-      if @first_length is some(length) and splitting.lost_construction(wall, length) is some(lost) {
-        <p class="doubt" role="status">
-          "{lost.label} only braces from {words.millimeters(lost.shortest)} long, so a shorter piece will count for nothing. That changes the figures."
-        </p>
-      }
       if @problem is some(message) { <p class="problem" role="alert">{message}</p> }
       <footer>
         <button type="button" on.click={on.close()}>"Cancel"</button>

@@ -5,6 +5,7 @@ import ../helpers {
   overbraced_house, problems, reasons, rows, select_wall, sound_house, sound_plywood, split, worth,
 }
 import ../rules/wall { Finding, Origin, Place }
+import ../state/document
 
 with test_tabs
 
@@ -165,14 +166,21 @@ test "a wall upstairs is split there" {
   expect worth(tab)[0] == "4.65 kN"
 }
 
+const for_any_wall =
+  "Each piece has to be at least 600 mm, since a shorter wall counts for nothing."
+
+const for_a_brace = "Each piece has to be at least 900 mm, since the wall is a brace, as found or after the work, and a shorter brace counts for nothing."
+const for_the_unknown = "Each piece has to be at least 900 mm, since the wall's construction isn't recorded, and it may be a brace."
+
 test "a length that can't be split off is refused, saying why, and leaves nothing to undo" {
   no_number = "The first piece has to be a whole number of millimeters."
-  no_second = "That leaves no second piece of 100 mm or more. The first can be up to 2,630 mm."
+  no_second =
+    "That leaves too short a second piece. {for_any_wall} The first can be up to 2,130 mm."
   (typed, reason) = each(
     ("", no_number),
     ("910.5", no_number),
-    ("0", "The first piece has to be at least 100 mm."),
-    ("2631", no_second),
+    ("0", "The first piece is too short. {for_any_wall}"),
+    ("2131", no_second),
     ("2730", no_second),
     ("2731", no_second),
   )
@@ -186,15 +194,6 @@ test "a length that can't be split off is refused, saying why, and leaves nothin
   tab.click("Cancel")
   expect tab.is_disabled("Undo") and tab.stored(:unsent, "survey") == before
   expect selected(tab) == ["W1"]
-}
-
-test "a wall under 200 mm can't be split" {
-  tab = open_as_found()
-  select_wall(tab, 1)
-  enter(tab, "Length", "199")
-  take_the_offer(tab, "99")
-  expect problems(tab)
-    == ["This wall is too short to split, since each piece has to be at least 100 mm."]
 }
 
 test "a split can make the 400th wall, and no more" {
@@ -238,43 +237,11 @@ test "a split takes the wall as another tab has just left it" {
   ]
 }
 
-test "the form warns of a piece that's too short to count, and still splits there" {
-  tab = open_tab("/")
-  warning = css("dialog .doubt")
-  select_wall(tab, 1)
-  tab.click("Split")
-  expect tab.texts(warning) == []
-  tab.type("First piece", "1000")
-  expect tab.texts(warning) == [
-    "Single brace only braces from 900 mm long, so a shorter piece will count for nothing. That changes the figures.",
-  ]
-  tab.click("Split in two")
-  expect worth(tab) == ["0.00 kN", "This construction only braces from 900 mm long."]
-}
-
 test "the help says how to work on part of a wall" {
   tab = open_tab("/")
   tab.click("Help")
   expect tab.has_text(role(:dialog), "To work on part of a wall, select it and choose Split.")
 }
-
-// This is the README's open question.
-test "a split that changes the verdict by leaving a short piece is warned of" {
-  tab = open_with(overbraced_house())
-  select_wall(tab, 5)
-  tab.click("Split")
-  tab.type("First piece", "1300")
-  expect tab.has_text(css("dialog .doubt"), "Plywood only braces from 600 mm long")
-  expect headline(tab) == "Stronger, but lopsided"
-  tab.click("Split in two")
-  expect headline(tab) == passes
-}
-
-const for_any_wall =
-  "Each piece has to be at least 600 mm, since a shorter wall counts for nothing."
-
-const for_a_brace = "Each piece has to be at least 900 mm, since the wall is a brace, as found or after the work, and a shorter brace counts for nothing."
-const for_the_unknown = "Each piece has to be at least 900 mm, since the wall's construction isn't recorded, and it may be a brace."
 
 fn expect_refusal(tab: BrowserTab, first_length: Str, reason: Str) {
   split(tab, 5, first_length)
@@ -338,4 +305,12 @@ test "a wall that has no room for two pieces that count is too short to split" {
   if length == 1700 {
     expect figures(tab, "ground-x") == "1.12 → 1.48, 0.000 → 0.179"
   }
+}
+
+test "a survey that was saved with shorter pieces still opens, from a file or the browser" {
+  survey = house_with([(north(2730, 1720), new_plywood), (north(4450, 100), new_plywood)])
+  tab = open_with(survey)
+  expect names(tab) == "W1 W2 W3 W4 W5 W6"
+  tab.click("Save to a file")
+  expect document.read_file(tab.downloads()[0].text())?.survey == survey
 }
