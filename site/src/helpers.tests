@@ -2,7 +2,7 @@
 import json
 import random { Rng }
 import test_tabs { BrowserTab, css, open_tab }
-import ./rules/coefficients { Construction }
+import ./rules/coefficients { Construction, Decay, Joints }
 import ./rules/house { House, Point, UpperFloor }
 import ./rules/shape { CutOut, Outline }
 import ./rules/survey { Survey }
@@ -76,6 +76,28 @@ pub fn two_ls() -> Survey {
   })
 
   survey
+}
+
+pub fn pick<T: Copy>(edit rng: Rng, choices: [T]) -> T { choices[rng.below(choices.size)] }
+
+fn seen_or_not<T: Copy>(edit rng: Rng, choices: [T]) -> T? {
+  if rng.below(6) == 0 { none } else { pick(edit rng, choices) }
+}
+
+pub fn random_origin(edit rng: Rng) -> Origin {
+  design = Design {
+    construction: pick(edit rng, Construction.all),
+    joints: pick(edit rng, Joints.all),
+  }
+
+  finding = Finding {
+    construction: seen_or_not(edit rng, Construction.all),
+    joints: seen_or_not(edit rng, Joints.all),
+    decay: seen_or_not(edit rng, Decay.all),
+  }
+
+  work = pick(edit rng, [Work.keep, :repair, :replace(design), :remove])
+  if rng.below(5) == 0 { :added(design) } else { :existing(finding, work) }
 }
 
 // An allowed shape of up to `steps` by `steps` half modules.

@@ -1,9 +1,15 @@
 // Houses that have a wall that's too short to count. The figures are the owner's.
+import random
 import test_tabs { BrowserTab, css }
 import ../helpers {
-  bolted, card, headline, house_with, inspected, new_plywood, north, open_with, reasons, unseen,
+  bolted, card, headline, house_with, inspected, new_plywood, north, open_with, pick, random_origin,
+  reasons, sound_house, unseen,
 }
-import ../rules/wall { Origin, Work }
+import ../rules/assessment { Verdict }
+import ../rules/doubt
+import ../rules/house { House, Point, UpperFloor }
+import ../rules/survey { Survey }
+import ../rules/wall { Axis, Origin, Place, Stage, Wall, Work }
 
 with test_tabs
 
@@ -65,4 +71,80 @@ test "a short brace is named under other verdicts too, apart from the walls in d
   other = open_with(house_with([brace, (north(6370, each(910, 455)), unseen)]))
   expect said(other) == ["Balance unconfirmed", names_w5]
   expect reasons(other) == ["W6: not fully inspected. Inspect it."]
+}
+
+// The sound house, perhaps on soft soil or with a bare upper floor, and with walls of any kind that
+// are near the lengths from which they count. They're in rows, so short ones often meet.
+fn random_house(seed: Int) -> Survey {
+  var rng = random.new(u64(seed))
+  var survey = sound_house()
+  upper = UpperFloor { outline: survey.house.ground, corner: Point { x: 0, y: 0 } }
+  survey.change_house(pick(edit rng, [
+    survey.house,
+    survey.house,
+    House { ..survey.house, soil: :soft },
+    House { ..survey.house, upper },
+  ]))
+
+  for line in [1820, 5460] {
+    (level, axis) = (pick(edit rng, survey.house.levels()), pick(edit rng, Axis.all))
+    var start = 0
+    for _ in 0..1 + rng.below(3) {
+      length = pick(edit rng, [100, 599, 600, 899, 900])
+      _ = survey.add_wall(Place { level, axis, line, start, length }, random_origin(edit rng))
+      start += length
+    }
+  }
+
+  survey
+}
+
+fn idle_walls(survey: Survey, stage: Stage) -> List<Wall> {
+  survey.walls.filter(wall => wall.is_standing(stage) and wall.strength(stage) == 0)
+}
+
+fn names_in(text: Str) -> List<Text> {
+  words = text.replace(",", " ").replace(":", " ")
+  words.words().list().filter(it => it.starts_with("W") and it[1].is_digit()).map(it => Text(it))
+}
+
+// It names no wall that counts. Uninspected walls may be given just as a count.
+fn expect_idle_walls_told(tab: BrowserTab, part: Str, survey: Survey, stage: Stage) {
+  lines = tab.texts(css("{part} :is(li, .caveat)"))
+  (idle, unknown) = (idle_walls(survey, stage), survey.uninspected(stage))
+  named = names_in(lines.join(" "))
+  is_counted = lines.any(it => it.starts_with("{unknown.size} walls aren't inspected"))
+  for wall in idle {
+    expect named.has("W{wall.number}") or (is_counted and unknown.has(wall))
+  }
+
+  expect named.all(name => idle.any(wall => name == "W{wall.number}"))
+  expect names_in(lines.filter(it => it.contains("too short to count")).join(" "))
+    == idle.filter(wall => not doubt.walls(survey, stage).has(wall)).map(it => "W{it.number}")
+}
+
+const seeds = 24
+
+test "every standing wall that counts for nothing is named or counted under the verdict" {
+  survey = random_house(each(0..seeds))
+  tab = open_with(survey)
+  expect_idle_walls_told(tab, ".verdict", survey, :after)
+  tab.click("Report")
+  expect_idle_walls_told(tab, ".verdict:first-child", survey, :before)
+  expect_idle_walls_told(tab, ".verdict:last-child", survey, :after)
+}
+
+test "those houses have a short wall that isn't in doubt under every verdict, and upstairs" {
+  var verdicts = Set<Verdict>(), has_one_upstairs = false
+  for survey in List.filled_by(seeds, random_house) {
+    for stage in Stage.all {
+      for wall in idle_walls(survey, stage) {
+        if doubt.walls(survey, stage).has(wall) { continue }
+        verdicts.add(assessment.verdict(survey, stage))
+        if wall.place.level == :upper { has_one_upstairs = true }
+      }
+    }
+  }
+
+  expect Verdict.all.filter(it => not verdicts.has(it)) == [:no_walls] and has_one_upstairs
 }

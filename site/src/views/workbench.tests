@@ -1,15 +1,15 @@
 // The rules are proved, and no claim says what a view draws. So these tests open generated surveys,
 // and compare what's shown with what the rules find.
-import random { Rng }
+import random
 import test_tabs { BrowserTab, css }
-import ../helpers { open_with, rows, sound_plywood }
+import ../helpers { open_with, pick, random_origin, rows, sound_plywood }
 import ../rules/assessment { Check, Verdict }
-import ../rules/coefficients { Construction, Decay, Joints, Roof }
+import ../rules/coefficients { Roof }
 import ../rules/doubt
 import ../rules/house { House, Point, UpperFloor }
 import ../rules/shape { Outline }
 import ../rules/survey { Survey }
-import ../rules/wall { Axis, Design, Finding, Level, Origin, Place, Stage, Work }
+import ../rules/wall { Axis, Design, Level, Origin, Place, Stage }
 
 with test_tabs
 
@@ -211,28 +211,6 @@ fn expect_every_step(survey: Survey) {
   expect_workbench(tab, survey, :before)
   tab.click("Report")
   expect_report(tab, survey)
-}
-
-fn pick<T: Copy>(edit rng: Rng, choices: [T]) -> T { choices[rng.below(choices.size)] }
-
-fn seen_or_not<T: Copy>(edit rng: Rng, choices: [T]) -> T? {
-  if rng.below(6) == 0 { none } else { pick(edit rng, choices) }
-}
-
-fn random_origin(edit rng: Rng) -> Origin {
-  design = Design {
-    construction: pick(edit rng, Construction.all),
-    joints: pick(edit rng, Joints.all),
-  }
-
-  finding = Finding {
-    construction: seen_or_not(edit rng, Construction.all),
-    joints: seen_or_not(edit rng, Joints.all),
-    decay: seen_or_not(edit rng, Decay.all),
-  }
-
-  work = pick(edit rng, [Work.keep, :repair, :replace(design), :remove])
-  if rng.below(5) == 0 { :added(design) } else { :existing(finding, work) }
 }
 
 // A test with parameters would open 200 pages, which takes minutes.
