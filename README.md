@@ -71,6 +71,10 @@ A house that would pass, but has a wall in doubt, is **"Balance unconfirmed"**. 
 
 On that wall's own floor and direction, a row of the report says "Unconfirmed" in place of "Passes", and the Balance gauge has a question mark in place of a tick. A suggestion to replace an uninspected wall adds that inspecting it first might save the work.
 
+### Walls that are too short to count
+
+Under every verdict, a pass too, the page and the report name each wall that stands at that stage but is too short to count, and say that the real balance may differ. Walls in doubt are left out, since they have their own words. This changes no verdict or figure.
+
 ## The rules that it keeps
 
 ### Proved
@@ -92,6 +96,7 @@ These are proved too.
 
 - **No house passes while it has a wall in doubt.** If nothing else is wrong, it's "Balance unconfirmed", styled as a caution. The walls that are taken to be in doubt are exactly those of the rule above, and none has any strength or stiffness.
 - **Nor does that wall's floor and direction pass.** A row of the report says "Passes" exactly when its score is at least 1.00, its balance is at most 0.150, and it has no wall in doubt of its own. If only the last is lacking, it says "Unconfirmed". Likewise, a balance passes exactly when it's within the limit and has no such wall.
+- **Every standing wall that counts for nothing is in one of the three lists that a verdict's caveats are written from:** uninspected, in pieces, or too short. The last has exactly those that aren't in doubt. That the verdict shows the lists is only tested.
 - **Every part of a floor is weighed exactly once, and nothing that's cut out is weighed at all.** A floor's area and its center come from just the square millimeters that are in its rectangle and in no cut-out.
 - **No wall, and no part of the upper floor, stands where there's no floor.** Every millimeter of a wall has floor on at least one side, and every square millimeter of the upper floor has ground floor under it. Nothing that meets those conditions is refused as being off its floor or overhanging.
 - **A house is accepted exactly when its cut-outs keep the rules above,** nothing overhangs, and every wall is still on its floor. Which rule a refusal names is only tested. What a resize does to one cut-out is proved, and that the form does it to each is only tested.
@@ -118,6 +123,7 @@ A survey that's read from a file or from the browser is refused if two of its wa
 - That no proposal changes the verdict or the totals as found, on generated houses.
 - That a suggestion is found at all. On generated houses, there's one whenever strengthening a single wall would make a weak or lopsided house pass. The search looks only one wall ahead, so it may not find the cheapest plan, or any.
 - That the page shows what the rules find. The verdicts, reasons, caveats, flag, gauges, plans and the report's results are read back on thirty random houses, on one with a new wall on each side of each floor in turn, and on one with two short walls that meet on each floor and direction in turn. What the page says of walls in doubt is read back on examples. The colors are checked in the style sheets, and not on the screen.
+- That every standing wall that counts for nothing is named or counted under the verdict, on screen and in the report, on 24 random houses with short walls.
 - That a plan's outline and grid are the floor's true shape, on generated floors. Each plan, and the report's list of cut-outs and areas, is read back on a house with two L-shaped floors.
 - That every plan marks a join, and that a recess's name is clear of the name of the wall along it, on examples. That the example's wall schedule takes at most two lines a row in the report, at four widths of window.
 - That whatever the page saves to a file opens again, on generated floors, roofs and sites, and on the example's walls. That a file with an unknown name is refused, with each name of two surveys misspelled in turn.
@@ -132,7 +138,7 @@ To see whether the tests and proofs still notice mistakes, run `slow/plant_mista
 - Under an upper floor, a house without cut-outs keeps its older rounding. Its center of weight is proved to be within a millimeter of that of the weights in whole newtons, and can be just over a millimeter from the unrounded one.
 - A cut-out is changed by typing, and can't be moved or stretched by a drag. A drag snaps to 455 mm, or to an edge of the floor.
 - Parallel walls whose lines are less than 105 mm apart are taken to be in the same place. To replace part of a wall, split it into pieces that are each long enough to count.
-- Short walls aren't joined, so each is judged by its own length. One that's inspected and meets no other short wall counts for nothing, and raises no doubt. The same is true of an inspected brace of 600 to 899 mm, even if it meets another.
+- Short walls aren't joined, so each is judged by its own length. One that's inspected and meets no other short wall counts for nothing, and raises no doubt. The same is true of an inspected brace of 600 to 899 mm, even if it meets another. So pieces that are entered by hand can still pass, where the whole wall would be lopsided, though the verdict names those that don't count.
 - No command joins two walls. Once a split can't be undone, delete one piece and lengthen the other.
 - Each piece's strength and stiffness are rounded down, so a split may move a last digit, even across a limit, as from 0.151 to 0.150.
 - A wall's name crosses to the wall's other side if a cut-out's name is in its way. Walls' names don't avoid each other, so those of very short pieces, or of a crowded plan, can overlap.

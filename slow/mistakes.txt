@@ -368,3 +368,7 @@ plan/drawing.stet: the report's plans don't show a split
 plan/names.stet: a split wall's names stay beside a recess's
 - room(frame, other) > room(frame, usual)
 + wall.place.length > 910 and room(frame, other) > room(frame, usual)
+
+views/verdict.stet: the verdict leaves out the upper floor's walls that are too short
+- doubt.too_short(survey, stage)
++ doubt.too_short(survey, stage).filter(wall => wall.place.level == :ground)

@@ -72,3 +72,26 @@ pub proof fn a_wall_in_doubt_holds_nothing(survey: Survey, wall: Wall, stage: St
 
   claim wall.strength(stage) == 0 and wall.stiffness(stage) == 0
 }
+
+// The other walls that stand but count for nothing. They raise no doubt, and the verdict names them.
+pub fn too_short(survey: Survey, stage: Stage) -> List<Wall> {
+  claim result == survey.walls.filter(wall => {
+    wall.is_standing(stage) and wall.strength(stage) == 0 and not is_in_doubt(survey, wall, stage)
+  })
+
+  survey.walls.filter(wall => {
+    wall.build(stage) is some(build)
+      and wall.place.length < build.construction.shortest
+      and not is_piece(survey, wall, stage)
+  })
+}
+
+// A verdict's caveats are written from these three lists.
+pub proof fn no_wall_is_left_out_unsaid(survey: Survey, wall: Wall, stage: Stage) {
+  require survey.walls.has(wall) and wall.is_standing(stage)
+  require wall.strength(stage) == 0 or wall.stiffness(stage) == 0
+
+  claim survey.uninspected(stage).has(wall)
+    or pieces(survey, stage).has(wall)
+    or too_short(survey, stage).has(wall)
+}

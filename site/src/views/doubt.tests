@@ -158,12 +158,15 @@ test "a short wall that's uninspected and meets another is named with both remed
 }
 
 test "the caveat on any other verdict covers short walls that meet" {
-  (origin, start) = each((new_plywood, ""), (unseen, "W7 isn't inspected, and "))
+  lone: List<Text> = ["W7 is too short to count. The real balance may differ."]
+  (origin, start, others) =
+    each((new_plywood, "", lone), (unseen, "W7 isn't inspected, and ", List<Text>()))
   tab = open_with(on_soft_soil(house_with(new_pieces([3640, 4095]) + [(north(8000, 455), origin)])))
   expect headline(tab) == "Balanced, but too weak"
-  expect tab.texts(css(".caveat")) == [
-    "{start}W5, W6 are under 600 mm and meet end to end, so no strength is assumed there. The real balance may differ.",
-  ]
+  expect tab.texts(css(".caveat"))
+    == [
+      "{start}W5, W6 are under 600 mm and meet end to end, so no strength is assumed there. The real balance may differ.",
+    ] + others
 }
 
 test "the largest survey can be nearly all pieces, and each is named" {

@@ -148,3 +148,14 @@ test "those houses have a short wall that isn't in doubt under every verdict, an
 
   expect Verdict.all.filter(it => not verdicts.has(it)) == [:no_walls] and has_one_upstairs
 }
+
+test "the largest survey can be nearly all short braces, and each is named" {
+  set_time_limit(120s)
+  braces = List.filled_by(396, i => {
+    (Place { ..north(i % 10 * 899, 899), line: 170 + i / 10 * 170 }, inspected(:single_brace))
+  })
+
+  names = List.filled_by(396, i => "W{i + 5}").join(", ")
+  expect said(open_with(house_with(braces)))
+    == [passes, "{names} are too short to count. The real balance may differ."]
+}

@@ -71,6 +71,7 @@ pub view Summary(survey: Survey, stage: Stage) {
   live verdict = assessment.verdict(survey, stage)
   live failing = assessment.failing_checks(survey, stage)
   live warning = caveat(survey.uninspected(stage), doubt.pieces(survey, stage))
+  live too_short = doubt.too_short(survey, stage)
 
   <section class="verdict" data-tone={tone(@verdict)}>
     <p class="stage">
@@ -94,6 +95,12 @@ pub view Summary(survey: Survey, stage: Stage) {
       </ul>
     }
     if @verdict != :unconfirmed and @warning is some(text) { <p class="caveat">{text}</p> }
+    if not @too_short.is_empty() {
+      verb = if @too_short.size == 1 { "is" } else { "are" }
+      <p class="caveat">
+        "{words.wall_names(@too_short)} {verb} too short to count. The real balance may differ."
+      </p>
+    }
   </section>
 }
 
