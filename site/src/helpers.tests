@@ -173,6 +173,11 @@ pub fn type_cut_out(tab: BrowserTab, name: Str, it: CutOut) {
   }
 }
 
+pub fn add_cut_out(tab: BrowserTab, it: CutOut, name: Str = "C1, ground floor") {
+  tab.click("Add a cut-out to the {name[4..]}")
+  type_cut_out(tab, name, it)
+}
+
 pub fn cut_out_figures(tab: BrowserTab, name: Str) -> List<Text> {
   ["Width", "Depth", "From west", "From south"].map(field => tab.value("{field} of {name}"))
 }

@@ -1,7 +1,7 @@
 // These are the cases of the ticket that added cut-outs, with the owner's own figures.
 import test_tabs { BrowserTab, css }
 import ../helpers {
-  areas, card, cut, cut_out_figures, enter, headline, open_with, problems, select_wall, small_l,
+  add_cut_out, areas, card, cut, cut_out_figures, enter, headline, open_with, problems, select_wall, small_l,
   sound_house, sound_house_less, type_cut_out, wall_ends,
 }
 import ../rules/survey { Survey }
@@ -18,11 +18,6 @@ fn open_house(survey: Survey) -> BrowserTab {
   tab = open_with(survey)
   tab.click("House")
   tab
-}
-
-fn add_cut_out(tab: BrowserTab, it: CutOut, name: Str = ground_c1) {
-  tab.click("Add a cut-out to the {name[4..]}")
-  type_cut_out(tab, name, it)
 }
 
 fn add_wall(tab: BrowserTab, direction: Str, line: Int, start: Int, length: Int) {

@@ -1,5 +1,8 @@
 import test_tabs { BrowserTab, css, open_tab }
-import ../helpers { card, enter, problems, wall_ends }
+import ../helpers {
+  add_cut_out, areas, card, cut, cut_out_figures, enter, headline, open_with, problems, sound_house,
+  wall_ends,
+}
 
 with test_tabs
 
@@ -87,4 +90,71 @@ test "a width that's refused on the way to the next step isn't dropped in silenc
   tab.type("Width, east–west", "8190")
   tab.click("As found")
   expect tab.screen().contains("The upper floor has to be within the ground floor.")
+}
+
+fn open_sound_house() -> BrowserTab {
+  tab = open_with(sound_house())
+  tab.click("House")
+  tab
+}
+
+test "deleting the upper floor makes the cut-out that it was in the way of, in the same step" {
+  tab = open_sound_house()
+  tab.click("Add an upper floor")
+  add_cut_out(tab, cut(4550, 4550, 4550, 2730))
+  expect problems(tab)[0].starts_with("The upper floor can't overhang a cut-out")
+  tab.click("Delete the upper floor")
+  expect areas(tab) == ["45.55 m²"] and problems(tab) == [] and tab.count(css(".toast")) == 0
+  expect headline(tab) == "Lopsided" and card(tab, "ground-y")[1] == "0.178"
+  tab.click("Undo")
+  expect areas(tab) == ["66.25 m²", "66.25 m²"] and tab.count(css(".cut-out-fields")) == 0
+}
+
+const strands_w4 =
+  "That would leave W4 outside its floor. Move or delete it first. The floors haven't changed."
+
+test "a width that's still refused stays when an upper floor is added, and Undo says that it goes" {
+  tab = open_sound_house()
+  enter(tab, "Width, east–west", "8190")
+  tab.click("Add an upper floor")
+  expect (tab.value("Upper width"), tab.value("Upper depth")) == ("9100", "7280")
+  expect tab.value("Width, east–west") == "8190" and problems(tab) == [strands_w4]
+  expect tab.count(css(".toast")) == 0
+
+  tab.click("Undo")
+  expect areas(tab) == ["66.25 m²"] and tab.is_disabled("Undo")
+  expect tab.value("Width, east–west") == "9100" and problems(tab) == []
+  expect tab.has_text(css(".toast"), "What was typed wasn't kept.")
+}
+
+test "an entry that's still refused without the upper floor stays, with the reason that's left" {
+  tab = open_sound_house()
+  tab.click("Add an upper floor")
+  enter(tab, "Width, east–west", "8190")
+  add_cut_out(tab, cut(910, 910, 3640, 0))
+  expect problems(tab)[0].starts_with("The upper floor can't overhang a cut-out")
+  tab.click("Delete the upper floor")
+  expect areas(tab) == ["66.25 m²"] and problems(tab) == [strands_w4]
+  expect cut_out_figures(tab, "C1, ground floor") == ["910", "910", "3640", "0"]
+  enter(tab, "Width, east–west", "9100")
+  expect areas(tab) == ["65.42 m²"] and tab.count(css(".toast")) == 0
+
+  for _ in 0..2 { tab.click("Undo") }
+  expect areas(tab) == ["66.25 m²", "66.25 m²"]
+}
+
+test "what was typed for the upper floor goes with it, and what it held up is tried again" {
+  tab = open_house()
+  enter(tab, "Upper width", "10")
+  add_cut_out(tab, cut(910, 910, 0, 0), name: "C1, upper floor")
+  enter(tab, "Depth, north–south", "10000")
+  tab.click("Delete the upper floor")
+  tab.click("Cancel")
+  expect tab.value("Upper width") == "10" and areas(tab) == ["72.87 m²", "39.75 m²"]
+
+  tab.click("Delete the upper floor")
+  tab.click("Delete")
+  expect areas(tab) == ["100.10 m²"] and problems(tab) == []
+  tab.click("Add an upper floor")
+  expect tab.value("Upper width") == "10010" and tab.count(css(".cut-out-fields")) == 0
 }
