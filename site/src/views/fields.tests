@@ -1,5 +1,5 @@
-import test_tabs { css, open_tab, role }
-import ../helpers { enter, select_wall }
+import test_tabs { BrowserTab, css, open_tab, role, wait }
+import ../helpers { add_cut_out, cut, enter, open_with, problems, select_wall, sound_house, split }
 
 with test_tabs
 
@@ -24,4 +24,100 @@ test "however a form is closed, the person is told if and only if an entry wasn'
   tab.click(way_out)
   expect tab.count(css(".toast")) == if is_corrected { 0 } else { 1 }
   expect is_corrected or tab.has_text(css(".toast"), warning)
+}
+
+// An entry that the sound house refuses, with or without an upper floor.
+table Mistake | field: Str                      | text: Str {
+  width       | "Width, east–west"              | "8190"
+  cut_out     | "From west of C1, ground floor" | "455"
+  wall        | "Starts from west"              | "9000"
+}
+
+fn open_form(tab: BrowserTab, mistake: Mistake) {
+  tab.click(if mistake == :wall { "As found" } else { "House" })
+  if mistake == :wall { select_wall(tab, 1) }
+}
+
+fn make(tab: BrowserTab, mistake: Mistake) {
+  if mistake == :cut_out { add_cut_out(tab, cut(1820, 1820, 455, 0)) }
+  enter(tab, mistake.field, mistake.text)
+  expect problems(tab).size == 1
+}
+
+fn is_in_form(tab: BrowserTab, mistake: Mistake) -> Bool {
+  problems(tab).size == 1 and tab.value(mistake.field) == mistake.text
+}
+
+// Counts the times that the page, or the browser on its behalf, has said that an entry is lost.
+fn warnings(tab: BrowserTab) -> Int {
+  tab.texts(css(".toast")).count(it => it.contains("What was typed wasn't kept."))
+    + tab.browser_messages().count(it => it == "Leave site?")
+}
+
+// Changes a figure that the form shows, to one that's allowed.
+fn resize(tab: BrowserTab, mistake: Mistake, to: Int) {
+  enter(tab, if mistake == :wall { "Length" } else { "Depth, north–south" }, "{to}")
+}
+
+type Event =
+  | undo
+  | redo
+  | reshape
+  | describe
+  | delete
+  | leave
+  | reload
+  | resize_in_another_tab
+  | describe_in_another_tab
+
+fn bring_about(tab: BrowserTab, mistake: Mistake, event: Event) {
+  match (event, mistake == :wall) {
+    (:undo, _) => tab.click("Undo")
+    (:redo, _) => tab.click("Redo")
+    (:reshape, true) => split(tab, 1, "910")
+    (:reshape, false) => tab.click("Add an upper floor")
+    (:describe, true) => tab.type("Decay", "Some decay")
+    (:describe, false) => tab.type("Soil", "Very soft")
+    (:delete, true) => tab.click("Delete W1")
+    (:delete, false) => for it in ["Add an upper floor", "Delete the upper floor"] { tab.click(it) }
+    (:leave, _) => tab.click("Report")
+    (:reload, _) => tab.reload()
+    (:resize_in_another_tab | :describe_in_another_tab, _) => {
+      tab.hide()
+      other = open_tab("/")
+      open_form(other, mistake)
+      if event == :resize_in_another_tab {
+        resize(other, mistake, 7800)
+      } else {
+        bring_about(other, mistake, :describe)
+      }
+
+      wait(1m)
+      tab.show()
+    }
+  }
+}
+
+test "whatever happens next, a refused entry stays in its form, or the person is told once" {
+  (mistake, event) = (each(Mistake.all), each(Event.all))
+  tab = open_with(sound_house())
+  open_form(tab, mistake)
+  for size in [7500, 7600] { resize(tab, mistake, size) }
+  tab.click("Undo")
+  make(tab, mistake)
+  expect warnings(tab) == 0
+  bring_about(tab, mistake, event)
+  expect warnings(tab) == if is_in_form(tab, mistake) { 0 } else { 1 }
+}
+
+test "nothing is said to be lost if nothing was refused" {
+  (mistake, event) = (each(Mistake.width, Mistake.wall), each(Event.all))
+  tab = open_with(sound_house())
+  open_form(tab, mistake)
+  enter(tab, mistake.field, mistake.text)
+  enter(tab, mistake.field, if mistake == :wall { "0" } else { "9100" })
+  for size in [7500, 7600] { resize(tab, mistake, size) }
+  tab.click("Undo")
+  bring_about(tab, mistake, event)
+  expect warnings(tab) == 0
 }
