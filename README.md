@@ -48,6 +48,12 @@ When a floor is resized, a cut-out still reaches the sides that it did, and its 
 
 A change that would break a rule is refused, saying which, and naming the first wall in its way. If it was made in the form, it stays there, even if it's a deletion, and is tried again along with the next change. So you can go from any allowed shape to any other, though nothing in between is allowed. A cut-out whose figures you've changed on the way is taken as typed, and doesn't follow a resize.
 
+### Refused entries
+
+An entry that's refused stays in its fields, with the reason. Adding or deleting the upper floor tries it again, like any other change, and one Undo takes back both. What was typed for a deleted floor goes with that floor.
+
+If anything else drops a refused entry, the page says that it wasn't kept. That's leaving its form, a drag that changes its floor or its wall, Undo, Redo, or any change in another tab. The browser asks before a reload or a closed tab takes one, though a phone may not. A dialog's Cancel drops its entry without comment.
+
 ### Splitting a wall
 
 On As found or Proposal, select any wall, old or new, and choose **Split**. Type the length of the first piece, which is the west or south one, in whole millimeters. It offers half the wall's length, rounded down, and the second piece is the rest. For a stretch in the middle of a wall, split twice.

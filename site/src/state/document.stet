@@ -58,9 +58,13 @@ var history = undo.History<Document>.new(max_steps: 200)
 // Whether the latest step was typing in the report's heading, which more typing then joins.
 var is_typing = false
 
+// This goes up whenever the document is swapped for another, and not edited. What was typed in a
+// form before then was meant for a different one.
+pub var edition = 0
+
 // Undoing past another tab's change would erase it, so that change ends the history.
 live store =
-  storage.slot("survey", example_document(), area: :unsent, on.outside_change: forget_history())
+  storage.slot("survey", example_document(), area: :unsent, on.outside_change: follow_another_tab())
 
 pub live details = @store.value.details
 pub live survey = @store.value.survey
@@ -85,18 +89,26 @@ pub fn describe(typed: Details) {
   @store.change(it => it.details = typed)
 }
 
-fn forget_history() {
+fn follow_another_tab() {
   @history.clear()
+  begin_edition()
+}
+
+fn begin_edition() {
+  @edition += 1
   @is_typing = false
 }
 
 pub fn undo() {
   var document = copy @store.value
-  if @history.undo(edit document) { @store.set(document) }
-  @is_typing = false
+  if not @history.undo(edit document) { return }
+  @store.set(document)
+  begin_edition()
 }
 
 pub fn redo() {
   var document = copy @store.value
-  if @history.redo(edit document) { @store.set(document) }
+  if not @history.redo(edit document) { return }
+  @store.set(document)
+  begin_edition()
 }

@@ -1,7 +1,7 @@
 // The changes that the page's controls make to the survey.
 import widgets/toasts
-import ../rules/house { House }
-import ../rules/shape { Flaw, most_cut_outs, narrowest_strip, shortest_cut }
+import ../rules/house { House, Point, UpperFloor }
+import ../rules/shape { Flaw, Outline, most_cut_outs, narrowest_strip, shortest_cut }
 import ../rules/splitting { LeastPiece }
 import ../rules/survey { Refusal }
 import ../rules/wall { Design, Finding, Origin, Place, Stage, Wall, WallNumber, most_walls }
@@ -51,6 +51,22 @@ pub fn change_house(house: House) { document.change(it => it.survey.change_house
 // This is for a change that has no form to show a refusal in.
 pub fn describe_house(house: House) {
   change_house(house) catch refusal { report(refusal) }
+}
+
+pub fn add_upper_floor() {
+  house = copy document.survey.house
+  describe_house(House {
+    ..house,
+    upper: UpperFloor { outline: house.ground, corner: Point { x: 0, y: 0 } },
+  })
+}
+
+// It does both as one step, or neither.
+pub fn delete_upper_floor_and_reshape(ground: Outline) {
+  document.change(it => {
+    it.survey.delete_upper_floor()
+    it.survey.change_house(House { ..it.survey.house, ground })
+  })
 }
 
 pub fn report(refusal: Refusal) { toasts.show(explain(refusal), kind: :error) }

@@ -1,8 +1,8 @@
 // These are the cases of the ticket that added cut-outs, with the owner's own figures.
 import test_tabs { BrowserTab, css }
 import ../helpers {
-  add_cut_out, areas, card, cut, cut_out_figures, enter, headline, open_with, problems, select_wall, small_l,
-  sound_house, sound_house_less, type_cut_out, wall_ends,
+  add_cut_out, areas, card, cut, cut_out_figures, enter, headline, open_with, problems, select_wall,
+  small_l, sound_house, sound_house_less, type_cut_out, wall_ends,
 }
 import ../rules/survey { Survey }
 

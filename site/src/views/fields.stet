@@ -1,6 +1,8 @@
 // What the forms for lengths have in common.
+import router
 import widgets/toasts
 import ../rules/survey { Refusal }
+import ../state/document
 import ../state/edits
 import ../words
 
@@ -17,29 +19,54 @@ pub fn read_length(entry: Int?, name: Str, least: Int, most: Int) -> Int {
   }
 }
 
+// Why an entry was refused, and by which edition of the document.
+pub data Refused { reason: Text, edition: Int }
+
+pub fn Refused.is_current(self) -> Bool { @edition == document.edition }
+
 // Tries to read a form and apply it. Returns what's wrong, or none if that worked.
-pub fn attempt(apply: fn() fails Problem | Refusal) -> Text? {
+pub fn attempt(apply: fn() fails Problem | Refusal) -> Refused? {
   apply() catch error {
-    return match error {
+    reason = match error {
       Problem(problem) => problem.message
       Refusal(refusal) => edits.explain(refusal)
     }
+
+    return Refused { reason, edition: document.edition }
   }
 
   none
 }
 
-// Says why an entry wasn't kept. The click that ends an entry may close its form too, and the
+// A form calls this whenever it lets go of what's in its fields.
+pub fn report_dropped(problem: Refused?) {
+  reason = problem?.reason else return
+
+  // Another tab can cause this while nobody is looking, and then it waits to be dismissed.
+  duration = if Window.is_visible() { 5s } else { 0s }
+  toasts.show("{reason} What was typed wasn't kept.", kind: :error, duration: duration)
+}
+
+// Says why an entry was refused. The click that ends an entry may close its form too, and the
 // message then outlives the form, as a toast.
-pub view RefusedEntry(problem: Text?, outcome: Str) {
-  live message = problem.map(reason => "{reason} {outcome}")
+pub view RefusedEntry(problem: Refused?, outcome: Str) {
+  live message = problem.map(it => Refused { ..it, reason: "{it.reason} {outcome}" })
 
   task outlive_the_form {
-    on_exit(() => if @message is some(text) { toasts.show(text, kind: :error) })
+    on_exit(() => report_dropped(@message))
     await sleep(forever)
   }
 
-  if @message is some(text) { <p class="problem" role="alert">{text}</p> }
+  if @message is some(it) { <Reason text={it.reason}/> }
+}
+
+// No toast outlives the page, so the browser asks before a refused entry goes with that.
+pub view Reason(text: Str) {
+  task hold_the_page {
+    await router.ask_before_leaving("What was typed won't be kept. Leave anyway?")
+  }
+
+  <p class="problem" role="alert">{text}</p>
 }
 
 // `of` tells a screen reader which of several fields with this label it is.

@@ -1,6 +1,5 @@
 // The form for the house itself: its floors, its roof and its site.
 import widgets/dialog
-import widgets/toasts
 import ../rules/coefficients { Roof, Soil, Zone }
 import ../rules/house { House, Point, UpperFloor }
 import ../rules/shape { Outline, shortest_side }
@@ -9,13 +8,14 @@ import ../state/document
 import ../state/edits
 import ../words
 import ./cut_out_fields { CutOutEntry, CutOutFields }
-import ./fields { LengthField, RefusedEntry, attempt, read_length }
+import ./fields { LengthField, Refused, RefusedEntry, attempt, read_length, report_dropped }
 
 // The floors' measurements as they're being typed.
 data Entry {
   width: Int?,
   depth: Int?,
   cut_outs: List<CutOutEntry>,
+  has_upper: Bool,
   upper_width: Int?,
   upper_depth: Int?,
   upper_cut_outs: List<CutOutEntry>,
@@ -28,17 +28,13 @@ fn Entry.of(ground: Outline, upper: UpperFloor?) -> Entry {
     width: ground.width,
     depth: ground.depth,
     cut_outs: ground.cut_outs.map(CutOutEntry.of),
+    has_upper: upper is not none,
     upper_width: upper?.outline.width,
     upper_depth: upper?.outline.depth,
     upper_cut_outs: upper?.outline.cut_outs.map(CutOutEntry.of) else [],
     from_west: upper?.corner.x,
     from_south: upper?.corner.y,
   }
-}
-
-fn Entry.lacks_a_cut_out_of(self, house: House) -> Bool {
-  known = (@cut_outs + @upper_cut_outs).count(it => it.saved is not none)
-  known < house.ground.cut_outs.size + (house.upper?.outline.cut_outs.size else 0)
 }
 
 fn read_outline(saved: Outline, width: Int?, depth: Int?, cut_outs: [CutOutEntry]) -> Outline {
@@ -51,6 +47,8 @@ fn read_outline(saved: Outline, width: Int?, depth: Int?, cut_outs: [CutOutEntry
   }
 }
 
+fn Entry.ground(self, saved: Outline) -> Outline { read_outline(saved, @width, @depth, @cut_outs) }
+
 fn Entry.upper_floor(self, saved: Outline) -> UpperFloor {
   corner = Point {
     x: read_length(@from_west, "setback", 0, longest_side),
@@ -61,7 +59,7 @@ fn Entry.upper_floor(self, saved: Outline) -> UpperFloor {
 }
 
 fn Entry.applied_to(self, house: House) -> House {
-  ground = read_outline(house.ground, @width, @depth, @cut_outs)
+  ground = @ground(house.ground)
   House { ..house, ground, upper: house.upper.map(it => @upper_floor(it.outline)) }
 }
 
@@ -96,21 +94,43 @@ pub view HousePanel(house: House) {
 // That's also the way between two shapes that have no allowed one in between.
 view FloorsForm(house: House) {
   var entry = Entry.of(house.ground, house.upper)
-  var problem: Text? = none
+  var problem: Refused? = none
 
   task follow_the_house {
-    restart on house.ground, house.upper
+    restart on house.ground, house.upper, document.edition
 
-    // A cut-out that's dragged out refills the form, perhaps before its refusal has been read.
-    if @problem is some(reason) and @entry.lacks_a_cut_out_of(house) {
-      toasts.show("{reason} What was typed wasn't kept.", kind: :error)
+    saved = Entry.of(house.ground, house.upper)
+    if @problem is some(it) and it.is_current() and @entry.has_upper != saved.has_upper {
+      // The entry has just been tried again, and only the upper floor's part of it is out of date.
+      @entry = Entry {
+        ..saved,
+        width: @entry.width,
+        depth: @entry.depth,
+        cut_outs: @entry.cut_outs,
+      }
+    } else {
+      report_dropped(@problem)
+      (@entry, @problem) = (saved, none)
     }
-
-    (@entry, @problem) = (Entry.of(house.ground, house.upper), none)
   }
 
   fn apply() {
     @problem = attempt(() => edits.change_house(@entry.applied_to(house)))
+  }
+
+  // The entry is tried first, since a new upper floor starts with the ground floor's shape.
+  fn add_upper_floor() {
+    apply()
+    edits.add_upper_floor()
+  }
+
+  // If the entry is still refused, the floor goes without it.
+  fn delete_upper_floor() {
+    if not await may_delete_upper_floor() { return }
+    @problem = attempt(
+      () => edits.delete_upper_floor_and_reshape(@entry.ground(document.survey.house.ground))
+    )
+    if @problem is not none { document.change(it => it.survey.delete_upper_floor()) }
   }
 
   <form id="floors" aria-label="Floors" on.change={apply()} on.submit={apply()}>
@@ -141,18 +161,8 @@ view FloorsForm(house: House) {
   </form>
 }
 
-fn add_upper_floor() {
-  house = copy document.survey.house
-  edits.describe_house(House {
-    ..house,
-    upper: UpperFloor { outline: house.ground, corner: Point { x: 0, y: 0 } },
-  })
-}
-
-fn delete_upper_floor() {
+fn may_delete_upper_floor() -> Bool {
   count = document.survey.walls.count(wall => wall.place.level == :upper)
   question = "Delete the upper floor and its {count.with_noun("wall", "walls")}?"
-  if count == 0 or await dialog.confirm(question, accept: "Delete", is_destructive: true) {
-    document.change(it => it.survey.delete_upper_floor())
-  }
+  count == 0 or await dialog.confirm(question, accept: "Delete", is_destructive: true)
 }

@@ -6,7 +6,7 @@ import ../state/document
 import ../state/edits
 import ../state/workspace
 import ../words
-import ./fields { LengthField, RefusedEntry, attempt, read_length }
+import ./fields { LengthField, Reason, Refused, RefusedEntry, attempt, read_length, report_dropped }
 
 // A place as it's being typed.
 data Entry { axis: Axis, line: Int?, start: Int?, length: Int? }
@@ -43,11 +43,12 @@ view EntryFields(edit entry: Entry) {
 // An entry that's refused stays in its fields, since changing another of them may put it right.
 pub view PlaceForm(wall: Wall) {
   var entry = Entry.of(wall.place)
-  var problem: Text? = none
+  var problem: Refused? = none
 
   task follow_the_wall {
-    restart on wall.place
+    restart on wall.place, document.edition
 
+    report_dropped(@problem)
     (@entry, @problem) = (Entry.of(wall.place), none)
   }
 
@@ -71,7 +72,7 @@ pub view AddWallButton() {
 
 view AddWallDialog(on.close) {
   var entry = Entry { axis: :x, line: 0, start: 0, length: 910 }
-  var problem: Text? = none
+  var problem: Refused? = none
 
   fn add() {
     @problem = attempt(() => edits.add_wall(@entry.place(workspace.level)))
@@ -90,7 +91,7 @@ view AddWallDialog(on.close) {
         }
       </p>
       <EntryFields entry={edit @entry}/>
-      if @problem is some(message) { <p class="problem" role="alert">{message}</p> }
+      if @problem is some(it) { <Reason text={it.reason}/> }
       <footer>
         <button type="button" on.click={on.close()}>"Cancel"</button>
         <button class="primary">"Add"</button>

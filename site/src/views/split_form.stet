@@ -4,7 +4,7 @@ import widgets/dialog
 import ../rules/wall { Wall }
 import ../state/edits
 import ../words
-import ./fields { LengthField, Problem, attempt }
+import ./fields { LengthField, Problem, Reason, Refused, attempt }
 
 pub view SplitButton(wall: Wall) {
   var is_open = false
@@ -15,7 +15,7 @@ pub view SplitButton(wall: Wall) {
 
 view SplitDialog(wall: Wall, on.close) {
   var first_length: Int? = wall.place.length / 2
-  var problem: Text? = none
+  var problem: Refused? = none
 
   // The second piece is then selected, and its panel takes the place of this one.
   fn split() {
@@ -33,7 +33,7 @@ view SplitDialog(wall: Wall, on.close) {
         "{name} is {words.millimeters(wall.place.length)} long. The first piece is the {words.edge(wall.place.axis)} one, and the second is the rest."
       </p>
       <LengthField label="First piece" length={edit @first_length}/>
-      if @problem is some(message) { <p class="problem" role="alert">{message}</p> }
+      if @problem is some(it) { <Reason text={it.reason}/> }
       <footer>
         <button type="button" on.click={on.close()}>"Cancel"</button>
         <button class="primary">"Split in two"</button>
