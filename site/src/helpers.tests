@@ -16,6 +16,11 @@ pub fn open_with(survey: Survey) -> BrowserTab {
   tab
 }
 
+pub fn choose_file(tab: BrowserTab, text: Str) {
+  tab.add_file("house.json", "application/json", text.bytes)
+  tab.type(css("input[type=file]"), "house.json")
+}
+
 pub const sound_plywood = Finding { construction: :plywood, joints: :hold_downs, decay: :sound }
 
 // A house that passes as found. W1 to W4 are its south, north, west and east walls, and each holds

@@ -1,13 +1,11 @@
 import json
 import test_tabs { BrowserTab, css, open_blank_tab, open_tab, role }
-import ../helpers { card, enter, headline, open_with, rows, select_wall, sound_house, two_ls }
+import ../helpers {
+  add_cut_out, areas, card, choose_file, cut, enter, headline, open_with, problems, rows,
+  select_wall, sound_house, two_ls,
+}
 
 with test_tabs
-
-fn choose_file(tab: BrowserTab, text: Str) {
-  tab.add_file("house.json", "application/json", text.bytes)
-  tab.type(css("input[type=file]"), "house.json")
-}
 
 fn add_brace(tab: BrowserTab, direction: Str, side: Str, line: Int) {
   tab.click("Add a wall")
@@ -69,6 +67,33 @@ test "it asks even if only the notes or the floors have been entered" {
   enter(tab, field, text)
   tab.click("New survey")
   expect tab.is_visible("Replace the survey that's open?")
+}
+
+test "a new survey or a file doesn't inherit a refused cut-out from a house of the same size" {
+  tab = open_with(sound_house())
+  tab.click("House")
+  add_cut_out(tab, cut(1820, 1820, 0, 0))
+  expect problems(tab)[0].contains("W1")
+  if each(true, false) {
+    tab.click("New survey")
+  } else {
+    choose_file(tab, json.encode(document.blank(none)))
+  }
+
+  tab.click("Replace it")
+  tab.click("House")
+  expect tab.count(css(".cut-out-fields")) == 0 and not tab.screen().contains("W1")
+  enter(tab, "Width, east–west", "10010")
+  expect areas(tab) == ["72.87 m²"] and card(tab, "ground-x")[2].contains("needs 27.70 kN")
+}
+
+test "a new survey has none of the blank cut-outs that were left in another new one" {
+  tab = open_tab("/")
+  tab.click("New survey")
+  tab.click("Add a cut-out to the ground floor")
+  expect tab.count(css(".cut-out-fields")) == 1
+  tab.click("New survey")
+  expect tab.count(css(".cut-out-fields")) == 0
 }
 
 test "a saved file gives the engineer the same report, heading and all" {
