@@ -52,7 +52,7 @@ A change that would break a rule is refused, saying which, and naming the first 
 
 An entry that's refused stays in its fields, with the reason. Adding or deleting the upper floor tries it again, like any other change, and one Undo takes back both. What was typed for a deleted floor goes with that floor.
 
-If anything else drops a refused entry, the page says that it wasn't kept. That's leaving its form, a drag that changes its floor or its wall, Undo, Redo, or any change in another tab. The browser asks before a reload or a closed tab takes one, though a phone may not. A dialog's Cancel drops its entry without comment.
+If anything else drops a refused entry, the page says that it wasn't kept. That's leaving its form, a drag that changes its floor or its wall, Undo, Redo, a reload, or any change in another tab. Only a dialog's Cancel, or closing the tab, drops one without comment.
 
 ### Splitting a wall
 

@@ -1,5 +1,4 @@
 // What the forms for lengths have in common.
-import router
 import widgets/toasts
 import ../rules/survey { Refusal }
 import ../state/document
@@ -40,11 +39,13 @@ pub fn attempt(apply: fn() fails Problem | Refusal) -> Refused? {
 
 // A form calls this whenever it lets go of what's in its fields.
 pub fn report_dropped(problem: Refused?) {
-  reason = problem?.reason else return
+  if problem is some(it) { say_not_kept(it.reason) }
+}
 
-  // Another tab can cause this while nobody is looking, and then it waits to be dismissed.
+// Another tab can cause this while nobody is looking, and then it waits to be dismissed.
+fn say_not_kept(why: Str) {
   duration = if Window.is_visible() { 5s } else { 0s }
-  toasts.show("{reason} What was typed wasn't kept.", kind: :error, duration: duration)
+  toasts.show("{why} What was typed wasn't kept.", kind: :error, duration: duration)
 }
 
 // Says why an entry was refused. The click that ends an entry may close its form too, and the
@@ -60,10 +61,27 @@ pub view RefusedEntry(problem: Refused?, outcome: Str) {
   if @message is some(it) { <Reason text={it.reason}/> }
 }
 
-// No toast outlives the page, so the browser asks before a refused entry goes with that.
+// No toast outlives the page, so the tab's own storage has a mark while any refusal is showing.
+const mark = "has-refused-entry"
+var showing = 0
+
+fn count_showing(change: Int) {
+  @showing += change
+  _ = Storage.set(:tab, mark, if @showing > 0 { "yes" } else { none })
+}
+
+task report_after_a_reload {
+  if Storage.get(:tab, mark) is not none {
+    _ = Storage.set(:tab, mark, none)
+    say_not_kept("The page was reloaded while an entry was refused.")
+  }
+}
+
 pub view Reason(text: Str) {
-  task hold_the_page {
-    await router.ask_before_leaving("What was typed won't be kept. Leave anyway?")
+  task mark_the_tab {
+    count_showing(1)
+    on_exit(() => count_showing(-1))
+    await sleep(forever)
   }
 
   <p class="problem" role="alert">{text}</p>

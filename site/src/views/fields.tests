@@ -48,10 +48,9 @@ fn is_in_form(tab: BrowserTab, mistake: Mistake) -> Bool {
   problems(tab).size == 1 and tab.value(mistake.field) == mistake.text
 }
 
-// Counts the times that the page, or the browser on its behalf, has said that an entry is lost.
+// Counts the times that the page has said that an entry is lost.
 fn warnings(tab: BrowserTab) -> Int {
   tab.texts(css(".toast")).count(it => it.contains("What was typed wasn't kept."))
-    + tab.browser_messages().count(it => it == "Leave site?")
 }
 
 // Changes a figure that the form shows, to one that's allowed.
@@ -120,4 +119,16 @@ test "nothing is said to be lost if nothing was refused" {
   tab.click("Undo")
   bring_about(tab, mistake, event)
   expect warnings(tab) == 0
+}
+
+test "a reload tells of a refused entry once, and only in its own tab" {
+  tab = open_with(sound_house())
+  open_form(tab, :wall)
+  make(tab, :wall)
+  for it in ["Split", "Cancel", "Add a wall", "Add", "Cancel"] { tab.click(it) }
+  expect warnings(open_tab("/")) == 0
+  for count in [1, 0] {
+    tab.reload()
+    expect warnings(tab) == count
+  }
 }
