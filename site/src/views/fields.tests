@@ -1,5 +1,9 @@
+import json
 import test_tabs { BrowserTab, css, open_tab, role, wait }
-import ../helpers { add_cut_out, cut, enter, open_with, problems, select_wall, sound_house, split }
+import ../helpers {
+  add_cut_out, choose_file, cut, enter, open_with, problems, select_wall, sound_house, split,
+}
+import ../state/document { Details, Document }
 
 with test_tabs
 
@@ -131,4 +135,67 @@ test "a reload tells of a refused entry once, and only in its own tab" {
     tab.reload()
     expect warnings(tab) == count
   }
+}
+
+// Only its name tells it from the sound house, so no figure in a form shows that it's another.
+fn open_twin(tab: BrowserTab) {
+  choose_file(tab, json.encode(Document {
+    details: Details { name: "Twin" },
+    survey: sound_house(),
+  }))
+
+  tab.click("Replace it")
+}
+
+type Way = new_survey | file | example | undo | redo | another_tab
+
+// The panel's words, and the figure that's in the mistake's field if that's there.
+fn shown(tab: BrowserTab, mistake: Mistake) -> (List<Text>, Text?) {
+  has_field = tab.count(css("[aria-label='{mistake.field}']")) > 0
+  (tab.texts(css("#panel")), if has_field { tab.value(mistake.field) } else { none })
+}
+
+test "however another survey comes, its forms are as a fresh page's, and the person is told" {
+  (mistake, way) = (each(Mistake.all), each(Way.all))
+  tab = open_with(sound_house())
+  if way is :undo | :redo { open_twin(tab) }
+  if way == :redo { tab.click("Undo") }
+  open_form(tab, mistake)
+  make(tab, mistake)
+  reason = Text(problems(tab)[0].cut('.').0)
+  match way {
+    :new_survey => for it in ["New survey", "Replace it"] { tab.click(it) }
+    :file => open_twin(tab)
+    :example => for it in ["Help", "Open the example", "Replace it"] { tab.click(it) }
+    :undo => tab.click("Undo")
+    :redo => tab.click("Redo")
+    :another_tab => open_twin(open_tab("/"))
+  }
+
+  expect not tab.screen().contains(reason) and warnings(tab) == 1
+  if mistake == :wall and way == :new_survey { return }  // It has no wall to select.
+  fresh = open_tab("/")
+  open_form(tab, mistake)
+  open_form(fresh, mistake)
+  expect shown(tab, mistake) == shown(fresh, mistake)
+}
+
+test "a dialog's refused entry goes with a word if another tab replaces the survey, and not on Cancel" {
+  tab = open_with(sound_house())
+  if each(true, false) {
+    split(tab, 1, "100")
+  } else {
+    for it in ["Add a wall", "Add"] { tab.click(it) }
+  }
+
+  expect problems(tab).size == 1
+  other = open_tab("/")
+  way = each("cancel", "twin", "blank")
+  match way {
+    "cancel" => tab.click("Cancel")
+    "twin" => open_twin(other)
+    else => for it in ["New survey", "Replace it"] { other.click(it) }
+  }
+
+  expect not tab.is_visible(role(:dialog)) and warnings(tab) == if way == "cancel" { 0 } else { 1 }
 }
