@@ -54,6 +54,8 @@ An entry that's refused stays in its fields, with the reason. Adding or deleting
 
 If anything else drops a refused entry, the page says that it wasn't kept. That's leaving its form, a drag that changes its floor or its wall, Undo, Redo, a reload, or any change in another tab. Only a dialog's Cancel, or closing the tab, drops one without comment.
 
+A refused entry never reaches another survey. After New survey, or opening a file, every form shows only that survey.
+
 ### Splitting a wall
 
 On As found or Proposal, select any wall, old or new, and choose **Split**. Type the length of the first piece, which is the west or south one, in whole millimeters. It offers half the wall's length, rounded down, and the second piece is the rest. For a stretch in the middle of a wall, split twice.
@@ -133,6 +135,7 @@ A survey that's read from a file or from the browser is refused if two of its wa
 - That a plan's outline and grid are the floor's true shape, on generated floors. Each plan, and the report's list of cut-outs and areas, is read back on a house with two L-shaped floors.
 - That every plan marks a join, and that a recess's name is clear of the name of the wall along it, on examples. That the example's wall schedule takes at most two lines a row in the report, at four widths of window.
 - That whatever the page saves to a file opens again, on generated floors, roofs and sites, and on the example's walls. That a file with an unknown name is refused, with each name of two surveys misspelled in turn.
+- That a refused entry is never dropped without a word, and never reaches another survey. A width, a cut-out and a wall's position are each tried against each kind of change, Undo, Redo, a reload, another tab, and each way of opening another survey.
 - That the forms and drags pass on what was entered, and undo, files, two tabs at once and the layout on a phone. Printing is tested only as far as what's shown and hidden, and its page breaks aren't.
 
 To see whether the tests and proofs still notice mistakes, run `slow/plant_mistakes.py`. It plants each of those in [slow/mistakes.txt](slow/mistakes.txt) in a copy of the project, and takes an hour or more.

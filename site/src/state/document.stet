@@ -83,6 +83,11 @@ pub fn change<R: Owned, E>(make_change: pure fn(edit Document) -> R fails E) -> 
   result
 }
 
+pub fn open(next: Document) {
+  change(it => it = copy next)
+  begin_edition()
+}
+
 pub fn describe(typed: Details) {
   if not @is_typing { @history.record(@store.value) }
   @is_typing = true

@@ -37,9 +37,17 @@ pub fn attempt(apply: fn() fails Problem | Refusal) -> Refused? {
   none
 }
 
-// A form calls this whenever it lets go of what's in its fields.
+// A form calls this whenever it lets go of what's in its fields. A reason that another edition gave
+// may be about another house's walls, so it isn't repeated.
 pub fn report_dropped(problem: Refused?) {
-  if problem is some(it) { say_not_kept(it.reason) }
+  refused = problem else return
+  say_not_kept(
+    if refused.is_current() {
+      refused.reason
+    } else {
+      "The survey changed while an entry was refused."
+    }
+  )
 }
 
 // Another tab can cause this while nobody is looking, and then it waits to be dismissed.
@@ -61,6 +69,24 @@ pub view RefusedEntry(problem: Refused?, outcome: Str) {
   if @message is some(it) { <Reason text={it.reason}/> }
 }
 
+// Cancel needs no word. But another tab can change the survey under a dialog, which then closes.
+pub view RefusedInDialog(problem: Refused?, on.close) {
+  live outdated = if problem?.is_current() == false { problem } else { none }
+
+  task close_the_dialog {
+    run while @outdated is not none
+
+    on.close()
+  }
+
+  task outlive_the_dialog {
+    on_exit(() => report_dropped(@outdated))
+    await sleep(forever)
+  }
+
+  if problem is some(it) { <Reason text={it.reason}/> }
+}
+
 // No toast outlives the page, so the tab's own storage has a mark while any refusal is showing.
 const mark = "has-refused-entry"
 var showing = 0
@@ -77,7 +103,7 @@ task report_after_a_reload {
   }
 }
 
-pub view Reason(text: Str) {
+view Reason(text: Str) {
   task mark_the_tab {
     count_showing(1)
     on_exit(() => count_showing(-1))

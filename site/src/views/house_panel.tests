@@ -131,13 +131,14 @@ test "an entry that's still refused without the upper floor stays, with the reas
   tab = open_sound_house()
   tab.click("Add an upper floor")
   enter(tab, "Width, east–west", "8190")
+  enter(tab, "Depth, north–south", "8000")
   add_cut_out(tab, cut(910, 910, 3640, 0))
   expect problems(tab)[0].starts_with("The upper floor can't overhang a cut-out")
   tab.click("Delete the upper floor")
   expect areas(tab) == ["66.25 m²"] and problems(tab) == [strands_w4]
   expect cut_out_figures(tab, "C1, ground floor") == ["910", "910", "3640", "0"]
   enter(tab, "Width, east–west", "9100")
-  expect areas(tab) == ["65.42 m²"] and tab.count(css(".toast")) == 0
+  expect areas(tab) == ["71.97 m²"] and tab.count(css(".toast")) == 0
 
   for _ in 0..2 { tab.click("Undo") }
   expect areas(tab) == ["66.25 m²", "66.25 m²"]

@@ -6,7 +6,7 @@ import ../state/document
 import ../state/edits
 import ../state/workspace
 import ../words
-import ./fields { LengthField, Reason, Refused, RefusedEntry, attempt, read_length, report_dropped }
+import ./fields { LengthField, Refused, RefusedEntry, RefusedInDialog, attempt, read_length, report_dropped }
 
 // A place as it's being typed.
 data Entry { axis: Axis, line: Int?, start: Int?, length: Int? }
@@ -91,7 +91,7 @@ view AddWallDialog(on.close) {
         }
       </p>
       <EntryFields entry={edit @entry}/>
-      if @problem is some(it) { <Reason text={it.reason}/> }
+      <RefusedInDialog problem={@problem} on.close={on.close()}/>
       <footer>
         <button type="button" on.click={on.close()}>"Cancel"</button>
         <button class="primary">"Add"</button>

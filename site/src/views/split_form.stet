@@ -4,7 +4,7 @@ import widgets/dialog
 import ../rules/wall { Wall }
 import ../state/edits
 import ../words
-import ./fields { LengthField, Problem, Reason, Refused, attempt }
+import ./fields { LengthField, Problem, Refused, RefusedInDialog, attempt }
 
 pub view SplitButton(wall: Wall) {
   var is_open = false
@@ -33,7 +33,7 @@ view SplitDialog(wall: Wall, on.close) {
         "{name} is {words.millimeters(wall.place.length)} long. The first piece is the {words.edge(wall.place.axis)} one, and the second is the rest."
       </p>
       <LengthField label="First piece" length={edit @first_length}/>
-      if @problem is some(it) { <Reason text={it.reason}/> }
+      <RefusedInDialog problem={@problem} on.close={on.close()}/>
       <footer>
         <button type="button" on.click={on.close()}>"Cancel"</button>
         <button class="primary">"Split in two"</button>

@@ -20,7 +20,7 @@ fn open(next: Document, step: Step) {
     )
   if not is_agreed { return }
 
-  document.change(it => it = copy next)
+  document.open(next)
   workspace.show_floor(:ground)
   workspace.go_to(step)
 }
