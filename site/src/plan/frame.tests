@@ -1,4 +1,7 @@
+import test_tabs { BrowserTab, css }
+import ../helpers { open_with }
 import ../rules/house { Point, UpperFloor }
+import ../rules/survey { Survey }
 
 // The depth decides the scale, which is 456 / 4560 = 0.1.
 const cottage = House {
@@ -22,4 +25,33 @@ test "an upper wall is drawn from its own floor's corner" {
 
 test "a ruler leaves out a mark that would crowd its end" {
   expect Frame(cottage, :ground).ruler_marks(5000) == [0, 910, 1820, 2730, 3640, 5000]
+}
+
+// Each figure is within its plan, and clear of the others.
+fn expect_whole_figures(tab: BrowserTab, plan: Str) {
+  edge = tab.bounding_box(css(plan))
+  figures = tab.bounding_boxes(css("{plan} .ruler text"))
+  expect figures.size >= 4
+  for i, it in figures {
+    expect edge.x <= it.x and it.x + it.width <= edge.x + edge.width
+    expect edge.y <= it.y and it.y + it.height <= edge.y + edge.height
+    expect not figures[..i].any(other => other.overlaps(it))
+  }
+}
+
+fn expect_whole_figures_everywhere(outline: Outline) {
+  tab = open_with(Survey(House { ground: outline }))
+  tab.resize(390, 800)
+  expect_whole_figures(tab, ".plan")
+  tab.resize(1280, 800)
+  tab.click("Report")
+  for is_printing in [false, true] {
+    tab.set_printing(is_printing)
+    expect_whole_figures(tab, "figure:first-child .plan")
+  }
+}
+
+test "a deep house's ruler has whole figures" with test_tabs {
+  (across, up) = each((14_560, 10_920), (30_000, 30_000))
+  expect_whole_figures_everywhere(Outline { width: across, depth: up })
 }

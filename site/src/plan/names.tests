@@ -1,5 +1,7 @@
 import test_tabs { BrowserTab, css }
-import ../helpers { cut, open_with, sound_house, sound_house_less, sound_plywood, split }
+import ../helpers {
+  cut, house_with, inspected, open_with, sound_house, sound_house_less, sound_plywood, split,
+}
 import ../rules/house { House }
 import ../rules/shape { Outline }
 import ../rules/survey { Survey }
@@ -76,4 +78,16 @@ test "a name that would only just clear a cut-out's crosses its wall too" {
   frame = Frame(sound_house_less([cut(1820, 910, 3640, 6370)]).house, :ground)
   piece = Wall { ..sound_house().walls[0], place: wall_at(:x, 6370, each(3640, 4550), 910) }
   expect of_wall(frame, piece).y == 115.0
+}
+
+test "the names of two short walls at a corner are apart" with test_tabs {
+  corners = [
+    wall_at(:x, 5460, 0, 910),
+    wall_at(:y, 0, 5460, 910),
+    wall_at(:x, 1820, 5460, 910),
+    wall_at(:y, 6370, 910, 910),
+  ]
+  tab = open_with(house_with(corners.map(place => (place, inspected(:plywood)))))
+  tab.resize(each(390, 1280), 800)
+  expect_names_apart_everywhere(tab, 8)
 }
