@@ -55,3 +55,8 @@ test "a deep house's ruler has whole figures" with test_tabs {
   (across, up) = each((14_560, 10_920), (30_000, 30_000))
   expect_whole_figures_everywhere(Outline { width: across, depth: up })
 }
+
+test "so has any floor's, however wide or deep" with test_tabs {
+  (across, up) = (each(1820, 9999, 17_800, 28_000), each(1820, 9999, 10_000, 30_000))
+  expect_whole_figures_everywhere(Outline { width: across, depth: up })
+}

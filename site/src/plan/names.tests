@@ -91,3 +91,32 @@ test "the names of two short walls at a corner are apart" with test_tabs {
   tab.resize(each(390, 1280), 800)
   expect_names_apart_everywhere(tab, 8)
 }
+
+// A wall of 910 mm from `from`, which runs east or north if `is_forward` and the floor allows.
+fn arm(outline: Outline, axis: Axis, line: Int, from: Int, is_forward: Bool) -> Place {
+  runs_forward = from == 0 or (is_forward and from < outline.along(axis))
+  wall_at(axis, line, if runs_forward { from } else { from - 910 }, 910)
+}
+
+test "no name covers another or a ruler's figure, wherever a corner is and however it's turned"
+    with test_tabs {
+  (width, depth) = each((9100, 7280), (30_000, 30_000))
+  (runs_east, runs_north) = (each(false, true), each(false, true))
+  is_x_first = each(false, true)
+  outline = Outline { width, depth }
+  var survey = Survey(House { ground: outline })
+  for i in 0..16 {
+    (x, y) = (i % 4 * width / 3, i / 4 * depth / 3)
+    var arms: List<Place> = [arm(outline, :x, y, x, runs_east), arm(outline, :y, x, y, runs_north)]
+    if not is_x_first { arms.reverse() }
+    for place in arms { _ = survey.add_wall(place, inspected(:plywood)) }
+  }
+
+  tab = open_with(survey)
+  tab.click("Report")
+  expect_names_apart(tab, 32)
+  figures = tab.bounding_boxes(css(".plan .ruler text"))
+  for name in tab.bounding_boxes(css(".plan .wall text")) {
+    expect not figures.any(figure => figure.overlaps(name))
+  }
+}
