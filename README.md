@@ -134,6 +134,7 @@ A survey that's read from a file or from the browser is refused if two of its wa
 - That every standing wall that counts for nothing is named or counted under the verdict, on screen and in the report, on 24 random houses with short walls.
 - That a plan's outline and grid are the floor's true shape, on generated floors. Each plan, and the report's list of cut-outs and areas, is read back on a house with two L-shaped floors.
 - That every plan marks a join, and that a recess's name is clear of the name of the wall along it, on examples. That the example's wall schedule takes at most two lines a row in the report, at four widths of window.
+- That a ruler's figures are whole and apart, on eighteen sizes of floor.
 - That whatever the page saves to a file opens again, on generated floors, roofs and sites, and on the example's walls. That a file with an unknown name is refused, with each name of two surveys misspelled in turn.
 - That a refused entry is never dropped without a word, and never reaches another survey. A width, a cut-out and a wall's position are each tried against each kind of change, Undo, Redo, a reload, another tab, and each way of opening another survey.
 - That the forms and drags pass on what was entered, and undo, files, two tabs at once and the layout on a phone. Printing is tested only as far as what's shown and hidden, and its page breaks aren't.

@@ -54,7 +54,7 @@ pub view Floor(house: House, level: Level) {
         y1={@own.y(north)}
         y2={@own.y(north)}
       />
-      <text x={@ground.left - 33.0} y={@own.y(north)} text-anchor="end">"{north}"</text>
+      <text x={@ground.left - frame.ruler_offset} y={@own.y(north)} text-anchor="end">"{north}"</text>
     }
   </g>
   <g class="compass" transform="translate(732 44)">

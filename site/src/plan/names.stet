@@ -2,12 +2,11 @@
 import ../rules/shape { CutOut }
 import ../rules/wall { Wall }
 import ../words
-import ./frame { Frame }
+import ./frame { Frame, digit_width }
 
 // The most room that a name takes, which is in the report and on a phone.
 const name_height = 22.0
 const letter_width = 20.0
-const digit_width = 12.0
 
 // Two names that are any closer would read as one.
 const least_gap = 6.0
