@@ -134,7 +134,7 @@ A survey that's read from a file or from the browser is refused if two of its wa
 - That every standing wall that counts for nothing is named or counted under the verdict, on screen and in the report, on 24 random houses with short walls.
 - That a plan's outline and grid are the floor's true shape, on generated floors. Each plan, and the report's list of cut-outs and areas, is read back on a house with two L-shaped floors.
 - That every plan marks a join, and that a recess's name is clear of the name of the wall along it, on examples. That the example's wall schedule takes at most two lines a row in the report, at four widths of window.
-- That a ruler's figures are whole and apart, on eighteen sizes of floor.
+- That the names of two short walls at a corner are apart, however it's turned, all over a small floor and the largest. That a ruler's figures are whole and apart, on eighteen sizes of floor.
 - That whatever the page saves to a file opens again, on generated floors, roofs and sites, and on the example's walls. That a file with an unknown name is refused, with each name of two surveys misspelled in turn.
 - That a refused entry is never dropped without a word, and never reaches another survey. A width, a cut-out and a wall's position are each tried against each kind of change, Undo, Redo, a reload, another tab, and each way of opening another survey.
 - That the forms and drags pass on what was entered, and undo, files, two tabs at once and the layout on a phone. Printing is tested only as far as what's shown and hidden, and its page breaks aren't.
@@ -151,7 +151,7 @@ To see whether the tests and proofs still notice mistakes, run `slow/plant_mista
 - Short walls aren't joined, so each is judged by its own length. One that's inspected and meets no other short wall counts for nothing, and raises no doubt. The same is true of an inspected brace of 600 to 899 mm, even if it meets another. So pieces that are entered by hand can still pass, where the whole wall would be lopsided, though the verdict names those that don't count.
 - No command joins two walls. Once a split can't be undone, delete one piece and lengthen the other.
 - Each piece's strength and stiffness are rounded down, so a split may move a last digit, even across a limit, as from 0.151 to 0.150.
-- A wall's name crosses to the wall's other side if a cut-out's name is in its way. Walls' names don't avoid each other, so those of very short pieces, or of a crowded plan, can overlap.
+- A wall's name crosses to the wall's other side if a cut-out's name or another wall's is in its way, but not onto the ruler. It has only those two places, so a crowded plan may still have overlaps.
 - A new wall is refused where one is demolished. So a replacement has the old wall's length, and any extension is a second wall, which may be too short to count.
 - Suggestions try cross walls too, and offer one if it would bring the floor's other direction within both limits.
 - A file may leave out the cut-outs, the upper floor and the new roof. In the browser's own storage, a name that the page doesn't know is skipped, and a missing roof, zone or soil gets its default.

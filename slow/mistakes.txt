@@ -366,8 +366,12 @@ plan/drawing.stet: the report's plans don't show a split
 + <Joins frame={@own} walls={@walls.filter(wall => wall.has_work())}/>
 
 plan/names.stet: a split wall's names stay beside a recess's
-- room(frame, other) > room(frame, usual)
-+ wall.place.length > 910 and room(frame, other) > room(frame, usual)
+- room(label, fixed) == most
++ wall.place.length <= 910 or room(label, fixed) == most
+
+plan/names.stet: a name that moves aside may cover the ruler
+- .map(north => of_depth_mark(frame, ground, north))
++ .filter(north => north == 0).map(north => of_depth_mark(frame, ground, north))
 
 views/verdict.stet: the verdict leaves out the upper floor's walls that are too short
 - doubt.too_short(survey, stage)

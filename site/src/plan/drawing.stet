@@ -54,7 +54,7 @@ pub view Floor(house: House, level: Level) {
         y1={@own.y(north)}
         y2={@own.y(north)}
       />
-      <text x={@ground.left - frame.ruler_offset} y={@own.y(north)} text-anchor="end">"{north}"</text>
+      <Name label={names.of_depth_mark(@own, @ground, north)}/>
     }
   </g>
   <g class="compass" transform="translate(732 44)">
@@ -95,14 +95,14 @@ pub fn look_of(wall: Wall, stage: Stage) -> Look {
 }
 
 // A wall is drawn thicker the more strength it has in each meter.
-pub view WallMark(frame: Frame, wall: Wall, stage: Stage, ...g) {
+pub view WallMark(frame: Frame, wall: Wall, name: Label, stage: Stage, ...g) {
   at = frame.segment(wall.place)
   thickness = 4 + Int(wall.strength(stage)) / wall.place.length
 
   <g class="wall" data-wall={wall.number} data-look={look_of(wall, stage)} ...>
     <line class="halo" x1={at.x1} y1={at.y1} x2={at.x2} y2={at.y2}/>
     <line class="body" x1={at.x1} y1={at.y1} x2={at.x2} y2={at.y2} stroke-width={thickness}/>
-    <Name label={names.of_wall(frame, wall)}/>
+    <Name label={name}/>
   </g>
 }
 
@@ -224,6 +224,7 @@ pub view Legend(stage: Stage, has_two_floors: Bool) {
 pub view Plan(survey: Survey, level: Level, stage: Stage) {
   live own = Frame(survey.house, level)
   live walls = survey.walls_on(level, stage)
+  live named = names.of_walls(survey.house, level, @walls)
 
   <svg
     class="plan"
@@ -232,7 +233,9 @@ pub view Plan(survey: Survey, level: Level, stage: Stage) {
     aria-label="{words.floor(level)} {stage.name} the work"
   >
     <Floor house={survey.house} level={level}/>
-    for wall in @walls { <WallMark frame={@own} wall={wall} stage={stage}/> }
+    for it in @named key it.wall.number {
+      <WallMark frame={@own} wall={it.wall} name={it.name} stage={stage}/>
+    }
     <Joins frame={@own} walls={@walls}/>
     <Centers frame={@own} survey={survey} level={level} stage={stage}/>
   </svg>

@@ -6,12 +6,14 @@ import ../state/workspace
 import ../words
 import ./drawing
 import ./frame
+import ./names { Label }
 import ./shake
 
 // Unless `takes_touch` is set, a finger scrolls the page and only a tap reaches the plan.
 pub view Editor(takes_touch: Bool) {
   live survey = dragging.shown_survey
   live walls = @survey.walls_on(workspace.level, workspace.stage)
+  live named = names.of_walls(@survey.house, workspace.level, @walls)
   live selected = @walls.first_where(wall => wall.number == workspace.selected?.number)
 
   <svg
@@ -28,13 +30,13 @@ pub view Editor(takes_touch: Bool) {
   >
     <drawing.Floor house={@survey.house} level={workspace.level}/>
     if workspace.step == :house {
-      for wall in @walls {
-        <drawing.WallMark frame={dragging.floor} wall={wall} stage={workspace.stage}/>
+      for it in @named key it.wall.number {
+        <drawing.WallMark frame={dragging.floor} wall={it.wall} name={it.name} stage={workspace.stage}/>
       }
       <drawing.Joins frame={dragging.floor} walls={@walls}/>
     } else {
       <shake.Shaken survey={@survey}>
-        for wall in @walls { <WallButton wall={wall}/> }
+        for it in @named key it.wall.number { <WallButton wall={it.wall} name={it.name}/> }
         <drawing.Joins frame={dragging.floor} walls={@walls}/>
       </shake.Shaken>
     }
@@ -62,10 +64,11 @@ fn press(event: PointerEvent, takes_touch: Bool) {
 }
 
 // The plan itself hears the pointer. These handlers are for the keyboard and for screen readers.
-view WallButton(wall: Wall) {
+view WallButton(wall: Wall, name: Label) {
   <drawing.WallMark
     frame={dragging.floor}
     wall={wall}
+    name={name}
     stage={workspace.stage}
     role="button"
     tabindex="0"

@@ -1,8 +1,9 @@
 // Where the names of walls and cut-outs go on a plan, in the drawing's units.
+import ../rules/house { House }
 import ../rules/shape { CutOut }
-import ../rules/wall { Wall }
+import ../rules/wall { Level, Wall }
 import ../words
-import ./frame { Frame, digit_width }
+import ./frame { Frame, digit_width, ruler_offset }
 
 // The most room that a name takes, which is in the report and on a phone.
 const name_height = 22.0
@@ -39,12 +40,45 @@ pub fn of_cut_out(frame: Frame, index: Int, cut: CutOut) -> Label {
   }
 }
 
-// The name goes on the outer side of an east–west wall, and on the inner side of a north–south one,
-// clear of the ruler. It crosses the wall to keep away from the name of a small cut-out.
-pub fn of_wall(frame: Frame, wall: Wall) -> Label {
+// Both floors' rulers are beside the ground floor.
+pub fn of_depth_mark(frame: Frame, ground: Frame, north: Int) -> Label {
+  Label { text: "{north}", x: ground.left - ruler_offset, y: frame.y(north), anchor: :end }
+}
+
+pub data Named { wall: Wall, name: Label }
+
+// A name goes on the outer side of an east–west wall, and on the inner side of a north–south one.
+// It crosses its wall to keep away from a cut-out's name or the ruler. If those leave it the
+// choice, it crosses to keep away from other walls' names.
+pub fn of_walls(house: House, level: Level, walls: [Wall]) -> List<Named> {
+  frame = Frame(house, level)
+  fixed = fixed_labels(frame, Frame(house, :ground))
+  choices = walls.map(wall => sides(frame, wall, fixed))
+  var named = List.filled_by(walls.size, i => Named { wall: walls[i], name: choices[i][0] })
+
+  // A name that moves can make room for an earlier one, so each gets a second turn.
+  for _ in 0..2 {
+    for i, wall in walls {
+      best = choices[i].min_by(label => crowding(label, wall, named))
+      named[i].name = best else panic("every wall has a side for its name")
+    }
+  }
+
+  named
+}
+
+fn fixed_labels(frame: Frame, ground: Frame) -> List<Label> {
+  cuts = frame.outline.cut_outs
+  List.filled_by(cuts.size, i => of_cut_out(frame, i, cuts[i]))
+    + frame.ruler_marks(frame.outline.depth).map(north => of_depth_mark(frame, ground, north))
+}
+
+// The side that has more room among the fixed labels, or else both, with the usual one first.
+fn sides(frame: Frame, wall: Wall, fixed: [Label]) -> List<Label> {
   is_past_middle = wall.place.line * 2 > frame.outline.across(wall.place.axis)
   (usual, other) = (beside(frame, wall, is_past_middle), beside(frame, wall, not is_past_middle))
-  if room(frame, other) > room(frame, usual) { other } else { usual }
+  most = max(room(usual, fixed), room(other, fixed))
+  [usual, other].filter(label => room(label, fixed) == most)
 }
 
 fn beside(frame: Frame, wall: Wall, is_north_or_west: Bool) -> Label {
@@ -58,9 +92,19 @@ fn beside(frame: Frame, wall: Wall, is_north_or_west: Bool) -> Label {
   }
 }
 
-// The gap to the nearest cut-out's name, up to as much as is needed.
-fn room(frame: Frame, label: Label) -> F64 {
+// The gap to the nearest of these, up to as much as is needed.
+fn room(label: Label, others: [Label]) -> F64 {
   var least = least_gap
-  for i, cut in frame.outline.cut_outs { least = min(least, gap(label, of_cut_out(frame, i, cut))) }
+  for other in others { least = min(least, gap(label, other)) }
   least
+}
+
+// How much room this name for a wall lacks, over all the other walls' names.
+fn crowding(label: Label, wall: Wall, named: [Named]) -> F64 {
+  var lack = 0.0
+  for other in named {
+    if other.wall.number != wall.number { lack += max(least_gap - gap(label, other.name), 0.0) }
+  }
+
+  lack
 }

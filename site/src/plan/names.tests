@@ -63,21 +63,25 @@ test "so is the shallowest recess's, on each side of a small house or the larges
   expect_names_apart_everywhere(open_with(survey), 8)
 }
 
+fn labels_on(survey: Survey, walls: [Wall]) -> List<Label> {
+  of_walls(survey.house, :ground, walls).map(it => it.name)
+}
+
 test "a name stays on its usual side unless a cut-out's name is in its way" {
   (depth, y) = each((2730, 190.0), (910, 115.0))
-  frame = Frame(sound_house_less([cut(1820, depth, 3640, 7280 - depth)]).house, :ground)
+  survey = sound_house_less([cut(1820, depth, 3640, 7280 - depth)])
   along = Wall { ..sound_house().walls[0], place: wall_at(:x, 7280 - depth, 3640, 1820) }
-  expect of_wall(frame, along).y == y
+  expect labels_on(survey, [along])[0].y == y
 
-  labels = sound_house().walls.map(wall => of_wall(frame, wall))
+  labels = labels_on(survey, survey.walls)
   expect labels.map(it => "{it.text} {it.x},{it.y} {it.anchor.name}")
     == ["W1 180.5,514 middle", "W2 180.5,19 middle", "W3 108,408.5 start", "W4 652,408.5 end"]
 }
 
 test "a name that would only just clear a cut-out's crosses its wall too" {
-  frame = Frame(sound_house_less([cut(1820, 910, 3640, 6370)]).house, :ground)
+  survey = sound_house_less([cut(1820, 910, 3640, 6370)])
   piece = Wall { ..sound_house().walls[0], place: wall_at(:x, 6370, each(3640, 4550), 910) }
-  expect of_wall(frame, piece).y == 115.0
+  expect labels_on(survey, [piece])[0].y == 115.0
 }
 
 test "the names of two short walls at a corner are apart" with test_tabs {
@@ -119,4 +123,13 @@ test "no name covers another or a ruler's figure, wherever a corner is and howev
   for name in tab.bounding_boxes(css(".plan .wall text")) {
     expect not figures.any(figure => figure.overlaps(name))
   }
+}
+
+test "a name that has crossed for a cut-out's stays there, and the next wall's makes way for it" {
+  var survey = sound_house_less([cut(1820, 910, 3640, 6370)])
+  for line in [6370, 5915] {
+    _ = survey.add_wall(wall_at(:x, line, 3640, 1820), inspected(:plywood))
+  }
+
+  expect labels_on(survey, survey.walls)[4..].map(it => it.y) == [115.0, 143.5]
 }
