@@ -103,6 +103,8 @@ fn room(label: Label, others: [Label]) -> F64 {
 fn crowding(label: Label, wall: Wall, named: [Named]) -> F64 {
   var lack = 0.0
   for other in named {
+    // Most are far to the north or south, which is quicker to see than a gap.
+    if (label.y - other.name.y).abs() >= name_height + least_gap { continue }
     if other.wall.number != wall.number { lack += max(least_gap - gap(label, other.name), 0.0) }
   }
 
