@@ -129,14 +129,14 @@ A survey that's read from a file or from the browser is refused if two of its wa
 - The coefficients. Each is written out in a test, or in a figure that was worked out by hand, so that it can't change by accident. Nothing checks that it's true of a real house.
 - That the rest of the balance's formula is the textbook's, against a floating-point model on generated houses. The same goes for the center of stiffness, the offset and the elastic radius as the report writes them, on the largest floor. Where the plan draws them is tested on examples.
 - That no proposal changes the verdict or the totals as found, on generated houses.
-- That a suggestion is found at all. On generated houses, there's one whenever strengthening a single wall would make a weak or lopsided house pass. The search looks only one wall ahead, so it may not find the cheapest plan, or any.
+- That a suggestion is found at all. On generated houses of four walls, there's one whenever repairing a single wall, or replacing it with plywood or double plywood, would make a weak or lopsided house pass. The search looks only one wall ahead, so it may not find the cheapest plan, or any.
 - That the page shows what the rules find. The verdicts, reasons, caveats, flag, gauges, plans and the report's results are read back on thirty random houses, on one with a new wall on each side of each floor in turn, and on one with two short walls that meet on each floor and direction in turn. What the page says of walls in doubt is read back on examples. The colors are checked in the style sheets, and not on the screen.
 - That every standing wall that counts for nothing is named or counted under the verdict, on screen and in the report, on 24 random houses with short walls.
 - That a plan's outline and grid are the floor's true shape, on generated floors. Each plan, and the report's list of cut-outs and areas, is read back on a house with two L-shaped floors.
 - That every plan marks a join, and that a recess's name is clear of the name of the wall along it, on examples. That the example's wall schedule takes at most two lines a row in the report, at four widths of window.
 - That the names of two short walls at a corner are apart, however it's turned, all over a small floor and the largest. That a ruler's figures are whole and apart, on eighteen sizes of floor.
 - That whatever the page saves to a file opens again, on generated floors, roofs and sites, and on the example's walls. That a file with an unknown name is refused, with each name of two surveys misspelled in turn.
-- That a refused entry is never dropped without a word, and never reaches another survey. A width, a cut-out and a wall's position are each tried against each kind of change, Undo, Redo, a reload, another tab, and each way of opening another survey.
+- That a refused entry is never dropped without a word, and never reaches another survey. A width, a cut-out and a wall's position are each tried against other changes, Undo, Redo, a reload, another tab, and each way of opening another survey.
 - That the forms and drags pass on what was entered, and undo, files, two tabs at once and the layout on a phone. Printing is tested only as far as what's shown and hidden, and its page breaks aren't.
 
 To see whether the tests and proofs still notice mistakes, run `slow/plant_mistakes.py`. It plants each of those in [slow/mistakes.txt](slow/mistakes.txt) in a copy of the project, and takes an hour or more.
@@ -146,6 +146,7 @@ To see whether the tests and proofs still notice mistakes, run `slow/plant_mista
 - A house has one or two floors, with the upper within the lower. Each is a rectangle of 1.82 m to 30 m a side, less up to six cut-outs. It has up to 400 walls, which run east–west or north–south.
 - A floor is taken to be rigid, whatever its shape, so a wing isn't checked by itself. Enclosed courtyards, slanting sides and foundations aren't modeled, and the work can't change a floor's shape.
 - Under an upper floor, a house without cut-outs keeps its older rounding. Its center of weight is proved to be within a millimeter of that of the weights in whole newtons, and can be just over a millimeter from the unrounded one.
+- A resize removes a cut-out that it leaves wholly outside, with no message.
 - A cut-out is changed by typing, and can't be moved or stretched by a drag. A drag snaps to 455 mm, or to an edge of the floor.
 - Parallel walls whose lines are less than 105 mm apart are taken to be in the same place. To replace part of a wall, split it into pieces that are each long enough to count.
 - Short walls aren't joined, so each is judged by its own length. One that's inspected and meets no other short wall counts for nothing, and raises no doubt. The same is true of an inspected brace of 600 to 899 mm, even if it meets another. So pieces that are entered by hand can still pass, where the whole wall would be lopsided, though the verdict names those that don't count.
@@ -153,10 +154,10 @@ To see whether the tests and proofs still notice mistakes, run `slow/plant_mista
 - Each piece's strength and stiffness are rounded down, so a split may move a last digit, even across a limit, as from 0.151 to 0.150.
 - A wall's name crosses to the wall's other side if a cut-out's name or another wall's is in its way, but not onto the ruler. It has only those two places, so a crowded plan may still have overlaps.
 - A new wall is refused where one is demolished. So a replacement has the old wall's length, and any extension is a second wall, which may be too short to count.
-- Suggestions try cross walls too, and offer one if it would bring the floor's other direction within both limits.
+- Suggestions try only repairs and the two plywoods, on one wall, so they can miss a brace or a pair of walls that would pass. They try cross walls too, and offer one if it would bring the floor's other direction within both limits.
 - A file may leave out the cut-outs, the upper floor and the new roof. In the browser's own storage, a name that the page doesn't know is skipped, and a missing roof, zone or soil gets its default.
 - A copy of the page from before cut-outs ignores them, and weighs the whole rectangle. So reload any tab that's been open since then, and don't open a shaped house's file in an old copy.
-- The browser keeps one survey at a time. Undo lasts until the page is closed, or until another tab changes the survey.
+- The browser keeps one survey at a time. Undo lasts until the page is closed, or until another tab changes the survey. A reload opens on Proposal, whichever step you were on.
 - The page is in English only.
 
 ## The code
