@@ -31,7 +31,12 @@ pub view Editor(takes_touch: Bool) {
     <drawing.Floor house={@survey.house} level={workspace.level}/>
     if workspace.step == :house {
       for it in @named key it.wall.number {
-        <drawing.WallMark frame={dragging.floor} wall={it.wall} name={it.name} stage={workspace.stage}/>
+        <drawing.WallMark
+          frame={dragging.floor}
+          wall={it.wall}
+          name={it.name}
+          stage={workspace.stage}
+        />
       }
       <drawing.Joins frame={dragging.floor} walls={@walls}/>
     } else {

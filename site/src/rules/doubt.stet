@@ -73,7 +73,8 @@ pub proof fn a_wall_in_doubt_holds_nothing(survey: Survey, wall: Wall, stage: St
   claim wall.strength(stage) == 0 and wall.stiffness(stage) == 0
 }
 
-// The other walls that stand but count for nothing. They raise no doubt, and the verdict names them.
+// The other walls that stand but count for nothing. They raise no doubt, and the verdict names
+// them.
 pub fn too_short(survey: Survey, stage: Stage) -> List<Wall> {
   claim result == survey.walls.filter(wall => {
     wall.is_standing(stage) and wall.strength(stage) == 0 and not is_in_doubt(survey, wall, stage)

@@ -86,6 +86,7 @@ pub proof fn long_pieces_are_worth_the_whole(whole: Wall, first: Wall, second: W
     pieces_that_count_add_up(whole, first, second, stage)
   }
 
+  // An inspection can't find a construction that needs longer pieces than these.
   prove every stage: Stage {
     every rest: Build {
       add_up(

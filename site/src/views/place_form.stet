@@ -6,7 +6,9 @@ import ../state/document
 import ../state/edits
 import ../state/workspace
 import ../words
-import ./fields { LengthField, Refused, RefusedEntry, RefusedInDialog, attempt, read_length, report_dropped }
+import ./fields {
+  LengthField, Refused, RefusedEntry, RefusedInDialog, attempt, read_length, report_dropped,
+}
 
 // A place as it's being typed.
 data Entry { axis: Axis, line: Int?, start: Int?, length: Int? }
