@@ -1,10 +1,12 @@
 // The example's figures here were worked out apart from this program, in floating point.
 import test_tabs { css, open_tab, role }
-import ./helpers { areas, card, cut, headline, open_with, reasons, sound_house, two_ls }
 import ./rules/house { House, Point, UpperFloor }
 import ./rules/shape { Outline }
 import ./rules/survey { Survey }
 import ./rules/wall { Axis, Design, Level, Origin, Place }
+import ./testing/houses { cut, sound_house, two_ls }
+import ./testing/readings { areas, card, headline, reasons }
+import ./testing/steps { open_with }
 
 with test_tabs
 

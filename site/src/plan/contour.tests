@@ -1,6 +1,9 @@
 import random
 import test_tabs { css }
-import ../helpers { is_floor, open_with, random_outline, two_ls }
+import ../testing/floor_model { is_floor }
+import ../testing/generators { random_outline }
+import ../testing/houses { two_ls }
+import ../testing/steps { open_with }
 
 // A point is inside a closed path if a ray to the east crosses it an odd number of times.
 fn encloses(path: [(Int, Int)], x: Int, y: Int) -> Bool {

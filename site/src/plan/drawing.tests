@@ -1,6 +1,7 @@
 import test_tabs { BrowserTab, css }
-import ../helpers { enter, open_with, overbraced_house, sound_house, sound_plywood, split }
 import ../rules/wall { Place }
+import ../testing/houses { overbraced_house, sound_house, sound_plywood }
+import ../testing/steps { enter, open_with, split }
 
 with test_tabs
 

@@ -1,8 +1,7 @@
 import test_tabs { BrowserTab, css, open_blank_tab, open_tab }
-import ../helpers {
-  areas, card, cut_out_figures, enter, headline, open_with, select_wall, sound_house, sound_plywood,
-  wall_ends, worth,
-}
+import ../testing/houses { sound_house, sound_plywood }
+import ../testing/readings { areas, card, cut_out_figures, headline, wall_ends, worth }
+import ../testing/steps { enter, open_with, select_wall }
 
 with test_tabs
 

@@ -1,7 +1,7 @@
 import test_tabs { BrowserTab, css }
-import ../helpers { open_with }
 import ../rules/house { Point, UpperFloor }
 import ../rules/survey { Survey }
+import ../testing/steps { open_with }
 
 // The depth decides the scale, which is 456 / 4560 = 0.1.
 const cottage = House {

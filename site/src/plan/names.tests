@@ -1,11 +1,12 @@
 import test_tabs { BrowserTab, css }
-import ../helpers {
-  cut, house_with, inspected, open_with, sound_house, sound_house_less, sound_plywood, split,
-}
 import ../rules/house { House }
 import ../rules/shape { Outline }
 import ../rules/survey { Survey }
 import ../rules/wall { Axis, Place }
+import ../testing/houses {
+  cut, house_with, inspected, sound_house, sound_house_less, sound_plywood,
+}
+import ../testing/steps { open_with, split }
 
 fn wall_at(axis: Axis, line: Int, start: Int, length: Int) -> Place {
   Place { level: :ground, axis, line, start, length }

@@ -1,12 +1,13 @@
 // The example's figures here were worked out apart from this program, in floating point.
 import test_tabs { BrowserTab, css, open_tab }
-import ../helpers {
-  cut, headline, open_with, overbraced_house, reasons, rows, select_wall, sound_house,
-  sound_house_less, sound_plywood, two_ls,
-}
 import ../rules/coefficients { Roof }
 import ../rules/shape { Outline }
 import ../rules/wall { Design, Finding, Place, Wall }
+import ../testing/houses {
+  cut, overbraced_house, sound_house, sound_house_less, sound_plywood, two_ls,
+}
+import ../testing/readings { headline, reasons, rows }
+import ../testing/steps { open_with, select_wall }
 
 with test_tabs
 

@@ -1,5 +1,7 @@
 import random
-import ../helpers { cut, is_floor, random_outline, sound_house_less, two_ls }
+import ../testing/floor_model { is_floor }
+import ../testing/generators { random_outline }
+import ../testing/houses { cut, sound_house_less, two_ls }
 
 const cottage = House { ground: Outline { width: 10_000, depth: 6000 } }
 

@@ -1,4 +1,4 @@
-import ../helpers { cut }
+import ../testing/houses { cut }
 
 fn floor_less(cut_outs: [CutOut]) -> Outline { Outline { width: 9100, depth: 7280, cut_outs } }
 

@@ -1,4 +1,4 @@
-import ../helpers { bolted, inspected, new_plywood, unseen }
+import ../testing/houses { bolted, inspected, new_plywood, unseen }
 import ./wall { Work }
 
 test "a brace's pieces are long, whatever the work, and whatever else has been seen" {

@@ -1,4 +1,4 @@
-import ../helpers { cut, small_l, sound_house, sound_house_less }
+import ../testing/houses { cut, small_l, sound_house, sound_house_less }
 import ./house { Point, UpperFloor }
 import ./shape { CutOut, Outline }
 import ./wall { Axis, Design, Finding }

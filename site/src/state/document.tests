@@ -1,6 +1,6 @@
 import test_tabs { css, open_tab }
-import ../helpers { cut }
 import ../rules/shape { CutOut }
+import ../testing/houses { cut }
 
 test "the last 200 changes can be undone" with test_tabs {
   set_time_limit(120s)

@@ -1,10 +1,9 @@
-// These are the cases of the ticket that added cut-outs, with the owner's own figures.
+// Cut-outs, as they're typed in the floors' form. The figures here are the owner's.
 import test_tabs { BrowserTab, css }
-import ../helpers {
-  add_cut_out, areas, card, cut, cut_out_figures, enter, headline, open_with, problems, select_wall,
-  small_l, sound_house, sound_house_less, type_cut_out, wall_ends,
-}
 import ../rules/survey { Survey }
+import ../testing/houses { cut, small_l, sound_house, sound_house_less }
+import ../testing/readings { areas, card, cut_out_figures, headline, problems, wall_ends }
+import ../testing/steps { add_cut_out, enter, open_with, select_wall, type_cut_out }
 
 with test_tabs
 

@@ -1,12 +1,11 @@
 // Houses that have a wall in doubt. Each is the sound house with more walls, from W5 on.
 import test_tabs { BrowserTab, css }
-import ../helpers {
-  headline, house_with, new_plywood, north, open_with, reasons, rows, select_wall, sound_plywood,
-  unseen,
-}
 import ../rules/house { House }
 import ../rules/survey { Survey }
 import ../rules/wall { Design, Finding, Origin, Place }
+import ../testing/houses { house_with, new_plywood, north, sound_plywood, unseen }
+import ../testing/readings { headline, reasons, rows }
+import ../testing/steps { open_with, select_wall }
 
 with test_tabs
 

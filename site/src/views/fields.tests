@@ -1,9 +1,9 @@
 import json
 import test_tabs { BrowserTab, css, open_tab, role, wait }
-import ../helpers {
-  add_cut_out, choose_file, cut, enter, open_with, problems, select_wall, sound_house, split,
-}
 import ../state/document { Details, Document }
+import ../testing/houses { cut, sound_house }
+import ../testing/readings { problems }
+import ../testing/steps { add_cut_out, choose_file, enter, open_with, select_wall, split }
 
 with test_tabs
 

@@ -1,8 +1,7 @@
 import test_tabs { BrowserTab, css, open_tab }
-import ../helpers {
-  add_cut_out, areas, card, cut, cut_out_figures, enter, headline, open_with, problems, sound_house,
-  wall_ends,
-}
+import ../testing/houses { cut, sound_house }
+import ../testing/readings { areas, card, cut_out_figures, headline, problems, wall_ends }
+import ../testing/steps { add_cut_out, enter, open_with }
 
 with test_tabs
 

@@ -1,5 +1,6 @@
 import test_tabs { open_tab, role }
-import ../helpers { card, enter, problems, select_wall, wall_ends, worth }
+import ../testing/readings { card, problems, wall_ends, worth }
+import ../testing/steps { enter, select_wall }
 
 with test_tabs
 

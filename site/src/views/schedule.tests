@@ -1,5 +1,5 @@
 import test_tabs { BrowserTab, css, open_tab }
-import ../helpers { worth }
+import ../testing/readings { worth }
 
 with test_tabs
 

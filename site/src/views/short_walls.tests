@@ -1,15 +1,15 @@
 // Houses that have a wall that's too short to count. The figures are the owner's.
 import random
 import test_tabs { BrowserTab, css }
-import ../helpers {
-  bolted, card, headline, house_with, inspected, new_plywood, north, open_with, pick, random_origin,
-  reasons, sound_house, unseen,
-}
 import ../rules/assessment { Verdict }
 import ../rules/doubt
 import ../rules/house { House, Point, UpperFloor }
 import ../rules/survey { Survey }
 import ../rules/wall { Axis, Origin, Place, Stage, Wall, Work }
+import ../testing/generators { pick, random_origin }
+import ../testing/houses { bolted, house_with, inspected, new_plywood, north, sound_house, unseen }
+import ../testing/readings { card, reasons }
+import ../testing/steps { open_with }
 
 with test_tabs
 

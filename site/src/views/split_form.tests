@@ -1,11 +1,13 @@
 // The figures here are the owner's.
 import test_tabs { BrowserTab, css, open_tab, role }
-import ../helpers {
-  bolted, card, enter, headline, house_with, inspected, new_plywood, north, unseen, open_with,
-  overbraced_house, problems, reasons, rows, select_wall, sound_house, sound_plywood, split, worth,
-}
 import ../rules/wall { Finding, Origin, Place }
 import ../state/document
+import ../testing/houses {
+  bolted, house_with, inspected, new_plywood, north, overbraced_house, sound_house, sound_plywood,
+  unseen,
+}
+import ../testing/readings { card, headline, problems, reasons, rows, worth }
+import ../testing/steps { enter, open_with, select_wall, split }
 
 with test_tabs
 

@@ -1,8 +1,10 @@
 import test_tabs { css, open_tab }
-import ../helpers { card, headline, open_with, select_wall, sound_house, sound_plywood, worth }
 import ../rules/house { House }
 import ../rules/shape { Outline }
 import ../rules/wall { Axis, Design, Finding, Place, Wall, Work }
+import ../testing/houses { sound_house, sound_plywood }
+import ../testing/readings { card, headline, worth }
+import ../testing/steps { open_with, select_wall }
 
 with test_tabs
 

@@ -1,9 +1,8 @@
 import json
 import test_tabs { BrowserTab, css, open_blank_tab, open_tab, role }
-import ../helpers {
-  add_cut_out, areas, card, choose_file, cut, enter, headline, open_with, problems, rows,
-  select_wall, sound_house, two_ls,
-}
+import ../testing/houses { cut, sound_house, two_ls }
+import ../testing/readings { areas, card, headline, problems, rows }
+import ../testing/steps { add_cut_out, choose_file, enter, open_with, select_wall }
 
 with test_tabs
 

@@ -1,8 +1,8 @@
 import test_tabs { BrowserTab, css, open_tab, role }
-import ../helpers {
-  card, headline, open_with, overbraced_house, reasons, select_wall, sound_house, sound_plywood,
-}
 import ../rules/wall { Finding, Place }
+import ../testing/houses { overbraced_house, sound_house, sound_plywood }
+import ../testing/readings { card, headline, reasons }
+import ../testing/steps { open_with, select_wall }
 
 with test_tabs
 

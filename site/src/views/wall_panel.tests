@@ -1,5 +1,6 @@
 import test_tabs { css, open_tab }
-import ../helpers { card, headline, select_wall, worth }
+import ../testing/readings { card, headline, worth }
+import ../testing/steps { select_wall }
 
 with test_tabs
 

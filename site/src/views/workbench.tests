@@ -2,7 +2,6 @@
 // and compare what's shown with what the rules find.
 import random
 import test_tabs { BrowserTab, css }
-import ../helpers { open_with, pick, random_origin, rows, sound_plywood }
 import ../rules/assessment { Check, Verdict }
 import ../rules/coefficients { Roof }
 import ../rules/doubt
@@ -10,6 +9,10 @@ import ../rules/house { House, Point, UpperFloor }
 import ../rules/shape { Outline }
 import ../rules/survey { Survey }
 import ../rules/wall { Axis, Design, Level, Origin, Place, Stage }
+import ../testing/generators { pick, random_origin }
+import ../testing/houses { sound_plywood }
+import ../testing/readings { rows }
+import ../testing/steps { open_with }
 
 with test_tabs
 
