@@ -3,8 +3,8 @@ import test_tabs { css, open_tab, role }
 import ./rules/house { House, Point, UpperFloor }
 import ./rules/shape { Outline }
 import ./rules/survey { Survey }
-import ./rules/wall { Axis, Design, Level, Origin, Place }
-import ./testing/houses { cut, sound_house, two_ls }
+import ./rules/wall { Axis, Level, Place }
+import ./testing/houses { cut, new_plywood, sound_house, two_ls }
 import ./testing/readings { areas, card, headline, reasons }
 import ./testing/steps { open_with }
 
@@ -93,8 +93,6 @@ test "every step fits a phone, and keeps the flag" {
   }
 }
 
-const plywood = Origin.added(Design { construction: :plywood, joints: :hold_downs })
-
 test "the verdict names the side that's too stiff, and the plan marks it" {
   (axis, line, side) =
     each((Axis.x, 0, "south"), (Axis.x, 6000, "north"), (Axis.y, 0, "west"), (Axis.y, 6000, "east"))
@@ -106,7 +104,7 @@ test "the verdict names the side that's too stiff, and the plan marks it" {
       length = if along == axis and at == line { 6000 } else { 2000 }
       _ = opened.add_wall(
         Place { level: :ground, axis: along, line: at, start: 0, length },
-        plywood,
+        new_plywood,
       )
     }
   }
@@ -118,9 +116,15 @@ test "the verdict names the side that's too stiff, and the plan marks it" {
 
 test "the balanced zone stays on the floor, however weak one direction is" {
   var opened = Survey(House { ground: Outline { width: 30_000, depth: 4560 } })
-  _ = opened.add_wall(Place { level: :ground, axis: :x, line: 0, start: 0, length: 600 }, plywood)
+  _ = opened.add_wall(
+    Place { level: :ground, axis: :x, line: 0, start: 0, length: 600 },
+    new_plywood,
+  )
   for line in [0, 30_000] {
-    _ = opened.add_wall(Place { level: :ground, axis: :y, line, start: 0, length: 4560 }, plywood)
+    _ = opened.add_wall(
+      Place { level: :ground, axis: :y, line, start: 0, length: 4560 },
+      new_plywood,
+    )
   }
 
   tab = open_with(opened)
@@ -134,7 +138,7 @@ test "the largest survey is shown, and every wall of it is in the report" {
   for i in 0..400 {
     axis: Axis = if i % 2 == 0 { :x } else { :y }
     place = Place { level: :ground, axis, line: i / 2 * 105, start: 0, length: 30_000 }
-    _ = opened.add_wall(place, plywood)
+    _ = opened.add_wall(place, new_plywood)
   }
 
   tab = open_with(opened)
@@ -156,7 +160,10 @@ test "the largest survey is shown with six cut-outs on each floor, and fits a ph
     Survey(House { ground: outline, upper: UpperFloor { outline, corner: Point { x: 0, y: 0 } } })
   for i in 0..400 {
     (level, axis) = (Level.all[i % 2], Axis.all[i / 2 % 2])
-    _ = opened.add_wall(Place { level, axis, line: i / 4 * 210, start: 0, length: 22_000 }, plywood)
+    _ = opened.add_wall(
+      Place { level, axis, line: i / 4 * 210, start: 0, length: 22_000 },
+      new_plywood,
+    )
   }
 
   tab = open_with(opened)

@@ -4,13 +4,9 @@ import ../rules/shape { Outline }
 import ../rules/survey { Survey }
 import ../rules/wall { Axis, Place }
 import ../testing/houses {
-  cut, house_with, inspected, sound_house, sound_house_less, sound_plywood,
+  cut, house_with, inspected, sound_house, sound_house_less, sound_plywood, wall_at,
 }
 import ../testing/steps { open_with, split }
-
-fn wall_at(axis: Axis, line: Int, start: Int, length: Int) -> Place {
-  Place { level: :ground, axis, line, start, length }
-}
 
 // No name overlaps another, on any plan that's showing.
 fn expect_names_apart(tab: BrowserTab, count: Int) {

@@ -7,22 +7,16 @@ import ../testing/houses {
   cut, overbraced_house, sound_house, sound_house_less, sound_plywood, two_ls,
 }
 import ../testing/readings { headline, reasons, rows }
-import ../testing/steps { open_with, select_wall }
+import ../testing/steps { open_example_at, open_with, select_wall }
 
 with test_tabs
-
-fn open_report() -> BrowserTab {
-  tab = open_tab("/")
-  tab.click("Report")
-  tab
-}
 
 fn marked_as_failing(tab: BrowserTab, title: Str) -> List<Text> {
   tab.texts(css("table[aria-label='{title}'] .problem"))
 }
 
 test "the report has the verdicts and the figures for before and after" {
-  tab = open_report()
+  tab = open_example_at("Report")
   expect headline(tab) == "Balanced, but too weak|Stronger, but lopsided"
   expect rows(tab, "Strength and balance") == [
     "Ground floor, east–west | Before | Weak | 23.84 | 100% | 49.96 | 0.47 | 0.125",
@@ -54,7 +48,7 @@ test "a row that's strong enough but over the balance limit doesn't pass" {
 }
 
 test "the report shows its working" {
-  tab = open_report()
+  tab = open_example_at("Report")
   expect rows(tab, "How the balance was found") == [
     "Ground floor, east–west | Before | 3,572 | 4,046 | 3,245 | 801 | 6,460 | 0.125",
     "Ground floor, east–west | After | 7,828 | 4,092 | 5,439 | 1,347 | 5,142 | 0.262",
@@ -130,7 +124,7 @@ test "a wide house's center of stiffness is shown where it is" {
 
 // No standard says what these should be. They're written out so that none can change by accident.
 test "the report prints the sample coefficients" {
-  tab = open_report()
+  tab = open_example_at("Report")
   expect rows(tab, "Sample coefficients") == [
     "Lath and plaster | 0.80 | 130 | 600",
     "Gypsum board | 1.10 | 200 | 600",
@@ -164,7 +158,7 @@ test "the report has the factors of the zone and the soil that were chosen" {
 }
 
 test "the report lists the work, what wasn't seen, and each wall once" {
-  tab = open_report()
+  tab = open_example_at("Report")
   expect tab.texts(css(".work li")) == [
     "Roof: Replace clay tile with metal or slate",
     "W7, W8, W9: Replace with plywood, hold-down bolts",
@@ -254,7 +248,7 @@ test "the heading follows the form, and typing is undone in one step" {
 }
 
 test "the address and the notes reach the engineer" {
-  tab = open_report()
+  tab = open_example_at("Report")
   tab.type("Address", "Zushi, Kanagawa")
   tab.type("Notes", "The sill under W9 is soft.")
   expect tab.texts(css(".paper header dd"))[0] == "Zushi, Kanagawa"
@@ -262,7 +256,7 @@ test "the address and the notes reach the engineer" {
 }
 
 test "no row of the example's schedule takes over two lines, and at 900 pixels it needn't scroll" {
-  tab = open_report()
+  tab = open_example_at("Report")
   width = each(390, 900, 1024, 1280)
   tab.resize(width, 800)
 
@@ -276,14 +270,14 @@ test "no row of the example's schedule takes over two lines, and at 900 pixels i
 }
 
 test "every word of the report is printed" {
-  tab = open_report()
+  tab = open_example_at("Report")
   on_screen = tab.texts(css(".paper"))
   tab.set_printing(true)
   expect tab.texts(css(".paper")) == on_screen
 }
 
 test "only the report is printed" {
-  tab = open_report()
+  tab = open_example_at("Report")
   expect tab.is_visible("Print or save as PDF") and tab.is_visible("Undo")
   tab.set_printing(true)
   expect not tab.is_visible("Print or save as PDF") and not tab.is_visible("Undo")

@@ -1,11 +1,11 @@
+import ../testing/houses { bolted }
 import ./coefficients { Roof }
 import ./house { House, Point, UpperFloor }
 import ./shape { Outline }
-import ./wall { Design, Finding, Origin, Place, Wall }
+import ./wall { Finding, Origin, Place, Wall }
 
 const outline = Outline { width: 8000, depth: 8000 }
 const sound_brace = Finding { construction: :single_brace, joints: :hold_downs, decay: :sound }
-const plywood = Design { construction: :plywood, joints: :hold_downs }
 
 // A square house with a light roof, whose demand is 19.84 kN. W1 to W4 are the south, north, west
 // and east walls, and each holds 6.4 kN.
@@ -24,7 +24,7 @@ fn square() -> Survey {
 fn rebuild(edit survey: Survey, numbers: [Int]) {
   for number in numbers {
     wall = survey.wall(number) else panic("there's no such wall")
-    survey.change_wall(Wall { ..wall, origin: :existing(sound_brace, :replace(plywood)) })
+    survey.change_wall(Wall { ..wall, origin: :existing(sound_brace, :replace(bolted(:plywood))) })
   }
 }
 

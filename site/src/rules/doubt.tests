@@ -1,11 +1,11 @@
+import ../testing/houses { bolted, new_plywood }
 import ./house { House, Point, UpperFloor }
 import ./shape { Outline }
-import ./wall { Design, Finding, Origin }
+import ./wall { Finding, Origin }
 
 const piece = Place { level: :ground, axis: :x, line: 1000, start: 1000, length: 599 }
 const next = Place { ..piece, start: 1599 }
 
-const plywood = Design { construction: :plywood, joints: :hold_downs }
 const mud = Finding { construction: :mud, joints: :nails, decay: :sound }
 const kept = Origin.existing(mud, :keep)
 
@@ -40,8 +40,8 @@ test "a wall that's shorter than a post is wide doesn't meet itself" {
 }
 
 test "short walls meet only while both stand, whatever they're made of" {
-  replaced = Origin.existing(mud, :replace(plywood))
+  replaced = Origin.existing(mud, :replace(bolted(:plywood)))
   expect in_doubt([(piece, kept), (next, replaced)]) == [[1, 2], [1, 2]]
   expect in_doubt([(piece, kept), (next, :existing(mud, :remove))]) == [[1, 2], []]
-  expect in_doubt([(piece, kept), (next, :added(plywood))]) == [[], [1, 2]]
+  expect in_doubt([(piece, kept), (next, new_plywood)]) == [[], [1, 2]]
 }

@@ -1,7 +1,9 @@
-import ../testing/houses { cut, small_l, sound_house, sound_house_less }
+import ../testing/houses {
+  cut, new_plywood, small_l, sound_house, sound_house_less, unseen, wall_at,
+}
 import ./house { Point, UpperFloor }
 import ./shape { CutOut, Outline }
-import ./wall { Axis, Design, Finding }
+import ./wall { Axis, Finding }
 
 const outline = Outline { width: 7280, depth: 5460 }
 
@@ -11,8 +13,6 @@ const two_floors = House {
 }
 
 const south = Place { level: :ground, axis: :x, line: 0, start: 1820, length: 1820 }
-const unseen = Origin.existing(Finding {}, :keep)
-const new_wall = Origin.added(Design { construction: :plywood, joints: :hold_downs })
 
 fn with_one_wall() -> Survey {
   var survey = Survey(two_floors)
@@ -28,16 +28,16 @@ test "a new wall can't be drawn over an old one" {
     Place { ..south, start: 1 },
     Place { ..south, line: 104 },
   )
-  expect survey.add_wall(place, new_wall) fails :overlaps(1)
+  expect survey.add_wall(place, new_plywood) fails :overlaps(1)
 }
 
 test "walls may meet end to end, cross, or stand one above another" {
   var survey = with_one_wall()
-  expect survey.add_wall(Place { ..south, start: 3640 }, new_wall) == 2
-  expect survey.add_wall(Place { ..south, start: 0 }, new_wall) == 3
-  expect survey.add_wall(Place { ..south, axis: :y, line: 2730, start: 0 }, new_wall) == 4
-  expect survey.add_wall(Place { ..south, level: :upper }, new_wall) == 5
-  expect survey.add_wall(Place { ..south, line: 105 }, new_wall) == 6
+  expect survey.add_wall(Place { ..south, start: 3640 }, new_plywood) == 2
+  expect survey.add_wall(Place { ..south, start: 0 }, new_plywood) == 3
+  expect survey.add_wall(Place { ..south, axis: :y, line: 2730, start: 0 }, new_plywood) == 4
+  expect survey.add_wall(Place { ..south, level: :upper }, new_plywood) == 5
+  expect survey.add_wall(Place { ..south, line: 105 }, new_plywood) == 6
 }
 
 test "a wall can slide over its own old place, but not onto another wall or off the floor" {
@@ -84,7 +84,7 @@ test "a survey fills up at 400 walls, and a deleted wall's number is used again"
 
 test "a saved survey with two walls in one place isn't read" {
   var survey = with_one_wall()
-  _ = survey.add_wall(Place { ..south, start: 3640 }, new_wall)
+  _ = survey.add_wall(Place { ..south, start: 3640 }, new_plywood)
   saved = json.encode(survey)
   expect json.try_decode<Survey>(saved) == survey
   expect json.try_decode<Survey>(saved.replace("3640", "3600")) is none
@@ -98,28 +98,28 @@ test "a saved survey with a wall off its floor, or an overhang, isn't read" {
   expect json.try_decode<Survey>(saved.replace(`"y":0`, `"y":1`)) is none
 }
 
-fn at(axis: Axis, line: Int, start: Int, length: Int) -> Place {
-  Place { level: :ground, axis, line, start, length }
-}
-
 test "a wall may follow a cut-out's inner edge, but not enter it or follow a side that's cut away" {
   var survey = small_l()
-  for place in [at(:x, 7280, 2730, 2731), at(:x, 4551, 5460, 910), at(:y, 9100, 3640, 1820)] {
-    expect survey.add_wall(place, each(unseen, new_wall)) fails :in_cut_out(none)
+  for place in [
+    wall_at(:x, 7280, 2730, 2731), wall_at(:x, 4551, 5460, 910), wall_at(:y, 9100, 3640, 1820),
+  ] {
+    expect survey.add_wall(place, each(unseen, new_plywood)) fails :in_cut_out(none)
   }
 
   north = survey.wall(2) else panic("the house has four walls")
-  expect survey.change_wall(Wall { ..north, place: at(:x, 7280, 3640, 2730) }) fails :in_cut_out(
-    some(2)
-  )
-  expect survey.add_wall(at(:x, 7280, 2730, 2730), new_wall) == 5
-  expect survey.add_wall(at(:y, 5460, 4550, 2730), new_wall) == 6
+  expect survey.change_wall(Wall {
+    ..north,
+    place: wall_at(:x, 7280, 3640, 2730),
+  }) fails :in_cut_out(some(2))
+
+  expect survey.add_wall(wall_at(:x, 7280, 2730, 2730), new_plywood) == 5
+  expect survey.add_wall(wall_at(:y, 5460, 4550, 2730), new_plywood) == 6
 }
 
 test "a wall can't bridge a cut-out, though both of its ends are on the floor" {
   var survey = sound_house_less([cut(1820, 2730, 3640, 4550)])
-  expect survey.add_wall(at(:x, 5460, 2730, 3640), new_wall) fails :in_cut_out(none)
-  expect survey.add_wall(at(:x, 4550, 2730, 3640), new_wall) == 5
+  expect survey.add_wall(wall_at(:x, 5460, 2730, 3640), new_plywood) fails :in_cut_out(none)
+  expect survey.add_wall(wall_at(:x, 4550, 2730, 3640), new_plywood) == 5
 }
 
 test "a floor can't be cut from under a wall, even one that's to be demolished" {
@@ -190,7 +190,7 @@ test "a split leaves two walls that differ only in number, start and length" (or
 
 test "each piece has to be long enough to count" {
   (origin, least, shortest) =
-    each((new_wall, LeastPiece.any_wall, 600), (unseen, LeastPiece.unrecorded, 900))
+    each((new_plywood, LeastPiece.any_wall, 600), (unseen, LeastPiece.unrecorded, 900))
   var survey = Survey(two_floors)
   _ = survey.add_wall(Place { ..south, start: 0, length: 5 * shortest - 1 }, origin)
   whole = copy survey

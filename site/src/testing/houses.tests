@@ -5,9 +5,12 @@ import ../rules/shape { CutOut, Outline }
 import ../rules/survey { Survey }
 import ../rules/wall { Axis, Design, Finding, Origin, Place, Work }
 
-pub fn north(start: Int, length: Int) -> Place {
-  Place { level: :ground, axis: :x, line: 7280, start, length }
+pub fn wall_at(axis: Axis, line: Int, start: Int, length: Int) -> Place {
+  Place { level: :ground, axis, line, start, length }
 }
+
+// A place on the sound house's north side.
+pub fn north(start: Int, length: Int) -> Place { wall_at(:x, 7280, start, length) }
 
 pub const sound_plywood = Finding { construction: :plywood, joints: :hold_downs, decay: :sound }
 pub const unseen = Origin.existing(Finding {}, :keep)
@@ -27,8 +30,7 @@ pub fn sound_house() -> Survey {
   var survey = Survey(House { ground, roof: :tile })
   for axis in Axis.all {
     for line in [0, Int(ground.across(axis))] {
-      place = Place { level: :ground, axis, line, start: 0, length: 2730 }
-      _ = survey.add_wall(place, :existing(sound_plywood, :keep))
+      _ = survey.add_wall(wall_at(axis, line, 0, 2730), :existing(sound_plywood, :keep))
     }
   }
 
@@ -39,6 +41,11 @@ pub fn sound_house() -> Survey {
 pub fn house_with(walls: [(Place, Origin)]) -> Survey {
   var survey = sound_house()
   for (place, origin) in walls { _ = survey.add_wall(place, origin) }
+  survey
+}
+
+pub fn on_soft_soil(take survey: Survey) -> Survey {
+  survey.change_house(House { ..survey.house, soil: :soft })
   survey
 }
 

@@ -1,9 +1,15 @@
 // What the page tests read back from the page.
 import test_tabs { BrowserTab, css }
 
+pub const passing_headline = "Strong enough and balanced"
+
 pub fn headline(tab: BrowserTab) -> Text { tab.texts(css(".verdict h2")).join("|") }
 
 pub fn reasons(tab: BrowserTab) -> List<Text> { tab.texts(css(".verdict li")) }
+
+pub fn caveats(tab: BrowserTab) -> List<Text> { tab.texts(css(".caveat")) }
+
+pub fn flag(tab: BrowserTab) -> List<Text> { tab.texts(css(".masthead .flag")) }
 
 // The score, the balance and the forces on one card, such as "ground-x".
 pub fn card(tab: BrowserTab, name: Str) -> List<Text> {

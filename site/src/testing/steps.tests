@@ -3,12 +3,26 @@ import json
 import test_tabs { BrowserTab, css, open_tab }
 import ../rules/shape { CutOut }
 import ../rules/survey { Survey }
+import ../rules/wall { Place }
 import ../state/document { Details, Document }
 
 pub fn open_with(survey: Survey) -> BrowserTab {
   tab = open_tab("/")
   tab.store(:unsent, "survey", json.encode(Document { details: Details {}, survey }))
   tab.reload()
+  tab
+}
+
+// `step` is the label of one of the page's tabs, such as "House".
+pub fn open_at(step: Str, survey: Survey) -> BrowserTab {
+  tab = open_with(survey)
+  tab.click(step)
+  tab
+}
+
+pub fn open_example_at(step: Str) -> BrowserTab {
+  tab = open_tab("/")
+  tab.click(step)
   tab
 }
 
@@ -23,6 +37,23 @@ pub fn enter(tab: BrowserTab, field: Str, text: Str) {
 }
 
 pub fn select_wall(tab: BrowserTab, number: Int) { tab.press_in("Wall W{number}", "enter") }
+
+// Adds it to the floor that's showing. A selected wall's panel has fields with the same labels.
+pub fn add_wall(tab: BrowserTab, place: Place) {
+  (direction, side, end) = if place.axis == :x {
+    ("East–west", "south", "west")
+  } else {
+    ("North–south", "west", "south")
+  }
+
+  tab.click("Add a wall")
+  dialog = "dialog[aria-label='New wall']"
+  tab.type(css("{dialog} select"), direction)
+  tab.type(css("{dialog} [aria-label=Length]"), "{place.length}")
+  tab.type(css("{dialog} [aria-label='From the {side} side']"), "{place.line}")
+  tab.type(css("{dialog} [aria-label='Starts from {end}']"), "{place.start}")
+  tab.click("Add")
+}
 
 pub fn split(tab: BrowserTab, number: Int, first_length: Str) {
   select_wall(tab, number)

@@ -1,9 +1,10 @@
 // Cut-outs, as they're typed in the floors' form. The figures here are the owner's.
 import test_tabs { BrowserTab, css }
-import ../rules/survey { Survey }
-import ../testing/houses { cut, small_l, sound_house, sound_house_less }
+import ../testing/houses { cut, small_l, sound_house, sound_house_less, wall_at }
 import ../testing/readings { areas, card, cut_out_figures, headline, problems, wall_ends }
-import ../testing/steps { add_cut_out, enter, open_with, select_wall, type_cut_out }
+import ../testing/steps {
+  add_cut_out, add_wall, enter, open_at, open_with, select_wall, type_cut_out,
+}
 
 with test_tabs
 
@@ -12,22 +13,6 @@ const upper_c1 = "C1, upper floor"
 
 const overhang =
   "The upper floor can't overhang a cut-out of the ground floor. The floors haven't changed."
-
-fn open_house(survey: Survey) -> BrowserTab {
-  tab = open_with(survey)
-  tab.click("House")
-  tab
-}
-
-fn add_wall(tab: BrowserTab, direction: Str, line: Int, start: Int, length: Int) {
-  (side, end) = if direction == "East–west" { ("south", "west") } else { ("west", "south") }
-  tab.click("Add a wall")
-  tab.type("Direction", direction)
-  tab.type("Length", "{length}")
-  tab.type("From the {side} side", "{line}")
-  tab.type("Starts from {end}", "{start}")
-  tab.click("Add")
-}
 
 // The ground floor's score and balance, east–west and then north–south.
 fn figures(tab: BrowserTab) -> List<Text> { tab.texts(css("[data-check^=ground] .gauge b")) }
@@ -39,13 +24,13 @@ fn demand(tab: BrowserTab, level: Str) -> Text {
 }
 
 test "a large cut-out makes the house lopsided, a wall mends that, and Undo takes both back" {
-  tab = open_house(sound_house())
+  tab = open_at("House", sound_house())
   add_cut_out(tab, cut(5460, 4550, 3640, 2730))
   expect areas(tab) == ["41.41 m²"] and demand(tab, "ground") == "15.74 kN"
   expect headline(tab) == "Lopsided" and figures(tab) == ["1.80", "0.141", "1.67", "0.188"]
 
   tab.click("Proposal")
-  add_wall(tab, "North–south", 0, 4550, 910)
+  add_wall(tab, wall_at(:y, 0, 4550, 910))
   expect headline(tab) == "Strong enough and balanced" and balances(tab) == ("0.135", "0.079")
 
   tab.click("Undo")
@@ -54,13 +39,13 @@ test "a large cut-out makes the house lopsided, a wall mends that, and Undo take
 }
 
 test "a wall that passes on a rectangle leaves the small L lopsided" {
-  tab = open_house(small_l())
+  tab = open_at("House", small_l())
   expect areas(tab) == ["56.31 m²"] and demand(tab, "ground") == "21.40 kN"
   expect headline(tab) == "Strong enough and balanced"
   expect figures(tab) == ["1.32", "0.069", "1.32", "0.083"]
 
   tab.click("Proposal")
-  add_wall(tab, "East–west", 4550, 5460, 3640)
+  add_wall(tab, wall_at(:x, 4550, 5460, 3640))
   expect headline(tab) == "Stronger, but lopsided" and figures(tab)[..2] == ["2.12", "0.169"]
 
   tab.click("House")
@@ -73,7 +58,7 @@ test "a wall that passes on a rectangle leaves the small L lopsided" {
 
 test "a wall that's typed, stretched or moved into a cut-out is refused" {
   tab = open_with(small_l())
-  add_wall(tab, "East–west", 7280, 2730, 2731)
+  add_wall(tab, wall_at(:x, 7280, 2730, 2731))
   expect problems(tab) == ["That would put the wall where the floor is cut out."]
   expect tab.has_text(css("dialog"), "the corner of its rectangle, even if it's been cut out")
   tab.click("Cancel")
@@ -87,7 +72,7 @@ test "a wall that's typed, stretched or moved into a cut-out is refused" {
 }
 
 test "a U passes, and takes a second cut-out that leaves 910 mm" {
-  tab = open_house(sound_house())
+  tab = open_at("House", sound_house())
   add_cut_out(tab, cut(1820, 2730, 3640, 4550))
   expect areas(tab) == ["61.28 m²"] and headline(tab) == "Strong enough and balanced"
   expect figures(tab) == ["1.21", "0.032", "1.21", "0.000"]
@@ -101,7 +86,7 @@ test "a U passes, and takes a second cut-out that leaves 910 mm" {
 }
 
 test "a cut-out that breaks a rule is refused, with the rule" {
-  tab = open_house(sound_house())
+  tab = open_at("House", sound_house())
   (it, reason) = each(
     (
       cut(1820, 1820, 3640, 2730),
@@ -129,7 +114,7 @@ test "a cut-out that breaks a rule is refused, with the rule" {
 }
 
 test "a cut-out that's half typed isn't dropped in silence, and a blank one is in nobody's way" {
-  tab = open_house(sound_house())
+  tab = open_at("House", sound_house())
   tab.click("Add a cut-out to the ground floor")
   expect tab.is_focused("Width of {ground_c1}")
   enter(tab, "Depth, north–south", "8000")
@@ -145,12 +130,9 @@ test "a cut-out that's half typed isn't dropped in silence, and a blank one is i
 }
 
 test "a seventh cut-out can't be typed until one is deleted" {
-  tab = open_house(
-    sound_house_less(
-      List.filled_by(3, i => cut(455, 455, 3640 + i * 1365, 0))
-        + List.filled_by(3, i => cut(455, 910, 3640 + i * 1365, 6370))
-    )
-  )
+  on_the_south = List.filled_by(3, i => cut(455, 455, 3640 + i * 1365, 0))
+  on_the_north = List.filled_by(3, i => cut(455, 910, 3640 + i * 1365, 6370))
+  tab = open_at("House", sound_house_less(on_the_south + on_the_north))
   expect tab.is_disabled("Add a cut-out to the ground floor")
   expect tab.is_visible("A floor can have up to 6 cut-outs.")
   tab.double_click("Delete C2, ground floor")
@@ -159,7 +141,7 @@ test "a seventh cut-out can't be typed until one is deleted" {
 }
 
 test "a new upper floor has the same cut-out, which goes when it's narrowed to one wing" {
-  tab = open_house(small_l())
+  tab = open_at("House", small_l())
   tab.click("Add an upper floor")
   expect cut_out_figures(tab, upper_c1) == ["3640", "2730", "5460", "4550"]
   if each(false, true) {
@@ -175,7 +157,7 @@ test "a new upper floor has the same cut-out, which goes when it's narrowed to o
 }
 
 test "a deletion that's refused can be taken back" {
-  tab = open_house(small_l())
+  tab = open_at("House", small_l())
   tab.click("Add an upper floor")
   tab.click("Delete {upper_c1}")
   tab.click("Keep {upper_c1}")
@@ -183,7 +165,7 @@ test "a deletion that's refused can be taken back" {
 }
 
 test "the upper floor becomes a smaller L, in whichever order it's typed" {
-  tab = open_house(small_l())
+  tab = open_at("House", small_l())
   tab.click("Add an upper floor")
   order = each([0, 1, 2], [0, 2, 1], [1, 0, 2], [1, 2, 0], [2, 0, 1], [2, 1, 0])
   for part in order {
@@ -205,7 +187,7 @@ test "the upper floor becomes a smaller L, in whichever order it's typed" {
 }
 
 test "there's a way to a plain upper floor over a wing, and back, though no single change is allowed" {
-  tab = open_house(sound_house())
+  tab = open_at("House", sound_house())
   tab.click("New survey")
   tab.click("Replace it")
   add_cut_out(tab, cut(7280, 4550, 0, 0))
@@ -226,7 +208,7 @@ test "there's a way to a plain upper floor over a wing, and back, though no sing
 }
 
 test "a wider floor takes its cut-out to the new side, and leaves the walls" {
-  tab = open_house(small_l())
+  tab = open_at("House", small_l())
   enter(tab, "Width, east–west", "10010")
   expect cut_out_figures(tab, ground_c1) == ["4550", "2730", "5460", "4550"]
   expect wall_ends(tab, 4).starts_with("627.1,")  // 78 + 9,100 × 604 / 10,010
@@ -237,14 +219,14 @@ test "a wider floor takes its cut-out to the new side, and leaves the walls" {
 }
 
 test "a cut-out follows a change of depth too, and one on the sides that stay doesn't move" {
-  tab = open_house(sound_house_less([cut(3640, 2730, 5460, 4550), cut(910, 910, 3640, 0)]))
+  tab = open_at("House", sound_house_less([cut(3640, 2730, 5460, 4550), cut(910, 910, 3640, 0)]))
   enter(tab, "Depth, north–south", "8190")
   expect cut_out_figures(tab, ground_c1) == ["3640", "3640", "5460", "4550"]
   expect cut_out_figures(tab, "C2, ground floor") == ["910", "910", "3640", "0"]
 }
 
 test "a shallower floor shortens its cut-out, and then loses it" {
-  tab = open_house(small_l())
+  tab = open_at("House", small_l())
   tab.click("Add an upper floor")
   enter(tab, "Upper depth", "5460")
   expect cut_out_figures(tab, upper_c1) == ["3640", "910", "5460", "4550"]
@@ -253,7 +235,7 @@ test "a shallower floor shortens its cut-out, and then loses it" {
 }
 
 test "a size that's refused costs no cut-out, though that would have gone" {
-  tab = open_house(small_l())
+  tab = open_at("House", small_l())
   enter(tab, "Width, east–west", "5461")
   expect problems(tab)
     == ["Ground floor: a cut-out has to be at least 455 mm each way. The floors haven't changed."]

@@ -1,15 +1,12 @@
 // Houses that have a wall in doubt. Each is the sound house with more walls, from W5 on.
 import test_tabs { BrowserTab, css }
-import ../rules/house { House }
 import ../rules/survey { Survey }
 import ../rules/wall { Design, Finding, Origin, Place }
-import ../testing/houses { house_with, new_plywood, north, sound_plywood, unseen }
-import ../testing/readings { headline, reasons, rows }
+import ../testing/houses { house_with, new_plywood, north, on_soft_soil, sound_plywood, unseen }
+import ../testing/readings { caveats, flag, headline, reasons, rows }
 import ../testing/steps { open_with, select_wall }
 
 with test_tabs
-
-fn flag(tab: BrowserTab) -> List<Text> { tab.texts(css(".flag")) }
 
 // The result, the score and the balance: east–west before and after, and then north–south.
 fn results(tab: BrowserTab) -> List<Text> {
@@ -68,17 +65,12 @@ test "doubt doesn't hide a lopsided proposal" {
   expect results(tab) == [passes, "Lopsided 1.44 0.173", unconfirmed, unconfirmed]
 }
 
-fn on_soft_soil(take survey: Survey) -> Survey {
-  survey.change_house(House { ..survey.house, soil: :soft })
-  survey
-}
-
 test "doubt doesn't hide a weak house" {
   tab = open_with(on_soft_soil(unseen_joints()))
   tab.click("Report")
   expect headline(tab) == "Balanced, but too weak|Balanced, but too weak"
   caveat = "W5 isn't inspected, so no strength is assumed there. The real balance may differ."
-  expect tab.texts(css(".caveat")) == [caveat, caveat]
+  expect caveats(tab) == [caveat, caveat]
   expect results(tab) == List.filled(4, Text("Weak 0.75 0.000"))
 }
 
@@ -162,7 +154,7 @@ test "the caveat on any other verdict covers short walls that meet" {
     each((new_plywood, "", lone), (unseen, "W7 isn't inspected, and ", List<Text>()))
   tab = open_with(on_soft_soil(house_with(new_pieces([3640, 4095]) + [(north(8000, 455), origin)])))
   expect headline(tab) == "Balanced, but too weak"
-  expect tab.texts(css(".caveat"))
+  expect caveats(tab)
     == [
       "{start}W5, W6 are under 600 mm and meet end to end, so no strength is assumed there. The real balance may differ.",
     ] + others

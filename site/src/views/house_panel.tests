@@ -1,18 +1,12 @@
-import test_tabs { BrowserTab, css, open_tab }
+import test_tabs { css, open_tab }
 import ../testing/houses { cut, sound_house }
 import ../testing/readings { areas, card, cut_out_figures, headline, problems, wall_ends }
-import ../testing/steps { add_cut_out, enter, open_with }
+import ../testing/steps { add_cut_out, enter, open_at, open_example_at }
 
 with test_tabs
 
-fn open_house() -> BrowserTab {
-  tab = open_tab("/")
-  tab.click("House")
-  tab
-}
-
 test "the roof, the zone and the soil set the demand" {
-  tab = open_house()
+  tab = open_example_at("House")
   tab.type("Roof", "Tile on a mud bed, 2.40 kN/m²")
   expect card(tab, "upper-x")[2].ends_with("needs 33.39 kN")  // 39.7488 m² × 3.0 × 0.28
   tab.type("Seismic zone", "Z = 0.8")
@@ -21,14 +15,14 @@ test "the roof, the zone and the soil set the demand" {
 }
 
 test "a deeper ground floor weighs more" {
-  tab = open_house()
+  tab = open_example_at("House")
   enter(tab, "Depth, north–south", "10000")
   expect tab.texts(css("h3 small")) == ["100.10 m²", "39.75 m²"]
   expect card(tab, "ground-y")[2].ends_with("needs 60.30 kN")  // (100.1 × 1.9 + 111.297) × 0.2
 }
 
 test "the upper floor takes its walls with it when it's moved" {
-  tab = open_house()
+  tab = open_example_at("House")
   tab.click("Upper floor")
   expect wall_ends(tab, 17) == "242.7,375.8 352.5,375.8"
   enter(tab, "Set back from west", "0")
@@ -36,7 +30,7 @@ test "the upper floor takes its walls with it when it's moved" {
 }
 
 test "each of the six measurements reaches the report as it was typed" {
-  tab = open_house()
+  tab = open_example_at("House")
   enter(tab, "Width, east–west", "14000")
   enter(tab, "Depth, north–south", "11000")
   enter(tab, "Upper width", "8000")
@@ -52,7 +46,7 @@ test "each of the six measurements reaches the report as it was typed" {
 }
 
 test "a measurement that can't be right is explained, and changes nothing" {
-  tab = open_house()
+  tab = open_example_at("House")
   (field, text, reason) = each(
     ("Width, east–west", "10", "The width has to be a whole number from 1,820 to 30,000 mm."),
     ("Upper depth", "", "The depth has to be a whole number from 1,820 to 30,000 mm."),
@@ -65,7 +59,7 @@ test "a measurement that can't be right is explained, and changes nothing" {
 }
 
 test "deleting the upper floor asks first, and takes its walls" {
-  tab = open_house()
+  tab = open_example_at("House")
   tab.click("Upper floor")
   tab.click("Delete the upper floor")
   expect tab.is_visible("Delete the upper floor and its 7 walls?")
@@ -91,14 +85,8 @@ test "a width that's refused on the way to the next step isn't dropped in silenc
   expect tab.screen().contains("The upper floor has to be within the ground floor.")
 }
 
-fn open_sound_house() -> BrowserTab {
-  tab = open_with(sound_house())
-  tab.click("House")
-  tab
-}
-
 test "deleting the upper floor makes the cut-out that it was in the way of, in the same step" {
-  tab = open_sound_house()
+  tab = open_at("House", sound_house())
   tab.click("Add an upper floor")
   add_cut_out(tab, cut(4550, 4550, 4550, 2730))
   expect problems(tab)[0].starts_with("The upper floor can't overhang a cut-out")
@@ -113,7 +101,7 @@ const strands_w4 =
   "That would leave W4 outside its floor. Move or delete it first. The floors haven't changed."
 
 test "a width that's still refused stays when an upper floor is added, and Undo says that it goes" {
-  tab = open_sound_house()
+  tab = open_at("House", sound_house())
   enter(tab, "Width, east–west", "8190")
   tab.click("Add an upper floor")
   expect (tab.value("Upper width"), tab.value("Upper depth")) == ("9100", "7280")
@@ -127,7 +115,7 @@ test "a width that's still refused stays when an upper floor is added, and Undo 
 }
 
 test "an entry that's still refused without the upper floor stays, with the reason that's left" {
-  tab = open_sound_house()
+  tab = open_at("House", sound_house())
   tab.click("Add an upper floor")
   enter(tab, "Width, east–west", "8190")
   enter(tab, "Depth, north–south", "8000")
@@ -144,7 +132,7 @@ test "an entry that's still refused without the upper floor stays, with the reas
 }
 
 test "what was typed for the upper floor goes with it, and what it held up is tried again" {
-  tab = open_house()
+  tab = open_example_at("House")
   enter(tab, "Upper width", "10")
   add_cut_out(tab, cut(910, 910, 0, 0), name: "C1, upper floor")
   enter(tab, "Depth, north–south", "10000")

@@ -8,12 +8,11 @@ import ../rules/survey { Survey }
 import ../rules/wall { Axis, Origin, Place, Stage, Wall, Work }
 import ../testing/generators { pick, random_origin }
 import ../testing/houses { bolted, house_with, inspected, new_plywood, north, sound_house, unseen }
-import ../testing/readings { card, reasons }
+import ../testing/readings { card, passing_headline, reasons }
 import ../testing/steps { open_with }
 
 with test_tabs
 
-const passes = "Strong enough and balanced"
 const names_w5 = "W5 is too short to count. The real balance may differ."
 
 // The verdict that `part` selects, and then its caveats.
@@ -31,11 +30,11 @@ test "a replacement's short extension is named under the pass, on screen and in 
   replaced = inspected(:lath, work: :replace(bolted(:plywood)))
   tab = open_with(house_with([(north(4550, 1365), replaced), (north(5915, 455), new_plywood)]))
   names_w6 = "W6 is too short to count. The real balance may differ."
-  expect said(tab) == [passes, names_w6]
+  expect said(tab) == [passing_headline, names_w6]
   expect card(tab, "ground-x")[..2] == ["1.17 → 1.40", "0.023 → 0.135"]
   tab.click("As found")
-  expect said(tab) == [passes]
-  expect reported(tab) == [[passes], [passes, names_w6]]
+  expect said(tab) == [passing_headline]
+  expect reported(tab) == [[passing_headline], [passing_headline, names_w6]]
   tab.set_printing(true)
   expect tab.is_visible(names_w6)
 }
@@ -43,13 +42,14 @@ test "a replacement's short extension is named under the pass, on screen and in 
 test "two new braces that are each too short are both named" {
   brace = Origin.added(bolted(:cross_brace))
   tab = open_with(house_with([(north(2730, 850), brace), (north(3580, 850), brace)]))
-  expect said(tab) == [passes, "W5, W6 are too short to count. The real balance may differ."]
+  expect said(tab)
+    == [passing_headline, "W5, W6 are too short to count. The real balance may differ."]
   expect card(tab, "ground-x")[..2] == ["1.12", "0.000"]
 }
 
 test "a short brace is named only while it stands as a brace" {
-  kept: List<Text> = [passes, names_w5]
-  gone: List<Text> = [passes]
+  kept: List<Text> = [passing_headline, names_w5]
+  gone: List<Text> = [passing_headline]
   (work, after, figures) = each(
     (Work.keep, kept, "1.12, 0.000"),
     (Work.repair, kept, "1.12, 0.000"),
@@ -157,5 +157,5 @@ test "the largest survey can be nearly all short braces, and each is named" {
 
   names = List.filled_by(396, i => "W{i + 5}").join(", ")
   expect said(open_with(house_with(braces)))
-    == [passes, "{names} are too short to count. The real balance may differ."]
+    == [passing_headline, "{names} are too short to count. The real balance may differ."]
 }

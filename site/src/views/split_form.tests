@@ -6,12 +6,10 @@ import ../testing/houses {
   bolted, house_with, inspected, new_plywood, north, overbraced_house, sound_house, sound_plywood,
   unseen,
 }
-import ../testing/readings { card, headline, problems, reasons, rows, worth }
-import ../testing/steps { enter, open_with, select_wall, split }
+import ../testing/readings { card, headline, passing_headline, problems, reasons, rows, worth }
+import ../testing/steps { enter, open_at, open_with, select_wall, split }
 
 with test_tabs
-
-const passes = "Strong enough and balanced"
 
 fn selected(tab: BrowserTab) -> List<Text> { tab.texts(css(".plan [aria-pressed=true]")) }
 
@@ -42,7 +40,8 @@ test "a wall is split on Proposal, and one piece of it is replaced" {
   expect tab.is_focused(css("#panel"))
 
   replace_with_double_plywood(tab)
-  expect headline(tab) == passes and figures(tab, "ground-x") == "1.12 → 1.30, 0.000 → 0.094"
+  expect headline(tab) == passing_headline
+    and figures(tab, "ground-x") == "1.12 → 1.30, 0.000 → 0.094"
   tab.reload()
   tab.click("As found")
   expect listed(tab, 2) == "y 7280, x 0–1820 | {found} | 1,820 | 9.46"
@@ -69,13 +68,8 @@ test "both pieces keep the wall's work, and one Undo takes the split back" {
   tab.click("Redo")
   select_wall(tab, 2)
   tab.click("Keep")
-  expect headline(tab) == passes and figures(tab, "ground-x") == "1.12 → 1.30, 0.000 → 0.094"
-}
-
-fn open_as_found() -> BrowserTab {
-  tab = open_with(sound_house())
-  tab.click("As found")
-  tab
+  expect headline(tab) == passing_headline
+    and figures(tab, "ground-x") == "1.12 → 1.30, 0.000 → 0.094"
 }
 
 fn take_the_offer(tab: BrowserTab, offer: Str) {
@@ -85,17 +79,17 @@ fn take_the_offer(tab: BrowserTab, offer: Str) {
 }
 
 test "Split offers half of the wall" {
-  tab = open_as_found()
+  tab = open_at("As found", sound_house())
   select_wall(tab, 4)
   take_the_offer(tab, "1365")
   expect listed(tab, 4) == "x 9100, y 0–1365 | {found} | 1,365 | 7.09"
   expect listed(tab, 5) == "x 9100, y 1365–2730 | {found} | 1,365 | 7.09"
-  expect headline(tab) == passes and card(tab, "ground-y")[0] == "1.12"
+  expect headline(tab) == passing_headline and card(tab, "ground-y")[0] == "1.12"
   take_the_offer(tab, "682")
 }
 
 test "half is rounded down, and is of the length that's just been typed" {
-  tab = open_as_found()
+  tab = open_at("As found", sound_house())
   select_wall(tab, 4)
   tab.type("Length", "2731")
   take_the_offer(tab, "1365")
@@ -104,7 +98,7 @@ test "half is rounded down, and is of the length that's just been typed" {
 }
 
 test "the second piece takes a deleted wall's number" {
-  tab = open_as_found()
+  tab = open_at("As found", sound_house())
   select_wall(tab, 2)
   tab.click("Delete W2")
   select_wall(tab, 4)
@@ -124,13 +118,13 @@ test "both pieces of a new wall are new, and each moves by itself" {
   built = "No wall | Build in plywood, hold-down bolts | 910 | 0.00 | 4.73"
   expect listed(tab, 5) == "y 7280, x 2730–3640 | {built}"
   expect listed(tab, 6) == "y 0, x 3640–4550 | {built}"
-  expect headline(tab) == passes and figures(tab, "ground-x") == "1.12 → 1.50, 0.000"
+  expect headline(tab) == passing_headline and figures(tab, "ground-x") == "1.12 → 1.50, 0.000"
   tab.click("As found")
   expect names(tab) == "W1 W2 W3 W4"
 }
 
 test "both pieces of an uninspected wall are in doubt, until each is inspected" {
-  tab = open_as_found()
+  tab = open_at("As found", sound_house())
   tab.click("Add a wall")
   tab.type("Direction", "North–south")
   tab.type("From the west side", "4550")
@@ -147,7 +141,7 @@ test "both pieces of an uninspected wall are in doubt, until each is inspected" 
   expect reasons(tab) == ["W5: not fully inspected. Inspect it."]
   select_wall(tab, 5)
   tab.type("Decay", "Severe decay")
-  expect headline(tab) == passes and card(tab, "ground-y")[0] == "1.37"
+  expect headline(tab) == passing_headline and card(tab, "ground-y")[0] == "1.37"
 }
 
 test "both pieces of a demolished wall are demolished, and one can be kept" {

@@ -1,18 +1,14 @@
 import json
 import test_tabs { BrowserTab, css, open_blank_tab, open_tab, role }
-import ../testing/houses { cut, sound_house, two_ls }
+import ../rules/wall { Place }
+import ../testing/houses { cut, sound_house, two_ls, wall_at }
 import ../testing/readings { areas, card, headline, problems, rows }
-import ../testing/steps { add_cut_out, choose_file, enter, open_with, select_wall }
+import ../testing/steps { add_cut_out, add_wall, choose_file, enter, open_with, select_wall }
 
 with test_tabs
 
-fn add_brace(tab: BrowserTab, direction: Str, side: Str, line: Int) {
-  tab.click("Add a wall")
-  dialog = "dialog[aria-label='New wall']"
-  tab.type(css("{dialog} select"), direction)
-  tab.type(css("{dialog} [aria-label=Length]"), "2000")
-  tab.type(css("{dialog} [aria-label='From the {side} side']"), "{line}")
-  tab.click("Add")
+fn survey_a_brace(tab: BrowserTab, place: Place) {
+  add_wall(tab, place)
   tab.type("Construction", "Single brace")
   tab.type("Joints", "Hold-down bolts")
   tab.type("Decay", "Sound")
@@ -27,10 +23,10 @@ test "a survey from a blank page to a flagged proposal" {
   enter(tab, "Depth, north–south", "8000")
   tab.click("Next: As found")
   expect tab.is_visible("There are no walls yet.")
-  for line in [0, 8000] { add_brace(tab, "East–west", "south", line) }
+  for line in [0, 8000] { survey_a_brace(tab, wall_at(:x, line, 0, 2000)) }
   expect headline(tab) == "Lopsided"
   expect tab.is_visible("Ground floor, north–south: no wall counts as bracing.")
-  for line in [0, 8000] { add_brace(tab, "North–south", "west", line) }
+  for line in [0, 8000] { survey_a_brace(tab, wall_at(:y, line, 0, 2000)) }
   expect card(tab, "ground-y") == ["0.52", "0.000", "Holds 12.80 kN, needs 24.32 kN"]
 
   // The stiffness is 1720 on the west and 960 on the east, so its center is at 2,866.

@@ -1,12 +1,10 @@
 import test_tabs { BrowserTab, css, open_tab, role }
 import ../rules/wall { Finding, Place }
 import ../testing/houses { overbraced_house, sound_house, sound_plywood }
-import ../testing/readings { card, headline, reasons }
+import ../testing/readings { card, caveats, flag, headline, reasons }
 import ../testing/steps { open_with, select_wall }
 
 with test_tabs
-
-fn flag(tab: BrowserTab) -> List<Text> { tab.texts(css(".masthead .flag")) }
 
 test "one new wall that leaves a sound house lopsided is flagged at every step" {
   // The center of stiffness is five eighths of the way north, and 96% of 37.856 kN is credited.
@@ -102,8 +100,6 @@ test "the score's gauge and the balance's pass or fail apart" {
   expect tab.texts(css(".gauge:has([aria-label=fails]) b")) == ["0.173"]
   expect tab.texts(css(".gauge:has([aria-label=passes]) b")) == ["1.44", "1.12", "0.000"]
 }
-
-fn caveats(tab: BrowserTab) -> List<Text> { tab.texts(css(".caveat")) }
 
 const warning = "inspected, so no strength is assumed there. The real balance may differ."
 

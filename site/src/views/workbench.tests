@@ -8,9 +8,9 @@ import ../rules/doubt
 import ../rules/house { House, Point, UpperFloor }
 import ../rules/shape { Outline }
 import ../rules/survey { Survey }
-import ../rules/wall { Axis, Design, Level, Origin, Place, Stage }
+import ../rules/wall { Axis, Level, Origin, Place, Stage }
 import ../testing/generators { pick, random_origin }
-import ../testing/houses { sound_plywood }
+import ../testing/houses { bolted, new_plywood, sound_plywood }
 import ../testing/readings { rows }
 import ../testing/steps { open_with }
 
@@ -252,7 +252,7 @@ test "one new wall on any side of either floor is flagged" {
     level: each(Level.ground, Level.upper),
     axis: each(Axis.x, Axis.y),
     line: each(0, 2),
-    origin: :added(Design { construction: :double_plywood, joints: :hold_downs }),
+    origin: :added(bolted(:double_plywood)),
   }
 
   survey = house_with([sketch], none)
@@ -266,7 +266,7 @@ test "two short walls that meet leave just their own floor and direction unconfi
   var survey = house_with([], none)
   for start in [0, 455] {
     place = Place { level, axis, line: 3640, start, length: 455 }
-    _ = survey.add_wall(place, :added(Design { construction: :plywood, joints: :hold_downs }))
+    _ = survey.add_wall(place, new_plywood)
   }
 
   expect assessment.verdict(survey, :before) == :sound
