@@ -7,7 +7,7 @@ import ./wall { Axis, Finding }
 
 const outline = Outline { width: 7280, depth: 5460 }
 
-const two_floors = House {
+const two_equal_floors = House {
   ground: outline,
   upper: UpperFloor { outline, corner: Point { x: 0, y: 0 } },
 }
@@ -15,7 +15,7 @@ const two_floors = House {
 const south = Place { level: :ground, axis: :x, line: 0, start: 1820, length: 1820 }
 
 fn with_one_wall() -> Survey {
-  var survey = Survey(two_floors)
+  var survey = Survey(two_equal_floors)
   _ = survey.add_wall(south, unseen)
   survey
 }
@@ -61,16 +61,16 @@ test "a floor can't shrink from under a wall, or from under the upper floor" {
   var survey = with_one_wall()
   narrow = Outline { ..outline, width: 3000 }
   expect survey.change_house(House { ground: narrow }) fails :strands(1)
-  expect survey.change_house(House { ..two_floors, ground: narrow }) fails :overhang
+  expect survey.change_house(House { ..two_equal_floors, ground: narrow }) fails :overhang
 }
 
 test "the upper floor can't overhang by a millimeter, on either side" {
   corner = each(Point { x: 1, y: 0 }, Point { x: 0, y: 1 })
-  expect Survey(House { ..two_floors, upper: UpperFloor { outline, corner } }) fails :overhang
+  expect Survey(House { ..two_equal_floors, upper: UpperFloor { outline, corner } }) fails :overhang
 }
 
 test "a survey fills up at 400 walls, and a deleted wall's number is used again" {
-  var survey = Survey(two_floors)
+  var survey = Survey(two_equal_floors)
   for i in 0..400 {
     place = Place { ..south, line: i / 20 * 200, start: i % 20 * 200, length: 200 }
     _ = survey.add_wall(place, unseen)
@@ -106,9 +106,9 @@ test "a wall may follow a cut-out's inner edge, but not enter it or follow a sid
     expect survey.add_wall(place, each(unseen, new_plywood)) fails :in_cut_out(none)
   }
 
-  north = survey.wall(2) else panic("the house has four walls")
+  north_wall = survey.wall(2) else panic("the house has four walls")
   expect survey.change_wall(Wall {
-    ..north,
+    ..north_wall,
     place: wall_at(:x, 7280, 3640, 2730),
   }) fails :in_cut_out(some(2))
 
@@ -191,7 +191,7 @@ test "a split leaves two walls that differ only in number, start and length" (or
 test "each piece has to be long enough to count" {
   (origin, least, shortest) =
     each((new_plywood, LeastPiece.any_wall, 600), (unseen, LeastPiece.unrecorded, 900))
-  var survey = Survey(two_floors)
+  var survey = Survey(two_equal_floors)
   _ = survey.add_wall(Place { ..south, start: 0, length: 5 * shortest - 1 }, origin)
   whole = copy survey
   longest = 4 * shortest - 1

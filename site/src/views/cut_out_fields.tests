@@ -15,9 +15,9 @@ const overhang =
   "The upper floor can't overhang a cut-out of the ground floor. The floors haven't changed."
 
 // The ground floor's score and balance, east–west and then north–south.
-fn figures(tab: BrowserTab) -> List<Text> { tab.texts(css("[data-check^=ground] .gauge b")) }
+fn ground_figures(tab: BrowserTab) -> List<Text> { tab.texts(css("[data-check^=ground] .gauge b")) }
 
-fn balances(tab: BrowserTab) -> (Text, Text) { (figures(tab)[1], figures(tab)[3]) }
+fn balances(tab: BrowserTab) -> (Text, Text) { (ground_figures(tab)[1], ground_figures(tab)[3]) }
 
 fn demand(tab: BrowserTab, level: Str) -> Text {
   card(tab, "{level}-x")[2].cut_text("needs ").1?.cut(',').0 else panic("the card has no demand")
@@ -27,7 +27,7 @@ test "a large cut-out makes the house lopsided, a wall mends that, and Undo take
   tab = open_at("House", sound_house())
   add_cut_out(tab, cut(5460, 4550, 3640, 2730))
   expect areas(tab) == ["41.41 m²"] and demand(tab, "ground") == "15.74 kN"
-  expect headline(tab) == "Lopsided" and figures(tab) == ["1.80", "0.141", "1.67", "0.188"]
+  expect headline(tab) == "Lopsided" and ground_figures(tab) == ["1.80", "0.141", "1.67", "0.188"]
 
   tab.click("Proposal")
   add_wall(tab, wall_at(:y, 0, 4550, 910))
@@ -35,23 +35,24 @@ test "a large cut-out makes the house lopsided, a wall mends that, and Undo take
 
   tab.click("Undo")
   tab.click("Undo")
-  expect figures(tab) == ["1.12", "0.000", "1.12", "0.000"] and tab.is_disabled("Undo")
+  expect ground_figures(tab) == ["1.12", "0.000", "1.12", "0.000"] and tab.is_disabled("Undo")
 }
 
 test "a wall that passes on a rectangle leaves the small L lopsided" {
   tab = open_at("House", small_l())
   expect areas(tab) == ["56.31 m²"] and demand(tab, "ground") == "21.40 kN"
   expect headline(tab) == "Strong enough and balanced"
-  expect figures(tab) == ["1.32", "0.069", "1.32", "0.083"]
+  expect ground_figures(tab) == ["1.32", "0.069", "1.32", "0.083"]
 
   tab.click("Proposal")
   add_wall(tab, wall_at(:x, 4550, 5460, 3640))
-  expect headline(tab) == "Stronger, but lopsided" and figures(tab)[..2] == ["2.12", "0.169"]
+  expect headline(tab) == "Stronger, but lopsided" and ground_figures(tab)[..2] == ["2.12", "0.169"]
 
   tab.click("House")
   tab.click("Delete {ground_c1}")
   tab.click("Proposal")
-  expect headline(tab) == "Strong enough and balanced" and figures(tab)[..2] == ["1.87", "0.081"]
+  expect headline(tab) == "Strong enough and balanced"
+    and ground_figures(tab)[..2] == ["1.87", "0.081"]
   tab.click("Undo")
   expect headline(tab) == "Stronger, but lopsided"
 }
@@ -75,7 +76,7 @@ test "a U passes, and takes a second cut-out that leaves 910 mm" {
   tab = open_at("House", sound_house())
   add_cut_out(tab, cut(1820, 2730, 3640, 4550))
   expect areas(tab) == ["61.28 m²"] and headline(tab) == "Strong enough and balanced"
-  expect figures(tab) == ["1.21", "0.032", "1.21", "0.000"]
+  expect ground_figures(tab) == ["1.21", "0.032", "1.21", "0.000"]
 
   add_cut_out(tab, cut(1820, 3641, 3640, 0), name: "C2, ground floor")
   expect problems(tab) == [
@@ -213,7 +214,7 @@ test "a wider floor takes its cut-out to the new side, and leaves the walls" {
   expect cut_out_figures(tab, ground_c1) == ["4550", "2730", "5460", "4550"]
   expect wall_ends(tab, 4).starts_with("627.1,")  // 78 + 9,100 × 604 / 10,010
   expect areas(tab) == ["60.45 m²"] and headline(tab) == "Strong enough and balanced"
-  expect figures(tab) == ["1.23", "0.081", "1.23", "0.019"]
+  expect ground_figures(tab) == ["1.23", "0.081", "1.23", "0.019"]
   tab.click("Undo")
   expect cut_out_figures(tab, ground_c1)[0] == "3640" and tab.is_disabled("Undo")
 }

@@ -16,8 +16,8 @@ fn results(tab: BrowserTab) -> List<Text> {
   })
 }
 
-const passes = "Passes 1.12 0.000"
-const unconfirmed = "Unconfirmed 1.12 0.000"
+const passing_row = "Passes 1.12 0.000"
+const unconfirmed_row = "Unconfirmed 1.12 0.000"
 
 fn unseen_joints() -> Survey {
   house_with([(north(3640, 5460), :existing(Finding { ..sound_plywood, joints: none }, :repair))])
@@ -30,7 +30,7 @@ test "repairing a long wall whose joints weren't recorded doesn't pass" {
   tab.click("Report")
   expect headline(tab) == "Balance unconfirmed|Balance unconfirmed"
   expect reasons(tab) == List.filled(2, Text("W5: not fully inspected. Inspect it."))
-  expect results(tab) == [unconfirmed, unconfirmed, passes, passes]
+  expect results(tab) == [unconfirmed_row, unconfirmed_row, passing_row, passing_row]
   expect tab.texts(css("table :is(.doubt, .problem)")) == ["Unconfirmed", "Unconfirmed"]
 
   tab.click("As found")
@@ -42,14 +42,14 @@ test "repairing a long wall whose joints weren't recorded doesn't pass" {
 }
 
 test "replacing or demolishing an uninspected wall settles the doubt, after the work" {
-  (work, after) = each(("Replace", "Passes 1.31 0.094"), ("Demolish", passes))
+  (work, after) = each(("Replace", "Passes 1.31 0.094"), ("Demolish", passing_row))
   tab = open_with(house_with([(north(3640, 910), unseen)]))
   select_wall(tab, 5)
   tab.click(work)
   expect flag(tab) == ["Proposal: strong enough and balanced"]
   tab.click("Report")
   expect headline(tab) == "Balance unconfirmed|Strong enough and balanced"
-  expect results(tab) == [unconfirmed, after, passes, passes]
+  expect results(tab) == [unconfirmed_row, after, passing_row, passing_row]
 }
 
 fn lopsided_and_unseen() -> Survey {
@@ -62,7 +62,7 @@ test "doubt doesn't hide a lopsided proposal" {
   expect flag(tab) == ["Proposal: stronger, but lopsided"]
   tab.click("Report")
   expect headline(tab) == "Balance unconfirmed|Stronger, but lopsided"
-  expect results(tab) == [passes, "Lopsided 1.44 0.173", unconfirmed, unconfirmed]
+  expect results(tab) == [passing_row, "Lopsided 1.44 0.173", unconfirmed_row, unconfirmed_row]
 }
 
 test "doubt doesn't hide a weak house" {
@@ -123,7 +123,7 @@ test "new plywood that's drawn as four short walls doesn't pass" {
   expect reasons(tab) == [
     "W5, W6, W7, W8: under 600 mm, and end to end. Where they meet, enter the pieces as one wall.",
   ]
-  expect results(tab) == [passes, unconfirmed, passes, passes]
+  expect results(tab) == [passing_row, unconfirmed_row, passing_row, passing_row]
 }
 
 test "short walls meet if their ends are under 105 mm apart, and a lone one raises no doubt" {

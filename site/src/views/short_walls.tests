@@ -75,7 +75,7 @@ test "a short brace is named under other verdicts too, apart from the walls in d
 
 // The sound house, perhaps on soft soil or with a bare upper floor, and with walls of any kind that
 // are near the lengths from which they count. They're in rows, so short ones often meet.
-fn random_house(seed: Int) -> Survey {
+fn random_house_with_short_walls(seed: Int) -> Survey {
   var rng = random.new(u64(seed))
   var survey = sound_house()
   upper = UpperFloor { outline: survey.house.ground, corner: Point { x: 0, y: 0 } }
@@ -103,7 +103,7 @@ fn idle_walls(survey: Survey, stage: Stage) -> List<Wall> {
   survey.walls.filter(wall => wall.is_standing(stage) and wall.strength(stage) == 0)
 }
 
-fn names_in(text: Str) -> List<Text> {
+fn wall_names_in(text: Str) -> List<Text> {
   words = text.replace(",", " ").replace(":", " ")
   words.words().list().filter(it => it.starts_with("W") and it[1].is_digit()).map(it => Text(it))
 }
@@ -112,21 +112,21 @@ fn names_in(text: Str) -> List<Text> {
 fn expect_idle_walls_told(tab: BrowserTab, part: Str, survey: Survey, stage: Stage) {
   lines = tab.texts(css("{part} :is(li, .caveat)"))
   (idle, unknown) = (idle_walls(survey, stage), survey.uninspected(stage))
-  named = names_in(lines.join(" "))
+  named = wall_names_in(lines.join(" "))
   is_counted = lines.any(it => it.starts_with("{unknown.size} walls aren't inspected"))
   for wall in idle {
     expect named.has("W{wall.number}") or (is_counted and unknown.has(wall))
   }
 
   expect named.all(name => idle.any(wall => name == "W{wall.number}"))
-  expect names_in(lines.filter(it => it.contains("too short to count")).join(" "))
+  expect wall_names_in(lines.filter(it => it.contains("too short to count")).join(" "))
     == idle.filter(wall => not doubt.walls(survey, stage).has(wall)).map(it => "W{it.number}")
 }
 
 const seeds = 24
 
 test "every standing wall that counts for nothing is named or counted under the verdict" {
-  survey = random_house(each(0..seeds))
+  survey = random_house_with_short_walls(each(0..seeds))
   tab = open_with(survey)
   expect_idle_walls_told(tab, ".verdict", survey, :after)
   tab.click("Report")
@@ -136,7 +136,7 @@ test "every standing wall that counts for nothing is named or counted under the 
 
 test "those houses have a short wall that isn't in doubt under every verdict, and upstairs" {
   var verdicts = Set<Verdict>(), has_one_upstairs = false
-  for survey in List.filled_by(seeds, random_house) {
+  for survey in List.filled_by(seeds, random_house_with_short_walls) {
     for stage in Stage.all {
       for wall in idle_walls(survey, stage) {
         if doubt.walls(survey, stage).has(wall) { continue }

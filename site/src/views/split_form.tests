@@ -15,8 +15,7 @@ fn selected(tab: BrowserTab) -> List<Text> { tab.texts(css(".plan [aria-pressed=
 
 fn names(tab: BrowserTab) -> Text { tab.texts(css(".plan .wall")).join(" ") }
 
-// The score and the balance on one card.
-fn figures(tab: BrowserTab, name: Str) -> Text { card(tab, name)[..2].join(", ") }
+fn score_and_balance(tab: BrowserTab, name: Str) -> Text { card(tab, name)[..2].join(", ") }
 
 // A wall's row in the schedule, without its name, floor and direction.
 fn listed(tab: BrowserTab, number: Int) -> Text {
@@ -41,12 +40,12 @@ test "a wall is split on Proposal, and one piece of it is replaced" {
 
   replace_with_double_plywood(tab)
   expect headline(tab) == passing_headline
-    and figures(tab, "ground-x") == "1.12 → 1.30, 0.000 → 0.094"
+    and score_and_balance(tab, "ground-x") == "1.12 → 1.30, 0.000 → 0.094"
   tab.reload()
   tab.click("As found")
   expect listed(tab, 2) == "y 7280, x 0–1820 | {found} | 1,820 | 9.46"
   expect listed(tab, 5) == "y 7280, x 1820–2730 | {found} | 910 | 4.73"
-  expect figures(tab, "ground-x") == "1.12, 0.000"
+  expect score_and_balance(tab, "ground-x") == "1.12, 0.000"
 }
 
 test "both pieces keep the wall's work, and one Undo takes the split back" {
@@ -54,13 +53,13 @@ test "both pieces keep the wall's work, and one Undo takes the split back" {
   select_wall(tab, 2)
   replace_with_double_plywood(tab)
   lopsided = ("Stronger, but lopsided", "1.12 → 1.40, 0.000 → 0.240")
-  expect (headline(tab), figures(tab, "ground-x")) == lopsided
+  expect (headline(tab), score_and_balance(tab, "ground-x")) == lopsided
 
   split(tab, 2, "1820")
   replaced = "{found} | Replace with double plywood, hold-down bolts"
   expect listed(tab, 2) == "y 7280, x 0–1820 | {replaced} | 1,820 | 9.46 | 18.20"
   expect listed(tab, 5) == "y 7280, x 1820–2730 | {replaced} | 910 | 4.73 | 9.10"
-  expect (headline(tab), figures(tab, "ground-x")) == lopsided
+  expect (headline(tab), score_and_balance(tab, "ground-x")) == lopsided
 
   tab.press("ctrl+z")
   expect names(tab) == "W1 W2 W3 W4"
@@ -69,7 +68,7 @@ test "both pieces keep the wall's work, and one Undo takes the split back" {
   select_wall(tab, 2)
   tab.click("Keep")
   expect headline(tab) == passing_headline
-    and figures(tab, "ground-x") == "1.12 → 1.30, 0.000 → 0.094"
+    and score_and_balance(tab, "ground-x") == "1.12 → 1.30, 0.000 → 0.094"
 }
 
 fn take_the_offer(tab: BrowserTab, offer: Str) {
@@ -110,15 +109,16 @@ test "the second piece takes a deleted wall's number" {
 test "both pieces of a new wall are new, and each moves by itself" {
   tab = open_with(overbraced_house())
   lopsided = ("Stronger, but lopsided", "1.12 → 1.44, 0.000 → 0.173")
-  expect (headline(tab), figures(tab, "ground-x")) == lopsided
+  expect (headline(tab), score_and_balance(tab, "ground-x")) == lopsided
   split(tab, 5, "910")
-  expect (headline(tab), figures(tab, "ground-x")) == lopsided
+  expect (headline(tab), score_and_balance(tab, "ground-x")) == lopsided
 
   enter(tab, "From the south side", "0")
   built = "No wall | Build in plywood, hold-down bolts | 910 | 0.00 | 4.73"
   expect listed(tab, 5) == "y 7280, x 2730–3640 | {built}"
   expect listed(tab, 6) == "y 0, x 3640–4550 | {built}"
-  expect headline(tab) == passing_headline and figures(tab, "ground-x") == "1.12 → 1.50, 0.000"
+  expect headline(tab) == passing_headline
+    and score_and_balance(tab, "ground-x") == "1.12 → 1.50, 0.000"
   tab.click("As found")
   expect names(tab) == "W1 W2 W3 W4"
 }
@@ -151,7 +151,8 @@ test "both pieces of a demolished wall are demolished, and one can be kept" {
   split(tab, 3, "910")
   expect tab.texts(css(".plan [data-look=removed]")) == ["W3", "W5"]
   tab.click("Keep")
-  expect headline(tab) == "Lopsided" and figures(tab, "ground-y") == "1.12 → 0.93, 0.000 → 0.153"
+  expect headline(tab) == "Lopsided"
+    and score_and_balance(tab, "ground-y") == "1.12 → 0.93, 0.000 → 0.153"
 }
 
 test "a wall upstairs is split there" {
@@ -257,7 +258,7 @@ test "no split of a new wall clears the flag" {
   for first_length in allowed {
     split(tab, 5, first_length)
     expect selected(tab) == ["W6"] and headline(tab) == "Stronger, but lopsided"
-    expect figures(tab, "ground-x") == "1.12 → {east_west}"
+    expect score_and_balance(tab, "ground-x") == "1.12 → {east_west}"
     tab.click("Undo")
   }
 }
@@ -286,7 +287,7 @@ test "a wall that's split before its inspection is finished still leaves the hou
     tab.type("Decay", "Sound")
   }
 
-  expect headline(tab) == "Lopsided" and figures(tab, "ground-x") == "1.44, 0.173"
+  expect headline(tab) == "Lopsided" and score_and_balance(tab, "ground-x") == "1.44, 0.173"
 }
 
 test "a wall that has no room for two pieces that count is too short to split" {
@@ -299,7 +300,7 @@ test "a wall that has no room for two pieces that count is too short to split" {
   tab = open_with(house_with([(north(2730, length), origin)]))
   expect_refusal(tab, "{length / 2}", "This wall is too short to split. {reason}")
   if length == 1700 {
-    expect figures(tab, "ground-x") == "1.12 → 1.48, 0.000 → 0.179"
+    expect score_and_balance(tab, "ground-x") == "1.12 → 1.48, 0.000 → 0.179"
   }
 }
 

@@ -71,10 +71,10 @@ test "a cross wall is suggested if it would make the floor pass, with the figure
 
 test "a suggestion to replace an uninspected wall adds that inspecting it might save the work" {
   var survey = sound_house()
-  north = survey.wall(2) else panic("the house has four walls")
+  north_wall = survey.wall(2) else panic("the house has four walls")
   work = each(Work.keep, :repair, :replace(Design { construction: :lath, joints: :nails }))
   survey.change_wall(Wall {
-    ..north,
+    ..north_wall,
     origin: :existing(Finding { ..sound_plywood, decay: none }, work),
   })
 

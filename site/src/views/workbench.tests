@@ -21,7 +21,7 @@ data Sketch { level: Level, axis: Axis, line: Module, origin: Origin }
 
 // Random walls would nearly always be weak and lopsided. So they're added to a house that only just
 // passes, with a wall on each side of each floor, and a few of them can tip it any way.
-fn house_with(sketches: [Sketch], new_roof: Roof?) -> Survey {
+fn tippable_house(sketches: [Sketch], new_roof: Roof?) -> Survey {
   outline = Outline { width: 7280, depth: 7280 }
   upper = UpperFloor { outline, corner: Point { x: 0, y: 0 } }
   var survey = Survey(House { ground: outline, upper, new_roof })
@@ -86,8 +86,9 @@ fn failing_figures(found: Check) -> List<Text> {
   figures
 }
 
-// The walls that a line names before its colon.
-fn names_in(line: Str) -> List<Text> { line.cut(':').0.split_text(", ").list().map(it => Text(it)) }
+fn names_before_colon(line: Str) -> List<Text> {
+  line.cut(':').0.split_text(", ").list().map(it => Text(it))
+}
 
 fn has_doubt(survey: Survey, found: Check, stage: Stage) -> Bool {
   doubt.walls(survey, stage)
@@ -100,7 +101,7 @@ fn expect_verdict(tab: BrowserTab, part: Str, survey: Survey, stage: Stage) {
   expect tab.texts(css("{part} h2")) == [title]
   expect tab.attribute(css(part), "data-tone") == tone
   if title == "Balance unconfirmed" {
-    expect tab.texts(css("{part} li b")).flat_map(names_in)
+    expect tab.texts(css("{part} li b")).flat_map(names_before_colon)
       == doubt.walls(survey, stage).map(wall => "W{wall.number}")
     expect tab.count(css("{part} .caveat")) == 0
     return
@@ -189,7 +190,7 @@ fn expect_report(tab: BrowserTab, survey: Survey) {
 
   // Each wall has one row, and one mention under the work if it gets any.
   schedule = rows(tab, "Wall schedule")
-  work = tab.texts(css(".work li")).flat_map(names_in)
+  work = tab.texts(css(".work li")).flat_map(names_before_colon)
   expect schedule.size == survey.walls.size
   for i, wall in survey.walls {
     [before, after] = Stage.all.map(stage => decimal(wall.strength(stage) / 10, 2))
@@ -219,7 +220,7 @@ fn expect_every_step(survey: Survey) {
 // A test with parameters would open 200 pages, which takes minutes.
 const seeds = 30
 
-fn random_house(seed: Int) -> Survey {
+fn random_tippable_house(seed: Int) -> Survey {
   var rng = random.new(u64(seed))
   sketches = List.filled_by(rng.below(9), _ => Sketch {
     level: pick(edit rng, Level.all),
@@ -228,15 +229,15 @@ fn random_house(seed: Int) -> Survey {
     origin: random_origin(edit rng),
   })
 
-  house_with(sketches, if rng.chance(0.5) { pick(edit rng, Roof.all) } else { none })
+  tippable_house(sketches, if rng.chance(0.5) { pick(edit rng, Roof.all) } else { none })
 }
 
 test "the page and the report show what the rules find" {
-  expect_every_step(random_house(each(0..seeds)))
+  expect_every_step(random_tippable_house(each(0..seeds)))
 }
 
 test "those houses have every verdict, and uninspected walls on both floors" {
-  houses = List.filled_by(seeds, random_house)
+  houses = List.filled_by(seeds, random_tippable_house)
   for verdict in [Verdict.stronger_but_lopsided, :lopsided, :weak, :unconfirmed, :sound] {
     expect houses.any(it => assessment.flag(it) == verdict)
   }
@@ -255,7 +256,7 @@ test "one new wall on any side of either floor is flagged" {
     origin: :added(bolted(:double_plywood)),
   }
 
-  survey = house_with([sketch], none)
+  survey = tippable_house([sketch], none)
   expect assessment.verdict(survey, :before) == :sound
   expect assessment.flag(survey) == :stronger_but_lopsided
   expect_every_step(survey)
@@ -263,7 +264,7 @@ test "one new wall on any side of either floor is flagged" {
 
 test "two short walls that meet leave just their own floor and direction unconfirmed" {
   (level, axis) = (each(Level.ground, Level.upper), each(Axis.x, Axis.y))
-  var survey = house_with([], none)
+  var survey = tippable_house([], none)
   for start in [0, 455] {
     place = Place { level, axis, line: 3640, start, length: 455 }
     _ = survey.add_wall(place, new_plywood)
