@@ -1,6 +1,7 @@
 import test_tabs { BrowserTab, css }
 import ../rules/house { Point, UpperFloor }
 import ../rules/survey { Survey }
+import ../testing/houses { sound_house }
 import ../testing/steps { open_with }
 
 // The depth decides the scale, which is 456 / 4560 = 0.1.
@@ -25,6 +26,19 @@ test "an upper wall is drawn from its own floor's corner" {
 
 test "a ruler leaves out a mark that would crowd its end" {
   expect Frame(small_house, :ground).ruler_marks(5000) == [0, 910, 1820, 2730, 3640, 5000]
+}
+
+test "the rulers name both ends, and the grid lines that there's room for" with test_tabs {
+  (across, up, along_the_south, up_the_west) = each(
+    (9100, 7280, "0 1820 3640 5460 7280 9100", "0 1820 3640 5460 7280"),
+    (17_800, 10_920, "0 2730 5460 8190 10920 13650 17800", "0 2730 5460 8190 10920"),
+    (30_000, 30_000, "0 4550 9100 13650 18200 22750 30000", "0 4550 9100 13650 18200 22750 30000"),
+  )
+  var survey = sound_house()
+  survey.change_house(House { ..survey.house, ground: Outline { width: across, depth: up } })
+  tab = open_with(survey)
+  expect tab.texts(css(".ruler [text-anchor=middle]")).join(" ") == along_the_south
+  expect tab.texts(css(".ruler [text-anchor=end]")).join(" ") == up_the_west
 }
 
 // Each figure is within its plan, and clear of the others.

@@ -1,13 +1,14 @@
 // The example's figures here were worked out apart from this program, in floating point.
 import test_tabs { BrowserTab, css, open_tab }
 import ../rules/coefficients { Roof }
+import ../rules/house { Point, UpperFloor }
 import ../rules/shape { Outline }
 import ../rules/wall { Design, Finding, Place, Wall }
 import ../testing/houses {
   cut, overbraced_house, sound_house, sound_house_less, sound_plywood, two_ls,
 }
 import ../testing/readings { headline, reasons, rows }
-import ../testing/steps { open_example_at, open_with, select_wall }
+import ../testing/steps { open_at, open_example_at, open_with, select_wall }
 
 with test_tabs
 
@@ -97,11 +98,33 @@ test "the report lists each cut-out, and has the areas that the weights come fro
   expect tab.has_text(css(".paper"), "It takes each floor to be rigid, whatever its shape")
 }
 
+// Each floor's is from the south, before and after the work, and then from the west.
+fn centers_of_weight(tab: BrowserTab) -> List<Text> {
+  rows(tab, "How the balance was found").map(row => Text(row.split_text(" | ").list()[3]))
+}
+
 test "the report has the center of weight of the true shape" {
-  tab = open_with(sound_house_less([cut(5460, 4550, 3640, 2730)]))
-  tab.click("Report")
-  expect rows(tab, "How the balance was found").map(row => Text(row.split_text(" | ").list()[3]))
-    == ["2,821", "2,821", "3,458", "3,458"]
+  tab = open_at("Report", sound_house_less([cut(5460, 4550, 3640, 2730)]))
+  expect centers_of_weight(tab) == ["2,821", "2,821", "3,458", "3,458"]
+}
+
+test "the report has each rounding of the center under an upper floor" {
+  // Unrounded, the two rectangles' center is 4,264.67 from the west.
+  (has_cut_out, from_south, from_west) = each((false, "3,260", "4,264"), (true, "3,207", "4,260"))
+  var survey = if has_cut_out {
+    sound_house_less([cut(1820, 910, 3640, 6370)])
+  } else {
+    sound_house()
+  }
+
+  upper = UpperFloor {
+    outline: Outline { width: 5915, depth: 5460 },
+    corner: Point { x: 910, y: 0 },
+  }
+
+  survey.change_house(House { ..survey.house, upper })
+  expect centers_of_weight(open_at("Report", survey))
+    == [from_south, from_south, from_west, from_west, "2,730", "2,730", "2,957", "2,957"]
 }
 
 test "a wide house's center of stiffness is shown where it is" {

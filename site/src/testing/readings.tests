@@ -27,6 +27,8 @@ pub fn wall_ends(tab: BrowserTab, number: Int) -> Text {
 
 pub fn problems(tab: BrowserTab) -> List<Text> { tab.texts(css(".problem")) }
 
+pub fn notices(tab: BrowserTab) -> List<Text> { tab.texts(css(".toast")) }
+
 // The rows of one of the report's tables, with a bar between cells.
 pub fn rows(tab: BrowserTab, title: Str) -> List<Text> {
   table = "table[aria-label='{title}']"

@@ -2,7 +2,7 @@ import json
 import test_tabs { BrowserTab, css, open_tab, role, wait }
 import ../state/document { Details, Document }
 import ../testing/houses { cut, sound_house }
-import ../testing/readings { problems }
+import ../testing/readings { notices, problems }
 import ../testing/steps { add_cut_out, choose_file, enter, open_with, select_wall, split }
 
 with test_tabs
@@ -54,7 +54,7 @@ fn is_in_form(tab: BrowserTab, mistake: Mistake) -> Bool {
 
 // Counts the times that the page has said that an entry is lost.
 fn warnings(tab: BrowserTab) -> Int {
-  tab.texts(css(".toast")).count(it => it.contains("What was typed wasn't kept."))
+  notices(tab).count(it => it.contains("What was typed wasn't kept."))
 }
 
 // Changes a figure that the form shows, to one that's allowed.
@@ -198,4 +198,14 @@ test "a dialog's refused entry goes with a word if another tab replaces the surv
   }
 
   expect not tab.is_visible(role(:dialog)) and warnings(tab) == if way == "cancel" { 0 } else { 1 }
+}
+
+test "Escape closes a dialog as Cancel does, with no notice then or after a reload" {
+  tab = open_with(sound_house())
+  split(tab, 1, "100")
+  expect problems(tab).size == 1 and tab.is_visible(role(:dialog))
+  tab.press("escape")
+  expect not tab.is_visible(role(:dialog)) and notices(tab) == []
+  tab.reload()
+  expect notices(tab) == []
 }

@@ -1,6 +1,6 @@
 import test_tabs { css, open_tab }
 import ../testing/houses { cut, sound_house }
-import ../testing/readings { areas, card, cut_out_figures, headline, problems, wall_ends }
+import ../testing/readings { areas, card, cut_out_figures, headline, notices, problems, wall_ends }
 import ../testing/steps { add_cut_out, enter, open_at, open_example_at }
 
 with test_tabs
@@ -145,4 +145,42 @@ test "what was typed for the upper floor goes with it, and what it held up is tr
   expect areas(tab) == ["100.10 m²"] and problems(tab) == []
   tab.click("Add an upper floor")
   expect tab.value("Upper width") == "10010" and tab.count(css(".cut-out-fields")) == 0
+}
+
+test "of several wrong figures, the ground floor's is named, then the setback, then the upper size" {
+  setback = "The setback has to be a whole number from 0 to 30,000 mm."
+  width = "The width has to be a whole number from 1,820 to 30,000 mm."
+  depth = "The depth has to be a whole number from 1,820 to 30,000 mm."
+  tab = open_at("House", sound_house())
+  tab.click("Add an upper floor")
+  for (field, text, reason) in [
+    ("Set back from west", "-1", setback),
+    ("Upper depth", "10", setback),
+    ("Width, east–west", "10", width),
+    ("Width, east–west", "10010", setback),
+    ("Set back from west", "910", depth),
+  ] {
+    enter(tab, field, text)
+    expect problems(tab) == ["{reason} The floors haven't changed."]
+  }
+
+  enter(tab, "Upper depth", "5460")
+  expect problems(tab) == [] and areas(tab) == ["72.87 m²", "49.69 m²"]
+  tab.click("Undo")
+  expect areas(tab) == ["66.25 m²", "66.25 m²"] and notices(tab) == []
+}
+
+test "a refused width stays while the soil is changed, and leaves no notice once it's put right" {
+  tab = open_at("House", sound_house())
+  enter(tab, "Width, east–west", "8190")
+  expect problems(tab) == [strands_w4]
+  tab.type("Soil", "Very soft")
+  expect headline(tab) == "Balanced, but too weak" and card(tab, "ground-x")[0] == "0.75"
+  expect tab.value("Width, east–west") == "8190"
+  expect problems(tab) == [strands_w4] and notices(tab) == []
+
+  enter(tab, "Width, east–west", "9100")
+  expect problems(tab) == []
+  tab.reload()
+  expect notices(tab) == []
 }

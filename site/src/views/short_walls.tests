@@ -8,7 +8,7 @@ import ../rules/survey { Survey }
 import ../rules/wall { Axis, Origin, Place, Stage, Wall, Work }
 import ../testing/generators { pick, random_origin }
 import ../testing/houses { bolted, house_with, inspected, new_plywood, north, sound_house, unseen }
-import ../testing/readings { card, passing_headline, reasons }
+import ../testing/readings { card, caveats, headline, passing_headline, reasons }
 import ../testing/steps { open_with }
 
 with test_tabs
@@ -71,6 +71,36 @@ test "a short brace is named under other verdicts too, apart from the walls in d
   other = open_with(house_with([brace, (north(6370, each(910, 455)), unseen)]))
   expect said(other) == ["Balance unconfirmed", names_w5]
   expect reasons(other) == ["W6: not fully inspected. Inspect it."]
+}
+
+test "a verdict gives the uninspected walls, then those end to end, and then those too short" {
+  tab = open_with(house_with([
+    (north(2730, 910), unseen),
+    (north(3640, 910), unseen),
+    (north(5460, 455), new_plywood),
+    (north(5915, 455), new_plywood),
+    (north(7280, 850), :added(bolted(:cross_brace))),
+  ]))
+
+  names_w9 = "W9 is too short to count. The real balance may differ."
+  expect tab.texts(css(".verdict :is(h2, li, .caveat)")) == [
+    "Balance unconfirmed",
+    "W5, W6: not fully inspected. Inspect each one.",
+    "W7, W8: under 600 mm, and end to end. Where they meet, enter the pieces as one wall.",
+    names_w9,
+  ]
+
+  tab.click("House")
+  tab.type("Soil", "Very soft")
+  tab.click("Proposal")
+  expect headline(tab) == "Balanced, but too weak" and card(tab, "ground-x")[0] == "0.75"
+  expect caveats(tab) == [
+    "2 walls aren't inspected, and W7, W8 are under 600 mm and meet end to end, so no strength is assumed there. The real balance may differ.",
+    names_w9,
+  ]
+  tab.click("As found")
+  expect caveats(tab)
+    == ["2 walls aren't inspected, so no strength is assumed there. The real balance may differ."]
 }
 
 // The sound house, perhaps on soft soil or with a bare upper floor, and with walls of any kind that

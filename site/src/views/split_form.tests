@@ -238,6 +238,10 @@ test "the help says how to work on part of a wall" {
   tab = open_tab("/")
   tab.click("Help")
   expect tab.has_text(role(:dialog), "To work on part of a wall, select it and choose Split.")
+  expect tab.has_text(
+    role(:dialog),
+    "Each has to be at least 600 mm, or 900 mm if the wall is, will be or may be a brace.",
+  )
 }
 
 fn expect_refusal(tab: BrowserTab, first_length: Str, reason: Str) {
@@ -290,10 +294,22 @@ test "a wall that's split before its inspection is finished still leaves the hou
   expect headline(tab) == "Lopsided" and score_and_balance(tab, "ground-x") == "1.44, 0.173"
 }
 
+test "a wall that has just room for two pieces that count is split, and keeps its figures" {
+  (length, origin, east_west) = each(
+    (1200, inspected(:plywood), "1.37, 0.121"),
+    (1800, inspected(:single_brace), "1.35, 0.103"),
+  )
+  tab = open_with(house_with([(north(2730, length), origin)]))
+  expect score_and_balance(tab, "ground-x") == east_west
+  split(tab, 5, "{length / 2}")
+  expect selected(tab) == ["W6"] and score_and_balance(tab, "ground-x") == east_west
+}
+
 test "a wall that has no room for two pieces that count is too short to split" {
   (length, origin, reason) = each(
     (1700, Origin.added(bolted(:cross_brace)), for_a_brace),
     (800, inspected(:single_brace), for_a_brace),
+    (1799, inspected(:single_brace), for_a_brace),
     (1199, inspected(:plywood), for_any_wall),
     (1199, unseen, for_the_unknown),
   )

@@ -3,7 +3,9 @@ import test_tabs { BrowserTab, css, open_blank_tab, open_tab, role }
 import ../rules/wall { Place }
 import ../testing/houses { cut, sound_house, two_ls, wall_at }
 import ../testing/readings { areas, card, headline, problems, rows }
-import ../testing/steps { add_cut_out, add_wall, choose_file, enter, open_with, select_wall }
+import ../testing/steps {
+  add_cut_out, add_wall, choose_file, enter, open_at, open_with, select_wall,
+}
 
 with test_tabs
 
@@ -124,6 +126,14 @@ test "a saved file opens in another browser" {
   choose_file(other, saved.text())
   expect card(other, "ground-x")
     == ["0.47 → 1.24", "0.125 → 0.122", "Holds 55.83 kN, needs 44.85 kN"]
+}
+
+test "a house whose name is only spaces is unnamed, in the report and in its file's name" {
+  tab = open_at("Report", sound_house())
+  tab.type("Name of the house", "  ")
+  expect tab.texts(css(".paper header h2")) == ["Unnamed house"]
+  tab.click("Save to a file")
+  expect tab.downloads()[0].name == "House survey.json"
 }
 
 test "a file that's damaged, or that breaks a rule, is refused" {
