@@ -377,14 +377,14 @@ views/verdict.stet: the verdict leaves out the upper floor's walls that are too 
 - doubt.too_short(survey, stage)
 + doubt.too_short(survey, stage).filter(wall => wall.place.level == :ground)
 
-views/place_form.stet: a wall's refused entry reaches another survey's wall in the same place
-- restart on wall.place, document.edition
-+ restart on wall.place
+views/refused_entry.stet: a wall's refused entry reaches another survey's wall in the same place
+- restart on saved, document.edition
++ restart on saved
 
 views/house_panel.stet: a refused entry loses its depth when the upper floor comes or goes
 - depth: @entry.depth,
 +
 
-views/fields.stet: a refused entry's notice times out in a hidden tab
+views/refused_entry.stet: a refused entry's notice times out in a hidden tab
 - { 5s } else { 0s }
 + { 5s } else { 10s }

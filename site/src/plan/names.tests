@@ -3,7 +3,9 @@ import ../rules/house { House }
 import ../rules/shape { Outline }
 import ../rules/survey { Survey }
 import ../rules/wall { Axis, Place }
-import ../testing/houses { cut, house_with, inspected, sound_house, sound_house_less, sound_plywood, wall_at }
+import ../testing/houses {
+  cut, house_with, inspected, sound_house, sound_house_less, sound_plywood, wall_at,
+}
 import ../testing/steps { open_with, split }
 
 // No name overlaps another, on any plan that's showing.

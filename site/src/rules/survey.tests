@@ -1,4 +1,6 @@
-import ../testing/houses { cut, new_plywood, small_l, sound_house, sound_house_less, unseen, wall_at }
+import ../testing/houses {
+  cut, new_plywood, small_l, sound_house, sound_house_less, unseen, wall_at,
+}
 import ./house { Point, UpperFloor }
 import ./shape { CutOut, Outline }
 import ./wall { Axis, Finding }

@@ -58,8 +58,9 @@ var history = undo.History<Document>.new(max_steps: 200)
 // Whether the latest step was typing in the report's heading, which more typing then joins.
 var is_typing = false
 
-// This goes up whenever the document is swapped for another, and not edited. What was typed in a
-// form before then was meant for a different one.
+// This goes up whenever the document may have been swapped for another survey: when one is opened,
+// at every Undo and Redo, and at any change in another tab. An edit in this tab leaves it alone.
+// What was typed in a form during an earlier edition may have been meant for a different house.
 pub var edition = 0
 
 // Undoing past another tab's change would erase it, so that change ends the history.

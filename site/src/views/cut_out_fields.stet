@@ -3,7 +3,7 @@ import icons { Icon }
 import ../rules/shape { CutOut, Outline, Side, most_cut_outs, shortest_cut }
 import ../rules/wall { Level, longest_side }
 import ../words
-import ./fields { LengthField, Problem, read_length }
+import ./fields { LengthField, Unreadable, read_length }
 
 // A cut-out as it's being typed. `saved` is how the house has it, and is none for a new one.
 pub data CutOutEntry {
@@ -28,7 +28,7 @@ pub fn CutOutEntry.read(self, outline: Outline, width: Side, depth: Side) -> Cut
   }
 
   if @saved is none and [@width, @depth, @x, @y].has(none) {
-    fail Problem { message: "The new cut-out needs a whole number in each of its four fields." }
+    fail Unreadable { reason: "The new cut-out needs a whole number in each of its four fields." }
   }
 
   CutOut {

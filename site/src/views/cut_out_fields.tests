@@ -2,7 +2,9 @@
 import test_tabs { BrowserTab, css }
 import ../testing/houses { cut, small_l, sound_house, sound_house_less, wall_at }
 import ../testing/readings { areas, card, cut_out_figures, headline, problems, wall_ends }
-import ../testing/steps { add_cut_out, add_wall, enter, open_at, open_with, select_wall, type_cut_out }
+import ../testing/steps {
+  add_cut_out, add_wall, enter, open_at, open_with, select_wall, type_cut_out,
+}
 
 with test_tabs
 

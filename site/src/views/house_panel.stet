@@ -8,14 +8,14 @@ import ../state/document
 import ../state/edits
 import ../words
 import ./cut_out_fields { CutOutEntry, CutOutFields }
-import ./fields { LengthField, Refused, RefusedEntry, attempt, read_length, report_dropped }
+import ./fields { LengthField, read_length }
+import ./refused_entry
 
 // The floors' measurements as they're being typed.
 data Entry {
   width: Int?,
   depth: Int?,
   cut_outs: List<CutOutEntry>,
-  has_upper: Bool,
   upper_width: Int?,
   upper_depth: Int?,
   upper_cut_outs: List<CutOutEntry>,
@@ -28,7 +28,6 @@ fn Entry.of(ground: Outline, upper: UpperFloor?) -> Entry {
     width: ground.width,
     depth: ground.depth,
     cut_outs: ground.cut_outs.map(CutOutEntry.of),
-    has_upper: upper is not none,
     upper_width: upper?.outline.width,
     upper_depth: upper?.outline.depth,
     upper_cut_outs: upper?.outline.cut_outs.map(CutOutEntry.of) else [],
@@ -90,47 +89,47 @@ pub view HousePanel(house: House) {
   </div>
 }
 
-// An entry that's refused stays in its fields, since changing another of them may put it right.
-// That's also the way between two shapes that have no allowed one in between.
+// Keeping a refused entry is also the way between two shapes that have no allowed one in between.
 view FloorsForm(house: House) {
   var entry = Entry.of(house.ground, house.upper)
-  var problem: Refused? = none
-
-  task follow_the_house {
-    restart on house.ground, house.upper, document.edition
-
-    saved = Entry.of(house.ground, house.upper)
-    if @problem is some(it) and it.is_current() and @entry.has_upper != saved.has_upper {
-      // The entry has just been tried again, and only the upper floor's part of it is out of date.
-      @entry = Entry {
-        ..saved,
-        width: @entry.width,
-        depth: @entry.depth,
-        cut_outs: @entry.cut_outs,
-      }
-    } else {
-      report_dropped(@problem)
-      (@entry, @problem) = (saved, none)
-    }
-  }
+  live keeper = refused_entry.in_form(
+    (house.ground, house.upper),
+    "The floors haven't changed.",
+    on.refill: @entry = Entry.of(house.ground, house.upper),
+  )
 
   fn apply() {
-    @problem = attempt(() => edits.change_house(@entry.applied_to(house)))
+    @keeper.attempt(() => edits.change_house(@entry.applied_to(house)))
   }
 
   // The entry is tried first, since a new upper floor starts with the ground floor's shape.
   fn add_upper_floor() {
     apply()
     edits.add_upper_floor()
+    refill_upper_floor()
   }
 
   // If the entry is still refused, the floor goes without it.
   fn delete_upper_floor() {
     if not await may_delete_upper_floor() { return }
-    @problem = attempt(
+    @keeper.attempt(
       () => edits.delete_upper_floor_and_reshape(@entry.ground(document.survey.house.ground))
     )
-    if @problem is not none { document.change(it => it.survey.delete_upper_floor()) }
+    if @keeper.reason is not none { document.change(it => it.survey.delete_upper_floor()) }
+    refill_upper_floor()
+  }
+
+  // What's typed for the ground floor has just been tried, and stays if it was refused.
+  fn refill_upper_floor() {
+    (ground, upper) = (document.survey.house.ground, document.survey.house.upper)
+    @entry = Entry {
+      ..Entry.of(ground, upper),
+      width: @entry.width,
+      depth: @entry.depth,
+      cut_outs: @entry.cut_outs,
+    }
+
+    @keeper.keep_through((ground, upper))
   }
 
   <form id="floors" aria-label="Floors" on.change={apply()} on.submit={apply()}>
@@ -150,7 +149,7 @@ view FloorsForm(house: House) {
       </div>
       <CutOutFields level={:upper} entries={edit @entry.upper_cut_outs} on.revise={apply()}/>
     }
-    <RefusedEntry problem={@problem} outcome="The floors haven't changed."/>
+    if @keeper.reason is some(text) { <refused_entry.Reason text={text}/> }
     if house.has(:upper) {
       <button type="button" class="small" on.click={await delete_upper_floor()}>
         "Delete the upper floor"

@@ -6,9 +6,8 @@ import ../state/document
 import ../state/edits
 import ../state/workspace
 import ../words
-import ./fields {
-  LengthField, Refused, RefusedEntry, RefusedInDialog, attempt, read_length, report_dropped,
-}
+import ./fields { LengthField, read_length }
+import ./refused_entry
 
 // A place as it's being typed.
 data Entry { axis: Axis, line: Int?, start: Int?, length: Int? }
@@ -42,26 +41,21 @@ view EntryFields(edit entry: Entry) {
   </div>
 }
 
-// An entry that's refused stays in its fields, since changing another of them may put it right.
 pub view PlaceForm(wall: Wall) {
   var entry = Entry.of(wall.place)
-  var problem: Refused? = none
-
-  task follow_the_wall {
-    restart on wall.place, document.edition
-
-    report_dropped(@problem)
-    (@entry, @problem) = (Entry.of(wall.place), none)
-  }
+  live keeper = refused_entry.in_form(
+    wall.place,
+    "The wall hasn't moved.",
+    on.refill: @entry = Entry.of(wall.place),
+  )
 
   fn apply() {
-    @problem =
-      attempt(() => edits.change_wall(Wall { ..wall, place: @entry.place(wall.place.level) }))
+    @keeper.attempt(() => edits.change_wall(Wall { ..wall, place: @entry.place(wall.place.level) }))
   }
 
   <form id="position" aria-label="Position" on.change={apply()} on.submit={apply()}>
     <EntryFields entry={edit @entry}/>
-    <RefusedEntry problem={@problem} outcome="The wall hasn't moved."/>
+    if @keeper.reason is some(text) { <refused_entry.Reason text={text}/> }
   </form>
 }
 
@@ -74,11 +68,10 @@ pub view AddWallButton() {
 
 view AddWallDialog(on.close) {
   var entry = Entry { axis: :x, line: 0, start: 0, length: 910 }
-  var problem: Refused? = none
+  live keeper = refused_entry.in_dialog(on.close: on.close())
 
   fn add() {
-    @problem = attempt(() => edits.add_wall(@entry.place(workspace.level)))
-    if @problem is none { on.close() }
+    if @keeper.attempt(() => edits.add_wall(@entry.place(workspace.level))) { on.close() }
   }
 
   <dialog.Dialog aria-label="New wall" on.close={on.close()}>
@@ -93,7 +86,7 @@ view AddWallDialog(on.close) {
         }
       </p>
       <EntryFields entry={edit @entry}/>
-      <RefusedInDialog problem={@problem} on.close={on.close()}/>
+      if @keeper.reason is some(text) { <refused_entry.Reason text={text}/> }
       <footer>
         <button type="button" on.click={on.close()}>"Cancel"</button>
         <button class="primary">"Add"</button>

@@ -4,7 +4,8 @@ import widgets/dialog
 import ../rules/wall { Wall }
 import ../state/edits
 import ../words
-import ./fields { LengthField, Problem, Refused, RefusedInDialog, attempt }
+import ./fields { LengthField, Unreadable }
+import ./refused_entry
 
 pub view SplitButton(wall: Wall) {
   var is_open = false
@@ -15,12 +16,12 @@ pub view SplitButton(wall: Wall) {
 
 view SplitDialog(wall: Wall, on.close) {
   var first_length: Int? = wall.place.length / 2
-  var problem: Refused? = none
+  live keeper = refused_entry.in_dialog(on.close: on.close())
 
   // The second piece is then selected, and its panel takes the place of this one.
   fn split() {
-    @problem = attempt(() => edits.split_wall(wall, read_first_length(@first_length)))
-    if @problem is none { Window.focus("panel") }
+    is_split = @keeper.attempt(() => edits.split_wall(wall, read_first_length(@first_length)))
+    if is_split { Window.focus("panel") }
   }
 
   name = words.wall_name(wall.number)
@@ -33,7 +34,7 @@ view SplitDialog(wall: Wall, on.close) {
         "{name} is {words.millimeters(wall.place.length)} long. The first piece is the {words.edge(wall.place.axis)} one, and the second is the rest."
       </p>
       <LengthField label="First piece" length={edit @first_length}/>
-      <RefusedInDialog problem={@problem} on.close={on.close()}/>
+      if @keeper.reason is some(text) { <refused_entry.Reason text={text}/> }
       <footer>
         <button type="button" on.click={on.close()}>"Cancel"</button>
         <button class="primary">"Split in two"</button>
@@ -43,5 +44,5 @@ view SplitDialog(wall: Wall, on.close) {
 }
 
 fn read_first_length(entry: Int?) -> Int {
-  entry else fail Problem { message: "The first piece has to be a whole number of millimeters." }
+  entry else fail Unreadable { reason: "The first piece has to be a whole number of millimeters." }
 }
