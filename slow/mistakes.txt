@@ -181,7 +181,7 @@ views/wall_panel.stet: the choice of new joints is ignored
 - Design { ..design, joints: value }
 + Design { ..design, joints: if value == :plates { value } else { :hold_downs } }
 
-views/house_panel.stet: a large setback from the south is cut short
+views/floors_form.stet: a large setback from the south is cut short
 - y: read_length(@from_south, "setback", 0, longest_side),
 + y: min(read_length(@from_south, "setback", 0, longest_side), 1820),
 
@@ -381,9 +381,9 @@ views/refused_entry.stet: a wall's refused entry reaches another survey's wall i
 - restart on saved, document.edition
 + restart on saved
 
-views/house_panel.stet: a refused entry loses its depth when the upper floor comes or goes
-- depth: @entry.depth,
-+
+views/floors_form.stet: a refused entry loses its depth when the upper floor comes or goes
+- @keeper.keep_through(
++ @ground.depth = house.ground.depth\n    @keeper.keep_through(
 
 views/refused_entry.stet: a refused entry's notice times out in a hidden tab
 - { 5s } else { 0s }

@@ -61,12 +61,19 @@ pub fn add_upper_floor() {
   })
 }
 
-// It does both as one step, or neither.
-pub fn delete_upper_floor_and_reshape(ground: Outline) {
-  document.change(it => {
-    it.survey.delete_upper_floor()
-    it.survey.change_house(House { ..it.survey.house, ground })
-  })
+// The upper floor may have been in the way of a new shape for the ground floor, so that's tried in
+// the same step. If it can't be read or is refused, this fails, but the upper floor still goes.
+pub fn delete_upper_floor<E>(read_ground: fn() -> Outline fails E) {
+  {
+    ground = read_ground()
+    document.change(it => {
+      it.survey.delete_upper_floor()
+      it.survey.change_house(House { ..it.survey.house, ground })
+    })
+  } catch error {
+    document.change(it => it.survey.delete_upper_floor())
+    fail error
+  }
 }
 
 pub fn report(refusal: Refusal) { toasts.show(explain(refusal), kind: :error) }
