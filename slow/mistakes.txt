@@ -60,8 +60,8 @@ rules/coefficients.stet: zone 0.9 has the factor of 0.7
 + "Z = 0.9"  | 70
 
 rules/coefficients.stet: a short cross brace counts
-- | 960            | 900
-+ | 960            | 600
+- | 960            | shortest_brace
++ | 960            | shortest_panel
 
 rules/wall.stet: a repair makes a mud wall plywood
 - ..try finding.build(),
@@ -292,16 +292,16 @@ plan/drawing.stet: the plan's center stops at 10 m
 # Walls in doubt, and files that leave something out.
 
 rules/doubt.stet: a demolished short wall is still in doubt
-- wall.place.length < short_below and wall.is_standing(stage)
-+ wall.place.length < short_below and wall.is_listed(stage)
+- wall.place.length < shortest_panel and wall.is_standing(stage)
++ wall.place.length < shortest_panel and wall.is_listed(stage)
 
 views/gauges.stet: the gauges show the doubt as found
 - judge_balance(survey, found.level, found.axis, stage)
 + judge_balance(survey, found.level, found.axis, :before)
 
 views/verdict.stet: the doubts leave out the upper floor's short walls
-- live pieces = doubt.pieces(survey, stage)
-+ live pieces = doubt.pieces(survey, stage).filter(wall => wall.place.level == :ground)
+- live pieces = doubt.end_to_end(survey, stage)
++ live pieces = doubt.end_to_end(survey, stage).filter(wall => wall.place.level == :ground)
 
 views/suggestion.stet: the suggestion names the walls in doubt as found
 - stage={:after}
@@ -354,8 +354,8 @@ rules/survey.stet: a split that's refused for want of a number shortens the wall
 + @walls[index].place.length = first_length\n  second_number = @unused_number()
 
 rules/splitting.stet: a split may leave a short piece of a brace that's to be demolished
-- :existing(found, _) if is_brace(found.construction)
-+ :existing(found, work) if work != :remove and is_brace(found.construction)
+- :existing(found, _) if found.construction?.is_brace()
++ :existing(found, work) if work != :remove and found.construction?.is_brace()
 
 views/split_form.stet: a split offers half rounded up
 - wall.place.length / 2
@@ -374,8 +374,8 @@ plan/names.stet: a name that moves aside may cover the ruler
 + .filter(north => north == 0).map(north => of_depth_mark(frame, ground, north))
 
 views/verdict.stet: the verdict leaves out the upper floor's walls that are too short
-- doubt.too_short(survey, stage)
-+ doubt.too_short(survey, stage).filter(wall => wall.place.level == :ground)
+- uncounted.too_short(survey, stage)
++ uncounted.too_short(survey, stage).filter(wall => wall.place.level == :ground)
 
 views/refused_entry.stet: a wall's refused entry reaches another survey's wall in the same place
 - restart on saved, document.edition

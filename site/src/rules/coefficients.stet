@@ -4,17 +4,23 @@ import json { Json }
 
 pub type Percent = Int where 0 <= it <= 100
 
-// Strength is in newtons for each meter of wall, and stiffness in kN/rad for each meter. A wall
-// that's under `shortest` millimeters long is too slender to brace anything.
+// A wall that's under this many millimeters long is too slender to count. Every construction that
+// isn't a diagonal brace is a panel.
+pub const shortest_panel = 600
+pub const shortest_brace = 900
+
+// Strength is in newtons for each meter of wall, and stiffness in kN/rad for each meter.
 pub table Construction | label: Str         | strength: u16 | stiffness: u16 | shortest: u16 {
-  lath                 | "Lath and plaster" | 800           | 130            | 600
-  gypsum               | "Gypsum board"     | 1100          | 200            | 600
-  mud                  | "Mud wall"         | 2400          | 360            | 600
-  single_brace         | "Single brace"     | 3200          | 480            | 900
-  cross_brace          | "Cross brace"      | 6400          | 960            | 900
-  plywood              | "Plywood"          | 5200          | 860            | 600
-  double_plywood       | "Double plywood"   | 10000         | 1720           | 600
+  lath                 | "Lath and plaster" | 800           | 130            | shortest_panel
+  gypsum               | "Gypsum board"     | 1100          | 200            | shortest_panel
+  mud                  | "Mud wall"         | 2400          | 360            | shortest_panel
+  single_brace         | "Single brace"     | 3200          | 480            | shortest_brace
+  cross_brace          | "Cross brace"      | 6400          | 960            | shortest_brace
+  plywood              | "Plywood"          | 5200          | 860            | shortest_panel
+  double_plywood       | "Double plywood"   | 10000         | 1720           | shortest_panel
 }
+
+pub fn Construction.is_brace(self) -> Bool { @shortest == shortest_brace }
 
 // The balance is judged by stiffness and the score by strength, so a slip of a digit in either
 // column would let a lopsided house look balanced.

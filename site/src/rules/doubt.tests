@@ -3,8 +3,8 @@ import ./house { House, Point, UpperFloor }
 import ./shape { Outline }
 import ./wall { Finding, Origin }
 
-const piece = Place { level: :ground, axis: :x, line: 1000, start: 1000, length: 599 }
-const next = Place { ..piece, start: 1599 }
+const short = Place { level: :ground, axis: :x, line: 1000, start: 1000, length: 599 }
+const next = Place { ..short, start: 1599 }
 
 const mud = Finding { construction: :mud, joints: :nails, decay: :sound }
 const kept = Origin.existing(mud, :keep)
@@ -20,8 +20,8 @@ fn in_doubt(entries: [(Place, Origin)]) -> List<List<Int>> {
 
 test "short walls meet at either end, across a gap or a step that's narrower than a post" {
   other =
-    each(next, Place { ..next, start: 1703, line: 1104 }, Place { ..piece, start: 297, line: 896 })
-  expect in_doubt([(piece, kept), (other, kept)]) == [[1, 2], [1, 2]]
+    each(next, Place { ..next, start: 1703, line: 1104 }, Place { ..short, start: 297, line: 896 })
+  expect in_doubt([(short, kept), (other, kept)]) == [[1, 2], [1, 2]]
 }
 
 test "a short wall raises no doubt if what's next to it is long, or isn't in line with it" {
@@ -32,16 +32,16 @@ test "a short wall raises no doubt if what's next to it is long, or isn't in lin
     Place { ..next, level: :upper },
     Place { ..next, axis: :y },
   )
-  expect in_doubt([(piece, kept), (other, kept)]) == [[], []]
+  expect in_doubt([(short, kept), (other, kept)]) == [[], []]
 }
 
 test "a wall that's shorter than a post is wide doesn't meet itself" {
-  expect in_doubt([(Place { ..piece, length: 100 }, kept)]) == [[], []]
+  expect in_doubt([(Place { ..short, length: 100 }, kept)]) == [[], []]
 }
 
 test "short walls meet only while both stand, whatever they're made of" {
   replaced = Origin.existing(mud, :replace(bolted(:plywood)))
-  expect in_doubt([(piece, kept), (next, replaced)]) == [[1, 2], [1, 2]]
-  expect in_doubt([(piece, kept), (next, :existing(mud, :remove))]) == [[1, 2], []]
-  expect in_doubt([(piece, kept), (next, new_plywood)]) == [[], [1, 2]]
+  expect in_doubt([(short, kept), (next, replaced)]) == [[1, 2], [1, 2]]
+  expect in_doubt([(short, kept), (next, :existing(mud, :remove))]) == [[1, 2], []]
+  expect in_doubt([(short, kept), (next, new_plywood)]) == [[], [1, 2]]
 }

@@ -1,25 +1,21 @@
 // How short a split may leave a piece. Each is judged by its own length, so both have to count.
-import ./coefficients { Construction }
+import ./coefficients { shortest_brace, shortest_panel }
 import ./survey { are_pieces_of }
 import ./wall { Build, Finding, Origin, Stage, Wall }
 
 // The least length of a piece, by the reason for it.
 pub table LeastPiece | length: u16 {
-  any_wall           | 600
-  brace              | 900
-  unrecorded         | 900
-}
-
-fn is_brace(construction: Construction?) -> Bool {
-  construction == :single_brace or construction == :cross_brace
+  any_wall           | shortest_panel
+  brace              | shortest_brace
+  unrecorded         | shortest_brace
 }
 
 pub fn least_piece(origin: Origin) -> LeastPiece {
   claim result.length == if needs_long_pieces(origin) { 900 } else { 600 }
 
   match origin {
-    :added(design) | :existing(_, :replace(design)) if is_brace(design.construction) => :brace
-    :existing(found, _) if is_brace(found.construction) => :brace
+    :added(design) | :existing(_, :replace(design)) if design.construction.is_brace() => :brace
+    :existing(found, _) if found.construction?.is_brace() == true => :brace
     :existing(found, _) if found.construction is none => :unrecorded
     else => :any_wall
   }

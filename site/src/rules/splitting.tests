@@ -1,4 +1,5 @@
 import ../testing/houses { bolted, inspected, new_plywood, unseen }
+import ./coefficients { Construction }
 import ./wall { Work }
 
 test "a brace's pieces are long, whatever the work, and whatever else has been seen" {

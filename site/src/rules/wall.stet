@@ -95,9 +95,16 @@ pub fn Wall.is_listed(self, stage: Stage) -> Bool { stage == :after or @origin i
 
 pub fn Wall.has_work(self) -> Bool { @origin is not :existing(_, :keep) }
 
+fn Build.is_too_short(self, length: Length) -> Bool { length < @construction.shortest }
+
+// Whether the wall stands and is fully known, but is too short for its construction to count.
+pub fn Wall.is_too_short(self, stage: Stage) -> Bool {
+  @build(stage) is some(build) and build.is_too_short(@place.length)
+}
+
 // Scales a figure for one meter of perfect wall to this length and condition, rounding down.
 fn Build.scale(self, per_meter: u16, length: Length) -> u32 {
-  if length < @construction.shortest { return 0 }
+  if @is_too_short(length) { return 0 }
   u32(Int(per_meter) * length * @joints.factor * @decay.factor / (1000 * 100 * 100))
 }
 

@@ -111,12 +111,12 @@ test "a balance in doubt has a question mark for its tick, whatever the verdict"
   expect tab.count(css(".centers.unconfirmed")) == 1
 }
 
-fn new_pieces(starts: [Int]) -> List<(Place, Origin)> {
+fn new_short_walls(starts: [Int]) -> List<(Place, Origin)> {
   starts.map(start => (north(start, 455), new_plywood))
 }
 
 test "new plywood that's drawn as four short walls doesn't pass" {
-  tab = open_with(house_with(new_pieces([3640, 4095, 4550, 5005])))
+  tab = open_with(house_with(new_short_walls([3640, 4095, 4550, 5005])))
   expect flag(tab) == ["Proposal: balance unconfirmed"]
   tab.click("Report")
   expect headline(tab) == "Strong enough and balanced|Balance unconfirmed"
@@ -128,9 +128,9 @@ test "new plywood that's drawn as four short walls doesn't pass" {
 
 test "short walls meet if their ends are under 105 mm apart, and a lone one raises no doubt" {
   (walls, verdict) = each(
-    (new_pieces([3640, 4199]), "Balance unconfirmed"),
-    (new_pieces([3640, 4200]), "Strong enough and balanced"),
-    (new_pieces([2730]), "Strong enough and balanced"),
+    (new_short_walls([3640, 4199]), "Balance unconfirmed"),
+    (new_short_walls([3640, 4200]), "Strong enough and balanced"),
+    (new_short_walls([2730]), "Strong enough and balanced"),
   )
   expect headline(open_with(house_with(walls))) == verdict
 }
@@ -152,7 +152,9 @@ test "the caveat on any other verdict covers short walls that meet" {
   lone: List<Text> = ["W7 is too short to count. The real balance may differ."]
   (origin, start, others) =
     each((new_plywood, "", lone), (unseen, "W7 isn't inspected, and ", List<Text>()))
-  tab = open_with(on_soft_soil(house_with(new_pieces([3640, 4095]) + [(north(8000, 455), origin)])))
+  tab = open_with(
+    on_soft_soil(house_with(new_short_walls([3640, 4095]) + [(north(8000, 455), origin)]))
+  )
   expect headline(tab) == "Balanced, but too weak"
   expect caveats(tab)
     == [
@@ -160,13 +162,13 @@ test "the caveat on any other verdict covers short walls that meet" {
     ] + others
 }
 
-test "the largest survey can be nearly all pieces, and each is named" {
+test "the largest survey can be nearly all short walls that meet, and each is named" {
   set_time_limit(120s)
-  pieces = List.filled_by(396, i => {
+  short_walls = List.filled_by(396, i => {
     (Place { ..north(i % 18 * 455, 455), line: 300 + i / 18 * 300 }, new_plywood)
   })
 
-  tab = open_with(house_with(pieces))
+  tab = open_with(house_with(short_walls))
   names = List.filled_by(396, i => "W{i + 5}").join(", ")
   expect tab.texts(css(".verdict li b")) == ["{names}:"]
 }

@@ -1,7 +1,7 @@
 // Explains the method and the keys.
 import widgets/dialog
 import widgets/shortcuts
-import ../rules/coefficients { balance_limit }
+import ../rules/coefficients { balance_limit, shortest_brace, shortest_panel }
 import ../state/commands
 import ../words
 import ./toolbar
@@ -22,7 +22,7 @@ pub view Help(on.close) {
     </p>
     <p>
       <b>"To work on part of a wall,"</b>
-      " select it and choose Split. Type the length of the west or south piece, and then choose the work for each piece. Each has to be at least 600 mm, or 900 mm if the wall is, will be or may be a brace."
+      " select it and choose Split. Type the length of the west or south piece, and then choose the work for each piece. Each has to be at least {words.millimeters(shortest_panel)}, or {words.millimeters(shortest_brace)} if the wall is, will be or may be a brace."
     </p>
     <p class="muted">
       "The coefficients are samples, and are listed in the report. An engineer has to review any real work. The survey is saved in this browser, and isn't sent anywhere."

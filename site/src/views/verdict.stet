@@ -1,9 +1,10 @@
 // The verdict on the whole house, with its reasons.
 import icons { Icon }
 import ../rules/assessment { Check, Verdict }
-import ../rules/coefficients { balance_limit }
-import ../rules/doubt { short_below }
+import ../rules/coefficients { balance_limit, shortest_panel }
+import ../rules/doubt
 import ../rules/survey { Survey }
+import ../rules/uncounted
 import ../rules/wall { Axis, Stage, Wall }
 import ../words
 
@@ -59,7 +60,7 @@ fn caveat(unseen: [Wall], pieces: [Wall]) -> Text? {
 
   if not pieces.is_empty() {
     causes.push(
-      "{words.wall_names(pieces)} are under {words.millimeters(short_below)} and meet end to end"
+      "{words.wall_names(pieces)} are under {words.millimeters(shortest_panel)} and meet end to end"
     )
   }
 
@@ -70,8 +71,8 @@ fn caveat(unseen: [Wall], pieces: [Wall]) -> Text? {
 pub view Summary(survey: Survey, stage: Stage) {
   live verdict = assessment.verdict(survey, stage)
   live failing = assessment.failing_checks(survey, stage)
-  live warning = caveat(survey.uninspected(stage), doubt.pieces(survey, stage))
-  live too_short = doubt.too_short(survey, stage)
+  live warning = caveat(survey.uninspected(stage), doubt.end_to_end(survey, stage))
+  live too_short = uncounted.too_short(survey, stage)
 
   <section class="verdict" data-tone={tone(@verdict)}>
     <p class="stage">
@@ -107,7 +108,7 @@ pub view Summary(survey: Survey, stage: Stage) {
 // Why the balance is unconfirmed, and what would settle it.
 pub view Doubts(survey: Survey, stage: Stage) {
   live unseen = survey.uninspected(stage)
-  live pieces = doubt.pieces(survey, stage)
+  live pieces = doubt.end_to_end(survey, stage)
 
   <div class="doubts">
     <p>
@@ -123,7 +124,7 @@ pub view Doubts(survey: Survey, stage: Stage) {
       if not @pieces.is_empty() {
         <li>
           <b>"{words.wall_names(@pieces)}: "</b>
-          "under {words.millimeters(short_below)}, and end to end. Where they meet, enter the pieces as one wall."
+          "under {words.millimeters(shortest_panel)}, and end to end. Where they meet, enter the pieces as one wall."
         </li>
       }
     </ul>

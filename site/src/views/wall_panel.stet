@@ -149,9 +149,8 @@ fn working(wall: Wall, stage: Stage) -> Text {
   }
 
   build = wall.build(stage) else return "It won't be standing."
-  shortest = build.construction.shortest
-  if wall.place.length < shortest {
-    return "This construction only braces from {words.millimeters(shortest)} long."
+  if wall.is_too_short(stage) {
+    return "This construction only braces from {words.millimeters(build.construction.shortest)} long."
   }
 
   per_meter = words.strength(build.construction.strength)
