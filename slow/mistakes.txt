@@ -15,9 +15,9 @@ views/verdict.stet: a lopsided verdict has the tone of a pass
 - :stronger_but_lopsided or :lopsided => "bad"
 + :stronger_but_lopsided or :lopsided => "good"
 
-views/verdict.stet: the caveat leaves out the upper floor
-- caveat(survey.uninspected(stage)
-+ caveat(survey.uninspected(stage).filter(wall => wall.place.level == :ground)
+views/caveats.stet: the caveat leaves out the upper floor
+- doubt_caveat(survey.uninspected(stage)
++ doubt_caveat(survey.uninspected(stage).filter(wall => wall.place.level == :ground)
 
 rules/coefficients.stet: gypsum board is ten times as stiff
 - | 1100          | 200 
@@ -117,9 +117,9 @@ views/verdict.stet: the flag is about the ground floor alone
 - if @flag is some(verdict) {
 + if @flag is some(verdict) and survey.walls_on(:upper, :after).all(it => not it.has_work()) {
 
-views/verdict.stet: the caveat miscounts
-- "{unseen.size} walls aren't
-+ "{unseen.size - 1} walls aren't
+views/caveats.stet: the caveat miscounts
+- "{uninspected.size} walls aren't
++ "{uninspected.size - 1} walls aren't
 
 views/verdict.stet: a lopsided verdict has the mark of a pass
 - <Icon name={icons.triangle_alert}/>
@@ -299,9 +299,9 @@ views/gauges.stet: the gauges show the doubt as found
 - judge_balance(survey, found.level, found.axis, stage)
 + judge_balance(survey, found.level, found.axis, :before)
 
-views/verdict.stet: the doubts leave out the upper floor's short walls
-- live pieces = doubt.end_to_end(survey, stage)
-+ live pieces = doubt.end_to_end(survey, stage).filter(wall => wall.place.level == :ground)
+views/caveats.stet: the doubts leave out the upper floor's short walls
+- remedies(survey.uninspected(stage), doubt.end_to_end(survey, stage)
++ remedies(survey.uninspected(stage), doubt.end_to_end(survey, stage).filter(wall => wall.place.level == :ground)
 
 views/suggestion.stet: the suggestion names the walls in doubt as found
 - stage={:after}
@@ -373,7 +373,7 @@ plan/names.stet: a name that moves aside may cover the ruler
 - .map(north => of_depth_mark(frame, ground, north))
 + .filter(north => north == 0).map(north => of_depth_mark(frame, ground, north))
 
-views/verdict.stet: the verdict leaves out the upper floor's walls that are too short
+views/caveats.stet: the verdict leaves out the upper floor's walls that are too short
 - uncounted.too_short(survey, stage)
 + uncounted.too_short(survey, stage).filter(wall => wall.place.level == :ground)
 

@@ -7,7 +7,7 @@ import ../rules/wall { Wall }
 import ../state/edits
 import ../state/workspace
 import ../words
-import ./verdict { Doubts }
+import ./caveats { Doubts }
 
 pub view Suggestion(survey: Survey) {
   live next = advice.next_step(survey)

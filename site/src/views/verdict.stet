@@ -1,12 +1,11 @@
 // The verdict on the whole house, with its reasons.
 import icons { Icon }
 import ../rules/assessment { Check, Verdict }
-import ../rules/coefficients { balance_limit, shortest_panel }
-import ../rules/doubt
+import ../rules/coefficients { balance_limit }
 import ../rules/survey { Survey }
-import ../rules/uncounted
-import ../rules/wall { Axis, Stage, Wall }
+import ../rules/wall { Axis, Stage }
 import ../words
+import ./caveats { Caveats, Doubts }
 
 table title(verdict: Verdict) -> Str {
   :no_walls              => "No walls yet"
@@ -36,7 +35,7 @@ table side(axis: Axis, is_positive: Bool) -> Str {
   :y | false => "west"
 }
 
-fn problem(found: Check) -> Text {
+fn reason(found: Check) -> Text {
   if found.is_balanced() {
     return "{words.strength(found.bracing.strength)} kN of the {words.demand(found.demand)} kN that's needed."
   }
@@ -48,31 +47,9 @@ fn problem(found: Check) -> Text {
   "the stiffness is centered {lean} of the weight. That's a ratio of {words.ratio(found.balance)}, and the limit is {limit}."
 }
 
-// Returns none if no wall is in doubt.
-fn caveat(unseen: [Wall], pieces: [Wall]) -> Text? {
-  claim (result is none) == (unseen.is_empty() and pieces.is_empty())
-
-  var causes: List<Text> = match unseen {
-    [] => []
-    [wall] => ["{words.wall_name(wall.number)} isn't inspected"]
-    else => ["{unseen.size} walls aren't inspected"]
-  }
-
-  if not pieces.is_empty() {
-    causes.push(
-      "{words.wall_names(pieces)} are under {words.millimeters(shortest_panel)} and meet end to end"
-    )
-  }
-
-  if causes.is_empty() { return none }
-  "{causes.join(", and ")}, so no strength is assumed there. The real balance may differ."
-}
-
 pub view Summary(survey: Survey, stage: Stage) {
   live verdict = assessment.verdict(survey, stage)
   live failing = assessment.failing_checks(survey, stage)
-  live warning = caveat(survey.uninspected(stage), doubt.end_to_end(survey, stage))
-  live too_short = uncounted.too_short(survey, stage)
 
   <section class="verdict" data-tone={tone(@verdict)}>
     <p class="stage">
@@ -91,44 +68,12 @@ pub view Summary(survey: Survey, stage: Stage) {
       :unconfirmed => <Doubts survey={survey} stage={stage}/>
       else => <ul>
         for found in @failing key (found.level, found.axis) {
-          <li><b>"{words.check_name(found.level, found.axis)}: "</b>{problem(found)}</li>
+          <li><b>"{words.check_name(found.level, found.axis)}: "</b>{reason(found)}</li>
         }
       </ul>
     }
-    if @verdict != :unconfirmed and @warning is some(text) { <p class="caveat">{text}</p> }
-    if not @too_short.is_empty() {
-      verb = if @too_short.size == 1 { "is" } else { "are" }
-      <p class="caveat">
-        "{words.wall_names(@too_short)} {verb} too short to count. The real balance may differ."
-      </p>
-    }
+    <Caveats survey={survey} stage={stage} is_unconfirmed={@verdict == :unconfirmed}/>
   </section>
-}
-
-// Why the balance is unconfirmed, and what would settle it.
-pub view Doubts(survey: Survey, stage: Stage) {
-  live unseen = survey.uninspected(stage)
-  live pieces = doubt.end_to_end(survey, stage)
-
-  <div class="doubts">
-    <p>
-      "The walls that count are strong enough and balanced, but a wall in doubt could tip the balance."
-    </p>
-    <ul>
-      if not @unseen.is_empty() {
-        <li>
-          <b>"{words.wall_names(@unseen)}: "</b>
-          "not fully inspected. Inspect {if @unseen.size == 1 { "it" } else { "each one" }}."
-        </li>
-      }
-      if not @pieces.is_empty() {
-        <li>
-          <b>"{words.wall_names(@pieces)}: "</b>
-          "under {words.millimeters(shortest_panel)}, and end to end. Where they meet, enter the pieces as one wall."
-        </li>
-      }
-    </ul>
-  </div>
 }
 
 // The proposal's verdict in a few words, which stays in sight at every step.
