@@ -87,7 +87,7 @@ rules/shape.stet: a north-south wall's line may be off a narrow floor
 - if axis == :x { @depth } else { @width }
 + if axis == :x { @depth } else { max(@width, @depth) }
 
-rules/house.stet: the upper floor's demand ignores the new roof when it's heavier
+rules/load.stet: the upper floor's demand ignores the new roof when it's heavier
 - weight = @load(level, stage).weight
 + weight = if level == :upper { min(@load(level, stage).weight, @load(level, :before).weight) } else { @load(level, stage).weight }
 
@@ -233,9 +233,9 @@ rules/survey.stet: the last ten wall numbers are never used
 - for number in 1..=most_walls {
 + for number in 1..=most_walls - 10 {
 
-rules/house.stet: the center of weight ignores the setback from the south when it's large
-- storey * (upper.corner.y + middle.y)
-+ storey * (min(upper.corner.y, 6000) + middle.y)
+rules/load.stet: the center of weight ignores the setback from the south when it's large
+- (corner.y + storey.center.y)
++ (min(corner.y, 6000) + storey.center.y)
 
 # What keeps a person's work.
 
@@ -325,9 +325,9 @@ rules/house.stet: the upper floor may hang over a far cut-out
 - west < east and south < north and not
 + west < east and below.x < 27_000 and south < north and not
 
-rules/house.stet: a cut-out upstairs alone gets the older rounding
-- not @ground.cut_outs.is_empty() or not upper.outline.cut_outs.is_empty()
-+ not @ground.cut_outs.is_empty()
+rules/load.stet: a cut-out upstairs alone gets the rounding for rectangles
+- are_rectangles = ground.cut_outs.is_empty() and upper.outline.cut_outs.is_empty()
++ are_rectangles = ground.cut_outs.is_empty()
 
 views/cut_out_fields.stet: a cut-out doesn't follow a shallower floor
 - outline.resize_cut_out(cut, width, depth)

@@ -250,7 +250,12 @@ pub proof fn no_pass_with_an_unseen_wall(survey: Survey, wall: Wall, stage: Stag
 
 // Two short walls count for nothing, but may brace the house as one long one if they're in line and
 // no post would fit between them.
-pub proof fn no_pass_with_short_walls_end_to_end(survey: Survey, first: Wall, next: Wall, stage: Stage) {
+pub proof fn no_pass_with_short_walls_end_to_end(
+  survey: Survey,
+  first: Wall,
+  next: Wall,
+  stage: Stage,
+) {
   spec (a, b) = (first.place, next.place)
 
   require survey.walls.has(first) and survey.walls.has(next) and first != next

@@ -66,12 +66,12 @@ test "an upper floor loads the one below by its own true shape" {
   expect house.load(:upper, :before) == Load { weight: 56_643, center: Point { x: 3033, y: 2275 } }
 }
 
-test "the middle of an odd side is still rounded down" {
+test "the middle of an odd side is rounded down" {
   expect House { ground: Outline { width: 1821, depth: 29_999 } }.load(:ground, :before).center
     == Point { x: 910, y: 14_999 }
 }
 
-test "roundings don't add up on a house with a cut-out, and stay as they were on one without" {
+test "two floors' center is rounded once if there's a cut-out, and part by part if there's none" {
   upper = UpperFloor {
     outline: Outline { width: 2275, depth: 1820 },
     corner: Point { x: 179, y: 0 },
@@ -112,7 +112,7 @@ test "the ground floor's load is the model's, on generated shapes" {
     house = House { ground: random_outline(edit rng, 40), upper }
     if house.has_overhang() { continue }
 
-    // Two rectangles keep their older rounding, which has its own proof and the test above.
+    // Two rectangles are rounded part by part, which has its own proof and the test above.
     if house.ground.cut_outs.is_empty() and upper.outline.cut_outs.is_empty() { continue }
     if house.ground.cut_outs.size > 1 and upper.outline.cut_outs.size > 1 { shaped += 1 }
 

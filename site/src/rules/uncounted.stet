@@ -9,10 +9,14 @@ import ./wall { Stage, Wall }
 
 pub fn too_short(survey: Survey, stage: Stage) -> List<Wall> {
   claim result == survey.walls.filter(wall => {
-    wall.is_standing(stage) and wall.strength(stage) == 0 and not doubt.is_in_doubt(survey, wall, stage)
+    wall.is_standing(stage)
+      and wall.strength(stage) == 0
+      and not doubt.is_in_doubt(survey, wall, stage)
   })
 
-  survey.walls.filter(wall => wall.is_too_short(stage) and not doubt.is_end_to_end(survey, wall, stage))
+  survey.walls.filter(
+    wall => wall.is_too_short(stage) and not doubt.is_end_to_end(survey, wall, stage)
+  )
 }
 
 pub proof fn no_wall_is_left_out_unsaid(survey: Survey, wall: Wall, stage: Stage) {
