@@ -15,20 +15,23 @@ view DetailsForm(details: Details) {
     <h2>"For the engineer"</h2>
     <label>
       "Name of the house"
-      <input value={details.name} on.input={document.describe(Details { ..details, name: value })}/>
+      <input
+        value={details.name}
+        on.input={document.change_details(Details { ..details, name: value })}
+      />
     </label>
     <label>
       "Address"
       <input
         value={details.address}
-        on.input={document.describe(Details { ..details, address: value })}
+        on.input={document.change_details(Details { ..details, address: value })}
       />
     </label>
     <label>
       "Surveyed by"
       <input
         value={details.surveyor}
-        on.input={document.describe(Details { ..details, surveyor: value })}
+        on.input={document.change_details(Details { ..details, surveyor: value })}
       />
     </label>
     <label>
@@ -36,14 +39,14 @@ view DetailsForm(details: Details) {
       <input
         type="date"
         value={details.date}
-        on.change={document.describe(Details { ..details, date: value })}
+        on.change={document.change_details(Details { ..details, date: value })}
       />
     </label>
     <label>
       "Notes"
       <textarea
         value={details.notes}
-        on.input={document.describe(Details { ..details, notes: value })}
+        on.input={document.change_details(Details { ..details, notes: value })}
       ></textarea>
     </label>
     <button class="primary" on.click={Window.print()}>

@@ -89,7 +89,8 @@ pub fn open(next: Document) {
   begin_edition()
 }
 
-pub fn describe(typed: Details) {
+// A run of typing in the report's heading is one step to undo.
+pub fn change_details(typed: Details) {
   if not @is_typing { @history.record(@store.value) }
   @is_typing = true
   @store.change(it => it.details = typed)

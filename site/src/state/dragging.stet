@@ -6,6 +6,7 @@ import ../rules/survey { Survey }
 import ../rules/wall { Level, Origin, Place, Wall }
 import ./document
 import ./edits
+import ./refusals
 import ./workspace
 
 // `held` is the wall that's being moved, or none if a wall or a cut-out is being drawn.
@@ -131,12 +132,12 @@ pub fn finish(event: PointerEvent) {
   if not ended.has_moved { return select_at(ended.from, reach(event)) }
 
   at = destination(ended, @floor, workspace.level) else return
-  put_down(ended.held, at) catch refusal { edits.report(refusal) }
+  put_down(ended.held, at) catch refusal { refusals.warn(refusal) }
 }
 
 fn finish_cut_out() {
   if @cut_out is some(cut) {
-    edits.describe_house(document.survey.house.with_cut_out(workspace.level, cut))
+    edits.change_house_or_warn(document.survey.house.with_cut_out(workspace.level, cut))
   }
 
   cancel()

@@ -48,7 +48,7 @@ view ProposalGuide() {
     "Roof after the work"
     <select
       value={@house.new_roof}
-      on.change={edits.describe_house(House { ..@house, new_roof: value })}
+      on.change={edits.change_house_or_warn(House { ..@house, new_roof: value })}
     >
       <option value="">"Keep the {@house.roof.label.lower_ascii()}"</option>
       for roof in Roof.all if roof != @house.roof or roof == @house.new_roof {

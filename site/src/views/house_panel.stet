@@ -11,20 +11,29 @@ pub view HousePanel(house: House) {
     <FloorsForm house={house}/>
     <label>
       "Roof"
-      <select value={house.roof} on.change={edits.describe_house(House { ..house, roof: value })}>
+      <select
+        value={house.roof}
+        on.change={edits.change_house_or_warn(House { ..house, roof: value })}
+      >
         for roof in Roof.all { <option value={roof.name}>{words.roof(roof)}</option> }
       </select>
     </label>
     <div class="pair">
       <label>
         "Seismic zone"
-        <select value={house.zone} on.change={edits.describe_house(House { ..house, zone: value })}>
+        <select
+          value={house.zone}
+          on.change={edits.change_house_or_warn(House { ..house, zone: value })}
+        >
           for zone in Zone.all { <option value={zone.name}>{zone.label}</option> }
         </select>
       </label>
       <label>
         "Soil"
-        <select value={house.soil} on.change={edits.describe_house(House { ..house, soil: value })}>
+        <select
+          value={house.soil}
+          on.change={edits.change_house_or_warn(House { ..house, soil: value })}
+        >
           for soil in Soil.all { <option value={soil.name}>{soil.label}</option> }
         </select>
       </label>

@@ -15,7 +15,7 @@
 import widgets/toasts
 import ../rules/survey { Refusal }
 import ../state/document
-import ../state/edits
+import ../state/refusals
 import ./fields { Unreadable }
 
 // Why an entry was refused, and by which edition of the document.
@@ -29,7 +29,7 @@ fn try_entry(apply: fn() fails Unreadable | Refusal) -> Explanation? {
   apply() catch error {
     reason = match error {
       Unreadable(unreadable) => unreadable.reason
-      Refusal(refusal) => edits.explain(refusal)
+      Refusal(refusal) => refusals.explain(refusal)
     }
 
     return Explanation { reason, edition: document.edition }

@@ -44,6 +44,6 @@ pub view Suggestion(survey: Survey) {
 }
 
 fn accept(wall: Wall) {
-  edits.describe_wall(wall, wall.origin)
+  edits.change_origin_or_warn(wall, wall.origin)
   workspace.select(wall)
 }

@@ -28,16 +28,16 @@ pub view WallPanel(wall: Wall) {
       :existing(finding, work) if workspace.stage == :before => <FindingFields
         wall={wall}
         finding={finding}
-        on.revise={edits.describe_wall(wall, :existing(value, work))}
+        on.revise={edits.change_origin_or_warn(wall, :existing(value, work))}
       />
       :existing(finding, work) => <WorkFields
         finding={finding}
         work={work}
-        on.revise={edits.describe_wall(wall, :existing(finding, value))}
+        on.revise={edits.change_origin_or_warn(wall, :existing(finding, value))}
       />
       :added(design) => <DesignFields
         design={design}
-        on.revise={edits.describe_wall(wall, :added(value))}
+        on.revise={edits.change_origin_or_warn(wall, :added(value))}
       />
     }
     <Worth wall={wall} stage={workspace.stage}/>
