@@ -370,8 +370,8 @@ plan/names.stet: a split wall's names stay beside a recess's
 + wall.place.length <= 910 or room(label, fixed) == most
 
 plan/names.stet: a name that moves aside may cover the ruler
-- .map(north => of_depth_mark(frame, ground, north))
-+ .filter(north => north == 0).map(north => of_depth_mark(frame, ground, north))
+- .map(mark => mark.figure)
++ .filter(mark => mark.at == 0).map(mark => mark.figure)
 
 views/caveats.stet: the verdict leaves out the upper floor's walls that are too short
 - uncounted.too_short(survey, stage)

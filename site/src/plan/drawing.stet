@@ -8,7 +8,9 @@ import ../rules/wall { Axis, Level, Stage, Wall }
 import ../words
 import ./contour
 import ./frame { Frame, Spot }
-import ./names { Label }
+import ./label { Label }
+import ./names
+import ./ruler { Mark }
 
 // What lies under the walls: the floor, its grid and rulers, and the other floor's outline.
 pub view Floor(house: House, level: Level) {
@@ -38,29 +40,20 @@ pub view Floor(house: House, level: Level) {
     />
   }
   <g class="ruler">
-    for east in @own.ruler_marks(@own.outline.width) {
-      <line
-        x1={@own.x(east)}
-        x2={@own.x(east)}
-        y1={@ground.bottom + 28.0}
-        y2={@ground.bottom + 35.0}
-      />
-      <text x={@own.x(east)} y={@ground.bottom + 48.0} text-anchor="middle">"{east}"</text>
-    }
-    for north in @own.ruler_marks(@own.outline.depth) {
-      <line
-        x1={@ground.left - 22.0}
-        x2={@ground.left - 29.0}
-        y1={@own.y(north)}
-        y2={@own.y(north)}
-      />
-      <Name label={names.of_depth_mark(@own, @ground, north)}/>
-    }
+    <Ruler marks={ruler.along_the_south(@own, @ground)}/>
+    <Ruler marks={ruler.up_the_west(@own, @ground)}/>
   </g>
   <g class="compass" transform="translate(732 44)">
     <path d="M0 -14 L8 12 L0 6 L-8 12 Z"/>
     <text y="-25" text-anchor="middle">"N"</text>
   </g>
+}
+
+view Ruler(marks: List<Mark>) {
+  for mark in marks {
+    <line x1={mark.tick.x1} x2={mark.tick.x2} y1={mark.tick.y1} y2={mark.tick.y2}/>
+    <Name label={mark.figure}/>
+  }
 }
 
 pub view Shape(frame: Frame, ...polygon) {

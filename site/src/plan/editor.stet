@@ -6,7 +6,8 @@ import ../state/workspace
 import ../words
 import ./drawing
 import ./frame
-import ./names { Label }
+import ./label { Label }
+import ./names
 import ./shake
 
 // Unless `takes_touch` is set, a finger scrolls the page and only a tap reaches the plan.

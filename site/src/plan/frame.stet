@@ -2,21 +2,13 @@
 import ../rules/house { House }
 import ../rules/shape { Outline }
 import ../rules/wall { Axis, Level, Place, longest_side }
+import ./ruler
 
 // The drawing's own size. The margins leave room for the rulers and the walls' names.
 pub const width = 760.0
 pub const height = 560.0
-const side_margin = 78.0
 const top_margin = 38.0
 const bottom_margin = 66.0
-
-// The most room that a digit takes, which is in the report and on a phone.
-pub const digit_width = 12.0
-
-// How far west of the floor a ruler's figures end.
-pub const ruler_offset = 33.0
-
-fn figure_width(figure: Int) -> F64 { digit_width * F64("{figure}".size) }
 
 // Japanese houses are laid out on a grid of this many millimeters.
 pub const module = 910
@@ -26,14 +18,9 @@ pub data Frame { outline: Outline, scale: F64, left: F64, bottom: F64 }
 
 // A floor that the house doesn't have gets the ground floor's frame.
 pub fn Frame.new(house: House, level: Level) -> Frame {
-  // The usual margin holds four digits, and a deep house's ruler has five.
-  margin = if house.ground.depth < 10_000 {
-    side_margin
-  } else {
-    ruler_offset + figure_width(house.ground.depth)
-  }
-
-  (room_across, room_up) = (width - 2.0 * margin, height - top_margin - bottom_margin)
+  // The east margin matches the west one, which keeps the floor in the middle.
+  side_margin = ruler.west_margin(house.ground.depth)
+  (room_across, room_up) = (width - 2.0 * side_margin, height - top_margin - bottom_margin)
   (house_across, house_up) = (F64(house.ground.width), F64(house.ground.depth))
   scale = min(room_across / house_across, room_up / house_up)
   ground = Frame {
@@ -97,11 +84,3 @@ pub fn Segment.middle(self) -> (F64, F64) { (tidy((@x1 + @x2) / 2.0), tidy((@y1 
 
 // The grid's lines along one side, from 0.
 pub fn grid_lines(side: Int) -> List<Int> { List.filled_by(side / module + 1, i => i * module) }
-
-// The positions that a ruler names: both ends, and as many grid lines as there's room for.
-pub fn Frame.ruler_marks(self, side: Int) -> List<Int> {
-  least_gap = (64.0 / @scale).to_int_clamped(1, side)
-  step = least_gap.ceil_div(module) * module
-  marks = grid_lines(side).filter(at => at % step == 0 and side - at >= least_gap * 3 / 4)
-  marks.filter(at => 2.0 * @span(side - at) >= figure_width(at) + figure_width(side)) + [side]
-}

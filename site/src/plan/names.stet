@@ -3,33 +3,12 @@ import ../rules/house { House }
 import ../rules/shape { CutOut }
 import ../rules/wall { Level, Wall }
 import ../words
-import ./frame { Frame, digit_width, ruler_offset }
-
-// The most room that a name takes, which is in the report and on a phone.
-const name_height = 22.0
-const letter_width = 20.0
+import ./frame { Frame }
+import ./label { Label, gap, line_height }
+import ./ruler
 
 // Two names that are any closer would read as one.
 const least_gap = 6.0
-
-// The part of a name that's at its `x`, and how far its middle is from there, in widths.
-pub table Anchor | to_middle: F64 {
-  start          | 0.5
-  middle         | 0.0
-  end            | -0.5
-}
-
-pub data Label { text: Text, x: F64, y: F64, anchor: Anchor }
-
-fn Label.width(self) -> F64 { letter_width + digit_width * F64(@text.size - 1) }
-
-fn Label.middle(self) -> F64 { @x + @anchor.to_middle * @width() }
-
-// This is negative if they overlap.
-fn gap(a: Label, b: Label) -> F64 {
-  across = (a.middle() - b.middle()).abs() - (a.width() + b.width()) / 2.0
-  max(across, (a.y - b.y).abs() - name_height)
-}
 
 pub fn of_cut_out(frame: Frame, index: Int, cut: CutOut) -> Label {
   Label {
@@ -38,11 +17,6 @@ pub fn of_cut_out(frame: Frame, index: Int, cut: CutOut) -> Label {
     y: frame.y(cut.y + cut.depth / 2),
     anchor: :middle,
   }
-}
-
-// Both floors' rulers are beside the ground floor.
-pub fn of_depth_mark(frame: Frame, ground: Frame, north: Int) -> Label {
-  Label { text: "{north}", x: ground.left - ruler_offset, y: frame.y(north), anchor: :end }
 }
 
 pub data Named { wall: Wall, name: Label }
@@ -70,7 +44,7 @@ pub fn of_walls(house: House, level: Level, walls: [Wall]) -> List<Named> {
 fn fixed_labels(frame: Frame, ground: Frame) -> List<Label> {
   cuts = frame.outline.cut_outs
   List.filled_by(cuts.size, i => of_cut_out(frame, i, cuts[i]))
-    + frame.ruler_marks(frame.outline.depth).map(north => of_depth_mark(frame, ground, north))
+    + ruler.up_the_west(frame, ground).map(mark => mark.figure)
 }
 
 // The side that has more room among the fixed labels, or else both, with the usual one first.
@@ -104,7 +78,7 @@ fn crowding(label: Label, wall: Wall, named: [Named]) -> F64 {
   var lack = 0.0
   for other in named {
     // Most are far to the north or south, which is quicker to see than a gap.
-    if (label.y - other.name.y).abs() >= name_height + least_gap { continue }
+    if (label.y - other.name.y).abs() >= line_height + least_gap { continue }
     if other.wall.number != wall.number { lack += max(least_gap - gap(label, other.name), 0.0) }
   }
 
