@@ -86,6 +86,13 @@ test "the verdict and the suggestion name each wall in doubt, and no work is off
   expect tab.count(css(".suggestion p")) == 1 and tab.count(css(".suggestion button")) == 0
 }
 
+test "the walls in doubt line up with the words above them, in the verdict and the suggestion" {
+  tab = open_with(unseen_joints())
+  for part in [".verdict", ".suggestion"] {
+    expect tab.bounding_box(css("{part} li")).x == tab.bounding_box(css("{part} .doubts p")).x
+  }
+}
+
 // The marks on a card's gauges, for the score and then the balance.
 fn marks(tab: BrowserTab, name: Str) -> Text {
   labels = [1, 2].map(nth => {

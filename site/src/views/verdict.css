@@ -19,9 +19,6 @@
 h2 { display: flex; align-items: center; gap: 0.45rem; font-size: 1.3rem; line-height: 1.15; color: var(--tone); }
 ul { display: grid; gap: 0.3rem; padding: 0; list-style: none; }
 li { margin: 0; }
-.doubts { display: grid; gap: 0.4rem; font-size: 0.82rem; line-height: 1.4; color: var(--foreground); }
-.doubts > * { margin: 0; }
-.caveat { color: var(--muted-foreground); }
 
 .flag {
   display: flex;
