@@ -6,7 +6,7 @@ import ./rules/survey { Survey }
 import ./rules/wall { Axis, Level, Place }
 import ./testing/houses { cut, new_plywood, sound_house, two_ls }
 import ./testing/readings { areas, card, headline, reasons }
-import ./testing/steps { open_with }
+import ./testing/steps { open_with, select_wall }
 
 with test_tabs
 
@@ -31,6 +31,31 @@ test "the example's proposal doubles the strength, and is flagged" {
   expect card(tab, "upper-y") == ["0.88 → 1.08", "0.000", "Holds 18.63 kN, needs 17.26 kN"]
   expect tab.count(css(".gauge.failing")) == 2
   expect tab.has_text(css(".caveat"), "W6 isn't inspected")
+}
+
+test "README.md's worked example has the steps and figures that the page does" {
+  tab = open_tab("/")
+  expect headline(tab) == "Stronger, but lopsided"
+  expect card(tab, "ground-x")[..2] == ["0.47 → 0.88", "0.125 → 0.262"]
+
+  expect tab.has_text(css(".suggestion"), "W3: Replace with plywood, hold-down bolts.")
+  tab.click("Try it")
+  expect card(tab, "ground-x")[..2] == ["0.47 → 1.24", "0.125 → 0.122"]
+  expect headline(tab) == "Balance unconfirmed"
+  expect reasons(tab) == ["W6: not fully inspected. Inspect it."]
+
+  tab.click("As found")
+  select_wall(tab, 6)
+  tab.type("Construction", "Mud wall")
+  tab.type("Joints", "Tenons and nails")
+  tab.type("Decay", "Sound")
+  tab.click("Proposal")
+  expect headline(tab) == "Strong enough and balanced"
+  expect card(tab, "ground-x") == ["0.52 → 1.30", "0.110 → 0.123", "Holds 58.45 kN, needs 44.85 kN"]
+
+  tab.click("Report")
+  expect headline(tab) == "Balanced, but too weak|Strong enough and balanced"
+  expect tab.is_visible("Print or save as PDF")
 }
 
 test "the bars show each figure against its threshold" {
