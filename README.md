@@ -115,7 +115,7 @@ The page suggests one wall to strengthen next. It tries only repairs and the two
 
 ### The plans
 
-- The diamond is red if the floor is lopsided, and otherwise amber if it has a wall in doubt.
+- A floor is balanced while its diamond is inside the green zone. The diamond is red if the floor is lopsided, and otherwise amber if it has a wall in doubt.
 - A drag snaps to 455 mm, or to an edge of the floor.
 - Every plan marks the join wherever one wall ends and the next begins on the same line.
 - A wall's name crosses to the wall's other side if a cut-out's name or another wall's is in its way, but not onto the ruler. It has only those two places, so a crowded plan may still have overlaps.
